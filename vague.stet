@@ -1,0 +1,1 @@
+// Turns phrases such as "the winter after the mill fire" into possible date ranges.

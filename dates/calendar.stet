@@ -1,0 +1,99 @@
+// Counts in months and years, although their lengths differ.
+//
+// A tick is a place in an imaginary calendar in which every month has 31 days. There, a month later
+// is always 31 ticks on, and a season has the same ticks in every year. The last day of a short
+// month stands for its missing days too, so February 28 of 1923 has four ticks.
+
+import time
+import ./days { Day, Span }
+
+pub const ticks_per_month = 31
+pub const ticks_per_year = 372
+
+// Months are counted from January of the year 0. Unlike time.Date, this goes on past both ends of
+// the calendar, so a step that leaves it needs no special case.
+fn month_start(month: Int) -> Int {
+  // With years that begin in March, a leap day comes last.
+  year = (month - 2).floor_div(12)
+  leap_days = year.floor_div(4) - year.floor_div(100) + year.floor_div(400)
+  year * 365 + leap_days + ((month - 2).floor_mod(12) * 153 + 2) / 5 - 719_468
+}
+
+fn month_of(day: Day) -> Int {
+  // 400 years have 4,800 months and 146,097 days, so this is at most one month out.
+  guess = (day + 719_528) * 4800 / 146_097
+  if day < month_start(guess) { return guess - 1 }
+  if day >= month_start(guess + 1) { guess + 1 } else { guess }
+}
+
+pub fn year_of(day: Day) -> Int { month_of(day) / 12 }
+
+pub fn tick(year: Int, month: time.Month, day: time.Day) -> Int {
+  year * ticks_per_year + (month - 1) * ticks_per_month + day - 1
+}
+
+pub fn first_tick(day: Day) -> Int {
+  month = month_of(day)
+  month * ticks_per_month + day - month_start(month)
+}
+
+pub fn last_tick(day: Day) -> Int {
+  month = month_of(day)
+  is_month_end = day + 1 == month_start(month + 1)
+  if is_month_end { (month + 1) * ticks_per_month - 1 } else { first_tick(day) }
+}
+
+pub fn day_at(tick: Int) -> Int {
+  month = tick.floor_div(ticks_per_month)
+  min(month_start(month) + tick.floor_mod(ticks_per_month), month_start(month + 1) - 1)
+}
+
+pub type FractionTerm = Int where 0 <= it <= 1_000_000
+
+pub data Fraction { numerator: FractionTerm, denominator: FractionTerm }
+  where numerator <= denominator and denominator > 0
+
+// A part of a period, such as its first third.
+pub data Part { from: Fraction, to: Fraction }
+
+// A stretch of time in ticks, with both ends included. A season is its period in the year 0.
+pub data Period { first: Int, last: Int } where first <= last
+
+pub fn Period.of_years(first: Int, last: Int) -> Period {
+  Period { first: tick(first, 1, 1), last: tick(last, 12, 31) }
+}
+
+pub fn Period.of_month(year: Int, month: time.Month) -> Period {
+  Period { first: tick(year, month, 1), last: tick(year, month, 31) }
+}
+
+pub fn Period.of_day(day: Day) -> Period { Period { first: first_tick(day), last: last_tick(day) } }
+
+pub data MonthDay { month: time.Month, day: time.Day }
+
+// If `last` comes earlier in the year than `first`, the season ends in the next year.
+pub fn Period.of_season(first: MonthDay, last: MonthDay) -> Period {
+  // A season of whole months gets all of their ticks, so that its parts divide evenly.
+  is_month_end = last.day >= time.days_in_month(0, last.month)
+  start = tick(0, first.month, first.day)
+  end = tick(0, last.month, if is_month_end { 31 } else { last.day })
+  Period { first: start, last: if end < start { end + ticks_per_year } else { end } }
+}
+
+pub fn Period.span(self) -> Span { Span { first: day_at(@first), last: day_at(@last) } }
+
+pub fn Period.in_year(self, year: Int) -> Period {
+  Period { first: @first + year * ticks_per_year, last: @last + year * ticks_per_year }
+}
+
+// Rounds outward, and keeps at least one tick.
+pub fn Period.part(self, part: Part) -> Period {
+  size = @last - @first + 1
+  first = min(@first + size * part.from.numerator / part.from.denominator, @last)
+  last = @first + (size * part.to.numerator).ceil_div(part.to.denominator) - 1
+  Period { first, last: max(first, last) }
+}
+
+pub fn Period.start(self) -> Period { Period { first: @first, last: @first } }
+
+pub fn Period.end(self) -> Period { Period { first: @last, last: @last } }

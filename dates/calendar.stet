@@ -56,8 +56,11 @@ pub data Fraction { numerator: FractionTerm, denominator: FractionTerm }
 // A part of a period, such as its first third.
 pub data Part { from: Fraction, to: Fraction }
 
-// A stretch of time in ticks, with both ends included. A season is its period in the year 0.
+// A stretch of time in ticks, with both ends included.
 pub data Period { first: Int, last: Int } where first <= last
+
+// A season is given by its period in the year 0, which may run on into the year 1.
+pub type Season = Period where 0 <= it.first and it.last < 2 * ticks_per_year
 
 pub fn Period.of_years(first: Int, last: Int) -> Period {
   Period { first: tick(first, 1, 1), last: tick(last, 12, 31) }
@@ -72,7 +75,7 @@ pub fn Period.of_day(day: Day) -> Period { Period { first: first_tick(day), last
 pub data MonthDay { month: time.Month, day: time.Day }
 
 // If `last` comes earlier in the year than `first`, the season ends in the next year.
-pub fn Period.of_season(first: MonthDay, last: MonthDay) -> Period {
+pub fn Period.of_season(first: MonthDay, last: MonthDay) -> Season {
   // A season of whole months gets all of their ticks, so that its parts divide evenly.
   is_month_end = last.day >= time.days_in_month(0, last.month)
   start = tick(0, first.month, first.day)

@@ -1,0 +1,113 @@
+// A route is one meaning of a phrase: somewhere to start, and the moves to make from there.
+//
+// Doubt and length are different things. A landmark is one day that we may not know, so a move is
+// made from each day that it could be. A period such as the war, or a winter that a move arrived
+// at, has length, so "after" counts from its end and "early" takes a part of it.
+
+import ./calendar { Part, Period, Season, ticks_per_year }
+import ./days { Days }
+import ./moves { Distance, Hop, Move, Yearly }
+
+// The calendar has fewer days than this, so a larger count couldn't arrive anywhere.
+pub const max_count = 4_000_000
+
+// A number that may be vague, as "a few" is.
+pub data Count { least: Int, most: Int } where 1 <= least <= most <= max_count
+
+pub table Unit | size: Int | is_in_months: Bool {
+  day          | 1         | false
+  week         | 7         | false
+  month        | 1         | true
+  year         | 12        | true
+}
+
+// What a phrase rule can do to a date.
+pub type Operation =
+  | next(Count, Season)
+  | previous(Count, Season)
+  | same(Season)
+  | forward(Count, Unit)
+  | back(Count, Unit)
+  | within(Count, Unit)
+  | after
+  | before
+  | part(Part)
+
+// A landmark is given by its place in the vocabulary.
+pub type Start = issue | fixed(Period) | landmark(Size)
+
+pub data Route { start: Start, moves: List<Move> = [] }
+
+// Returns the days that the route leads to, if it starts on any of `days`.
+pub fn Route.destinations(self, days: Days) -> Days {
+  var reached = days
+  for move in @moves { reached = move.apply(reached) }
+  reached
+}
+
+// Returns the days from which the route could lead to any of `days`.
+pub fn Route.origins(self, days: Days) -> Days {
+  var reached = days
+  for move in reverse @moves { reached = move.reversed().apply(reached) }
+  reached
+}
+
+// Returns the route that follows this one and then does `operation`.
+pub fn Route.then(self, operation: Operation) -> Route {
+  any_days = Count { least: 1, most: max_count }
+  match operation {
+    :next(count, season) => @end().hop(:since_start(season), season, count.times(1))
+    :previous(count, season) =>
+      @beginning().hop(:until_end(season), season, count.times(1).reversed())
+    :same(season) => @same(season)
+    :forward(count, unit) => @end().slide(unit, count.times(unit.size))
+    :back(count, unit) => @beginning().slide(unit, count.times(unit.size).reversed())
+    :within(count, unit) =>
+      @slide(unit, Distance { least: -count.most * unit.size, most: count.most * unit.size })
+    :after => @end().slide(:day, any_days.times(1))
+    :before => @beginning().slide(:day, any_days.times(1).reversed())
+    :part(part) => @narrowed(period => period.part(part))
+  }
+}
+
+fn Count.times(self, size: Int) -> Distance {
+  Distance { least: @least * size, most: @most * size }
+}
+
+fn Route.slide(self, unit: Unit, distance: Distance) -> Route {
+  @with_move(if unit.is_in_months { :months(distance) } else { :days(distance) })
+}
+
+fn Route.hop(self, from: Yearly, to: Season, years: Distance) -> Route {
+  @with_move(:hop(Hop { from, to: :during(to), years }))
+}
+
+fn Route.with_move(self, move: Move) -> Route { Route { start: @start, moves: @moves + [move] } }
+
+fn Route.beginning(self) -> Route { @narrowed(period => period.start()) }
+
+fn Route.end(self) -> Route { @narrowed(period => period.end()) }
+
+// Narrows the period that the route arrives at. A single day has no parts, and stays as it is.
+fn Route.narrowed(self, narrow: fn(Period) -> Period) -> Route {
+  var route = copy self
+  if @moves.last() is some(:hop(hop)) and hop.to is :during(season) {
+    route.moves[@moves.size - 1] = :hop(Hop { ..hop, to: :during(narrow(season)) })
+  } else if @moves.is_empty() and @start is :fixed(period) {
+    route.start = :fixed(narrow(period))
+  }
+
+  route
+}
+
+// Three winters touch the years 1923-24, but "the winter of 1923-24" is the one that lies inside
+// them. Where no single season does, each that touches the date is possible.
+fn Route.same(self, season: Season) -> Route {
+  if @moves.is_empty() and @start is :fixed(period) {
+    first_year = (period.first - season.first).ceil_div(ticks_per_year)
+    last_year = (period.last - season.last).floor_div(ticks_per_year)
+    if first_year == last_year { return Route { start: :fixed(season.in_year(first_year)) } }
+  }
+
+  @hop(:during(season), season, Distance { least: 0, most: 0 })
+}

@@ -1,0 +1,49 @@
+// Splits text into words, so that capitals and most punctuation make no difference to a phrase.
+
+import unicode
+
+fn is_word_char(c: Char) -> Bool { unicode.is_letter(c) or unicode.is_digit(c) }
+
+fn is_dash(c: Char) -> Bool { c is '-' | '‐' | '‑' | '–' | '—' }
+
+fn is_apostrophe(c: Char) -> Bool { c is '\'' | '‘' | '’' }
+
+fn is_separator(c: Char) -> Bool {
+  c.is_space()
+    or unicode.trim("{c}").is_empty()
+    or c is ',' | '.' | ';' | ':' | '!' | '(' | ')' | '"' | '“' | '”'
+}
+
+// A dash or slash between digits stays in its word, as in 1923-24, and so does the apostrophe of
+// '23. Any other mark that could change a date, as in "1923?" or "1923-", is a word by itself.
+pub fn split(text: Str) -> List<Text> {
+  chars = unicode.lower(unicode.nfkc(text)).char_list()
+  var spaced = ""
+  for at, c in chars {
+    before = chars.get(at - 1) else ' '
+    after = chars.get(at + 1) else ' '
+    if is_word_char(c) {
+      spaced.push_char(c)
+    } else if is_apostrophe(c) {
+      if after.is_digit() { spaced.add(" '") }
+    } else if (is_dash(c) or c == '/') and before.is_digit() and after.is_digit() {
+      spaced.push('-')
+    } else if is_dash(c) {
+      joins_words = is_word_char(before) and (is_word_char(after) or is_apostrophe(after))
+      spaced.add(if joins_words { " " } else { " - " })
+    } else if is_separator(c) {
+      spaced.push(' ')
+    } else if not unicode.is_default_ignorable(c) {
+      spaced.add(" {c} ")
+    }
+  }
+
+  spaced.words().map(word => Text(word))
+}
+
+expect split("Early in the mid-Twenties,") == ["early", "in", "the", "mid", "twenties"]
+expect split("St. Ann’s FÊTE") == split("st anns fe\u{302}te")
+expect split("winter of 1923–24 or 1923/4") == ["winter", "of", "1923-24", "or", "1923-4"]
+expect split("mid-’20s, the 1920's") == ["mid", "'20s", "the", "1920s"]
+expect split("1923? 1923- <1923") == ["1923", "?", "1923", "-", "<", "1923"]
+expect split("mill\u{a0}fi\u{ad}re\r\n") == ["mill", "fire"]

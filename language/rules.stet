@@ -1,0 +1,170 @@
+// Compiles phrase rules, such as:
+//
+//     phrase {number} {season} before {when} = {when}, previous {number} {season}
+
+import ../dates/calendar { Part, Season }
+import ../dates/routes { Count, Operation, Unit }
+import ./lexicon { Lexicon, Term, Terms }
+import ./statements { Entry, Statement }
+import ./written
+
+pub type Slot = when | number | season | part
+
+// A piece of a pattern: a slot, or one of some runs of words. An optional piece has an empty run.
+pub type Piece = slot(Slot) | words(List<List<Text>>)
+
+// An operation whose arguments are none where they come from a slot.
+type Template =
+  | next(Count?, Season?)
+  | previous(Count?, Season?)
+  | same(Season?)
+  | forward(Count?, Unit)
+  | back(Count?, Unit)
+  | within(Count?, Unit)
+  | after
+  | before
+  | part(Part?)
+
+// A rule starts from its {when}, or from the issue date if it has none.
+pub type Rule {
+  pub readonly pattern: List<Piece>,
+  templates: List<Template>,
+  // The rule itself, and the definitions that its meaning names.
+  pub readonly statements: List<Statement>,
+}
+
+// What a phrase put in a rule's slots, apart from its {when}.
+pub data Filling { number: Count? = none, season: Season? = none, part: Part? = none }
+
+pub fn Rule.operations(self, filling: Filling) -> List<Operation> {
+  @templates.map(template => match template {
+    :next(count, season) => :next(filled(count, filling.number), filled(season, filling.season))
+    :previous(count, season) =>
+      :previous(filled(count, filling.number), filled(season, filling.season))
+    :same(season) => :same(filled(season, filling.season))
+    :forward(count, unit) => :forward(filled(count, filling.number), unit)
+    :back(count, unit) => :back(filled(count, filling.number), unit)
+    :within(count, unit) => :within(filled(count, filling.number), unit)
+    :after => Operation.after
+    :before => Operation.before
+    :part(part) => :part(filled(part, filling.part))
+  })
+}
+
+fn filled<T: Plain>(given: T?, from_slot: T?) -> T {
+  given else from_slot else panic("a rule's pattern has every slot that its meaning uses")
+}
+
+pub fn Rule.new(entry: Entry, lexicon: Lexicon) -> Rule {
+  pattern = read_pattern(entry, lexicon)
+  steps = entry.required_value().split(',').map(step => step.trim())
+  if steps[0] is not ("\{when}" | "issue") {
+    fail entry.mistake("a meaning begins with \{when} or issue")
+  }
+
+  var reader = MeaningReader { entry, lexicon, statements: [entry.statement] }
+  var templates = List<Template>()
+  for step in steps[1..] { templates.push(reader.step(step.words().list())) }
+
+  // A slot that the meaning left out would be silently dropped from every phrase.
+  for slot in Slot.all {
+    mark = "\{{slot.name}}"
+    uses = pattern.count(piece => piece == :slot(slot))
+    if uses > 1 { fail entry.mistake("a pattern can have only one {mark}") }
+    if (uses == 1) != entry.required_value().contains(mark) {
+      fail entry.mistake("{mark} has to be on both sides of the =, or on neither")
+    }
+  }
+
+  // Otherwise the rule would apply to its own result, without end.
+  if pattern.all(piece => piece is :slot(:when) or (piece is :words(runs) and runs.has([]))) {
+    fail entry.mistake("a pattern needs a word or a slot, besides \{when}, that can't be left out")
+  }
+
+  Rule { pattern, templates, statements: reader.statements }
+}
+
+const pattern_marks = ascii_set("\{}[]()|")
+
+fn read_pattern(entry: Entry, lexicon: Lexicon) -> List<Piece> {
+  var pattern = List<Piece>(), rest = entry.subject[..]
+  loop {
+    at = rest.find_in(pattern_marks) else rest.size
+    pattern.push(:words([lexicon.words(rest[..at])]))
+    opening = rest.get(at) else return pattern
+    closing: u8 = match opening {
+      '{' => '}'
+      '[' => ']'
+      '(' => ')'
+      else => fail entry.mistake("{Char(opening)} is out of place; write choices as (a|b) or [a|b]")
+    }
+
+    (inside, after) = rest[at + 1..].cut(closing)
+    rest = after else fail entry.mistake("{Char(opening)} isn't closed")
+    if opening == '{' {
+      slot = Slot.from_name(inside)
+        else fail entry.mistake("the slots are \{when}, \{number}, \{season} and \{part}")
+      pattern.push(:slot(slot))
+    } else {
+      if inside.split('|').any(choice => choice.find_in(pattern_marks) is not none) {
+        fail entry.mistake("a choice can hold only words")
+      }
+
+      var runs = inside.split('|').map(choice => lexicon.words(choice))
+      if opening == '[' { runs.push([]) }
+      pattern.push(:words(runs))
+    }
+  }
+}
+
+type MeaningReader { entry: read Entry, lexicon: read Lexicon, statements: List<Statement> }
+
+fn MeaningReader.step(edit self, words: [Str]) -> Template {
+  // A count is one word, or three if it's a range.
+  count_end = min(if words.get(2) == "to" { 4 } else { 2 }, words.size)
+  match words {
+    ["after"] => :after
+    ["before"] => :before
+    ["\{part}"] => :part(none)
+    ["part", _, ..] => :part(@named(@lexicon.parts, words[1..], :part))
+    ["same", _, ..] => :same(@season(words[1..]))
+    ["next", _, _, ..] => :next(@count(words[1..count_end]), @season(words[count_end..]))
+    ["previous", _, _, ..] => :previous(@count(words[1..count_end]), @season(words[count_end..]))
+    ["forward", _, _, ..] => :forward(@count(words[1..count_end]), @unit(words[count_end..]))
+    ["back", _, _, ..] => :back(@count(words[1..count_end]), @unit(words[count_end..]))
+    ["within", _, _, ..] => :within(@count(words[1..count_end]), @unit(words[count_end..]))
+    else => fail @entry.mistake(
+      "\"{words.join(" ")}\" isn't one of: next N SEASON, previous N SEASON, same SEASON, "
+        + "forward N UNITS, back N UNITS, within N UNITS, before, after, part NAME, \{part}"
+    )
+  }
+}
+
+fn MeaningReader.count(self, words: [Str]) -> Count? {
+  if words is ["\{number}"] { return none }
+  count = written.count(words.map(word => Text(word)))
+    else fail @entry.mistake("expected \{number}, a number from 1 or a range such as 1 to 3")
+  count
+}
+
+fn MeaningReader.unit(self, words: [Str]) -> Unit {
+  Unit.from_name(words.join(" ").trim_suffix("s"))
+    else fail @entry.mistake("the units are days, weeks, months and years")
+}
+
+fn MeaningReader.season(edit self, words: [Str]) -> Season? {
+  if words is ["\{season}"] { none } else { @named(@lexicon.seasons, words, :season) }
+}
+
+fn MeaningReader.named<T: Plain + Owned>(
+  edit self,
+  terms: Terms<T>,
+  words: [Str],
+  kind: Slot,
+) -> T {
+  name = words.join(" ")
+  [term] = terms.named(@lexicon.words(name))
+    else fail @entry.mistake("exactly one {kind.name} has to be named \"{name}\"")
+  @statements.push_unique(term.statement)
+  term.value
+}

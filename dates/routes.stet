@@ -82,7 +82,9 @@ fn Route.hop(self, from: Yearly, to: Season, years: Distance) -> Route {
   @with_move(:hop(Hop { from, to: :during(to), years }))
 }
 
-fn Route.with_move(self, move: Move) -> Route { Route { start: @start, moves: @moves + [move] } }
+fn Route.with_move(self, move: Move) -> Route {
+  Route { start: @start, moves: copy @moves + [move] }
+}
 
 fn Route.beginning(self) -> Route { @narrowed(period => period.start()) }
 

@@ -1,1 +1,183 @@
 // Turns phrases such as "the winter after the mill fire" into possible date ranges.
+//
+// Compile a village's vocabulary once, with Almanac.compile, and then ask the almanac to date each
+// phrase. README.md says how a vocabulary is written.
+
+import time
+import ./dates/calendar { Period }
+import ./dates/days { Days, Span }
+import ./dates/routes { Route }
+import ./language/lexicon { NoYears }
+import ./language/phrases { Grammar, Parse, Stage }
+import ./language/statements { Mistake, Statement }
+
+pub type RefusalKind =
+  // A line isn't UTF-8.
+  | not_text
+  // There's no `years` statement.
+  | no_years
+  // A statement can't be understood.
+  | mistake
+
+// Why a vocabulary wasn't compiled. The message is for a person, and quotes the statements.
+pub data Refusal { kind: RefusalKind, message: Text, statements: List<Statement> }
+
+// The date of the newsletter that a phrase is from. Leave `day`, or both `month` and `day`, at 0 if
+// it has none. Dates that are counted from the issue then allow for each day that it could be.
+pub data Issue { year: Int, month: Int = 0, day: Int = 0 }
+
+// Both ends are included.
+pub data Range { first: time.Date, last: time.Date }
+
+pub type StepKind =
+  // A date that the phrase spells out.
+  | written_date
+  // A period that the vocabulary names.
+  | period
+  // The issue's own date.
+  | issue_date
+  // A phrase rule, applied to the step before.
+  | rule
+  // The step before went beyond the vocabulary's years, and was cut to them.
+  | covered_years
+
+// One step toward a reading: what some of the phrase's words mean, and which statements say so.
+// The words are in lower case, without those that the vocabulary ignores.
+pub data Step { kind: StepKind, words: Text, ranges: List<Range>, statements: List<Statement> }
+
+// One way to understand a phrase. Its ranges are in order, with gaps between them, and there's at
+// least one. They're the same as its last step's.
+pub data Reading {
+  ranges: List<Range>,
+  steps: List<Step>,
+  // All of its days come after the issue, so it's only right if the article was looking ahead.
+  is_after_issue: Bool,
+}
+
+// `ranges` has the days of all the readings together.
+pub data Answer { ranges: List<Range>, readings: List<Reading> }
+
+pub type Problem =
+  | bad_issue_date
+  // The phrase isn't UTF-8.
+  | not_text
+  | not_understood
+  // The phrase was understood, but no day fits it, as with "the summer of March 1923".
+  | no_such_date
+  | outside_years
+
+export fn Problem.message(self) -> Str {
+  match self {
+    :bad_issue_date => "the issue's date isn't in the calendar"
+    :not_text => "the phrase isn't UTF-8 text"
+    :not_understood => "the vocabulary has no way to read the phrase"
+    :no_such_date => "no day fits the phrase"
+    :outside_years => "the phrase lies outside the years that the vocabulary covers"
+  }
+}
+
+// A compiled vocabulary. It never changes, so several threads may use it at once.
+pub type Almanac { grammar: Grammar }
+
+// The text is taken as bytes, here and in `date`, so that a file in another encoding is refused and
+// doesn't stop the caller.
+export fn Almanac.compile(vocabulary: [u8]) -> Almanac fails Refusal {
+  text = vocabulary.utf8() else fail not_text(vocabulary)
+  Almanac { grammar: Grammar(statements.read(text)) } catch e {
+    fail match e {
+      NoYears(_) =>
+        refusal(:no_years, "the vocabulary needs a line such as: years 1850 to 1999", [])
+      Mistake(mistake) => refusal(:mistake, mistake.reason, [mistake.statement])
+    }
+  }
+}
+
+fn refusal(kind: RefusalKind, reason: Str, statements: [Statement]) -> Refusal {
+  quotes = statements.map(statement => "\n  line {statement.line}: {statement.text}")
+  Refusal { kind, message: reason + quotes.join(""), statements }
+}
+
+fn not_text(vocabulary: [u8]) -> Refusal {
+  lines = vocabulary.split('\n').list()
+  index = lines.find_where(line => line.utf8() is none) else panic("some line isn't UTF-8")
+  statement = Statement { line: index + 1, text: lines[index].trim().utf8_lossy() }
+  refusal(:not_text, "the vocabulary isn't UTF-8 text", [statement])
+}
+
+// Returns each reading of the phrase that has a possible day. There's at least one.
+export fn Almanac.date(self, phrase: [u8], issue: Issue) -> Answer fails Problem {
+  issue_days = days_of(issue.period() else fail :bad_issue_date)
+  parses = @grammar.parse(phrase.utf8() else fail :not_text)
+  if parses.is_empty() { fail :not_understood }
+
+  var readings = List<Reading>(), all_spans = List<Span>(), is_any_outside = false
+  for parse in parses {
+    reached = @days(parse.last.route, issue_days)
+    kept = reached.intersection(@covered_days())
+    if kept.is_empty() {
+      if not reached.is_empty() { is_any_outside = true }
+      continue
+    }
+
+    var steps = @steps(parse, issue_days)
+    if kept != reached { steps.push(@cut_step(parse, kept)) }
+    is_after_issue = kept.spans[0].first > issue_days.spans[0].last
+    readings.push(Reading { ranges: ranges(kept), steps, is_after_issue })
+    all_spans.extend(kept.spans)
+  }
+
+  if readings.is_empty() {
+    fail if is_any_outside { :outside_years } else { :no_such_date }
+  }
+
+  Answer { ranges: ranges(Days.of(all_spans)), readings }
+}
+
+fn Issue.period(self) -> Period? {
+  year = try time.Year.of(@year)
+  if @month == 0 and @day == 0 { return Period.of_years(year, year) }
+  if @day == 0 { return Period.of_month(year, try time.Month.of(@month)) }
+  Period.of_day((try time.Date.of(year, @month, @day)).day_number())
+}
+
+fn days_of(period: Period) -> Days { Days.of([period.span()]) }
+
+fn Almanac.covered_days(self) -> Days { days_of(@grammar.lexicon.years.value.period()) }
+
+fn Almanac.days(self, route: Route, issue_days: Days) -> Days {
+  route.destinations(match route.start {
+    :issue => issue_days
+    :fixed(period) => days_of(period)
+    :landmark(_) => panic("a vocabulary has no landmarks yet")
+  })
+}
+
+fn Almanac.steps(self, parse: Parse, issue_days: Days) -> List<Step> {
+  (parse.earlier + [parse.last]).map(stage => Step {
+    kind: step_kind(stage),
+    words: stage.words,
+    ranges: ranges(@days(stage.route, issue_days)),
+    statements: stage.statements,
+  })
+}
+
+fn step_kind(stage: Stage) -> StepKind {
+  match stage.source {
+    :written_date => :written_date
+    :name => :period
+    :issue_date => :issue_date
+    :rule => :rule
+  }
+}
+
+fn Almanac.cut_step(self, parse: Parse, kept: Days) -> Step {
+  statements: List<Statement> = [@grammar.lexicon.years.statement]
+  Step { kind: :covered_years, words: parse.last.words, ranges: ranges(kept), statements }
+}
+
+fn ranges(days: Days) -> List<Range> {
+  days.spans.map(span => Range {
+    first: time.Date.from_day_number(span.first),
+    last: time.Date.from_day_number(span.last),
+  })
+}

@@ -1,7 +1,7 @@
 // Finds every way to read a phrase.
 //
-// A rule has at most one {when}, so a reading is a name or a date with rules wrapped around it.
-// Each run of words is examined once, however many rules lead to it.
+// A rule has at most one {when} or {date}, so a reading is a name or a date with rules wrapped
+// around it. Each run of words is examined once, however many rules lead to it.
 
 import ../dates/routes { Route }
 import ./lexicon { Lexicon, Term, Terms }
@@ -33,6 +33,7 @@ data Match {
   rule: Size,
   at: Size,
   inner: Run? = none,
+  needs_written_date: Bool = false,
   filling: Filling = Filling {},
   statements: List<Statement> = [],
 }
@@ -57,7 +58,10 @@ pub fn Grammar.parse(self, phrase: Str) -> List<Parse> {
     text = words[run.from..run.to].join(" ")
     for each in matches[run] {
       inner = if each.inner is some(inner) { parses[inner] } else { [issue_date()] }
-      for parse in inner { found.push(parse.extended(text, @rules[each.rule], each)) }
+      for parse in inner {
+        if each.needs_written_date and parse.last.source is not :written_date { continue }
+        found.push(parse.extended(text, @rules[each.rule], each))
+      }
     }
 
     var routes = Set<Route>()
@@ -123,9 +127,14 @@ fn Match.advance(self, piece: Piece, words: [Text], lexicon: Lexicon) -> List<Ma
     :words(runs) => runs
       .filter(run => rest.first_items(run.size) == run[..])
       .map(run => Match { ..self, at: @at + run.size })
-    :slot(:when) => List.filled_by(rest.size, index => {
+    :slot(:when | :date) => List.filled_by(rest.size, index => {
       to = @at + index + 1
-      Match { ..self, at: to, inner: Run { from: @at, to } }
+      Match {
+        ..self,
+        at: to,
+        inner: Run { from: @at, to },
+        needs_written_date: piece is :slot(:date),
+      }
     })
     :slot(:season) => @fill(rest, lexicon.seasons, season => Filling { ..@filling, season })
     :slot(:part) => @fill(rest, lexicon.parts, part => Filling { ..@filling, part })

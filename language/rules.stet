@@ -8,7 +8,9 @@ import ./lexicon { Lexicon, Term, Terms }
 import ./statements { Entry, Statement }
 import ./written
 
-pub type Slot = when | number | season | part
+// {when} takes any phrase, and {date} only a written date. With "{season} {when}" as a rule, "the
+// summer after the fire" could be any summer after it.
+pub type Slot = when | date | number | season | part
 
 // A piece of a pattern: a slot, or one of some runs of words. An optional piece has an empty run.
 pub type Piece = slot(Slot) | words(List<List<Text>>)
@@ -25,7 +27,7 @@ type Template =
   | before
   | part(Part?)
 
-// A rule starts from its {when}, or from the issue date if it has none.
+// A rule starts from its {when} or {date}, or from the issue date if it has neither.
 pub type Rule {
   pub readonly pattern: List<Piece>,
   templates: List<Template>,
@@ -33,7 +35,7 @@ pub type Rule {
   pub readonly statements: List<Statement>,
 }
 
-// What a phrase put in a rule's slots, apart from its {when}.
+// What a phrase put in a rule's slots, apart from its {when} or {date}.
 pub data Filling { number: Count? = none, season: Season? = none, part: Part? = none }
 
 pub fn Rule.operations(self, filling: Filling) -> List<Operation> {
@@ -58,8 +60,8 @@ fn filled<T: Plain>(given: T?, from_slot: T?) -> T {
 pub fn Rule.new(entry: Entry, lexicon: Lexicon) -> Rule {
   pattern = read_pattern(entry, lexicon)
   steps = entry.required_value().split(',').map(step => step.trim())
-  if steps[0] is not ("\{when}" | "issue") {
-    fail entry.mistake("a meaning begins with \{when} or issue")
+  if steps[0] is not ("\{when}" | "\{date}" | "issue") {
+    fail entry.mistake("a meaning begins with \{when}, \{date} or issue")
   }
 
   var reader = MeaningReader { entry, lexicon, statements: [entry.statement] }
@@ -77,8 +79,10 @@ pub fn Rule.new(entry: Entry, lexicon: Lexicon) -> Rule {
   }
 
   // Otherwise the rule would apply to its own result, without end.
-  if pattern.all(piece => piece is :slot(:when) or (piece is :words(runs) and runs.has([]))) {
-    fail entry.mistake("a pattern needs a word or a slot, besides \{when}, that can't be left out")
+  if pattern.all(
+    piece => piece is :slot(:when | :date) or (piece is :words(runs) and runs.has([]))
+  ) {
+    fail entry.mistake("a pattern has to add something to its date that can't be left out")
   }
 
   Rule { pattern, templates, statements: reader.statements }
@@ -103,7 +107,7 @@ fn read_pattern(entry: Entry, lexicon: Lexicon) -> List<Piece> {
     rest = after else fail entry.mistake("{Char(opening)} isn't closed")
     if opening == '{' {
       slot = Slot.from_name(inside)
-        else fail entry.mistake("the slots are \{when}, \{number}, \{season} and \{part}")
+        else fail entry.mistake("the slots are \{when}, \{date}, \{number}, \{season} and \{part}")
       pattern.push(:slot(slot))
     } else {
       if inside.split('|').any(choice => choice.find_in(pattern_marks) is not none) {

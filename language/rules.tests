@@ -66,7 +66,9 @@ test "a rule that makes no sense is reported with its line" {
     `lately = {when}`,
     `{number} years ago = issue, back 1 year`,
     `{when} and {when} = {when}`,
+    `{when} or {date} = {when}`,
     `{when} = {when}, within 1 day`,
+    `{date} = {date}, within 1 day`,
     `[in] (the|at) {when} = {when}`,
     `{day} last = issue`,
     `in|at {when} = {when}`,

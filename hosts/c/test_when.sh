@@ -1,0 +1,56 @@
+#!/bin/sh
+# Tests the small caller, whose path is the argument. It runs in the package's folder.
+set -eu
+when=$1
+scratch=$(mktemp -d)
+trap 'rm -r "$scratch"' EXIT
+
+# Runs the caller, and compares its exit code and all that it prints with what's expected.
+check() {
+  expected=$1
+  shift
+  status=0
+  "$when" "$@" >"$scratch/printed" 2>&1 </dev/null || status=$?
+  diff -u - "$scratch/printed"
+  [ "$status" = "$expected" ] || { echo "exit code $status, not $expected: $*"; exit 1; }
+}
+
+check 1 examples/village.txt 1964-03 "early in the nineties" "when the cows came home" <<'END'
+early in the nineties
+  reading 1: 1890-01-01 to 1893-12-31
+    "nineties": 1890-01-01 to 1899-12-31
+      line 39: period the nineties = 1890s
+    "early in nineties": 1890-01-01 to 1893-12-31
+      line 48: phrase {part} [in|of] {when} = {when}, {part}
+      line 34: part early, beginning, start = 0 to 2/5
+  reading 2: 1990-01-01 to 1993-12-31 (after the issue)
+    "nineties": 1990-01-01 to 1999-12-31
+      line 40: period the nineties = 1990s
+    "early in nineties": 1990-01-01 to 1993-12-31
+      line 48: phrase {part} [in|of] {when} = {when}, {part}
+      line 34: part early, beginning, start = 0 to 2/5
+when the cows came home
+  not dated: the vocabulary has no way to read the phrase
+END
+
+check 0 examples/village.txt 1964-03-15 "two winters ago" <<'END'
+two winters ago
+  reading 1: 1962-12-01 to 1963-02-28
+    the issue: 1964-03-15 to 1964-03-15
+    "two winters ago": 1962-12-01 to 1963-02-28
+      line 77: phrase {number} {season} ago = issue, previous {number} {season}
+      line 10: season winter, winters = December 1 to February 29
+END
+
+check 1 examples/village.txt 1964-02-30 "1923" <<'END'
+1923
+  not dated: the issue's date isn't in the calendar
+END
+
+check 2 examples/village.txt 1964- "1923" <<'END'
+usage: when VOCABULARY YYYY[-MM[-DD]] PHRASE...
+END
+
+check 2 /dev/null 1964 "1923" <<'END'
+/dev/null: the vocabulary needs a line such as: years 1850 to 1999
+END

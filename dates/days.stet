@@ -46,7 +46,7 @@ pub fn Days.is_empty(self) -> Bool { @spans.is_empty() }
 
 pub fn Days.earliest(self) -> Day? { (try @spans.first()).first }
 
-pub fn Days.union(self, other: Days) -> Days { Days.of(@spans + other.spans) }
+pub fn Days.union(self, other: Days) -> Days { Days.of(copy @spans + other.spans) }
 
 pub fn Days.intersection(self, other: Days) -> Days {
   var common = List<Span>(), mine = 0, theirs = 0

@@ -1,0 +1,70 @@
+import ../dates/routes { Count, Operation }
+import ../dates/samples { between, show, summer, winter }
+
+const one = Count { least: 1, most: 1 }
+
+fn dated(subject: Size, first: Str, last: Str) -> Fact {
+  Fact { line: 0, subject, ways: [:on(between(first, last))] }
+}
+
+fn way(operation: Operation, anchor: Size) -> Way {
+  :from(anchor, Route { start: :landmark(anchor) }.then(operation))
+}
+
+fn relative(subject: Size, ways: [Way]) -> Fact { Fact { line: 0, subject, ways } }
+
+fn narrowed(count: Size, facts: [Fact]) -> List<Text>? {
+  var possible = List.filled(count, between("1900-01-01", "1949-12-31"))
+  if not Network(count, facts).narrow(edit possible, List.filled(facts.size, true), (_, _) => {}) {
+    return none
+  }
+
+  possible.map(show)
+}
+
+test "doubt carries along a chain, in whatever order it's stated" {
+  facts = [
+    relative(2, [way(:next(one, summer), 1)]),
+    relative(1, [way(:next(one, winter), 0)]),
+    dated(0, "1923-10-01", "1924-01-31"),
+  ]
+
+  expect narrowed(3, facts) == [
+    "1923-10-01..1924-01-31",
+    "1923-12-01..1924-02-29 1924-12-01..1925-02-28",
+    "1924-06-01..1924-08-31 1925-06-01..1925-08-31",
+  ]
+}
+
+test "what's known of a later landmark narrows the one that it's dated from" {
+  facts = [
+    dated(0, "1923-10-01", "1924-01-31"),
+    relative(1, [way(:next(one, winter), 0)]),
+    dated(1, "1925-01-01", "1925-12-31"),
+  ]
+
+  expect narrowed(2, facts) == ["1923-12-01..1924-01-31", "1925-01-01..1925-02-28"]
+}
+
+test "a fact with two anchors keeps both ways, and narrows neither anchor" {
+  facts = [
+    dated(0, "1912-01-01", "1912-12-31"),
+    dated(1, "1947-01-01", "1947-12-31"),
+    relative(2, [way(:same(summer), 0), way(:same(summer), 1)]),
+  ]
+
+  expect narrowed(3, facts) == [
+    "1912-01-01..1912-12-31",
+    "1947-01-01..1947-12-31",
+    "1912-06-01..1912-08-31 1947-06-01..1947-08-31",
+  ]
+
+  // Once one way is ruled out, the other has to hold.
+  expect narrowed(3, facts + [dated(2, "1940-01-01", "1949-12-31")])
+    == ["1912-01-01..1912-12-31", "1947-06-01..1947-08-31", "1947-06-01..1947-08-31"]
+}
+
+test "an impossible order leaves no days" {
+  expect narrowed(2, [relative(0, [way(:after, 1)]), relative(1, [way(:after, 0)])]) is none
+  expect narrowed(1, [relative(0, [way(:before, 0)])]) is none
+}

@@ -80,6 +80,9 @@ pub fn Network.new(landmark_count: Size, take facts: List<Fact>) -> Network {
   Network { facts, mentions }
 }
 
+// The ways may only have anchors that the fact began with.
+pub fn Network.set_ways(edit self, index: Size, take ways: List<Way>) { @facts[index].ways = ways }
+
 // Applies the facts until none rules out any more days. Returns false if a landmark has none left.
 // `is_due` marks the facts that may have something to rule out. Each time that a fact narrows a
 // landmark, `on_narrowed` gets the two of them.

@@ -1,0 +1,86 @@
+// Decides whether the facts about landmarks can all be true, and finds the conflict if they can't.
+
+import ../dates/days { Day, Days }
+import ./facts { Fact, Network }
+
+// Returns a timeline in which every fact holds, if there's one whose days are all in `covered`.
+pub fn find_timeline(landmark_count: Size, facts: [Fact], covered: Days) -> List<Day>? {
+  var search = Search {
+    network: Network(landmark_count, facts),
+    failures: List.filled(facts.size, 0),
+  }
+
+  search.run(List.filled(landmark_count, covered), List.filled(facts.size, true), 0)
+}
+
+type Search {
+  network: Network,
+  // For each fact, how often all of its ways have failed.
+  failures: List<Int>,
+}
+
+// Moves keep days in order. So once narrowing has finished, the earliest days satisfy every fact
+// that has one way, and the search only has to choose among the ways of the others.
+fn Search.run(
+  edit self,
+  take possible: List<Days>,
+  take is_due: List<Bool>,
+  latest: Size,
+) -> List<Day>? {
+  if not @network.narrow(edit possible, is_due, (_, _) => {}) { return none }
+
+  timeline = possible.map(days => days.earliest() else panic("narrowing left a day"))
+  broken = @broken_fact(timeline, latest) else return timeline
+  index = @most_failed_fact() else broken
+  ways = @network.facts[index].ways
+  if ways.size < 2 { panic("the earliest days satisfy a fact that has one way") }
+
+  var found: List<Day>? = none
+  for way in ways {
+    @network.set_ways(index, [way])
+    found = @run(copy possible, List.filled_by(@failures.size, other => other == index), index)
+    if found is not none { break }
+  }
+
+  @network.set_ways(index, ways)
+  if found is none { @failures[index] += 1 }
+  found
+}
+
+// Starts from the latest choice, since the facts just before that probably still hold.
+fn Search.broken_fact(self, timeline: [Day], latest: Size) -> Size? {
+  facts = @network.facts[..]
+  facts[latest..].find_where(fact => not fact.holds(timeline)).map(at => latest + at)
+    else facts[..latest].find_where(fact => not fact.holds(timeline))
+}
+
+// Facts that have failed before are chosen first. Otherwise a conflict among a few of them would be
+// found again under every combination of the choices that have nothing to do with it.
+fn Search.most_failed_fact(self) -> Size? {
+  var best: Size? = none, most = 0
+  for index, failures in @failures {
+    if failures > most and @network.facts[index].ways.size > 1 { (best, most) = (index, failures) }
+  }
+
+  best
+}
+
+// Returns the lines of some statements that can't all be true, although they can if any one of
+// them is left out. Returns none if there's no conflict.
+pub fn find_conflict(landmark_count: Size, facts: [Fact], covered: Days) -> Set<Int>? {
+  if find_timeline(landmark_count, facts, covered) is not none { return none }
+
+  // Drops lines in batches that halve in size, and so clears many innocent ones with each search.
+  var suspects = Set.of(facts.map(fact => fact.line)), batch_size = suspects.size
+  while batch_size > 1 {
+    batch_size = batch_size.ceil_div(2)
+    lines = suspects.keys()
+    for batch in lines.chunks(batch_size) {
+      others = suspects.difference(Set.of(batch))
+      remaining = facts.filter(fact => others.has(fact.line))
+      if find_timeline(landmark_count, remaining, covered) is none { suspects = others }
+    }
+  }
+
+  suspects
+}

@@ -7,6 +7,8 @@ import time
 import ./dates/calendar { Period }
 import ./dates/days { Days, Span }
 import ./dates/routes { Route }
+import ./landmarks/chronicle { Chronicle }
+import ./landmarks/stated
 import ./language/lexicon { NoYears }
 import ./language/phrases { Grammar, Parse, Stage }
 import ./language/statements { Mistake, Statement }
@@ -18,6 +20,8 @@ pub type RefusalKind =
   | no_years
   // A statement can't be understood.
   | mistake
+  // The statements can't all be true, though they can if any one of them is left out.
+  | conflict
 
 // Why a vocabulary wasn't compiled. The message is for a person, and quotes the statements.
 pub data Refusal { kind: RefusalKind, message: Text, statements: List<Statement> }
@@ -34,6 +38,8 @@ pub type StepKind =
   | written_date
   // A period that the vocabulary names.
   | period
+  // A landmark, with the days that it could be on.
+  | landmark
   // The issue's own date.
   | issue_date
   // A phrase rule, applied to the step before.
@@ -77,19 +83,35 @@ export fn Problem.message(self) -> Str {
 }
 
 // A compiled vocabulary. It never changes, so several threads may use it at once.
-pub type Almanac { grammar: Grammar }
+pub type Almanac { grammar: Grammar, chronicle: Chronicle }
 
 // The text is taken as bytes, here and in `date`, so that a file in another encoding is refused and
 // doesn't stop the caller.
 export fn Almanac.compile(vocabulary: [u8]) -> Almanac fails Refusal {
   text = vocabulary.utf8() else fail not_text(vocabulary)
-  Almanac { grammar: Grammar(statements.read(text)) } catch e {
+  compile_text(text) catch e {
     fail match e {
       NoYears(_) =>
         refusal(:no_years, "the vocabulary needs a line such as: years 1850 to 1999", [])
       Mistake(mistake) => refusal(:mistake, mistake.reason, [mistake.statement])
+      Refusal(conflict) => conflict
     }
   }
+}
+
+fn compile_text(vocabulary: Str) -> Almanac {
+  entries = statements.read(vocabulary)
+  grammar = Grammar(entries)
+  facts = stated.read(entries, grammar)
+  by_line = Map.of(entries, entry => (entry.statement.line, entry.statement))
+  years = grammar.lexicon.years.value
+  chronicle = Chronicle(grammar.lexicon.landmarks.size, facts, days_of(years.period())) catch e {
+    what = if e.lines.size == 1 { "this statement can't" } else { "these statements can't all" }
+    reason = "{what} be true in the years {years.first} to {years.last}"
+    fail refusal(:conflict, reason, e.lines.map(line => by_line[line]))
+  }
+
+  Almanac { grammar, chronicle }
 }
 
 fn refusal(kind: RefusalKind, reason: Str, statements: [Statement]) -> Refusal {
@@ -148,7 +170,7 @@ fn Almanac.days(self, route: Route, issue_days: Days) -> Days {
   route.destinations(match route.start {
     :issue => issue_days
     :fixed(period) => days_of(period)
-    :landmark(_) => panic("a vocabulary has no landmarks yet")
+    :landmark(landmark) => @chronicle.possible[landmark]
   })
 }
 
@@ -164,7 +186,7 @@ fn Almanac.steps(self, parse: Parse, issue_days: Days) -> List<Step> {
 fn step_kind(stage: Stage) -> StepKind {
   match stage.source {
     :written_date => :written_date
-    :name => :period
+    :name => if stage.route.start is :landmark(_) { :landmark } else { :period }
     :issue_date => :issue_date
     :rule => :rule
   }

@@ -95,3 +95,97 @@ test "a vocabulary that can't be read is refused" {
   latin_1 = refusal_of(concat(["years 1850 to 1999\nseason f", [0xea], "te = May 1"]))
   expect latin_1.kind == :not_text and lines(latin_1.statements) == [2]
 }
+
+test "the winter after the mill fire" {
+  expect readings("the winter after the mill fire")
+    == ["1923-12-01..1924-02-29 1924-12-01..1925-02-28"]
+}
+
+test "two summers before the school closed" {
+  // The bus came by 1931, so the school had closed before that autumn began.
+  expect readings("the school closed") == ["1930-01-01..1931-08-31"]
+  expect readings("two summers before the school closed")
+    == ["1928-06-01..1928-08-31 1929-06-01..1929-08-31"]
+}
+
+test "doubt carries through a landmark that's dated from another" {
+  expect readings("the Christmas after the mill reopened") == ["1925-12-24..1926-01-06"]
+  expect readings("the chapel bell cracked") == ["1925-06-02..1931-08-30"]
+
+  // There were two floods, and "a year after" is either about twelve months or the next year.
+  expect readings("the new bridge") == ["1912-09-01..1913-12-31 1947-09-16..1948-12-31"]
+}
+
+test "a name that two landmarks share gives a reading for each" {
+  answer = ask("the summer after the flood", Issue { year: 1930 })
+  expect answer.readings.map(reading => (show(reading.ranges), reading.is_after_issue))
+    == [("1912-06-01..1912-08-31", false), ("1947-06-01..1947-08-31", true)]
+}
+
+fn with_village(extra: Str) -> List<u8> { concat([village, extra]) }
+
+fn conflict(extra: Str) -> List<Text> {
+  refusal = refusal_of(with_village(extra))
+  expect refusal.kind == :conflict
+  refusal.statements.map(statement => statement.text)
+}
+
+test "an impossible order is refused, with just the statements that conflict" {
+  expect conflict("order the great flood < the old flood") == [
+    "landmark the old flood, the flood = the spring of 1912",
+    "landmark the great flood, the flood = 16 March 1947",
+    "order the great flood < the old flood",
+  ]
+
+  // This also conflicts with the two landmarks' dates, but a refusal names one conflict.
+  expect conflict("order the school closed < the mill burned") == [
+    "landmark the mill reopened = two summers after the mill fire",
+    "order the mill reopened < the chapel bell cracked < the school closed",
+    "order the school closed < the mill burned",
+  ]
+
+  expect conflict("landmark fair\nlandmark sale = soon after the fair\norder sale < fair")
+    == ["landmark sale = soon after the fair", "order sale < fair"]
+  expect conflict("landmark a = 4 May 1920\nlandmark b = 4 May 1920\norder a < b").size == 3
+}
+
+test "a statement may be impossible by itself" {
+  text = each(
+    "order the old flood < the old flood",
+    "landmark fair = a week after the fair",
+    "landmark fair = 1066",
+    "landmark fair = the summer of March 1923",
+  )
+
+  expect refusal_of(with_village(text)).message
+    .starts_with("this statement can't be true in the years 1840 to 1999\n")
+  expect conflict(text) == [text]
+}
+
+test "a statement with two readings is only refused if both are impossible" {
+  extra = "landmark fair = before the flood\nlandmark fair = "
+  expect show(Almanac.compile(with_village(extra + "1930")).date("the fair", march_1964).ranges)
+    == "1930-01-01..1930-12-31"
+  expect conflict(extra + "1950").size == 4
+}
+
+test "a landmark that's named after its date isn't dated from itself" {
+  almanac = Almanac.compile(with_village("landmark wet harvest, harvest 1921 = harvest 1921"))
+  expect show(almanac.date("the wet harvest", march_1964).ranges) == "1921-08-15..1921-10-10"
+}
+
+test "a landmark or an order that can't be read is refused" {
+  text = each(
+    "landmark fair =",
+    "landmark fair = after the mill fyre",
+    "landmark fair = last summer",
+    "order the mill fire",
+    "order the mill fire <= the school closed",
+    "order the mill fire < the fair",
+    "order the mill fire < the flood",
+    "order the mill fire < the twenties",
+  )
+
+  refusal = refusal_of(with_village(text))
+  expect refusal.kind == :mistake and refusal.statements.map(statement => statement.text) == [text]
+}

@@ -76,3 +76,16 @@ phrase this {season} = issue, same year, same {season}
 phrase next {season} = issue, next 1 {season}
 phrase {number} {season} ago = issue, previous {number} {season}
 phrase {number} (year|years) ago = issue, back {number} years, within 6 months
+
+# A landmark is one day, which needn't be known. Its first name is its own, and it may share others.
+landmark the mill fire, the mill burned = October 1923 to January 1924
+landmark the mill reopened = two summers after the mill fire
+landmark the school closed = 1930 to 1932
+landmark the bus came = the autumn after the school closed
+landmark the bus came = before 1932
+landmark the old flood, the flood = the spring of 1912
+landmark the great flood, the flood = 16 March 1947
+landmark the new bridge, the bridge opened = a year after the flood
+landmark the chapel bell cracked
+
+order the mill reopened < the chapel bell cracked < the school closed

@@ -1,4 +1,4 @@
-// The names that a vocabulary gives to seasons, numbers, parts and periods.
+// The names that a vocabulary gives to seasons, numbers, parts, periods and landmarks.
 
 import ../dates/calendar { Fraction, FractionTerm, MonthDay, Part, Period, Season }
 import ../dates/routes { Count, Start }
@@ -35,6 +35,9 @@ pub data Lexicon {
   numbers: Terms<Count>,
   parts: Terms<Part>,
   starts: Terms<Start>,
+  // Each landmark's number, by its first name. Statements with the same one are about the same
+  // event.
+  landmarks: Map<List<Text>, Size> = Map(),
 }
 
 pub fn Lexicon.new(entries: [Entry]) -> Lexicon {
@@ -83,7 +86,13 @@ fn Lexicon.define(edit self, entry: Entry) {
         @starts.add(@names(entry), Term { value: :fixed(period), statement })
       }
     }
-    :years | :ignore | :phrase => {}
+    :landmark => {
+      names = @names(entry)
+      count = @landmarks.size
+      landmark = @landmarks.get_or_insert(names[0], count)
+      @starts.add(names, Term { value: :landmark(landmark), statement })
+    }
+    :years | :ignore | :phrase | :order => {}
   }
 }
 

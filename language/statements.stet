@@ -8,7 +8,7 @@ pub data Statement { line: Int, text: Text }
 // A statement that can't be understood, and what's wrong with it.
 pub data Mistake { statement: Statement, reason: Text }
 
-pub type Keyword = years | ignore | season | number | part | period | phrase
+pub type Keyword = years | ignore | season | number | part | period | phrase | landmark | order
 
 // A statement in the form "keyword subject = value", where the value may be absent.
 pub data Entry { statement: Statement, keyword: Keyword, subject: Text, value: Text? }

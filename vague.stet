@@ -38,7 +38,7 @@ pub type StepKind =
   | written_date
   // A period that the vocabulary names.
   | period
-  // A landmark, with the days that it could be on.
+  // A landmark, with the days that it could be on and all the statements that those rest on.
   | landmark
   // The issue's own date.
   | issue_date
@@ -83,7 +83,7 @@ export fn Problem.message(self) -> Str {
 }
 
 // A compiled vocabulary. It never changes, so several threads may use it at once.
-pub type Almanac { grammar: Grammar, chronicle: Chronicle }
+pub type Almanac { grammar: Grammar, chronicle: Chronicle, by_line: Map<Int, Statement> }
 
 // The text is taken as bytes, here and in `date`, so that a file in another encoding is refused and
 // doesn't stop the caller.
@@ -111,7 +111,7 @@ fn compile_text(vocabulary: Str) -> Almanac {
     fail refusal(:conflict, reason, e.lines.map(line => by_line[line]))
   }
 
-  Almanac { grammar, chronicle }
+  Almanac { grammar, chronicle, by_line }
 }
 
 fn refusal(kind: RefusalKind, reason: Str, statements: [Statement]) -> Refusal {
@@ -179,8 +179,23 @@ fn Almanac.steps(self, parse: Parse, issue_days: Days) -> List<Step> {
     kind: step_kind(stage),
     words: stage.words,
     ranges: ranges(@days(stage.route, issue_days)),
-    statements: stage.statements,
+    statements: @evidence(stage),
   })
+}
+
+fn Almanac.evidence(self, stage: Stage) -> List<Statement> {
+  var lines = Set.of(stage.statements.map(statement => statement.line))
+  if stage.source is :name and stage.route.start is :landmark(landmark) {
+    lines.add_all(@chronicle.evidence(landmark))
+
+    // A landmark that nothing else limits runs to the edge of the years that are covered.
+    days = @chronicle.possible[landmark]
+    if @covered_days().spans.any(span => days.has(span.first) or days.has(span.last)) {
+      _ = lines.add(@grammar.lexicon.years.statement.line)
+    }
+  }
+
+  lines.map(line => @by_line[line])
 }
 
 fn step_kind(stage: Stage) -> StepKind {

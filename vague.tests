@@ -122,6 +122,28 @@ test "a name that two landmarks share gives a reading for each" {
     == [("1912-06-01..1912-08-31", false), ("1947-06-01..1947-08-31", true)]
 }
 
+fn evidence(almanac: Almanac, landmark: Str) -> List<Text> {
+  step = almanac.date(landmark, march_1964).readings[0].steps[0]
+  expect step.kind == :landmark
+  step.statements.map(statement => statement.text)
+}
+
+test "a landmark's step cites the statements that its days rest on" {
+  almanac = Almanac.compile(with_village("landmark fair = before 1900"))
+  expect evidence(almanac, "the mill reopened") == [
+    "landmark the mill reopened = two summers after the mill fire",
+    "landmark the mill fire, the mill burned = October 1923 to January 1924",
+  ]
+
+  expect evidence(almanac, "the school closed") == [
+    "landmark the school closed = 1930 to 1932",
+    "landmark the bus came = the autumn after the school closed",
+    "landmark the bus came = before 1932",
+  ]
+
+  expect evidence(almanac, "the fair") == ["landmark fair = before 1900", "years 1840 to 1999"]
+}
+
 fn with_village(extra: Str) -> List<u8> { concat([village, extra]) }
 
 fn conflict(extra: Str) -> List<Text> {

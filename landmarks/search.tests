@@ -1,6 +1,7 @@
 import ../dates/days { Span }
 import ../dates/routes { Count, Operation, Route }
 import ../dates/samples { between, day, summer, third, winter }
+import ./chronicle { Chronicle }
 import ./facts { Way }
 
 const one = Count { least: 1, most: 1 }
@@ -134,9 +135,12 @@ test "narrowing and conflicts agree with trying every timeline" (stated: [Stated
   }
 
   expect not timelines.is_empty()
-  var possible = List.filled(3, covered)
-  expect Network(3, facts).narrow(edit possible, List.filled(facts.size, true), (_, _) => {})
-  for landmark, days in possible {
+  chronicle = Chronicle(3, facts, covered)
+  for landmark, days in chronicle.possible {
+    // The statements that are cited give the same days by themselves.
+    cited = facts.filter(fact => chronicle.evidence(landmark).has(fact.line))
+    expect Chronicle(3, cited, covered).possible[landmark] == days
+
     real = timelines.map(timeline => timeline[landmark])
     expect real.all(day => days.has(day))
     if facts.all(fact => fact.ways.size == 1) {

@@ -1,6 +1,7 @@
 // Decides whether the facts about landmarks can all be true, and finds the conflict if they can't.
 
 import ../dates/days { Day, Days }
+import ./circles
 import ./facts { Fact, Network }
 
 // Returns a timeline in which every fact holds, if there's one whose days are all in `covered`.
@@ -68,9 +69,28 @@ fn Search.most_failed_fact(self) -> Size? {
 // Returns the lines of some statements that can't all be true, although they can if any one of
 // them is left out. Returns none if there's no conflict.
 pub fn find_conflict(landmark_count: Size, facts: [Fact], covered: Days) -> Set<Int>? {
-  if find_timeline(landmark_count, facts, covered) is not none { return none }
+  circle = whole_statements(circles.suggest(landmark_count, facts), facts)
+  if find_timeline(landmark_count, circle, covered) is none {
+    return smallest_conflict(landmark_count, circle, covered)
+  }
 
-  // Drops lines in batches that halve in size, and so clears many innocent ones with each search.
+  if find_timeline(landmark_count, facts, covered) is not none { return none }
+  smallest_conflict(landmark_count, facts, covered)
+}
+
+// Returns the chosen facts, and then the others that come from the same lines.
+fn whole_statements(chosen: [Size], facts: [Fact]) -> List<Fact> {
+  lines = Set.of(chosen.map(index => facts[index].line))
+  var indexes = Set.of(chosen)
+  for index, fact in facts {
+    if lines.has(fact.line) { _ = indexes.add(index) }
+  }
+
+  indexes.keys().map(index => facts[index])
+}
+
+// Drops lines in batches that halve in size, and so clears many innocent ones with each search.
+fn smallest_conflict(landmark_count: Size, facts: [Fact], covered: Days) -> Set<Int> {
   var suspects = Set.of(facts.map(fact => fact.line)), batch_size = suspects.size
   while batch_size > 1 {
     batch_size = batch_size.ceil_div(2)

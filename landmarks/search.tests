@@ -31,6 +31,18 @@ test "a circle is named, and the statements around it aren't" {
   expect conflict(4, facts[..4]) is none
 }
 
+test "a circle of undated landmarks is refused quickly, however much is dated from it" {
+  var facts = List.filled_by(1000, at => Fact {
+    line: at,
+    subject: at + 2,
+    ways: [way([:next(one, winter)], 0)],
+  })
+
+  facts.push(Fact { line: 1000, subject: 0, ways: [way([:after], 1)] })
+  facts.push(Fact { line: 1001, subject: 0, ways: [way([:before], 1)] })
+  expect find_conflict(1002, facts, between("1840-01-01", "1999-12-31")) == Set.of([1000, 1001])
+}
+
 // Puts `count` landmarks in order, each on the day of landmark 0 or of landmark 1.
 fn crowd(first: Size, count: Size) -> List<Fact> {
   var facts = List<Fact>()

@@ -1,0 +1,34 @@
+// Spots facts that go round in a circle, as in "a before b" and "b before a".
+//
+// Narrowing refutes a circle too, but only by a day or two in each pass, and each pass revisits all
+// that's dated from it. It's far quicker to try the circle by itself. What's found here is only a
+// suggestion, which the search then checks.
+
+import graph { Graph }
+import ../dates/days { Days, Span }
+import ./facts { Fact }
+
+// Returns the positions of the facts in one circle, in the order that they go round it, or nothing
+// if there's none.
+pub fn suggest(landmark_count: Size, facts: [Fact]) -> List<Size> {
+  var edges = Map<(Int, Int), Size>()
+  for index, fact in facts {
+    if earlier_and_later(fact) is some(edge) { _ = edges.get_or_insert(edge, index) }
+  }
+
+  order = Graph.from_edges(landmark_count, edges.keys()) else panic("facts name real landmarks")
+  _ = order.reverse_toposort() catch circle {
+    nodes = circle.nodes.map(node => Int(node))
+    return List.filled_by(nodes.size, at => edges[(nodes[at], nodes[(at + 1) % nodes.size])])
+  }
+
+  []
+}
+
+// Tells which way a fact points by trying it on one day.
+fn earlier_and_later(fact: Fact) -> (Int, Int)? {
+  [:from(anchor, route)] = fact.ways else return none
+  reached = route.destinations(Days.of([Span { first: 0, last: 0 }])).spans
+  if (try reached.first()).first > 0 { return (anchor, fact.subject) }
+  if (try reached.last()).last < 0 { (fact.subject, anchor) } else { none }
+}

@@ -12,3 +12,6 @@ compile() {
 
 compile when
 sh hosts/c/test_when.sh dist/when
+
+compile test_api
+dist/test_api

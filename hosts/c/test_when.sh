@@ -54,3 +54,18 @@ END
 check 2 /dev/null 1964 "1923" <<'END'
 /dev/null: the vocabulary needs a line such as: years 1850 to 1999
 END
+
+cat >"$scratch/impossible.txt" <<'END'
+years 1850 to 1999
+landmark fire = 1923
+landmark fair = 1925
+landmark flood = 1912
+order fire < flood
+END
+
+check 2 "$scratch/impossible.txt" 1964 "fair" <<END
+$scratch/impossible.txt: these statements can't all be true in the years 1850 to 1999
+  line 2: landmark fire = 1923
+  line 4: landmark flood = 1912
+  line 5: order fire < flood
+END

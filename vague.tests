@@ -108,8 +108,13 @@ test "two summers before the school closed" {
     == ["1928-06-01..1928-08-31 1929-06-01..1929-08-31"]
 }
 
+test "the year the mill burned" {
+  expect readings("the year the mill burned") == ["1923-01-01..1924-12-31"]
+  expect readings("the winter that the mill burned") == ["1923-12-01..1924-02-29"]
+}
+
 test "doubt carries through a landmark that's dated from another" {
-  expect readings("the Christmas after the mill reopened") == ["1925-12-24..1926-01-06"]
+  expect readings("the Christmas after the mill reopened") == ["1925-12-24..1925-12-26"]
   expect readings("the chapel bell cracked") == ["1925-06-02..1931-08-30"]
 
   // There were two floods, and "a year after" is either about twelve months or the next year.

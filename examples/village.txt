@@ -10,7 +10,7 @@ season autumn, autumns, fall, falls = September 1 to November 30
 season winter, winters = December 1 to February 29
 season haying, haytime = June 15 to July 20
 season harvest, harvests = August 15 to October 10
-season Christmas, Christmases = December 24 to January 6
+season Christmas, Christmases = December 24 to December 26
 season year = January 1 to December 31
 season January = January 1 to January 31
 season February = February 1 to February 29
@@ -52,7 +52,7 @@ phrase (after|post) {when} = {when}, after
 phrase (shortly|just|not long) before {when} = {when}, back 1 to 180 days
 phrase (shortly|just|not long|soon) after {when} = {when}, forward 1 to 180 days
 
-phrase {season} {date} = {date}, same {season}
+phrase {season} [that] {date} = {date}, same {season}
 phrase {season} of {when} = {when}, same {season}
 phrase [last] {season} before {when} = {when}, previous 1 {season}
 phrase [first] {season} (after|following) {when} = {when}, next 1 {season}

@@ -33,7 +33,7 @@ data Match {
   rule: Size,
   at: Size,
   inner: Run? = none,
-  needs_written_date: Bool = false,
+  needs_plain_date: Bool = false,
   filling: Filling = Filling {},
   statements: List<Statement> = [],
 }
@@ -59,7 +59,7 @@ pub fn Grammar.parse(self, phrase: Str) -> List<Parse> {
     for each in matches[run] {
       inner = if each.inner is some(inner) { parses[inner] } else { [issue_date()] }
       for parse in inner {
-        if each.needs_written_date and parse.last.source is not :written_date { continue }
+        if each.needs_plain_date and parse.last.source is :rule { continue }
         found.push(parse.extended(text, @rules[each.rule], each))
       }
     }
@@ -133,7 +133,7 @@ fn Match.advance(self, piece: Piece, words: [Text], lexicon: Lexicon) -> List<Ma
         ..self,
         at: to,
         inner: Run { from: @at, to },
-        needs_written_date: piece is :slot(:date),
+        needs_plain_date: piece is :slot(:date),
       }
     })
     :slot(:season) => @fill(rest, lexicon.seasons, season => Filling { ..@filling, season })

@@ -8,8 +8,8 @@ import ./lexicon { Lexicon, Term, Terms }
 import ./statements { Entry, Statement }
 import ./written
 
-// {when} takes any phrase, and {date} only a written date. With "{season} {when}" as a rule, "the
-// summer after the fire" could be any summer after it.
+// {when} takes any phrase, and {date} only a written date or a name. With "{season} {when}" as a
+// rule, "the summer after the fire" could be any summer after it.
 pub type Slot = when | date | number | season | part
 
 // A piece of a pattern: a slot, or one of some runs of words. An optional piece has an empty run.

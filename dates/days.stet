@@ -21,16 +21,41 @@ pub fn Span.intersection(self, other: Span) -> Span {
 // The spans are in order, and at least one day separates each from the next. So two sets with the
 // same days are equal.
 pub type Days { pub readonly spans: List<Span> = [] }
+  claim is_tidy(@spans)
+
+pub spec fn is_tidy(spans: [Span]) -> Bool {
+  (every span in spans { all_time.first <= span.first <= span.last <= all_time.last })
+    and every i in 0..spans.size, j in 0..i { spans[j].last + 1 < spans[i].first }
+}
+
+pub spec fn covers(spans: [Span], day: Int) -> Bool {
+  any span in spans { span.first <= day <= span.last }
+}
 
 // Returns the days that are in any of `spans`, leaving out those that the calendar doesn't have.
 pub fn Days.of(spans: [Span]) -> Days {
+  claim every day: Day { result.has(day) == covers(spans, day) }
+
   var days = Days {}
-  for span in spans.sorted_by(span => span.first) { days.add_last(span.intersection(all_time)) }
+  sorted = spans.sorted_by(span => span.first)
+  for at, span in sorted {
+    invariant every day: Day { days.has(day) == covers(sorted[..at], day) }
+    invariant every kept in days.spans, later in sorted[at..] {
+      kept.first <= max(later.first, all_time.first)
+    }
+
+    days.add_last(span.intersection(all_time))
+  }
+
   days
 }
 
-// `span` mustn't begin before the last span that's already here.
 fn Days.add_last(edit self, span: Span) {
+  proved require all_time.first <= span.first and span.last <= all_time.last
+  proved require every kept in @spans { kept.first <= span.first }
+  claim every kept in @spans { kept.first <= span.first }
+  claim every day: Day { @has(day) == ((old self).has(day) or span.has(day)) }
+
   if span.is_empty() { return }
 
   if @spans.last() is some(previous) and span.first <= previous.last + 1 {
@@ -40,17 +65,45 @@ fn Days.add_last(edit self, span: Span) {
   }
 }
 
-pub fn Days.has(self, day: Int) -> Bool { @spans.any(span => span.has(day)) }
+pub fn Days.has(self, day: Int) -> Bool {
+  claim result == covers(@spans, day)
+
+  @spans.any(span => span.has(day))
+}
 
 pub fn Days.is_empty(self) -> Bool { @spans.is_empty() }
 
 pub fn Days.earliest(self) -> Day? { (try @spans.first()).first }
 
-pub fn Days.union(self, other: Days) -> Days { Days.of(copy @spans + other.spans) }
+pub fn Days.union(self, other: Days) -> Days {
+  claim every day: Day { result.has(day) == (@has(day) or other.has(day)) }
+
+  Days.of(copy @spans + other.spans)
+}
 
 pub fn Days.intersection(self, other: Days) -> Days {
+  claim every day: Day { result.has(day) == (@has(day) and other.has(day)) }
+
   var common = List<Span>(), mine = 0, theirs = 0
   while mine < @spans.size and theirs < other.spans.size {
+    invariant 0 <= mine <= @spans.size and 0 <= theirs <= other.spans.size
+    invariant is_tidy(common)
+    invariant every span in common {
+      every day in span.first..=span.last { @has(day) and other.has(day) }
+    }
+
+    invariant every i in 0..@spans.size, j in 0..other.spans.size {
+      if (i < mine or j < theirs) and not @spans[i].intersection(other.spans[j]).is_empty() {
+        common.has(@spans[i].intersection(other.spans[j]))
+      }
+    }
+
+    invariant if mine < @spans.size and theirs < other.spans.size {
+      every span in common {
+        span.last + 1 < max(@spans[mine].first, other.spans[theirs].first)
+      }
+    }
+
     overlap = @spans[mine].intersection(other.spans[theirs])
     if not overlap.is_empty() { common.push(overlap) }
     if @spans[mine].last < other.spans[theirs].last { mine += 1 } else { theirs += 1 }

@@ -5,11 +5,11 @@ fn days_of(ends: [(Near, Near)]) -> Days {
   Days.of(ends.map(((first, last)) => Span { first, last }))
 }
 
-fn covers(ends: [(Near, Near)], day: Int) -> Bool {
+fn is_in_any(ends: [(Near, Near)], day: Int) -> Bool {
   ends.any(((first, last)) => first <= day <= last)
 }
 
-fn is_tidy(days: Days) -> Bool {
+fn is_in_order(days: Days) -> Bool {
   days.spans.all(span => span.first <= span.last)
     and every i in 1..days.spans.size { days.spans[i - 1].last + 1 < days.spans[i].first }
 }
@@ -28,10 +28,10 @@ test "days beyond the calendar are left out" {
 test "unions and intersections have the right days" (a: List<(Near, Near)>, b: List<(Near, Near)>) {
   either = days_of(a).union(days_of(b))
   both = days_of(a).intersection(days_of(b))
-  expect is_tidy(either) and is_tidy(both)
+  expect is_in_order(either) and is_in_order(both)
   for day in -1..=21 {
-    expect either.has(day) == (covers(a, day) or covers(b, day))
-    expect both.has(day) == (covers(a, day) and covers(b, day))
+    expect either.has(day) == (is_in_any(a, day) or is_in_any(b, day))
+    expect both.has(day) == (is_in_any(a, day) and is_in_any(b, day))
   }
 
   expect both.earliest() == List.filled_by(21, day => day).filter(day => both.has(day)).min()

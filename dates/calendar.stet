@@ -10,23 +10,52 @@ import ./days { Day, Span }
 pub const ticks_per_month = 31
 pub const ticks_per_year = 372
 
+// These bounds are far beyond any move's reach. They let claims use this arithmetic freely.
+pub type Tick = Int where -1_000_000_000_000 <= it <= 1_000_000_000_000
+pub type AnyYear = Int where -1_000_000 <= it <= 1_000_000
+
 // Months are counted from January of the year 0. Unlike time.Date, this goes on past both ends of
 // the calendar, so a step that leaves it needs no special case.
-fn month_start(month: Int) -> Int {
+fn month_start(month: Tick) -> Int {
   // With years that begin in March, a leap day comes last.
   year = (month - 2).floor_div(12)
   leap_days = year.floor_div(4) - year.floor_div(100) + year.floor_div(400)
   year * 365 + leap_days + ((month - 2).floor_mod(12) * 153 + 2) / 5 - 719_468
 }
 
+proof fn months_rise(earlier: Tick, later: Tick) {
+  require earlier <= later
+  claim 28 * (later - earlier)
+    <= month_start(later) - month_start(earlier)
+    <= 31 * (later - earlier)
+  decreases later - earlier
+
+  if earlier < later {
+    months_rise(earlier, later - 1)
+    month_length(later - 1)
+  }
+}
+
+proof fn month_length(month: Tick) {
+  require month < 1_000_000_000_000
+  claim 28 <= month_start(month + 1) - month_start(month) <= 31
+}
+
 fn month_of(day: Day) -> Int {
+  claim 0 <= result < 120_000
+  claim month_start(result) <= day < month_start(result + 1)
+
   // 400 years have 4,800 months and 146,097 days, so this is at most one month out.
   guess = (day + 719_528) * 4800 / 146_097
   if day < month_start(guess) { return guess - 1 }
   if day >= month_start(guess + 1) { guess + 1 } else { guess }
 }
 
-pub fn year_of(day: Day) -> Int { month_of(day) / 12 }
+pub fn year_of(day: Day) -> Int {
+  claim 0 <= result <= 9999
+
+  month_of(day) / 12
+}
 
 pub fn tick(year: Int, month: time.Month, day: time.Day) -> Int {
   year * ticks_per_year + (month - 1) * ticks_per_month + day - 1
@@ -43,9 +72,36 @@ pub fn last_tick(day: Day) -> Int {
   if is_month_end { (month + 1) * ticks_per_month - 1 } else { first_tick(day) }
 }
 
-pub fn day_at(tick: Int) -> Int {
+pub fn day_at(tick: Tick) -> Int {
   month = tick.floor_div(ticks_per_month)
   min(month_start(month) + tick.floor_mod(ticks_per_month), month_start(month + 1) - 1)
+}
+
+// A day has just the ticks from its first to its last, and they're all in its year.
+pub proof fn ticks_of_day(day: Day, tick: Tick) {
+  claim (day_at(tick) <= day) == (tick <= last_tick(day))
+  claim (day_at(tick) >= day) == (tick >= first_tick(day))
+  claim year_of(day) * ticks_per_year
+    <= first_tick(day)
+    <= last_tick(day)
+    < (year_of(day) + 1) * ticks_per_year
+
+  mine = month_of(day)
+  other = tick.floor_div(ticks_per_month)
+  month_length(mine)
+  month_length(other)
+  if mine < other { months_rise(mine + 1, other) }
+  if other < mine { months_rise(other + 1, mine) }
+}
+
+pub proof fn ticks_rise(earlier: Day, later: Day) {
+  require earlier <= later
+  claim first_tick(earlier) <= first_tick(later) and last_tick(earlier) <= last_tick(later)
+  claim year_of(earlier) <= year_of(later)
+
+  month_length(month_of(earlier))
+  month_length(month_of(later))
+  if month_of(later) < month_of(earlier) { months_rise(month_of(later) + 1, month_of(earlier)) }
 }
 
 pub type FractionTerm = Int where 0 <= it <= 1_000_000
@@ -57,7 +113,7 @@ pub data Fraction { numerator: FractionTerm, denominator: FractionTerm }
 pub data Part { from: Fraction, to: Fraction }
 
 // A stretch of time in ticks, with both ends included.
-pub data Period { first: Int, last: Int } where first <= last
+pub data Period { first: Tick, last: Tick } where first <= last
 
 // A season is given by its period in the year 0, which may run on into the year 1.
 pub type Season = Period where 0 <= it.first and it.last < 2 * ticks_per_year

@@ -4,11 +4,18 @@
 // earlier of a and c to the earlier of b and d. The search for a timeline depends on that, so a new
 // kind of move has to do the same.
 
-import ./calendar { Season, day_at, first_tick, last_tick, ticks_per_month, year_of }
-import ./days { Days, Span, all_time }
+part proofs/moves
+
+import ./calendar {
+  ticks_of_day, ticks_per_year, ticks_rise, AnyYear, Season, day_at, first_tick, last_tick,
+  ticks_per_month, year_of,
+}
+import ./days { Day, Days, Span, all_time, covers }
+
+pub type Steps = Int where -100_000_000 <= it <= 100_000_000
 
 // How far a move goes. A negative number goes back in time.
-pub data Distance { least: Int, most: Int } where least <= most
+pub data Distance { least: Steps, most: Steps } where least <= most
 
 pub fn Distance.reversed(self) -> Distance { Distance { least: -@most, most: -@least } }
 
@@ -20,7 +27,7 @@ pub type Yearly =
   // From when the season last ended until its last day.
   | until_end(Season)
 
-pub fn Yearly.span(self, year: Int) -> Span {
+pub fn Yearly.span(self, year: AnyYear) -> Span {
   match self {
     :during(season) => season.in_year(year).span()
     :since_start(season) => Span {
@@ -39,8 +46,32 @@ pub data Hop { from: Yearly, to: Yearly, years: Distance }
 
 pub type Move = days(Distance) | months(Distance) | hop(Hop)
 
+// What each move means, for a single pair of days.
+pub spec fn Move.leads(self, from: Day, to: Day) -> Bool {
+  match self {
+    :days(distance) => distance.least <= to - from <= distance.most
+    :months(distance) => is_months_apart(distance, from, to)
+    :hop(hop) => hop.leads(from, to)
+  }
+}
+
+pub spec fn is_months_apart(distance: Distance, from: Day, to: Day) -> Bool {
+  last_tick(to) - first_tick(from) >= distance.least * ticks_per_month
+    and first_tick(to) - last_tick(from) <= distance.most * ticks_per_month
+}
+
+pub spec fn Hop.leads(self, from: Day, to: Day) -> Bool {
+  any start: AnyYear, end: AnyYear {
+    @from.span(start).has(from)
+      and @to.span(end).has(to)
+      and @years.least <= end - start <= @years.most
+  }
+}
+
 // Returns the move that leads from b to a wherever this one leads from a to b.
 pub fn Move.reversed(self) -> Move {
+  claim every from: Day, to: Day { result.leads(to, from) == @leads(from, to) }
+
   match self {
     :days(distance) => :days(distance.reversed())
     :months(distance) => :months(distance.reversed())
@@ -50,41 +81,187 @@ pub fn Move.reversed(self) -> Move {
 
 // Returns every day that the move leads to from any of `days`.
 pub fn Move.apply(self, days: Days) -> Days {
+  claim every to: Day {
+    result.has(to) == any from: Day { days.has(from) and @leads(from, to) }
+  }
+
   match self {
-    :days(distance) => Days.of(days.spans.map(span => add_days(span, distance)))
-    :months(distance) => Days.of(days.spans.map(span => add_months(span, distance)))
+    :days(distance) => add_days(days, distance)
+    :months(distance) => add_months(days, distance)
     :hop(hop) => hop.apply(days)
   }
 }
 
-fn add_days(span: Span, distance: Distance) -> Span {
-  Span { first: span.first + distance.least, last: span.last + distance.most }
-}
-
-fn add_months(span: Span, distance: Distance) -> Span {
-  Span {
-    first: day_at(first_tick(span.first) + distance.least * ticks_per_month),
-    last: day_at(last_tick(span.last) + distance.most * ticks_per_month),
-  }
-}
-
-// A yearly stretch reaches at most one year back from its own, and two years on.
-const season_years = Span { first: -2, last: 10_000 }
-
-fn Hop.apply(self, days: Days) -> Days {
-  var targets = List<Span>()
-  for span in days.spans {
-    for year in year_of(span.first) - 2..year_of(span.last) + 2 {
-      if @from.span(year).intersection(span).is_empty() { continue }
-      targets.push(Span { first: year + @years.least, last: year + @years.most })
+fn add_days(days: Days, distance: Distance) -> Days {
+  claim every to: Day {
+    result.has(to) == any from: Day {
+      days.has(from) and distance.least <= to - from <= distance.most
     }
   }
 
-  // Runs of years are joined just as days are, so that no year is visited twice.
   var spans = List<Span>()
-  for years in Days.of(targets).spans {
-    within_calendar = years.intersection(season_years)
-    for year in within_calendar.first..within_calendar.last + 1 { spans.push(@to.span(year)) }
+  for at, span in days.spans {
+    invariant every to: Day {
+      covers(spans, to) == any from: Day {
+        covers(days.spans[..at], from) and distance.least <= to - from <= distance.most
+      }
+    }
+
+    proof days_from_span(span, distance)
+    spans.push(Span { first: span.first + distance.least, last: span.last + distance.most })
+  }
+
+  Days.of(spans)
+}
+
+fn add_months(days: Days, distance: Distance) -> Days {
+  claim every to: Day {
+    result.has(to) == any from: Day { days.has(from) and is_months_apart(distance, from, to) }
+  }
+
+  var spans = List<Span>()
+  for at, span in days.spans {
+    invariant every to: Day {
+      covers(spans, to) == any from: Day {
+        covers(days.spans[..at], from) and is_months_apart(distance, from, to)
+      }
+    }
+
+    first = day_at(first_tick(span.first) + distance.least * ticks_per_month)
+    last = day_at(last_tick(span.last) + distance.most * ticks_per_month)
+    prove every to: Day {
+      (first <= to <= last)
+        == any from: Day { span.has(from) and is_months_apart(distance, from, to) }
+    } by {
+      months_from_span(span.first, span.last, distance, to)
+    }
+
+    spans.push(Span { first, last })
+  }
+
+  Days.of(spans)
+}
+
+fn Hop.apply(self, days: Days) -> Days {
+  claim every to: Day {
+    result.has(to) == any from: Day { days.has(from) and @leads(from, to) }
+  }
+
+  // Runs of years are joined just as days are, so that no year is visited twice.
+  var targets = List<Span>()
+  starts = @from.years_touching(days)
+  for at, year in starts {
+    invariant every end: Day {
+      covers(targets, end)
+        == any start in starts[..at] { @years.least <= end - start <= @years.most }
+    }
+
+    targets.push(Span { first: year + @years.least, last: year + @years.most })
+  }
+
+  ends = Days.of(targets)
+  found = @to.days_in(ends)
+  prove every to: Day, end: AnyYear {
+    if @to.span(end).has(to) { -2 <= end <= 10_000 }
+  } by {
+    near_its_year(@to, end, to)
+  }
+
+  prove every to: Day, from: Day {
+    if days.has(from) and @leads(from, to) { found.has(to) }
+  }
+
+  prove every to: Day {
+    if found.has(to) {
+      any from: Day { days.has(from) and @leads(from, to) }
+    }
+  }
+
+  found
+}
+
+// Returns the years in which this stretch has one of `days`.
+fn Yearly.years_touching(self, days: Days) -> List<AnyYear> {
+  claim every year: AnyYear, day: Day {
+    if days.has(day) and @span(year).has(day) { result.has(year) }
+  }
+
+  claim every year in result {
+    any day: Day { days.has(day) and @span(year).has(day) }
+  }
+
+  var years = List<AnyYear>()
+  for at, span in days.spans {
+    invariant every year: AnyYear, day: Day {
+      if covers(days.spans[..at], day) and @span(year).has(day) { years.has(year) }
+    }
+
+    invariant every year in years {
+      any day: Day { days.has(day) and @span(year).has(day) }
+    }
+
+    // A stretch reaches at most one year back from its own, and two years on.
+    first = year_of(span.first) - 2
+    last = year_of(span.last) + 1
+    prove every year: AnyYear, day: Day {
+      if span.has(day) and @span(year).has(day) { first <= year <= last }
+    } by {
+      near_its_year(self, year, day)
+      ticks_rise(span.first, day)
+      ticks_rise(day, span.last)
+    }
+
+    spec before = years
+    for year in first..last + 1 {
+      invariant every other in before { years.has(other) }
+      invariant every other: AnyYear, day: Day {
+        if first <= other < year and span.has(day) and @span(other).has(day) { years.has(other) }
+      }
+
+      invariant every other in years {
+        any day: Day { days.has(day) and @span(other).has(day) }
+      }
+
+      shared = @span(year).intersection(span)
+      if shared.is_empty() { continue }
+      prove days.has(shared.first) and @span(year).has(shared.first)
+      years.push(year)
+    }
+  }
+
+  years
+}
+
+// The years whose stretches can reach into the calendar.
+const useful_years = Span { first: -2, last: 10_000 }
+
+// Returns the days that this stretch has in any of `years`.
+fn Yearly.days_in(self, years: Days) -> Days {
+  claim every day: Day {
+    result.has(day) == any year: AnyYear {
+      useful_years.has(year) and years.has(year) and @span(year).has(day)
+    }
+  }
+
+  var spans = List<Span>()
+  for at, run in years.spans {
+    invariant every day: Day {
+      covers(spans, day) == any year: AnyYear {
+        useful_years.has(year) and covers(years.spans[..at], year) and @span(year).has(day)
+      }
+    }
+
+    useful = run.intersection(useful_years)
+    spec before = spans
+    for year in useful.first..useful.last + 1 {
+      invariant every day: Day {
+        covers(spans, day)
+          == (covers(before, day)
+            or any done: AnyYear { useful.first <= done < year and @span(done).has(day) })
+      }
+
+      spans.push(@span(year))
+    }
   }
 
   Days.of(spans)

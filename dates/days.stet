@@ -71,9 +71,19 @@ pub fn Days.has(self, day: Int) -> Bool {
   @spans.any(span => span.has(day))
 }
 
-pub fn Days.is_empty(self) -> Bool { @spans.is_empty() }
+pub fn Days.is_empty(self) -> Bool {
+  claim if result {
+    every day: Day { not @has(day) }
+  }
 
-pub fn Days.earliest(self) -> Day? { (try @spans.first()).first }
+  @spans.is_empty()
+}
+
+pub fn Days.earliest(self) -> Day? {
+  claim if result is some(day) { @has(day) }
+
+  (try @spans.first()).first
+}
 
 pub fn Days.union(self, other: Days) -> Days {
   claim every day: Day { result.has(day) == (@has(day) or other.has(day)) }

@@ -5,7 +5,7 @@
 // at, has length, so "after" counts from its end and "early" takes a part of it.
 
 import ./calendar { Part, Period, Season, ticks_per_year }
-import ./days { Days }
+import ./days { Day, Days }
 import ./moves { Distance, Hop, Move, Yearly }
 
 // The calendar has fewer days than this, so a larger count couldn't arrive anywhere.
@@ -38,17 +38,49 @@ pub type Start = issue | fixed(Period) | landmark(Size)
 
 pub data Route { start: Start, moves: List<Move> = [] }
 
+// Whether making each move in turn can lead from one day to another.
+pub spec fn leads(moves: [Move], from: Day, to: Day) -> Bool {
+  last = moves.last() else return from == to
+  any between: Day {
+    leads(moves[..moves.size - 1], from, between) and last.leads(between, to)
+  }
+}
+
 // Returns the days that the route leads to, if it starts on any of `days`.
 pub fn Route.destinations(self, days: Days) -> Days {
+  claim every to: Day {
+    result.has(to) == any from: Day { days.has(from) and leads(@moves, from, to) }
+  }
+
   var reached = days
-  for move in @moves { reached = move.apply(reached) }
+  for at, move in @moves {
+    invariant every to: Day {
+      reached.has(to) == any from: Day { days.has(from) and leads(@moves[..at], from, to) }
+    }
+
+    reached = move.apply(reached)
+  }
+
   reached
 }
 
 // Returns the days from which the route could lead to any of `days`.
 pub fn Route.origins(self, days: Days) -> Days {
+  claim every from: Day, to: Day {
+    if days.has(to) and leads(@moves, from, to) { result.has(from) }
+  }
+
   var reached = days
-  for move in reverse @moves { reached = move.reversed().apply(reached) }
+  for at, move in reverse @moves {
+    invariant every from: Day, to: Day {
+      if days.has(to) and leads(@moves, from, to) {
+        any between: Day { reached.has(between) and leads(@moves[..at], from, between) }
+      }
+    }
+
+    reached = move.reversed().apply(reached)
+  }
+
   reached
 }
 

@@ -3,7 +3,7 @@
 // Landmarks are numbered from 0. A timeline is a list that gives each of them one day.
 
 import ../dates/days { Day, Days, Span }
-import ../dates/routes { Route }
+import ../dates/routes { Route, leads }
 
 // One reading of what's stated about a landmark: it's on some days, or a route leads to it from
 // another landmark, its anchor.
@@ -18,7 +18,38 @@ pub fn Way.anchor(self) -> Size? {
 
 pub fn Fact.landmarks(self) -> List<Size> { [@subject] + @ways.filter_map(way => way.anchor()) }
 
+pub spec fn Way.is_true(self, subject: Size, timeline: [Day]) -> Bool {
+  subject < timeline.size and match self {
+    :on(days) => days.has(timeline[subject])
+    :from(anchor, route) =>
+      anchor < timeline.size and leads(route.moves, timeline[anchor], timeline[subject])
+  }
+}
+
+pub spec fn Fact.is_true(self, timeline: [Day]) -> Bool {
+  any way in @ways { way.is_true(@subject, timeline) }
+}
+
+pub spec fn all_true(facts: [Fact], timeline: [Day]) -> Bool {
+  every fact in facts { fact.is_true(timeline) }
+}
+
+// Whether each landmark's day is one of its possible days.
+pub spec fn fits(timeline: [Day], possible: [Days]) -> Bool {
+  timeline.size == possible.size and every at in 0..possible.size { possible[at].has(timeline[at]) }
+}
+
+pub spec fn is_narrower(now: [Days], before: [Days]) -> Bool {
+  now.size == before.size and every at in 0..now.size {
+    every day: Day {
+      if now[at].has(day) { before[at].has(day) }
+    }
+  }
+}
+
 pub fn Fact.holds(self, timeline: [Day]) -> Bool {
+  claim if result { @is_true(timeline) }
+
   @ways.any(way => match way {
     :on(days) => days.has(timeline[@subject])
     :from(anchor, route) => {
@@ -30,6 +61,10 @@ pub fn Fact.holds(self, timeline: [Day]) -> Bool {
 
 // Returns the days that the subject could be on in this way.
 fn Way.days(self, possible: [Days]) -> Days {
+  claim every timeline: List<Day>, subject: Size {
+    if fits(timeline, possible) and @is_true(subject, timeline) { result.has(timeline[subject]) }
+  }
+
   match self {
     :on(days) => days
     :from(anchor, route) => route.destinations(possible[anchor])
@@ -38,8 +73,23 @@ fn Way.days(self, possible: [Days]) -> Days {
 
 // Takes away the days that this fact rules out, and returns the landmarks that lost any.
 fn Fact.narrow(self, edit possible: [Days]) -> List<Size> {
+  claim is_narrower(possible, old possible)
+  claim every timeline: List<Day> {
+    if fits(timeline, old possible) and @is_true(timeline) { fits(timeline, possible) }
+  }
+
   var subject_days = Days.of([]), open_ways = List<Way>()
-  for way in @ways {
+  for at, way in @ways {
+    invariant every day: Day {
+      if subject_days.has(day) { @subject < possible.size and possible[@subject].has(day) }
+    }
+
+    invariant every done in @ways[..at], timeline: List<Day> {
+      if fits(timeline, possible) and done.is_true(@subject, timeline) {
+        subject_days.has(timeline[@subject]) and open_ways.has(done)
+      }
+    }
+
     days = way.days(possible).intersection(possible[@subject])
     if days.is_empty() { continue }
     subject_days = subject_days.union(days)
@@ -50,19 +100,39 @@ fn Fact.narrow(self, edit possible: [Days]) -> List<Size> {
   if subject_days != possible[@subject] { narrowed.push(@subject) }
   possible[@subject] = subject_days
 
-  // What's known of the subject only limits an anchor if there's no way that does without it.
-  anchor = open_ways.first()?.anchor() else return narrowed
-  var origins = Days.of([])
-  for way in open_ways {
-    :from(other, route) = way else return narrowed
-    if other != anchor { return narrowed }
-    origins = origins.union(route.origins(subject_days))
-  }
-
+  (anchor, origins) = common_anchor(open_ways, subject_days) else return narrowed
   anchor_days = origins.intersection(possible[anchor])
   if anchor_days != possible[anchor] { narrowed.push(anchor) }
   possible[anchor] = anchor_days
   narrowed
+}
+
+// What's known of a subject only limits an anchor if there's no way that does without it. Returns
+// that anchor, and the days from which some way leads to `subject_days`.
+fn common_anchor(ways: [Way], subject_days: Days) -> (Size, Days)? {
+  claim if result is some((anchor, origins)) {
+    every way in ways, timeline: List<Day>, subject: Size {
+      if way.is_true(subject, timeline) and subject_days.has(timeline[subject]) {
+        anchor < timeline.size and origins.has(timeline[anchor])
+      }
+    }
+  }
+
+  anchor = try ways.first()?.anchor()
+  var origins = Days.of([])
+  for at, way in ways {
+    invariant every done in ways[..at], timeline: List<Day>, subject: Size {
+      if done.is_true(subject, timeline) and subject_days.has(timeline[subject]) {
+        anchor < timeline.size and origins.has(timeline[anchor])
+      }
+    }
+
+    :from(other, route) = way else return none
+    if other != anchor { return none }
+    origins = origins.union(route.origins(subject_days))
+  }
+
+  (anchor, origins)
 }
 
 pub type Network {
@@ -92,10 +162,29 @@ pub fn Network.narrow(
   take is_due: List<Bool>,
   on_narrowed: fn(Size, Size),
 ) -> Bool {
+  // No day is ruled out that a landmark could really have been on.
+  claim every timeline: List<Day> {
+    if fits(timeline, old possible) and all_true(@facts, timeline) {
+      result and fits(timeline, possible)
+    }
+  }
+
+  claim is_narrower(possible, old possible)
+
   // Passes go each way in turn, so that both ends of a long chain are heard in two of them.
   var is_forward = true
   while is_due.has(true) {
+    invariant is_narrower(possible, old possible)
+    invariant every timeline: List<Day> {
+      if fits(timeline, old possible) and all_true(@facts, timeline) { fits(timeline, possible) }
+    }
+
     for step in 0..@facts.size {
+      invariant is_narrower(possible, old possible)
+      invariant every timeline: List<Day> {
+        if fits(timeline, old possible) and all_true(@facts, timeline) { fits(timeline, possible) }
+      }
+
       index = if is_forward { step } else { @facts.size - 1 - step }
       if not is_due[index] { continue }
       is_due[index] = false

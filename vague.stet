@@ -108,7 +108,7 @@ fn compile_text(vocabulary: Str) -> Almanac {
   chronicle = Chronicle(grammar.lexicon.landmarks.size, facts, days_of(years.period())) catch e {
     what = if e.lines.size == 1 { "this statement can't" } else { "these statements can't all" }
     reason = "{what} be true in the years {years.first} to {years.last}"
-    fail refusal(:conflict, reason, e.lines.map(line => by_line[line]))
+    fail refusal(:conflict, reason, e.lines.keys().sorted().map(line => by_line[line]))
   }
 
   Almanac { grammar, chronicle, by_line }
@@ -135,7 +135,7 @@ export fn Almanac.date(self, phrase: [u8], issue: Issue) -> Answer fails Problem
   var readings = List<Reading>(), all_spans = List<Span>(), is_any_outside = false
   for parse in parses {
     reached = @days(parse.last.route, issue_days)
-    kept = reached.intersection(@covered_days())
+    kept = reached.intersection(@chronicle.covered)
     if kept.is_empty() {
       if not reached.is_empty() { is_any_outside = true }
       continue
@@ -164,14 +164,12 @@ fn Issue.period(self) -> Period? {
 
 fn days_of(period: Period) -> Days { Days.of([period.span()]) }
 
-fn Almanac.covered_days(self) -> Days { days_of(@grammar.lexicon.years.value.period()) }
-
 fn Almanac.days(self, route: Route, issue_days: Days) -> Days {
-  route.destinations(match route.start {
-    :issue => issue_days
-    :fixed(period) => days_of(period)
-    :landmark(landmark) => @chronicle.possible[landmark]
-  })
+  match route.start {
+    :issue => route.destinations(issue_days)
+    :fixed(period) => route.destinations(days_of(period))
+    :landmark(landmark) => @chronicle.follow(landmark, route)
+  }
 }
 
 fn Almanac.steps(self, parse: Parse, issue_days: Days) -> List<Step> {
@@ -190,7 +188,7 @@ fn Almanac.evidence(self, stage: Stage) -> List<Statement> {
 
     // A landmark that nothing else limits runs to the edge of the years that are covered.
     days = @chronicle.possible[landmark]
-    if @covered_days().spans.any(span => days.has(span.first) or days.has(span.last)) {
+    if @chronicle.covered.spans.any(span => days.has(span.first) or days.has(span.last)) {
       _ = lines.add(@grammar.lexicon.years.statement.line)
     }
   }

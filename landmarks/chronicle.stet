@@ -1,11 +1,12 @@
 // What a vocabulary establishes about its landmarks.
 
-import ../dates/days { Days }
-import ./facts { Fact, Network }
-import ./search
+import ../dates/days { Day, Days }
+import ../dates/routes { Route, leads }
+import ./facts { Fact, Network, all_true, fits }
+import ./search { are_in_conflict, is_impossible, is_within }
 
-// The lines of statements that can't all be true, in order.
-pub data Conflict { lines: List<Int> }
+// The lines of statements that can't all be true.
+pub data Conflict { lines: Set<Int> }
 
 pub type Chronicle {
   // For each landmark, the days that it could be on.
@@ -13,12 +14,29 @@ pub type Chronicle {
   // For each landmark, the facts that ruled out some of its days.
   narrowed_by: List<Set<Size>>,
   facts: List<Fact>,
+  pub readonly covered: Days,
+}
+  // Whatever really happened, each landmark's day is among its possible ones.
+  claim every timeline: List<Day> {
+    if @could_be(timeline) { fits(timeline, @possible) }
+  }
+
+// Whether a timeline agrees with all that the vocabulary states.
+pub spec fn Chronicle.could_be(self, timeline: [Day]) -> Bool {
+  is_within(timeline, @possible.size, @covered) and all_true(@facts, timeline)
 }
 
 pub fn Chronicle.new(landmark_count: Size, facts: [Fact], covered: Days) -> Chronicle {
-  if search.find_conflict(landmark_count, facts, covered) is some(lines) {
-    fail Conflict { lines: lines.keys().sorted() }
+  claim fails == is_impossible(landmark_count, facts, covered)
+  claim if fails Conflict(conflict) {
+    are_in_conflict(conflict.lines, landmark_count, facts, covered)
   }
+
+  claim if succeeds {
+    result.facts == facts and result.covered == covered and result.possible.size == landmark_count
+  }
+
+  if search.find_conflict(landmark_count, facts, covered) is some(lines) { fail Conflict { lines } }
 
   // The search's choices aren't kept, since they're only one of the ways that things could be.
   var possible = List.filled(landmark_count, covered)
@@ -29,7 +47,26 @@ pub fn Chronicle.new(landmark_count: Size, facts: [Fact], covered: Days) -> Chro
     })
 
   if not is_possible { panic("narrowing keeps the timeline that the search found") }
-  Chronicle { possible, narrowed_by, facts }
+  Chronicle { possible, narrowed_by, facts, covered }
+}
+
+// Returns the days that a route could lead to from a landmark.
+pub fn Chronicle.follow(self, landmark: Size, route: Route) -> Days {
+  // **Uncertainty carries.** Whatever really happened, the date that follows from it is here.
+  claim every timeline: List<Day>, day: Day {
+    if @could_be(timeline) and leads(route.moves, timeline[landmark], day) { result.has(day) }
+  }
+
+  // And no day is here unless it follows from one of the landmark's.
+  claim every day: Day {
+    if result.has(day) {
+      any from: Day {
+        @possible[landmark].has(from) and leads(route.moves, from, day)
+      }
+    }
+  }
+
+  route.destinations(@possible[landmark])
 }
 
 // Returns the lines that a landmark's days rest on: first those that narrowed it, then those that

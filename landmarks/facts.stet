@@ -142,6 +142,8 @@ pub type Network {
 }
 
 pub fn Network.new(landmark_count: Size, take facts: List<Fact>) -> Network {
+  claim result.facts == old facts
+
   var mentions = List.filled(landmark_count, List<Size>())
   for index, fact in facts {
     for landmark in fact.landmarks() { mentions[landmark].push(index) }

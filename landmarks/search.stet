@@ -2,16 +2,51 @@
 
 import ../dates/days { Day, Days }
 import ./circles
-import ./facts { Fact, Network }
+import ./facts { Fact, Network, all_true, fits }
+
+pub spec fn is_within(timeline: [Day], landmark_count: Size, covered: Days) -> Bool {
+  timeline.size == landmark_count and every day in timeline { covered.has(day) }
+}
+
+// Whether every timeline goes against something that's stated on these lines.
+pub spec fn are_in_conflict(
+  lines: Set<Int>,
+  landmark_count: Size,
+  facts: [Fact],
+  covered: Days,
+) -> Bool {
+  every timeline: List<Day> {
+    if is_within(timeline, landmark_count, covered) {
+      any fact in facts { lines.has(fact.line) and not fact.is_true(timeline) }
+    }
+  }
+}
+
+pub spec fn is_impossible(landmark_count: Size, facts: [Fact], covered: Days) -> Bool {
+  every timeline: List<Day> {
+    not (is_within(timeline, landmark_count, covered) and all_true(facts, timeline))
+  }
+}
 
 // Returns a timeline in which every fact holds, if there's one whose days are all in `covered`.
 pub fn find_timeline(landmark_count: Size, facts: [Fact], covered: Days) -> List<Day>? {
+  claim if result is some(timeline) {
+    is_within(timeline, landmark_count, covered) and all_true(facts, timeline)
+  }
+
+  claim if result is none { is_impossible(landmark_count, facts, covered) }
+
   var search = Search {
     network: Network(landmark_count, facts),
     failures: List.filled(facts.size, 0),
   }
 
-  search.run(List.filled(landmark_count, covered), List.filled(facts.size, true), 0)
+  possible = List.filled(landmark_count, covered)
+  prove every timeline: List<Day> {
+    fits(timeline, possible) == is_within(timeline, landmark_count, covered)
+  }
+
+  search.run(possible, List.filled(facts.size, true), 0)
 }
 
 type Search {
@@ -28,17 +63,42 @@ fn Search.run(
   take is_due: List<Bool>,
   latest: Size,
 ) -> List<Day>? {
+  spec facts = old @network.facts
+
+  claim @network.facts == facts
+  claim if result is some(timeline) { fits(timeline, old possible) and all_true(facts, timeline) }
+  claim if result is none {
+    every timeline: List<Day> {
+      not (fits(timeline, old possible) and all_true(facts, timeline))
+    }
+  }
+
   if not @network.narrow(edit possible, is_due, (_, _) => {}) { return none }
 
   timeline = possible.map(days => days.earliest() else panic("narrowing left a day"))
+  prove fits(timeline, possible)
   broken = @broken_fact(timeline, latest) else return timeline
   index = @most_failed_fact() else broken
   ways = @network.facts[index].ways
   if ways.size < 2 { panic("the earliest days satisfy a fact that has one way") }
 
   var found: List<Day>? = none
-  for way in ways {
+  for at, way in ways {
+    invariant found is none
+    invariant @network.facts
+      == facts.with_item_at(index, Fact { ..facts[index], ways: @network.facts[index].ways })
+    invariant every tried in ways[..at], other: List<Day> {
+      not (fits(other, possible)
+        and all_true(facts, other)
+        and tried.is_true(facts[index].subject, other))
+    }
+
     @network.set_ways(index, [way])
+    prove every other: List<Day> {
+      all_true(@network.facts, other)
+        == (all_true(facts, other) and way.is_true(facts[index].subject, other))
+    }
+
     found = @run(copy possible, List.filled_by(@failures.size, other => other == index), index)
     if found is not none { break }
   }
@@ -50,6 +110,8 @@ fn Search.run(
 
 // Starts from the latest choice, since the facts just before that probably still hold.
 fn Search.broken_fact(self, timeline: [Day], latest: Size) -> Size? {
+  claim if result is none { all_true(@network.facts, timeline) }
+
   facts = @network.facts[..]
   facts[latest..].find_where(fact => not fact.holds(timeline)).map(at => latest + at)
     else facts[..latest].find_where(fact => not fact.holds(timeline))
@@ -69,6 +131,9 @@ fn Search.most_failed_fact(self) -> Size? {
 // Returns the lines of some statements that can't all be true, although they can if any one of
 // them is left out. Returns none if there's no conflict.
 pub fn find_conflict(landmark_count: Size, facts: [Fact], covered: Days) -> Set<Int>? {
+  claim (result is not none) == is_impossible(landmark_count, facts, covered)
+  claim if result is some(lines) { are_in_conflict(lines, landmark_count, facts, covered) }
+
   circle = whole_statements(circles.suggest(landmark_count, facts), facts)
   if find_timeline(landmark_count, circle, covered) is none {
     return smallest_conflict(landmark_count, circle, covered)
@@ -80,6 +145,8 @@ pub fn find_conflict(landmark_count: Size, facts: [Fact], covered: Days) -> Set<
 
 // Returns the chosen facts, and then the others that come from the same lines.
 fn whole_statements(chosen: [Size], facts: [Fact]) -> List<Fact> {
+  claim every fact in result { facts.has(fact) }
+
   lines = Set.of(chosen.map(index => facts[index].line))
   var indexes = Set.of(chosen)
   for index, fact in facts {
@@ -91,11 +158,18 @@ fn whole_statements(chosen: [Size], facts: [Fact]) -> List<Fact> {
 
 // Drops lines in batches that halve in size, and so clears many innocent ones with each search.
 fn smallest_conflict(landmark_count: Size, facts: [Fact], covered: Days) -> Set<Int> {
+  proved require is_impossible(landmark_count, facts, covered)
+  claim are_in_conflict(result, landmark_count, facts, covered)
+
   var suspects = Set.of(facts.map(fact => fact.line)), batch_size = suspects.size
   while batch_size > 1 {
+    invariant are_in_conflict(suspects, landmark_count, facts, covered)
+
     batch_size = batch_size.ceil_div(2)
     lines = suspects.keys()
     for batch in lines.chunks(batch_size) {
+      invariant are_in_conflict(suspects, landmark_count, facts, covered)
+
       others = suspects.difference(Set.of(batch))
       remaining = facts.filter(fact => others.has(fact.line))
       if find_timeline(landmark_count, remaining, covered) is none { suspects = others }

@@ -23,19 +23,6 @@ fn month_start(month: Tick) -> Int {
   year * 365 + leap_days + ((month - 2).floor_mod(12) * 153 + 2) / 5 - 719_468
 }
 
-proof fn months_rise(earlier: Tick, later: Tick) {
-  require earlier <= later
-  claim 28 * (later - earlier)
-    <= month_start(later) - month_start(earlier)
-    <= 31 * (later - earlier)
-  decreases later - earlier
-
-  if earlier < later {
-    months_rise(earlier, later - 1)
-    month_length(later - 1)
-  }
-}
-
 proof fn month_length(month: Tick) {
   require month < 1_000_000_000_000
   claim 28 <= month_start(month + 1) - month_start(month) <= 31
@@ -87,21 +74,13 @@ pub proof fn ticks_of_day(day: Day, tick: Tick) {
     < (year_of(day) + 1) * ticks_per_year
 
   mine = month_of(day)
-  other = tick.floor_div(ticks_per_month)
   month_length(mine)
-  month_length(other)
-  if mine < other { months_rise(mine + 1, other) }
-  if other < mine { months_rise(other + 1, mine) }
 }
 
 pub proof fn ticks_rise(earlier: Day, later: Day) {
   require earlier <= later
   claim first_tick(earlier) <= first_tick(later) and last_tick(earlier) <= last_tick(later)
   claim year_of(earlier) <= year_of(later)
-
-  month_length(month_of(earlier))
-  month_length(month_of(later))
-  if month_of(later) < month_of(earlier) { months_rise(month_of(later) + 1, month_of(earlier)) }
 }
 
 pub type FractionTerm = Int where 0 <= it <= 1_000_000

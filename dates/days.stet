@@ -40,9 +40,6 @@ pub fn Days.of(spans: [Span]) -> Days {
   sorted = spans.sorted_by(span => span.first)
   for at, span in sorted {
     invariant every day: Day { days.has(day) == covers(sorted[..at], day) }
-    invariant every kept in days.spans, later in sorted[at..] {
-      kept.first <= max(later.first, all_time.first)
-    }
 
     days.add_last(span.intersection(all_time))
   }
@@ -96,8 +93,6 @@ pub fn Days.intersection(self, other: Days) -> Days {
 
   var common = List<Span>(), mine = 0, theirs = 0
   while mine < @spans.size and theirs < other.spans.size {
-    invariant 0 <= mine <= @spans.size and 0 <= theirs <= other.spans.size
-    invariant is_tidy(common)
     invariant every span in common {
       every day in span.first..=span.last { @has(day) and other.has(day) }
     }

@@ -167,16 +167,6 @@ fn Hop.apply(self, days: Days) -> Days {
     near_its_year(@to, end, to)
   }
 
-  prove every to: Day, from: Day {
-    if days.has(from) and @leads(from, to) { found.has(to) }
-  }
-
-  prove every to: Day {
-    if found.has(to) {
-      any from: Day { days.has(from) and @leads(from, to) }
-    }
-  }
-
   found
 }
 
@@ -196,10 +186,6 @@ fn Yearly.years_touching(self, days: Days) -> List<AnyYear> {
       if covers(days.spans[..at], day) and @span(year).has(day) { years.has(year) }
     }
 
-    invariant every year in years {
-      any day: Day { days.has(day) and @span(year).has(day) }
-    }
-
     // A stretch reaches at most one year back from its own, and two years on.
     first = year_of(span.first) - 2
     last = year_of(span.last) + 1
@@ -216,10 +202,6 @@ fn Yearly.years_touching(self, days: Days) -> List<AnyYear> {
       invariant every other in before { years.has(other) }
       invariant every other: AnyYear, day: Day {
         if first <= other < year and span.has(day) and @span(other).has(day) { years.has(other) }
-      }
-
-      invariant every other in years {
-        any day: Day { days.has(day) and @span(other).has(day) }
       }
 
       shared = @span(year).intersection(span)

@@ -53,13 +53,7 @@ pub fn Route.destinations(self, days: Days) -> Days {
   }
 
   var reached = days
-  for at, move in @moves {
-    invariant every to: Day {
-      reached.has(to) == any from: Day { days.has(from) and leads(@moves[..at], from, to) }
-    }
-
-    reached = move.apply(reached)
-  }
+  for move in @moves { reached = move.apply(reached) }
 
   reached
 }

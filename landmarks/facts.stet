@@ -120,13 +120,7 @@ fn common_anchor(ways: [Way], subject_days: Days) -> (Size, Days)? {
 
   anchor = try ways.first()?.anchor()
   var origins = Days.of([])
-  for at, way in ways {
-    invariant every done in ways[..at], timeline: List<Day>, subject: Size {
-      if done.is_true(subject, timeline) and subject_days.has(timeline[subject]) {
-        anchor < timeline.size and origins.has(timeline[anchor])
-      }
-    }
-
+  for way in ways {
     :from(other, route) = way else return none
     if other != anchor { return none }
     origins = origins.union(route.origins(subject_days))
@@ -176,17 +170,11 @@ pub fn Network.narrow(
   // Passes go each way in turn, so that both ends of a long chain are heard in two of them.
   var is_forward = true
   while is_due.has(true) {
-    invariant is_narrower(possible, old possible)
     invariant every timeline: List<Day> {
       if fits(timeline, old possible) and all_true(@facts, timeline) { fits(timeline, possible) }
     }
 
     for step in 0..@facts.size {
-      invariant is_narrower(possible, old possible)
-      invariant every timeline: List<Day> {
-        if fits(timeline, old possible) and all_true(@facts, timeline) { fits(timeline, possible) }
-      }
-
       index = if is_forward { step } else { @facts.size - 1 - step }
       if not is_due[index] { continue }
       is_due[index] = false

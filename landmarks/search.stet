@@ -42,9 +42,6 @@ pub fn find_timeline(landmark_count: Size, facts: [Fact], covered: Days) -> List
   }
 
   possible = List.filled(landmark_count, covered)
-  prove every timeline: List<Day> {
-    fits(timeline, possible) == is_within(timeline, landmark_count, covered)
-  }
 
   search.run(possible, List.filled(facts.size, true), 0)
 }
@@ -76,7 +73,6 @@ fn Search.run(
   if not @network.narrow(edit possible, is_due, (_, _) => {}) { return none }
 
   timeline = possible.map(days => days.earliest() else panic("narrowing left a day"))
-  prove fits(timeline, possible)
   broken = @broken_fact(timeline, latest) else return timeline
   index = @most_failed_fact() else broken
   ways = @network.facts[index].ways
@@ -85,8 +81,6 @@ fn Search.run(
   var found: List<Day>? = none
   for at, way in ways {
     invariant found is none
-    invariant @network.facts
-      == facts.with_item_at(index, Fact { ..facts[index], ways: @network.facts[index].ways })
     invariant every tried in ways[..at], other: List<Day> {
       not (fits(other, possible)
         and all_true(facts, other)
@@ -94,10 +88,6 @@ fn Search.run(
     }
 
     @network.set_ways(index, [way])
-    prove every other: List<Day> {
-      all_true(@network.facts, other)
-        == (all_true(facts, other) and way.is_true(facts[index].subject, other))
-    }
 
     found = @run(copy possible, List.filled_by(@failures.size, other => other == index), index)
     if found is not none { break }

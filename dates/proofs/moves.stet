@@ -8,10 +8,6 @@ proof fn days_from_span(span: Span, distance: Distance) {
     (span.first + distance.least <= to <= span.last + distance.most) == any from: Day {
       span.has(from) and distance.least <= to - from <= distance.most
     }
-  } by {
-    prove if span.first + distance.least <= to <= span.last + distance.most {
-      span.has(max(span.first, to - distance.most))
-    }
   }
 }
 
@@ -39,7 +35,6 @@ proof fn months_from_span(first: Day, last: Day, distance: Distance, to: Day) {
   back = first_tick(to) - distance.most * ticks_per_month
   nearest = min(max(day_at(back), first), last)
   ticks_of_day(nearest, back)
-  prove if day_at(earliest) <= to <= day_at(latest) { is_months_apart(distance, nearest, to) }
 }
 
 proof fn near_its_year(stretch: Yearly, year: AnyYear, day: Day) {

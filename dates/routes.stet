@@ -96,6 +96,15 @@ pub fn Route.then(self, operation: Operation) -> Route {
   }
 }
 
+// However the seasons are drawn, "the winter after the fire" has no day up to the fire's own, and
+// "the winter before" has none from it on.
+pub proof fn seasons_keep_their_side(count: Count, season: Season, event: Day, day: Day) {
+  spec route = Route { start: :landmark(0) }
+
+  claim if leads(route.then(:next(count, season)).moves, event, day) { day > event }
+  claim if leads(route.then(:previous(count, season)).moves, event, day) { day < event }
+}
+
 fn Count.times(self, size: Int) -> Distance {
   Distance { least: @least * size, most: @most * size }
 }

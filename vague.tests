@@ -216,3 +216,67 @@ test "a landmark or an order that can't be read is refused" {
   refusal = refusal_of(with_village(text))
   expect refusal.kind == :mistake and refusal.statements.map(statement => statement.text) == [text]
 }
+
+const phrase_parts = [
+  "early in",
+  "late",
+  "about",
+  "before",
+  "after",
+  "just before",
+  "the winter of",
+  "the year after",
+  "a few winters before",
+  "4000000 years before",
+  "1 to 4000000 summers after",
+  "a month after",
+]
+
+const phrase_ends = [
+  "the mill fire",
+  "the flood",
+  "the chapel bell cracked",
+  "the war",
+  "0000",
+  "9999-12-31",
+  "'00s",
+  "last winter",
+  "9900s",
+  "forty years ago",
+]
+
+test "any phrase gives ranges in order, or says why not" (
+  parts: [u8; 3],
+  size: u8,
+  end: u8,
+  issue: time.Date,
+) {
+  set_time_limit(120s)
+  words = parts[..size % 4].map(index => phrase_parts[index % phrase_parts.size])
+  phrase = "{words.join(" ")} {phrase_ends[end % phrase_ends.size]}"
+  answer = ask(phrase, Issue { year: issue.year, month: issue.month, day: issue.day }) catch e {
+    expect e is Problem(:no_such_date | :outside_years)
+    return
+  }
+
+  for reading in answer.readings {
+    expect not reading.ranges.is_empty() and reading.steps.last()?.ranges == reading.ranges
+    expect reading.ranges.flat_map(range => [range.first, range.last]).is_sorted()
+    for range in reading.ranges {
+      expect 1840 <= range.first.year and range.last.year <= 1999
+      expect answer.ranges.any(whole => whole.first <= range.first and range.last <= whole.last)
+    }
+  }
+}
+
+test "a damaged vocabulary is compiled or refused" (at: u16, size: u8, inserted: Text) {
+  set_time_limit(120s)
+  start = at % village.size
+  end = min(start + size % 8, village.size)
+  almanac = Almanac.compile(concat([village[..start], inserted, village[end..]])) catch refusal {
+    expect refusal.statements.is_empty() == (refusal.kind is :no_years)
+    return
+  }
+
+  _ = almanac.date("late in the winter after the mill fire {inserted}", march_1964) catch _ {}
+}

@@ -1,5 +1,8 @@
+import ../dates/calendar { Fraction, Part, Period }
 import ../dates/days { Days }
-import ../dates/samples { between, show }
+import ../dates/routes { Count, Operation }
+import ../dates/samples { between, show, summer }
+import ./words { split }
 
 const vocabulary = `
   years 1850 to 1999
@@ -73,4 +76,48 @@ test "every word has to be understood" {
 
 test "a long phrase that fails at its heart is refused quickly" {
   expect parse("in ".repeat(40) + "doubt" + " or so".repeat(40)).is_empty()
+}
+
+// Every meaning of some words under a few of the rules above, found by plain recursion.
+fn plain_routes(words: [Text]) -> List<Route> {
+  one = Count { least: 1, most: 1 }
+  early = Part {
+    from: Fraction { numerator: 0, denominator: 1 },
+    to: Fraction { numerator: 1, denominator: 3 },
+  }
+
+  var found = List<Route>()
+  if words is ["war"] {
+    found.push(Route { start: :fixed(Period.of_years(1914, 1918)) })
+    found.push(Route { start: :fixed(Period.of_years(1939, 1945)) })
+  }
+
+  if words is ["last", "summer"] {
+    found.push(Route { start: :issue }.then(:previous(one, summer)))
+  }
+
+  if words is ["in", ..] { found.append(plain_routes(words[1..])) }
+  if words is ["early", ..] { found.append(then(words[1..], :part(early))) }
+  if words is ["summer", ..] { found.append(then(words[1..], :same(summer))) }
+  if words is ["summer", "of", ..] { found.append(then(words[2..], :same(summer))) }
+  if words.last_items(2) is ["or", "so"] {
+    found.append(then(words[..words.size - 2], :within(one, :year)))
+  }
+
+  found
+}
+
+fn then(words: [Text], operation: Operation) -> List<Route> {
+  plain_routes(words).map(route => route.then(operation))
+}
+
+test "every reading is found, once" (before: [u8; 4], size: u8, heart: u8, after: u8) {
+  prefixes = ["", "in ", "early ", "summer ", "summer of "]
+  phrase = before[..size % 5].map(index => prefixes[index % 5]).join("")
+    + ["war", "last summer", "of war"][heart % 3]
+    + " or so".repeat(after % 3)
+
+  found = parse(phrase).map(each => each.last.route)
+  expected = Set.of(plain_routes(split(phrase)))
+  expect Set.of(found) == expected and found.size == expected.size
 }

@@ -93,8 +93,10 @@ fn ranges(from: [Text], to: [Text], years: Years) -> List<Period> {
   var found = List<Period>()
   for start in dates(from, years) {
     // In "1921 to '23", the end is the first '23 to follow.
-    end = dates(to, years).first_where(end => start.first <= end.last) else continue
-    found.push(Period { first: start.first, last: end.last })
+    ends = dates(to, years).filter(end => start.first <= end.last)
+    for end in ends.filter(end => end.first == ends[0].first) {
+      found.push(Period { first: start.first, last: end.last })
+    }
   }
 
   found

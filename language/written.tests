@@ -34,6 +34,8 @@ test "ranges" {
 test "a short year or a round one may have two meanings" {
   expect read("1920s") == "1920-01-01..1929-12-31"
   expect read("1900s") == "1900-01-01..1909-12-31 or 1900-01-01..1999-12-31"
+  expect read("1890 to 1900s") == "1890-01-01..1909-12-31 or 1890-01-01..1999-12-31"
+  expect read("'47 to '49") == "1847-01-01..1849-12-31 or 1947-01-01..1949-12-31"
   expect read("'23") == "1923-01-01..1923-12-31"
   expect read("'47") == "1847-01-01..1847-12-31 or 1947-01-01..1947-12-31"
   expect read("'90s") == "1890-01-01..1899-12-31 or 1990-01-01..1999-12-31"

@@ -9,6 +9,8 @@ The spec leaves these open. Each has the answer that the library gives today.
 - **Does the season that an event falls in count as "the winter after" it?** No. The winter after a
   fire in January is the one that begins the next December.
 - **Can two landmarks in a stated order share a day?** No. "Before" means on an earlier day.
+- **Can a landmark last longer than a day?** No. Something long with known ends is a period. If its
+  ends are uncertain, they're two landmarks.
 
 ## Rules that must always hold
 1. If a landmark could have happened on a day, the dates that follow from that day are in my answer,
@@ -20,3 +22,21 @@ The spec leaves these open. Each has the answer that the library gives today.
    isn't.
 5. A refusal names statements that really conflict, and none that has no part in it.
 6. A phrase or a line that isn't understood is reported, and never guessed at or skipped.
+
+## Other rules
+- A refusal names one mistake or one conflict. If there's another, it's named once that one is mended.
+- A landmark whose phrase has several readings may satisfy any of them. A reading that dates it from
+  itself is set aside if there's another. One that counts from the issue is a mistake.
+- "The winter of 1923" is one reading with two ranges, since either winter touches that year.
+- Readings that take the same steps from the same start are one reading. Those that only happen to
+  reach the same days are both returned.
+- A reading that has no day in the covered years is left out. If none is left, the phrase fails.
+- Two numbers joined by a dash are years, so 1905-06 is never June 1905, and 1923-10 isn't understood.
+- '23 has a reading for each century in the covered years, and "the 1900s" is a decade or a century.
+- Capitals, apostrophes and ordinary punctuation make no difference to a phrase. Any other mark, such
+  as the ? of "1923?", is a word that a rule has to account for.
+- A season that ends on February 29 ends on the 28th in other years. None may begin on the 29th.
+- The last day of a short month stands for its missing days, so a month after April 30 is May 30 or 31.
+- A part is measured as if all months were equally long, and is rounded outward to whole days. A part
+  of a landmark, or of a date that was counted in days, weeks, months or years, is all of it.
+- A count runs from 1 to 4,000,000, which is more days than the calendar has.

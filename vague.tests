@@ -217,6 +217,29 @@ test "a landmark or an order that can't be read is refused" {
   expect refusal.kind == :mistake and refusal.statements.map(statement => statement.text) == [text]
 }
 
+test "a step from a part counts from each of its days" {
+  expect show(ask("shortly before the end of the Second War").ranges) == "1942-10-11..1945-09-01"
+  expect show(ask("the winter after the start of the Great War").ranges)
+    == "1914-12-01..1915-02-28 1915-12-01..1916-02-29 1916-12-01..1917-02-28"
+  expect readings("the summer before late 1923")
+    == ["1922-06-01..1922-08-31 1923-06-01..1923-08-31"]
+  expect readings("ten days after early in the winter after the mill fire")
+    == ["1923-12-11..1924-01-17 1924-12-11..1925-01-17"]
+  expect readings("shortly after the mid twenties") == ["1923-01-02..1927-06-29"]
+  expect readings("shortly before the mid twenties") == ["1922-07-05..1926-12-30"]
+  expect readings("after late in the early twenties") == ["1922-05-26..1999-12-31"]
+}
+
+test "a landmark may lie inside the part that it came before" {
+  extra = "landmark the hall opened = before the end of the Great War\nlandmark the hall opened = "
+  almanac = Almanac.compile(with_village(extra + "1918"))
+  expect show(almanac.date("the hall opened", march_1964).ranges) == "1918-01-01..1918-11-10"
+  expect conflict(extra + "1919") == [
+    "landmark the hall opened = before the end of the Great War",
+    "landmark the hall opened = 1919",
+  ]
+}
+
 const phrase_parts = [
   "early in",
   "late",

@@ -240,6 +240,67 @@ test "a landmark may lie inside the part that it came before" {
   ]
 }
 
+table Whole  | phrase: Str {
+  day        | "28 February 1923"
+  month      | "February 1924"
+  years      | "1923-24"
+  period     | "the Great War"
+  season     | "the winter of 1923-24"
+  seasons    | "the winter after the mill fire"
+  from_issue | "two Christmases ago"
+}
+
+table Stride | meaning: Str              | is_later: Bool {
+  next       | "next 1 winter"           | true
+  forward    | "forward 10 days"         | true
+  months_on  | "forward 1 to 2 months"   | true
+  after      | "after"                   | true
+  previous   | "previous 1 to 2 summers" | false
+  back       | "back 1 week"             | false
+  year_back  | "back 1 year"             | false
+  before     | "before"                  | false
+}
+
+type Sixth = Int where 0 <= it <= 6
+
+data Sixths { from: Sixth, to: Sixth } where from <= to
+
+type Nesting = List<Sixths> where 1 <= it.size <= 3
+
+fn dates(vocabulary: Str, phrase: Str) -> List<Range> {
+  Almanac.compile(with_village(vocabulary)).date(phrase, march_1964).ranges
+}
+
+test "a step from any part agrees with that step from a landmark" (
+  whole: Whole,
+  parts: Nesting,
+  stride: Stride,
+) {
+  set_time_limit(120s)
+  var vocabulary = "phrase beyond \{when} = \{when}, {stride.meaning}\n"
+  var phrase = Text(whole.phrase)
+  for index, part in parts {
+    vocabulary += "part p{index} = {part.from}/6 to {part.to}/6\n"
+    phrase = "p{index} of {phrase}"
+  }
+
+  // Between them, the landmarks named "event" could be on just the days that count.
+  is_from_edge = parts.all(part => if stride.is_later { part.to == 6 } else { part.from == 0 })
+  for index, range in dates(vocabulary, phrase) {
+    first = if is_from_edge and stride.is_later { range.last } else { range.first }
+    last = if is_from_edge and not stride.is_later { range.first } else { range.last }
+    vocabulary += "landmark e{index}, event = {first} to {last}\n"
+  }
+
+  expected = show(dates(vocabulary, "beyond the event"))
+  expect show(dates(vocabulary, "beyond {phrase}")) == expected
+
+  // A landmark can't be dated from the issue.
+  if whole is not :from_issue {
+    expect show(dates(vocabulary + "landmark fair = beyond {phrase}", "the fair")) == expected
+  }
+}
+
 const phrase_parts = [
   "early in",
   "late",

@@ -105,6 +105,52 @@ pub proof fn seasons_keep_their_side(count: Count, season: Season, event: Day, d
   claim if leads(route.then(:previous(count, season)).moves, event, day) { day < event }
 }
 
+// A step from a part leads just where it would from a landmark that could be on any of the part's
+// days, unless it goes away from the whole's own edge.
+pub proof fn parts_count_from_every_day(whole: Route, parts: [Part], step: Operation) {
+  require (step.goes_later() or step.goes_earlier()) and not step.leaves_edge(parts)
+
+  spec route = whole.with_parts(parts)
+  spec from_landmark = Route { start: :landmark(0) }.then(step)
+
+  claim route.then(step).start == route.start
+  claim every from: Day, to: Day {
+    leads(route.then(step).moves, from, to) == any day: Day {
+      leads(route.moves, from, day) and leads(from_landmark.moves, day, to)
+    }
+  }
+}
+
+// A step away from the whole's own edge is the same as that step from the whole.
+pub proof fn parts_keep_the_wholes_edge(
+  start: Start,
+  moves: List<Move>,
+  parts: [Part],
+  step: Operation,
+) {
+  require step.leaves_edge(parts)
+
+  spec whole = Route { start, moves }
+
+  claim whole.with_parts(parts).then(step) == whole.then(step)
+}
+
+spec fn Operation.goes_later(self) -> Bool { self is :next(_, _) | :forward(_, _) | :after }
+
+spec fn Operation.goes_earlier(self) -> Bool { self is :previous(_, _) | :back(_, _) | :before }
+
+// Whether this goes later from parts that all end at 1, or earlier from parts that all begin at 0.
+spec fn Operation.leaves_edge(self, parts: [Part]) -> Bool {
+  (@goes_later() and every part in parts { part.to.numerator == part.to.denominator })
+    or (@goes_earlier() and every part in parts { part.from.numerator == 0 })
+}
+
+// Takes the first of the parts, then the second of that, and so on.
+spec fn Route.with_parts(self, parts: [Part]) -> Route {
+  last = parts.last() else return self
+  @with_parts(parts[..parts.size - 1]).then(:part(last))
+}
+
 fn Count.times(self, size: Int) -> Distance {
   Distance { least: @least * size, most: @most * size }
 }

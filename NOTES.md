@@ -22,6 +22,8 @@ The spec leaves these open. Each has the answer that the library gives today.
    isn't.
 5. A refusal names statements that really conflict, and none that has no part in it.
 6. A phrase or a line that isn't understood is reported, and never guessed at or skipped.
+7. If I count from a part, such as "the end of the war", every date that follows from one of its days
+   is in my answer. The only exception is a step away from the whole's own edge (see README.md).
 
 ## Other rules
 - A refusal names one mistake or one conflict. If there's another, it's named once that one is mended.
@@ -39,4 +41,5 @@ The spec leaves these open. Each has the answer that the library gives today.
 - The last day of a short month stands for its missing days, so a month after April 30 is May 30 or 31.
 - A part is measured as if all months were equally long, and is rounded outward to whole days. A part
   of a landmark, or of a date that was counted in days, weeks, months or years, is all of it.
+- Whether a part shares an edge with its whole goes by its fractions, and not by its rounded days.
 - A count runs from 1 to 4,000,000, which is more days than the calendar has.

@@ -117,6 +117,12 @@ them. N is `3`, `3 to 5` or `{number}`, and SEASON is a name or `{season}`.
 Steps forward count from the end of a period or a season, and steps back from its start. From a
 landmark, they count from every day that it could be.
 
+A part says roughly where something fell, so steps count from every day of it too: "shortly before
+the end of the war" runs up to the eve of its last day. The exception is a step away from the whole's
+own edge. Going later from a part whose fractions end at 1 counts from its last day, and going
+earlier from one that begins at 0 counts from its first. For a part of a part, that has to be so of
+each of them.
+
 ## What's proved, and what's tested
 
 Proved, for the calls that return, once the text has been turned into steps and facts:
@@ -127,6 +133,9 @@ Proved, for the calls that return, once the text has been turned into steps and 
   winters stay out.
 - A season after a landmark has no day up to the landmark's own, and one before it has none from
   that day on.
+- A step later or earlier from a part, or from a part of a part to any depth, reaches just the dates
+  that it would from a landmark on any of the part's days. If it goes away from the whole's own edge,
+  it's the same as that step from the whole.
 - Landmarks are refused as conflicting only if no timeline satisfies them, and then no timeline
   satisfies the lines that are named.
 

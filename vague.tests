@@ -55,8 +55,8 @@ test "each step has its own dates and statements" {
   expect steps.map(step => (step.kind, step.words, show(step.ranges))) == [
     (:period, "great war", "1914-08-04..1918-11-11"),
     (:rule, "end of great war", "1917-02-27..1918-11-11"),
-    (:rule, "before end of great war", "0000-01-01..1917-02-26"),
-    (:covered_years, "before end of great war", "1840-01-01..1917-02-26"),
+    (:rule, "before end of great war", "0000-01-01..1918-11-10"),
+    (:covered_years, "before end of great war", "1840-01-01..1918-11-10"),
   ]
 
   expect steps[1].statements.map(statement => statement.text)
@@ -228,6 +228,25 @@ test "a step from a part counts from each of its days" {
   expect readings("shortly after the mid twenties") == ["1923-01-02..1927-06-29"]
   expect readings("shortly before the mid twenties") == ["1922-07-05..1926-12-30"]
   expect readings("after late in the early twenties") == ["1922-05-26..1999-12-31"]
+}
+
+test "a step away from the whole's own edge counts from that edge" {
+  expect readings("just after the end of the Great War") == ["1918-11-12..1919-05-10"]
+  expect readings("shortly before the start of the Great War") == ["1914-02-05..1914-08-03"]
+}
+
+test "a season that's reached from a part is a whole again" {
+  expect readings("ten days after the spring of early 1923") == ["1923-06-10..1923-06-10"]
+  expect readings("ten days after the summer of mid 1923") == ["1923-09-10..1923-09-10"]
+  expect readings("ten days before the winter after mid 1923") == ["1923-11-21..1923-11-21"]
+}
+
+test "two parts with the same days are one reading, until a step tells them apart" {
+  almanac = Almanac.compile(with_village("part most = 0 to 1\npart most = 0 to 99/100"))
+  expect almanac.date("most of May 1923", march_1964).readings.size == 1
+  expect almanac.date("a day after most of May 1923", march_1964).readings
+      .map(reading => show(reading.ranges))
+    == ["1923-06-01..1923-06-01", "1923-05-02..1923-06-01"]
 }
 
 test "a landmark may lie inside the part that it came before" {

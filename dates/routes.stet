@@ -2,7 +2,9 @@
 //
 // Doubt and length are different things. A landmark is one day that we may not know, so a move is
 // made from each day that it could be. A period such as the war, or a winter that a move arrived
-// at, has length, so "after" counts from its end and "early" takes a part of it.
+// at, has length, so "after" counts from its end and "early" takes a part of it. A part says
+// roughly where something fell, so it's doubt again, except at an edge that it shares with the
+// whole.
 
 import ./calendar { Part, Period, Season, ticks_per_year }
 import ./days { Day, Days }
@@ -36,7 +38,14 @@ pub type Operation =
 // A landmark is given by its place in the vocabulary.
 pub type Start = issue | fixed(Period) | landmark(Size)
 
-pub data Route { start: Start, moves: List<Move> = [] }
+pub data Route {
+  start: Start,
+  moves: List<Move> = [],
+  // Whether what the route arrives at has the edges of its whole period or season. A part may not.
+  // This goes by its fractions, since rounding can bring its days up to an edge.
+  begins_with_whole: Bool = true,
+  ends_with_whole: Bool = true,
+}
 
 // Whether making each move in turn can lead from one day to another.
 pub spec fn leads(moves: [Move], from: Day, to: Day) -> Bool {
@@ -92,9 +101,12 @@ pub fn Route.then(self, operation: Operation) -> Route {
       @slide(unit, Distance { least: -count.most * unit.size, most: count.most * unit.size })
     :after => @end().slide(:day, any_days.times(1))
     :before => @beginning().slide(:day, any_days.times(1).reversed())
-    :part(part) => @narrowed(period => period.part(part))
+    :part(part) => @part(part)
   }
 }
+
+// Leaves out what only matters to a further operation.
+pub fn Route.finished(self) -> Route { Route { start: @start, moves: @moves } }
 
 // However the seasons are drawn, "the winter after the fire" has no day up to the fire's own, and
 // "the winter before" has none from it on.
@@ -147,6 +159,9 @@ spec fn Operation.leaves_edge(self, parts: [Part]) -> Bool {
 
 // Takes the first of the parts, then the second of that, and so on.
 spec fn Route.with_parts(self, parts: [Part]) -> Route {
+  claim result.beginning() == result or every part in parts { part.from.numerator == 0 }
+  claim result.end() == result or every part in parts { part.to.numerator == part.to.denominator }
+
   last = parts.last() else return self
   @with_parts(parts[..parts.size - 1]).then(:part(last))
 }
@@ -167,17 +182,34 @@ fn Route.with_move(self, move: Move) -> Route {
   Route { start: @start, moves: copy @moves + [move] }
 }
 
-fn Route.beginning(self) -> Route { @narrowed(period => period.start()) }
+// What a step counts from if it goes earlier.
+fn Route.beginning(self) -> Route {
+  if @begins_with_whole { @narrowed(period => period.start()) else self } else { self }
+}
 
-fn Route.end(self) -> Route { @narrowed(period => period.end()) }
+// What a step counts from if it goes later.
+fn Route.end(self) -> Route {
+  if @ends_with_whole { @narrowed(period => period.end()) else self } else { self }
+}
 
-// Narrows the period that the route arrives at. A single day has no parts, and stays as it is.
-fn Route.narrowed(self, narrow: fn(Period) -> Period) -> Route {
+fn Route.part(self, part: Part) -> Route {
+  narrowed = @narrowed(period => period.part(part)) else return self
+  Route {
+    ..narrowed,
+    begins_with_whole: @begins_with_whole and part.from.numerator == 0,
+    ends_with_whole: @ends_with_whole and part.to.numerator == part.to.denominator,
+  }
+}
+
+// Narrows the period that the route arrives at. Returns none for a single day, which has no parts.
+fn Route.narrowed(self, narrow: fn(Period) -> Period) -> Route? {
   var route = copy self
   if @moves.last() is some(:hop(hop)) and hop.to is :during(season) {
     route.moves[@moves.size - 1] = :hop(Hop { ..hop, to: :during(narrow(season)) })
   } else if @moves.is_empty() and @start is :fixed(period) {
     route.start = :fixed(narrow(period))
+  } else {
+    return none
   }
 
   route

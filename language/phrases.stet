@@ -64,8 +64,11 @@ pub fn Grammar.parse(self, phrase: Str) -> List<Parse> {
       }
     }
 
+    // Two parts with the same days only differ if a rule goes on to count from them.
     var routes = Set<Route>()
-    found.retain(parse => routes.add(parse.last.route))
+    found.retain(
+      parse => routes.add(if run == whole { parse.last.route.finished() } else { parse.last.route })
+    )
     parses[run] = found
   }
 

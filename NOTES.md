@@ -42,4 +42,6 @@ The spec leaves these open. Each has the answer that the library gives today.
 - A part is measured as if all months were equally long, and is rounded outward to whole days. A part
   of a landmark, or of a date that was counted in days, weeks, months or years, is all of it.
 - Whether a part shares an edge with its whole goes by its fractions, and not by its rounded days.
+- A season or a part that a rule's meaning names has to have just one meaning. So in the sample
+  vocabulary, "end", "start" and "beginning" can fill a `{part}`, but `part end` can't be a step.
 - A count runs from 1 to 4,000,000, which is more days than the calendar has.

@@ -15,9 +15,9 @@ dist/when examples/village.txt 1964-03 "the winter after the mill fire"
 the winter after the mill fire
   reading 1: 1923-12-01 to 1924-02-29 or 1924-12-01 to 1925-02-28
     "mill fire": 1923-10-01 to 1924-01-31
-      line 81: landmark the mill fire, the mill burned = October 1923 to January 1924
+      line 83: landmark the mill fire, the mill burned = October 1923 to January 1924
     "winter after mill fire": 1923-12-01 to 1924-02-29 or 1924-12-01 to 1925-02-28
-      line 58: phrase [first] {season} (after|following) {when} = {when}, next 1 {season}
+      line 60: phrase [first] {season} (after|following) {when} = {when}, next 1 {season}
       line 10: season winter, winters = December 1 to February 29
 ```
 
@@ -82,7 +82,7 @@ meanings.
 | `ignore the` | Words to pass over in names, patterns and phrases. |
 | `season winter, winters = December 1 to February 29` | Something that comes round each year. |
 | `number a few = 2 to 5` | A vague number. Digits, and words up to ninety-nine, are built in. |
-| `part early = 0 to 2/5` | A part of a period or a season. |
+| `part early = 0 to 2/5` | A part of a period or a season. `0 to 0` is its very first day, and `1 to 1` its very last. |
 | `period the twenties = 1920s` | A stretch of time with known ends. |
 | `landmark the mill fire, the fire = 1923 to 1924` | An event on one day, somewhere in any phrase's dates. |
 | `landmark the bell cracked` | An event with no date of its own. |

@@ -230,6 +230,19 @@ test "a step from a part counts from each of its days" {
   expect readings("after late in the early twenties") == ["1922-05-26..1999-12-31"]
 }
 
+test "the end may be the very last day, and the start the very first" {
+  expect readings("the end of the Great War")
+    == ["1917-02-27..1918-11-11", "1918-11-11..1918-11-11"]
+  expect readings("the {each("start", "beginning")} of the twenties")
+    == ["1920-01-01..1923-12-31", "1920-01-01..1920-01-01"]
+  expect readings("shortly before the end of the Second War")
+    == ["1942-10-11..1945-09-01", "1945-03-06..1945-09-01"]
+  expect readings("the winter after the start of the Great War") == [
+    "1914-12-01..1915-02-28 1915-12-01..1916-02-29 1916-12-01..1917-02-28",
+    "1914-12-01..1915-02-28",
+  ]
+}
+
 test "a step away from the whole's own edge counts from that edge" {
   expect readings("just after the end of the Great War") == ["1918-11-12..1919-05-10"]
   expect readings("shortly before the start of the Great War") == ["1914-02-05..1914-08-03"]

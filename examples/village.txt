@@ -35,7 +35,9 @@ part early, beginning, start = 0 to 2/5
 part mid, middle = 3/10 to 7/10
 part late, end = 3/5 to 1
 
-# A name that's given twice has both meanings.
+# A name that's given twice has both meanings. "The end" may also be the very last day.
+part beginning, start = 0 to 0
+part end = 1 to 1
 period the nineties = 1890s
 period the nineties = 1990s
 period the twenties = 1920s

@@ -19,15 +19,15 @@ check 1 examples/village.txt 1964-03 "early in the nineties" "when the cows came
 early in the nineties
   reading 1: 1890-01-01 to 1893-12-31
     "nineties": 1890-01-01 to 1899-12-31
-      line 39: period the nineties = 1890s
+      line 41: period the nineties = 1890s
     "early in nineties": 1890-01-01 to 1893-12-31
-      line 48: phrase {part} [in|of] {when} = {when}, {part}
+      line 50: phrase {part} [in|of] {when} = {when}, {part}
       line 34: part early, beginning, start = 0 to 2/5
   reading 2: 1990-01-01 to 1993-12-31 (after the issue)
     "nineties": 1990-01-01 to 1999-12-31
-      line 40: period the nineties = 1990s
+      line 42: period the nineties = 1990s
     "early in nineties": 1990-01-01 to 1993-12-31
-      line 48: phrase {part} [in|of] {when} = {when}, {part}
+      line 50: phrase {part} [in|of] {when} = {when}, {part}
       line 34: part early, beginning, start = 0 to 2/5
 when the cows came home
   not dated: the vocabulary has no way to read the phrase
@@ -38,7 +38,7 @@ two winters ago
   reading 1: 1962-12-01 to 1963-02-28
     the issue: 1964-03-15 to 1964-03-15
     "two winters ago": 1962-12-01 to 1963-02-28
-      line 77: phrase {number} {season} ago = issue, previous {number} {season}
+      line 79: phrase {number} {season} ago = issue, previous {number} {season}
       line 10: season winter, winters = December 1 to February 29
 END
 

@@ -25,10 +25,16 @@ pub fn suggest(landmark_count: Size, facts: [Fact]) -> List<Size> {
   []
 }
 
-// Tells which way a fact points by trying it on one day.
+// Tells which way a fact points by trying it on one day. Its readings have to share an anchor.
 fn earlier_and_later(fact: Fact) -> (Int, Int)? {
-  [:from(anchor, route)] = fact.ways else return none
-  reached = route.destinations(Days.of([Span { first: 0, last: 0 }])).spans
-  if (try reached.first()).first > 0 { return (anchor, fact.subject) }
-  if (try reached.last()).last < 0 { (fact.subject, anchor) } else { none }
+  anchor = try fact.ways.first()?.anchor()
+  var reached = Days.of([])
+  for way in fact.ways {
+    :from(other, route) = way else return none
+    if other != anchor { return none }
+    reached = reached.union(route.destinations(Days.of([Span { first: 0, last: 0 }])))
+  }
+
+  if (try reached.spans.first()).first > 0 { return (anchor, fact.subject) }
+  if (try reached.spans.last()).last < 0 { (fact.subject, anchor) } else { none }
 }

@@ -43,6 +43,19 @@ test "a circle of undated landmarks is refused quickly, however much is dated fr
   expect find_conflict(1002, facts, between("1840-01-01", "1999-12-31")) == Set.of([1000, 1001])
 }
 
+test "a circle is spotted through a statement whose readings all point the same way" {
+  after = Fact { line: 1, subject: 0, ways: [way([:after], 1)] }
+  (other_reading, circle_size) = each(
+    (way([:previous(one, winter)], 1), 2),
+    (way([:next(one, winter)], 1), 0),
+    (way([:before], 2), 0),
+    (on_day(0), 0),
+  )
+
+  before = Fact { line: 2, subject: 0, ways: [way([:before], 1), other_reading] }
+  expect circles.suggest(3, [after, before]).size == circle_size
+}
+
 // Puts `count` landmarks in order, each on the day of landmark 0 or of landmark 1.
 fn crowd(first: Size, count: Size) -> List<Fact> {
   var facts = List<Fact>()

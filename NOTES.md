@@ -1,16 +1,7 @@
 # Notes
 
 ## Open questions
-The spec leaves these open. Each has the answer that the library gives today.
-
-- **May the issue date rule out a reading?** It doesn't. "The flood" in a 1930 issue still returns
-  the flood of 1947, since newsletters also write of what's planned. Such a reading is marked as
-  being after the issue, and the indexer can drop it.
-- **Does the season that an event falls in count as "the winter after" it?** No. The winter after a
-  fire in January is the one that begins the next December.
-- **Can two landmarks in a stated order share a day?** No. "Before" means on an earlier day.
-- **Can a landmark last longer than a day?** No. Something long with known ends is a period. If its
-  ends are uncertain, they're two landmarks.
+None.
 
 ## Rules that must always hold
 1. If a landmark could have happened on a day, the dates that follow from that day are in my answer,
@@ -26,6 +17,13 @@ The spec leaves these open. Each has the answer that the library gives today.
    is in my answer. The only exception is a step away from the whole's own edge (see README.md).
 
 ## Other rules
+- The issue date rules out no reading. "The flood" in a 1930 issue still returns the flood of 1947,
+  marked as being after the issue.
+- The season that an event falls in isn't the one after it. The winter after a fire in January is the
+  one that begins the next December.
+- "Before" means on an earlier day, so two landmarks in a stated order can't share a day.
+- A landmark is one day. Something long with known ends is a period. If its ends are uncertain,
+  they're two landmarks.
 - A refusal names one mistake or one conflict. If there's another, it's named once that one is mended.
 - A landmark whose phrase has several readings may satisfy any of them. A reading that dates it from
   itself is set aside if there's another. One that counts from the issue is a mistake.

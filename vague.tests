@@ -32,6 +32,14 @@ test "a phrase with two readings returns both" {
     == ["1964-06-01..1964-08-31", "1963-06-01..1963-08-31"]
 }
 
+test "a phrase with many readings returns them all" {
+  fairs = List.filled_by(40, at => "period the fair = {1900 + 2 * at}\n").join("")
+  answer = Almanac.compile(with_village(fairs)).date("the summer after the fair", march_1964)
+  summers = List.filled_by(40, at => "{1901 + 2 * at}-06-01..{1901 + 2 * at}-08-31")
+  expect answer.readings.map(reading => show(reading.ranges)) == summers
+  expect show(answer.ranges) == summers.join(" ")
+}
+
 test "a reading that's later than the issue is kept, and marked" {
   expect ask("the nineties").readings.map(reading => reading.is_after_issue) == [false, true]
   expect not ask("31 March 1964").readings[0].is_after_issue
@@ -176,6 +184,14 @@ test "an impossible order is refused, with just the statements that conflict" {
   expect conflict("landmark a = 4 May 1920\nlandmark b = 4 May 1920\norder a < b").size == 3
 }
 
+test "every pair in a long order has to hold" {
+  late = each(0..7)
+  dated =
+    List.filled_by(8, at => "landmark e{at} = {1900 + 2 * at + if at == late { 3 } else { 0 }}")
+  order = "order e0 < e1 < e2 < e3 < e4 < e5 < e6 < e7"
+  expect conflict("{dated.join("\n")}\n{order}") == [dated[late], dated[late + 1], order]
+}
+
 test "a statement may be impossible by itself" {
   text = each(
     "order the old flood < the old flood",
@@ -194,6 +210,13 @@ test "a statement with two readings is only refused if both are impossible" {
   expect show(Almanac.compile(with_village(extra + "1930")).date("the fair", march_1964).ranges)
     == "1930-01-01..1930-12-31"
   expect conflict(extra + "1950").size == 4
+}
+
+test "a landmark keeps each reading of its date, whatever they start from" {
+  expect show(dates("landmark fair = during the war", "the fair"))
+    == "1914-08-04..1918-11-11 1939-09-03..1945-09-02"
+  expect show(dates("period the flood = 1953\nlandmark fair = during the flood", "the fair"))
+    == "1912-03-01..1912-05-31 1947-03-16..1947-03-16 1953-01-01..1953-12-31"
 }
 
 test "a landmark that's named after its date isn't dated from itself" {

@@ -1,9 +1,10 @@
 // Compares the library with the model, from a vocabulary's text to what a caller is given.
 
 import random { Rng }
-import ../vague { Almanac, Issue, Problem, Range }
+import ../vague { Almanac, Issue, Problem, Range, Refusal }
 import ./drawn_phrases { Meaning, Phrase, Vocabulary, draw_day }
 import ./steps { Run, Stretch, date, day_count, day_index, indexed_day, marked }
+import ./timelines { Clause, Grid, has_loop, solve }
 
 fn as_ranges(marks: [Bool]) -> List<Range> {
   var ranges = List<Range>(), at = 0
@@ -74,4 +75,128 @@ test "drawn phrases have the ranges that the model gives them" (seed: u64) {
   rng.shuffle(edit vocabulary.lines)
   almanac = Almanac.compile(vocabulary.lines.join("\n"))
   for _ in 0..100 { check_phrase(edit rng, vocabulary, almanac, possible) }
+}
+
+// A `landmark` or an `order` statement, and what it says.
+data Stated { text: Text, clauses: List<Clause> }
+
+// A statement that's drawn blindly is nearly always impossible or says nothing, so this looks for
+// one that's true of one timeline and not of another. Mostly it's dated from lower-numbered
+// landmarks, which makes long chains.
+fn draw_dating(
+  edit rng: Rng,
+  vocabulary: Vocabulary,
+  subject: Size,
+  timeline: [Int],
+  other: [Int],
+) -> Stated {
+  loop {
+    start = vocabulary.draw_start(edit rng)
+    extends_chain = start.meanings.any(each => each.start is :landmark(anchor) and anchor < subject)
+    if not extends_chain and rng.chance(0.7) { continue }
+
+    phrase = vocabulary.draw_around(edit rng, start, rng.between(0, 2))
+    clause = Clause(subject, phrase.meanings)
+    if (clause.is_true(timeline) and not clause.is_true(other)) or rng.chance(0.005) {
+      return Stated { text: "landmark e{subject} = {phrase.text}", clauses: [clause] }
+    }
+  }
+}
+
+fn draw_order(edit rng: Rng, timeline: [Int]) -> Stated {
+  landmarks = List.filled_by(timeline.size, landmark => Size(landmark))
+  chosen = rng.sample(landmarks, rng.between(2, timeline.size)).sorted_by(at => timeline[at])
+  Stated {
+    text: "order " + chosen.map(landmark => "e{landmark}").join(" < "),
+    clauses: List.filled_by(chosen.size - 1, at => Clause(chosen[at + 1], [
+      Meaning { start: :landmark(chosen[at]), steps: [:after] },
+    ])),
+  }
+}
+
+// Most landmarks are dated from one history. The statements after that may be from its rival.
+fn draw_statements(edit rng: Rng, vocabulary: Vocabulary, count: Size) -> List<Stated> {
+  var history = List.filled_by(count, _ => day_index(draw_day(edit rng)))
+  var rival = List.filled_by(count, _ => day_index(draw_day(edit rng)))
+  var stated = List<Stated>()
+  for subject in 0..count {
+    if rng.chance(0.85) {
+      stated.push(draw_dating(edit rng, vocabulary, subject, history, rival))
+    }
+  }
+
+  if rng.chance(0.7) { swap(edit history, edit rival) }
+  if rng.chance(0.6) { stated.push(draw_order(edit rng, history)) }
+  for _ in 0..rng.between(0, 2) {
+    stated.push(draw_dating(edit rng, vocabulary, rng.below(count), history, rival))
+  }
+
+  stated
+}
+
+fn check_refusal(refusal: Refusal, lines: [Text], stated: [Stated], any_day: Grid) {
+  expect refusal.kind == :conflict
+  named = refusal.statements.map(statement => {
+    expect lines[statement.line - 1] == statement.text
+    copy (stated.first_where(each => each.text == statement.text)
+      else panic("it states nothing")).clauses
+  })
+
+  expect solve(named.join([]), any_day) is none
+  for at in 0..named.size {
+    others = named[..at].join([]) + named[at + 1..].join([])
+    expect solve(others, any_day) is not none
+  }
+}
+
+// A loop may leave a landmark some impossible days, in the model as in the library.
+fn check_landmark(ranges: [Range], landmark: Size, clauses: [Clause], allowed: Grid) {
+  if not has_loop(clauses, allowed.size) { expect ranges == as_ranges(allowed[landmark]) }
+
+  var elsewhere = copy allowed
+  for range in ranges {
+    for day in day_index(range.first)..=day_index(range.last) { elsewhere[landmark][day] = false }
+  }
+
+  expect not elsewhere[landmark].has(true) or solve(clauses, elsewhere) is none
+}
+
+type Outcome = accepted | accepted_with_loop | refused(Size)
+
+fn check_vocabulary(seed: u64) -> Outcome {
+  var rng = random.new(seed)
+  count = Size(rng.between(2, 6))
+  var vocabulary = Vocabulary.draw(edit rng, count)
+  stated = draw_statements(edit rng, vocabulary, count)
+  vocabulary.lines.extend(stated.map(each => each.text))
+  rng.shuffle(edit vocabulary.lines)
+  for line in vocabulary.lines { Log.line("{line}") }
+
+  any_day = List.filled(count, List.filled(day_count, true))
+  almanac = Almanac.compile(vocabulary.lines.join("\n")) catch refusal {
+    check_refusal(refusal, vocabulary.lines, stated, any_day)
+    return :refused(refusal.statements.size)
+  }
+
+  clauses = stated.flat_map(each => each.clauses)
+  allowed = solve(clauses, any_day) else panic("impossible landmarks were accepted")
+  possible = List.filled_by(count, at => almanac.date("e{at}", Issue { year: 1964 }).ranges)
+  for landmark, ranges in possible { check_landmark(ranges, landmark, clauses, allowed) }
+  for _ in 0..10 { check_phrase(edit rng, vocabulary, almanac, possible) }
+  if has_loop(clauses, count) { :accepted_with_loop } else { :accepted }
+}
+
+test "drawn landmarks are dated or refused as the model says" (seed: u64) {
+  set_time_limit(120s)
+  _ = check_vocabulary(seed)
+}
+
+test "the drawn vocabularies have loops, trees and conflicts of several sizes" {
+  set_time_limit(120s)
+  outcomes = List.filled_by(400, seed => check_vocabulary(u64(seed)))
+  for kind in [Outcome.accepted, :accepted_with_loop, :refused(2), :refused(3)] {
+    expect outcomes.count(outcome => outcome == kind) >= 10
+  }
+
+  expect outcomes.has(:refused(1)) and outcomes.has(:refused(4))
 }

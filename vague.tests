@@ -277,6 +277,22 @@ test "a season that's reached from a part is a whole again" {
   expect readings("ten days before the winter after mid 1923") == ["1923-11-21..1923-11-21"]
 }
 
+test "a season lies inside a part if all of its days do" {
+  boom = "period the boom = June 1920 to April 1924"
+  expect show(dates(boom, "the middle of the boom")) == "1921-08-04..1923-02-28"
+  for period in ["4 August 1921 to 28 February 1923", "the middle of the boom"] {
+    expect show(dates(boom, "the winter of {period}"))
+      == "1921-12-01..1922-02-28 1922-12-01..1923-02-28"
+  }
+
+  // This part begins on the 31st of April, which is rounded to the 30th.
+  lull =
+    "period the lull = April 1923 to April 1924\npart rest = 30/403 to 1\nseason feast = April 30"
+  expect show(dates(lull, "the rest of the lull")) == "1923-04-30..1924-04-30"
+  expect show(dates(lull, "the feast of the rest of the lull"))
+    == "1923-04-30..1923-04-30 1924-04-30..1924-04-30"
+}
+
 test "two parts with the same days are one reading, until a step tells them apart" {
   almanac = Almanac.compile(with_village("part most = 0 to 1\npart most = 0 to 99/100"))
   expect almanac.date("most of May 1923", march_1964).readings.size == 1

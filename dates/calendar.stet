@@ -132,6 +132,22 @@ pub fn Period.part(self, part: Part) -> Period {
   Period { first, last: max(first, last) }
 }
 
+// Takes in all the ticks of its first and last days. A part may begin or end among them.
+pub fn Period.whole_days(self) -> Period {
+  first_month = @first.floor_div(ticks_per_month)
+  last_month = @last.floor_div(ticks_per_month)
+  is_month_end = @last >= last_day_tick(last_month)
+  Period {
+    first: min(@first, last_day_tick(first_month)),
+    last: if is_month_end { (last_month + 1) * ticks_per_month - 1 } else { @last },
+  }
+}
+
+// The first tick of a month's last day.
+fn last_day_tick(month: Tick) -> Int {
+  month * ticks_per_month + month_start(month + 1) - month_start(month) - 1
+}
+
 pub fn Period.start(self) -> Period { Period { first: @first, last: @first } }
 
 pub fn Period.end(self) -> Period { Period { first: @last, last: @last } }

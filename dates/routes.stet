@@ -218,7 +218,8 @@ fn Route.narrowed(self, narrow: fn(Period) -> Period) -> Route? {
 // Three winters touch the years 1923-24, but "the winter of 1923-24" is the one that lies inside
 // them. Where no single season does, each that touches the date is possible.
 fn Route.same(self, season: Season) -> Route {
-  if @moves.is_empty() and @start is :fixed(period) {
+  if @moves.is_empty() and @start is :fixed(measured) {
+    period = measured.whole_days()
     first_year = (period.first - season.first).ceil_div(ticks_per_year)
     last_year = (period.last - season.last).floor_div(ticks_per_year)
     if first_year == last_year { return Route { start: :fixed(season.in_year(first_year)) } }

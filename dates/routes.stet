@@ -6,8 +6,11 @@
 // roughly where something fell, so it's doubt again, except at an edge that it shares with the
 // whole.
 
-import ./calendar { Part, Period, Season, ticks_per_year }
-import ./days { Day, Days }
+part proofs/routes
+
+import time
+import ./calendar { AnyYear, Part, Period, Season, days_rise, ticks_per_year }
+import ./days { Day, Days, Span }
 import ./moves { Distance, Hop, Move, Yearly }
 
 // The calendar has fewer days than this, so a larger count couldn't arrive anywhere.

@@ -3,7 +3,7 @@
 import ../dates/days { Day, Days }
 import ../dates/routes { Route, leads }
 import ./facts { Fact, Network, all_true, fits }
-import ./search { are_in_conflict, is_impossible, is_within }
+import ./search { are_all_needed, are_in_conflict, is_impossible, is_within }
 
 // The lines of statements that can't all be true.
 pub data Conflict { lines: Set<Int> }
@@ -30,6 +30,7 @@ pub fn Chronicle.new(landmark_count: Size, facts: [Fact], covered: Days) -> Chro
   claim fails == is_impossible(landmark_count, facts, covered)
   claim if fails Conflict(conflict) {
     are_in_conflict(conflict.lines, landmark_count, facts, covered)
+      and are_all_needed(conflict.lines, landmark_count, facts, covered)
   }
 
   claim if succeeds {

@@ -48,7 +48,7 @@ pub spec fn is_narrower(now: [Days], before: [Days]) -> Bool {
 }
 
 pub fn Fact.holds(self, timeline: [Day]) -> Bool {
-  claim if result { @is_true(timeline) }
+  claim result == @is_true(timeline)
 
   @ways.any(way => match way {
     :on(days) => days.has(timeline[@subject])

@@ -22,6 +22,31 @@ pub spec fn are_in_conflict(
   }
 }
 
+// Whether the conflict goes away when any one of these lines is left out.
+pub spec fn are_all_needed(
+  lines: Set<Int>,
+  landmark_count: Size,
+  facts: [Fact],
+  covered: Days,
+) -> Bool {
+  every line in lines { is_needed(line, lines, landmark_count, facts, covered) }
+}
+
+// Whether some timeline satisfies all of `lines` apart from `line`.
+pub spec fn is_needed(
+  line: Int,
+  lines: Set<Int>,
+  landmark_count: Size,
+  facts: [Fact],
+  covered: Days,
+) -> Bool {
+  any timeline: List<Day> {
+    is_within(timeline, landmark_count, covered) and every fact in facts {
+      if lines.has(fact.line) and fact.line != line { fact.is_true(timeline) }
+    }
+  }
+}
+
 pub spec fn is_impossible(landmark_count: Size, facts: [Fact], covered: Days) -> Bool {
   every timeline: List<Day> {
     not (is_within(timeline, landmark_count, covered) and all_true(facts, timeline))
@@ -123,6 +148,7 @@ fn Search.most_failed_fact(self) -> Size? {
 pub fn find_conflict(landmark_count: Size, facts: [Fact], covered: Days) -> Set<Int>? {
   claim (result is not none) == is_impossible(landmark_count, facts, covered)
   claim if result is some(lines) { are_in_conflict(lines, landmark_count, facts, covered) }
+  claim if result is some(lines) { are_all_needed(lines, landmark_count, facts, covered) }
 
   circle = whole_statements(circles.suggest(landmark_count, facts), facts)
   if find_timeline(landmark_count, circle, covered) is none {
@@ -136,10 +162,18 @@ pub fn find_conflict(landmark_count: Size, facts: [Fact], covered: Days) -> Set<
 // Returns the chosen facts, and then the others that come from the same lines.
 fn whole_statements(chosen: [Size], facts: [Fact]) -> List<Fact> {
   claim every fact in result { facts.has(fact) }
+  claim every kept in result, fact in facts {
+    if fact.line == kept.line { result.has(fact) }
+  }
 
   lines = Set.of(chosen.map(index => facts[index].line))
   var indexes = Set.of(chosen)
   for index, fact in facts {
+    invariant every kept in indexes { kept < facts.size and lines.has(facts[kept].line) }
+    invariant every done in 0..index {
+      if lines.has(facts[done].line) { indexes.has(done) }
+    }
+
     if lines.has(fact.line) { _ = indexes.add(index) }
   }
 
@@ -150,15 +184,25 @@ fn whole_statements(chosen: [Size], facts: [Fact]) -> List<Fact> {
 fn smallest_conflict(landmark_count: Size, facts: [Fact], covered: Days) -> Set<Int> {
   proved require is_impossible(landmark_count, facts, covered)
   claim are_in_conflict(result, landmark_count, facts, covered)
+  claim are_all_needed(result, landmark_count, facts, covered)
+  claim every line in result {
+    any fact in facts { fact.line == line }
+  }
 
-  var suspects = Set.of(facts.map(fact => fact.line)), batch_size = suspects.size
+  var suspects = Set.of(facts.map(fact => fact.line)), batch_size = max(suspects.size, 2)
   while batch_size > 1 {
     invariant are_in_conflict(suspects, landmark_count, facts, covered)
+    invariant batch_size > 1 or are_all_needed(suspects, landmark_count, facts, covered)
 
     batch_size = batch_size.ceil_div(2)
     lines = suspects.keys()
     for batch in lines.chunks(batch_size) {
       invariant are_in_conflict(suspects, landmark_count, facts, covered)
+      invariant every waiting in _rest.remaining() { waiting.size <= batch_size }
+      invariant batch_size > 1 or every line in suspects {
+        is_needed(line, suspects, landmark_count, facts, covered)
+          or any waiting in _rest.remaining() { waiting.has(line) }
+      }
 
       others = suspects.difference(Set.of(batch))
       remaining = facts.filter(fact => others.has(fact.line))

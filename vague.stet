@@ -3,15 +3,19 @@
 // Compile a village's vocabulary once, with Almanac.compile, and then ask the almanac to date each
 // phrase. README.md says how a vocabulary is written.
 
+part terms, proofs/vague
+
 import time
 import ./dates/calendar { Period }
-import ./dates/days { Days, Span }
+import ./dates/days { Day, Days, Span }
 import ./dates/routes { Route }
 import ./landmarks/chronicle { Chronicle }
+import ./landmarks/facts { Fact, all_true }
+import ./landmarks/search { are_all_needed, are_in_conflict, is_impossible, is_within }
 import ./landmarks/stated
 import ./language/lexicon { NoYears }
 import ./language/phrases { Grammar, Parse, Stage }
-import ./language/statements { Mistake, Statement }
+import ./language/statements { Entry, Mistake, Statement }
 
 pub type RefusalKind =
   // A line isn't UTF-8.
@@ -83,11 +87,37 @@ export fn Problem.message(self) -> Str {
 }
 
 // A compiled vocabulary. It never changes, so several threads may use it at once.
-pub type Almanac { grammar: Grammar, chronicle: Chronicle, by_line: Map<Int, Statement> }
+pub type Almanac {
+  grammar: Grammar,
+  chronicle: Chronicle,
+  by_line: Map<Int, Statement>,
+  vocabulary: ProofOnly<Vocabulary>,
+}
+  claim identical(@grammar, @vocabulary.grammar)
+  claim every day: Day { @chronicle.covered.has(day) == @vocabulary.covers(day) }
+  claim every timeline: List<Day> {
+    @chronicle.could_be(timeline) == @vocabulary.allows(timeline)
+  }
 
 // The text is taken as bytes, here and in `date`, so that a file in another encoding is refused and
 // doesn't stop the caller.
 export fn Almanac.compile(vocabulary: [u8]) -> Almanac fails Refusal {
+  // If every line is understood, it's accepted if its statements can all be true, and otherwise
+  // refused with just the ones that conflict. If a line isn't understood, it's refused for that.
+  claim if vocabulary.utf8() is some(text)
+      and statements.read(text) returns entries
+      and Grammar(entries) returns grammar
+      and stated.read(entries, grammar) succeeds {
+    given = Vocabulary { entries, grammar }
+    if succeeds {
+      given.is_possible() and identical(result.vocabulary, given)
+    } else {
+      fails refused and given.justifies(refused)
+    }
+  } else {
+    fails refused and refused.kind is not :conflict
+  }
+
   text = vocabulary.utf8() else fail not_text(vocabulary)
   compile_text(text) catch e {
     fail match e {
@@ -101,17 +131,40 @@ export fn Almanac.compile(vocabulary: [u8]) -> Almanac fails Refusal {
 
 fn compile_text(vocabulary: Str) -> Almanac {
   entries = statements.read(vocabulary)
-  grammar = Grammar(entries)
-  facts = stated.read(entries, grammar)
-  by_line = Map.of(entries, entry => (entry.statement.line, entry.statement))
-  years = grammar.lexicon.years.value
-  chronicle = Chronicle(grammar.lexicon.landmarks.size, facts, days_of(years.period())) catch e {
-    what = if e.lines.size == 1 { "this statement can't" } else { "these statements can't all" }
-    reason = "{what} be true in the years {years.first} to {years.last}"
-    fail refusal(:conflict, reason, e.lines.keys().sorted().map(line => by_line[line]))
+  Almanac.of(entries, Grammar(entries))
+}
+
+fn Almanac.of(entries: [Entry], take grammar: Grammar) -> Almanac {
+  spec vocabulary = Vocabulary { entries, grammar: old grammar }
+
+  claim (fails Mistake) == (stated.read(entries, old grammar) fails Mistake)
+  claim if succeeds {
+    vocabulary.is_possible() and identical(result.vocabulary, vocabulary)
   }
 
-  Almanac { grammar, chronicle, by_line }
+  claim if fails Refusal(refused) { vocabulary.justifies(refused) }
+
+  facts = stated.read(entries, grammar)
+  by_line = statements_by_line(entries)
+  years = grammar.lexicon.years.value
+  covered = days_of(years.period())
+  proof same_timelines(vocabulary, facts, covered)
+  chronicle = Chronicle(grammar.lexicon.landmarks.size, facts, covered) catch e {
+    named = e.lines.keys().sorted().map(line => by_line[line])
+    proof same_conflict(vocabulary, facts, covered, e.lines, named)
+    what = if named.size == 1 { "this statement can't" } else { "these statements can't all" }
+    fail refusal(:conflict, "{what} be true in the years {years.first} to {years.last}", named)
+  }
+
+  Almanac { grammar, chronicle, by_line, vocabulary: proof_only(vocabulary) }
+}
+
+fn statements_by_line(entries: [Entry]) -> Map<Int, Statement> {
+  claim every line, statement in result {
+    statement.line == line and any entry in entries { entry.statement == statement }
+  }
+
+  Map.of(entries, entry => (entry.statement.line, entry.statement))
 }
 
 fn refusal(kind: RefusalKind, reason: Str, statements: [Statement]) -> Refusal {

@@ -1,0 +1,62 @@
+// Lemmas that carry what's proved of facts over to the statements that they came from.
+
+part of vague
+
+spec fn Vocabulary.amounts_to(self, facts: [Fact], covered: Days) -> Bool {
+  (every day: Day { covered.has(day) == @covers(day) }) and every timeline: List<Day>, line: Int {
+    stated.breaks_fact(timeline, line, facts) == @is_broken(line, timeline)
+  }
+}
+
+proof fn same_timelines(vocabulary: Vocabulary, facts: [Fact], covered: Days) {
+  spec count = vocabulary.grammar.lexicon.landmarks.size
+
+  require vocabulary.amounts_to(facts, covered)
+
+  claim every timeline: List<Day> {
+    is_within(timeline, count, covered) == vocabulary.is_timeline(timeline)
+  }
+
+  claim every timeline: List<Day> {
+    (is_within(timeline, count, covered) and all_true(facts, timeline))
+      == vocabulary.allows(timeline)
+  } by {
+    prove every fact in facts {
+      fact.is_true(timeline) or stated.breaks_fact(timeline, fact.line, facts)
+    }
+
+    prove every entry in vocabulary.entries {
+      stated.is_true(entry, vocabulary.grammar, timeline)
+        or vocabulary.is_broken(entry.statement.line, timeline)
+    }
+  }
+
+  claim vocabulary.is_possible() or is_impossible(count, facts, covered)
+}
+
+proof fn same_conflict(
+  vocabulary: Vocabulary,
+  facts: [Fact],
+  covered: Days,
+  lines: Set<Int>,
+  named: [Statement],
+) {
+  spec count = vocabulary.grammar.lexicon.landmarks.size
+
+  require vocabulary.amounts_to(facts, covered)
+  require are_in_conflict(lines, count, facts, covered),
+    are_all_needed(lines, count, facts, covered)
+  require every line: Int {
+    lines.has(line) == any each in named { each.line == line }
+  }
+
+  claim vocabulary.are_in_conflict(named)
+  claim vocabulary.are_all_needed(named)
+
+  same_timelines(vocabulary, facts, covered)
+  prove every fact in facts, timeline: List<Day> {
+    fact.is_true(timeline) or vocabulary.is_broken(fact.line, timeline)
+  }
+
+  prove every each in named { lines.has(each.line) }
+}

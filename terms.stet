@@ -58,3 +58,83 @@ spec fn Vocabulary.justifies(self, refused: Refusal) -> Bool {
     and @are_in_conflict(refused.statements)
     and @are_all_needed(refused.statements)
 }
+
+// A caller's ranges as numbered days, by std's calendar.
+spec fn as_spans(ranges: [Range]) -> [Span] {
+  opaque
+  ranges.map(range => Span { first: range.first.day_number(), last: range.last.day_number() })
+}
+
+spec fn includes(ranges: [Range], day: Day) -> Bool { covers(as_spans(ranges), day) }
+
+// The ranges are in order, with a gap after each. So days that run on are always in one range.
+spec fn are_tidy(ranges: [Range]) -> Bool { is_tidy(as_spans(ranges)) }
+
+// Whether a route leads to `day` from some day that its start could be.
+spec fn Almanac.reaches(self, route: Route, issued: Days, day: Day) -> Bool {
+  opaque
+  any from: Day {
+    leads(route.moves, from, day) and match route.start {
+      :issue => issued.has(from)
+      :fixed(period) => period.span().has(from)
+      :landmark(landmark) =>
+        landmark < @chronicle.possible.size and @chronicle.possible[landmark].has(from)
+    }
+  }
+}
+
+spec fn Almanac.could_mean(self, parse: Parse, issued: Days, day: Day) -> Bool {
+  @chronicle.covered.has(day) and @reaches(parse.last.route, issued, day)
+}
+
+spec fn Almanac.has_a_day(self, parse: Parse, issued: Days) -> Bool {
+  opaque
+  any day: Day { @could_mean(parse, issued, day) }
+}
+
+// Whether a reading has just the days of a parse, and says how they were reached.
+spec fn Almanac.is_reading_of(self, parse: Parse, issued: Days, reading: Reading) -> Bool {
+  opaque
+  are_tidy(reading.ranges)
+    and (every day: Day {
+      includes(reading.ranges, day) == @could_mean(parse, issued, day)
+    })
+    and @are_steps_of(parse, issued, reading.steps)
+    and reading.steps[reading.steps.size - 1].ranges == reading.ranges
+}
+
+// Each stage of the parse has a step. One more may follow, for the cut to the covered years.
+spec fn Almanac.are_steps_of(self, parse: Parse, issued: Days, steps: [Step]) -> Bool {
+  parse.earlier.size < steps.size <= parse.earlier.size + 2
+    and @is_step_of(parse.last, issued, steps[parse.earlier.size])
+    and every at, stage in parse.earlier { @is_step_of(stage, issued, steps[at]) }
+}
+
+spec fn Almanac.is_step_of(self, stage: Stage, issued: Days, step: Step) -> Bool {
+  opaque
+  step.words == stage.words and every day: Day {
+    includes(step.ranges, day) == @reaches(stage.route, issued, day)
+  }
+}
+
+// Whether an answer has a reading for each parse that has a day, in order, and nothing else.
+spec fn Almanac.is_answer_to(self, parses: [Parse], issued: Days, answer: Answer) -> Bool {
+  dated = parses.filter(parse => @has_a_day(parse, issued))
+  answer.readings.size == dated.size
+    and (every at, parse in dated { @is_reading_of(parse, issued, answer.readings[at]) })
+    and are_tidy(answer.ranges)
+    and every day: Day {
+      includes(answer.ranges, day) == any parse in parses { @could_mean(parse, issued, day) }
+    }
+}
+
+// Why a phrase with these parses has no answer, if it hasn't.
+spec fn Almanac.problem_with(self, parses: [Parse], issued: Days) -> Problem? {
+  if parses.is_empty() { return :not_understood }
+  if any parse in parses { @has_a_day(parse, issued) } { return none }
+  if any parse in parses, day: Day { @reaches(parse.last.route, issued, day) } {
+    return :outside_years
+  }
+
+  :no_such_date
+}

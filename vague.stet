@@ -7,8 +7,8 @@ part terms, proofs/vague
 
 import time
 import ./dates/calendar { Period }
-import ./dates/days { Day, Days, Span }
-import ./dates/routes { Route }
+import ./dates/days { Day, Days, Span, covers, is_tidy }
+import ./dates/routes { Route, leads }
 import ./landmarks/chronicle { Chronicle }
 import ./landmarks/facts { Fact, all_true }
 import ./landmarks/search { are_all_needed, are_in_conflict, is_impossible, is_within }
@@ -181,23 +181,65 @@ fn not_text(vocabulary: [u8]) -> Refusal {
 
 // Returns each reading of the phrase that has a possible day. There's at least one.
 export fn Almanac.date(self, phrase: [u8], issue: Issue) -> Answer fails Problem {
+  claim if issue.period() is some(period) and phrase.utf8() is some(text) {
+    (parses, issued) = (@grammar.parse(text), days_of(period))
+    if @problem_with(parses, issued) is some(problem) {
+      fails why and why == problem
+    } else {
+      succeeds and @is_answer_to(parses, issued, result)
+    }
+  } else {
+    fails
+  }
+
+  // **Uncertainty carries.** However things really happened, whatever the phrase meant is here.
+  claim if issue.period() is not none and phrase.utf8() is some(text) {
+    every parse in @grammar.parse(text), timeline: List<Day>, day: Day {
+      if @vocabulary.allows(timeline)
+          and @vocabulary.covers(day)
+          and stated.reaches(parse.last.route, timeline, day) {
+        succeeds and includes(result.ranges, day)
+      }
+    }
+  }
+
   issue_days = days_of(issue.period() else fail :bad_issue_date)
-  parses = @grammar.parse(phrase.utf8() else fail :not_text)
+  proof real_days_are_reached(self, issue_days)
+  @answer(@grammar.parse(phrase.utf8() else fail :not_text), issue_days)
+}
+
+fn Almanac.answer(self, parses: [Parse], issue_days: Days) -> Answer fails Problem {
+  claim if fails problem { @problem_with(parses, issue_days) == problem }
+  claim if succeeds {
+    @problem_with(parses, issue_days) is none and @is_answer_to(parses, issue_days, result)
+  }
+
   if parses.is_empty() { fail :not_understood }
 
   var readings = List<Reading>(), all_spans = List<Span>(), is_any_outside = false
-  for parse in parses {
+  for at, parse in parses {
+    spec dated = parses[..at].filter(each => @has_a_day(each, issue_days))
+
+    invariant readings.size == dated.size
+    invariant every index, each in dated { @is_reading_of(each, issue_days, readings[index]) }
+    invariant every day: Day {
+      covers(all_spans, day) == any each in parses[..at] { @could_mean(each, issue_days, day) }
+    }
+
+    invariant if readings.is_empty() {
+      is_any_outside
+        == any each in parses[..at], day: Day { @reaches(each.last.route, issue_days, day) }
+    }
+
     reached = @days(parse.last.route, issue_days)
     kept = reached.intersection(@chronicle.covered)
+    prove kept.is_empty() == not @has_a_day(parse, issue_days)
     if kept.is_empty() {
       if not reached.is_empty() { is_any_outside = true }
       continue
     }
 
-    var steps = @steps(parse, issue_days)
-    if kept != reached { steps.push(@cut_step(parse, kept)) }
-    is_after_issue = kept.spans[0].first > issue_days.spans[0].last
-    readings.push(Reading { ranges: ranges(kept), steps, is_after_issue })
+    readings.push(@reading(parse, issue_days, reached, kept))
     all_spans.extend(kept.spans)
   }
 
@@ -206,6 +248,18 @@ export fn Almanac.date(self, phrase: [u8], issue: Issue) -> Answer fails Problem
   }
 
   Answer { ranges: ranges(Days.of(all_spans)), readings }
+}
+
+// `kept` has those of the days that were reached that are in the covered years.
+fn Almanac.reading(self, parse: Parse, issue_days: Days, reached: Days, kept: Days) -> Reading {
+  proved require reached == @days(parse.last.route, issue_days)
+  proved require every day: Day { kept.has(day) == @could_mean(parse, issue_days, day) }
+  claim @is_reading_of(parse, issue_days, result)
+
+  var steps = @steps(parse, issue_days)
+  if kept != reached { steps.push(@cut_step(parse, kept)) }
+  is_after_issue = kept.spans[0].first > issue_days.spans[0].last
+  Reading { ranges: ranges(kept), steps, is_after_issue }
 }
 
 fn Issue.period(self) -> Period? {
@@ -218,6 +272,8 @@ fn Issue.period(self) -> Period? {
 fn days_of(period: Period) -> Days { Days.of([period.span()]) }
 
 fn Almanac.days(self, route: Route, issue_days: Days) -> Days {
+  claim every day: Day { result.has(day) == @reaches(route, issue_days, day) }
+
   match route.start {
     :issue => route.destinations(issue_days)
     :fixed(period) => route.destinations(days_of(period))
@@ -226,6 +282,9 @@ fn Almanac.days(self, route: Route, issue_days: Days) -> Days {
 }
 
 fn Almanac.steps(self, parse: Parse, issue_days: Days) -> List<Step> {
+  claim result.size == parse.earlier.size + 1 and @are_steps_of(parse, issue_days, result)
+  claim result[parse.earlier.size].ranges == ranges(@days(parse.last.route, issue_days))
+
   (parse.earlier + [parse.last]).map(stage => Step {
     kind: step_kind(stage),
     words: stage.words,
@@ -264,6 +323,12 @@ fn Almanac.cut_step(self, parse: Parse, kept: Days) -> Step {
 }
 
 fn ranges(days: Days) -> List<Range> {
+  claim as_spans(result) == days.spans
+
+  prove every day: Day { time.Date.from_day_number(day).day_number() == day } by {
+    time.date_round_trip_from_day(day)
+  }
+
   days.spans.map(span => Range {
     first: time.Date.from_day_number(span.first),
     last: time.Date.from_day_number(span.last),

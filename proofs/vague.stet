@@ -60,3 +60,11 @@ proof fn same_conflict(
 
   prove every each in named { lines.has(each.line) }
 }
+
+proof fn real_days_are_reached(almanac: Almanac, issued: Days) {
+  claim every route: Route, timeline: List<Day>, day: Day {
+    if almanac.vocabulary.allows(timeline) and stated.reaches(route, timeline, day) {
+      almanac.reaches(route, issued, day)
+    }
+  }
+}

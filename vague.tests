@@ -236,8 +236,64 @@ test "a landmark or an order that can't be read is refused" {
     "order the mill fire < the twenties",
   )
 
-  refusal = refusal_of(with_village(text))
-  expect refusal.kind == :mistake and refusal.statements.map(statement => statement.text) == [text]
+  expect_mistake(text)
+}
+
+// Returns the text with an unknown word put in at each place, and in place of each word.
+fn with_stray_word(text: Str) -> List<Text> {
+  words = text.words().map(word => Text(word))
+  var found = List<Text>()
+  for at in 0..=words.size {
+    for end in at..=min(at + 1, words.size) {
+      found.push("{words[..at].join(" ")} hardly {words[end..].join(" ")}".trim())
+    }
+  }
+
+  found
+}
+
+test "no word of a phrase is passed over" {
+  phrase = each(
+    "between 4th of July 1921 and October 1923",
+    "July 4 1921 to 1923-24",
+    "twenty one or twenty two winters before mill fire",
+    "a couple of weeks after early in last summer",
+    "autumn that school closed",
+  )
+
+  almanac = Almanac.compile(village)
+  expect almanac.date(phrase, march_1964) succeeds
+  for spoiled in with_stray_word(phrase) {
+    expect almanac.date(spoiled, march_1964) fails Problem.not_understood
+  }
+}
+
+fn expect_mistake(line: Str) {
+  refusal = refusal_of(with_village(line))
+  expect refusal.kind == :mistake and refusal.statements.map(statement => statement.text) == [line]
+}
+
+test "no word of a definition is passed over" {
+  (head, value) = each(
+    ("season thaw =", "1st of March to April 4"),
+    ("number some =", "two to twenty one"),
+    ("part most =", "0 to 3/4"),
+    ("period boom =", "between 1921 and May 1923"),
+    ("landmark fair =", "two summers after mill fire"),
+    ("order", "old flood < mill fire < school closed < great flood"),
+    ("phrase once =", "issue , after , before , part late , same summer , next 1 to 2 winters"),
+    ("phrase once =", "issue , previous 1 winter , forward 1 day , back 1 week , within 1 year"),
+    (`phrase {part} {number} {season} {when} =`, `{when} , next {number} {season} , {part}`),
+  )
+
+  expect Almanac.compile(with_village("{head} {value}")) succeeds
+  for spoiled in with_stray_word(value) { expect_mistake("{head} {spoiled}") }
+}
+
+test "a scrap of a statement isn't skipped" {
+  expect_mistake(each("?", "x", "=", "= 1923", "order", "landmark"))
+  expect_mistake(`phrase {number} days off = issue, back {number} to 9 days`)
+  expect refusal_of("years 1850 to 1999 = 150").kind == :mistake
 }
 
 test "a step from a part counts from each of its days" {

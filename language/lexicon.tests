@@ -19,6 +19,15 @@ test "a name that's defined twice keeps both meanings" {
     == [(3, :fixed(Period.of_years(1890, 1899))), (4, :fixed(Period.of_years(1990, 1999)))]
 }
 
+test "a period whose date has two meanings keeps both" {
+  expect lexicon_of("period the drought = '76").starts.named(["drought"]).map(term => term.value)
+    == [:fixed(Period.of_years(1876, 1876)), :fixed(Period.of_years(1976, 1976))]
+}
+
+test "every word on every ignore line is ignored" {
+  expect lexicon_of("ignore our, old").words("the fire at our old mill") == ["fire", "at", "mill"]
+}
+
 test "numbers and parts" {
   lexicon = lexicon_of("number a few = 3 to 5\npart mid = 1/3 to 2/3")
   expect lexicon.numbers.named(["a", "few"])[0].value == Count { least: 3, most: 5 }
@@ -29,6 +38,7 @@ test "a definition that makes no sense is reported with its line" {
   text = each(
     "years 1900 to 1950",
     "ignore of = from",
+    "number few = 2 = 3",
     "season winter",
     "season winter = December to February",
     "season odd = April 31 to May 3",
@@ -48,4 +58,9 @@ test "a definition that makes no sense is reported with its line" {
 test "the years have to be given" {
   expect Lexicon(statements.read("ignore the")) fails NoYears {}
   expect Lexicon(statements.read(each("years 1999 to 1850", "years 50 to 99"))) fails Mistake { .. }
+}
+
+test "a vocabulary may cover a single year" {
+  expect Lexicon(statements.read("years 1923 to 1923")).years.value
+    == Years { first: 1923, last: 1923 }
 }

@@ -47,3 +47,4 @@ expect split("winter of 1923–24 or 1923/4") == ["winter", "of", "1923-24", "or
 expect split("mid-’20s, the 1920's") == ["mid", "'20s", "the", "1920s"]
 expect split("1923? 1923- <1923") == ["1923", "?", "1923", "-", "<", "1923"]
 expect split("mill\u{a0}fi\u{ad}re\r\n") == ["mill", "fire"]
+expect split("-1923") == ["-", "1923"]

@@ -290,6 +290,12 @@ test "no word of a definition is passed over" {
   for spoiled in with_stray_word(value) { expect_mistake("{head} {spoiled}") }
 }
 
+test "a fraction isn't taken for a range" {
+  expect ask("1/2 year after the mill fire") fails Problem.not_understood
+  expect_mistake("number half a = 1/2")
+  expect readings("1923/07/04") == ["1923-07-04..1923-07-04"]
+}
+
 test "a scrap of a statement isn't skipped" {
   expect_mistake(each("?", "x", "=", "= 1923", "order", "landmark"))
   expect_mistake(`phrase {number} days off = issue, back {number} to 9 days`)

@@ -14,19 +14,26 @@ fn is_separator(c: Char) -> Bool {
     or c is ',' | '.' | ';' | ':' | '!' | '(' | ')' | '"' | '“' | '”'
 }
 
-// A dash or slash between digits stays in its word, as in 1923-24, and so does the apostrophe of
-// '23. Any other mark that could change a date, as in "1923?" or "1923-", is a word by itself.
+fn last_word_begins_with_year(text: Str) -> Bool {
+  word = text.cut_last(' ').1 else text
+  word.size >= 4 and word.bytes[..4].all(byte => byte.is_digit())
+}
+
+// A dash between digits stays in its word, as in 1923-24, and so does the apostrophe of '23. A
+// slash is such a dash only after a year, since 1/2 doesn't mean 1-2. Any other mark that could
+// change a date, as in "1923?" or "1923-", is a word by itself.
 pub fn split(text: Str) -> List<Text> {
   chars = unicode.lower(unicode.nfkc(text)).char_list()
   var spaced = ""
   for at, c in chars {
     before = chars.get(at - 1) else ' '
     after = chars.get(at + 1) else ' '
+    is_date_slash = c == '/' and last_word_begins_with_year(spaced)
     if is_word_char(c) {
       spaced.push_char(c)
     } else if is_apostrophe(c) {
       if after.is_digit() { spaced.add(" '") }
-    } else if (is_dash(c) or c == '/') and before.is_digit() and after.is_digit() {
+    } else if (is_dash(c) or is_date_slash) and before.is_digit() and after.is_digit() {
       spaced.push('-')
     } else if is_dash(c) {
       joins_words = is_word_char(before) and (is_word_char(after) or is_apostrophe(after))

@@ -173,7 +173,8 @@ fn refusal(kind: RefusalKind, reason: Str, statements: [Statement]) -> Refusal {
 }
 
 fn not_text(vocabulary: [u8]) -> Refusal {
-  lines = vocabulary.split('\n').list()
+  plain = vocabulary.replace("\r\n", "\n").replace("\r", "\n")
+  lines = plain.split('\n').list()
   index = lines.find_where(line => line.utf8() is none) else panic("some line isn't UTF-8")
   statement = Statement { line: index + 1, text: lines[index].trim().utf8_lossy() }
   refusal(:not_text, "the vocabulary isn't UTF-8 text", [statement])

@@ -296,6 +296,13 @@ test "a fraction isn't taken for a range" {
   expect readings("1923/07/04") == ["1923-07-04..1923-07-04"]
 }
 
+test "a comment ends with its line, whatever ends that" {
+  end = each("\n", "\r\n", "\r")
+  text = "years 1850 to 1999{end}# Ours{end}{end}landmark fire{end}order fire < fire{end}"
+  expect lines(refusal_of(text).statements) == [5]
+  expect lines(refusal_of(concat([text, [0xea]])).statements) == [6]
+}
+
 test "a scrap of a statement isn't skipped" {
   expect_mistake(each("?", "x", "=", "= 1923", "order", "landmark"))
   expect_mistake(`phrase {number} days off = issue, back {number} to 9 days`)

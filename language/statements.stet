@@ -21,7 +21,10 @@ pub fn Entry.required_value(self) -> Text {
 
 pub fn read(vocabulary: Str) -> List<Entry> {
   var entries = List<Entry>()
-  for index, line in vocabulary.trim_prefix("\u{feff}").lines() {
+
+  // A lone CR ends a line too, or a comment in an old Mac file would hide all that follows it.
+  plain = vocabulary.trim_prefix("\u{feff}").replace("\r\n", "\n").replace("\r", "\n")
+  for index, line in plain.lines() {
     text = unicode.trim(without_comment(line))
     if not text.is_empty() { entries.push(entry(Statement { line: index + 1, text })) }
   }

@@ -69,6 +69,13 @@ test "each step has its own dates and statements" {
 
   expect steps[1].statements.map(statement => statement.text)
     == [`phrase {part} [in|of] {when} = {when}, {part}`, "part late, end = 3/5 to 1"]
+  expect steps[3].statements.map(statement => statement.text) == ["years 1840 to 1999"]
+}
+
+test "the first step says what a reading starts from" {
+  expect ask("about 1923").readings[0].steps.map(step => step.kind) == [:written_date, :rule]
+  expect ask("next summer").readings[0].steps.map(step => (step.kind, show(step.ranges)))
+    == [(:issue_date, "1964-03-01..1964-03-31"), (:rule, "1964-06-01..1964-08-31")]
 }
 
 test "a phrase that can't be dated says why" {
@@ -142,7 +149,7 @@ fn evidence(almanac: Almanac, landmark: Str) -> List<Text> {
 }
 
 test "a landmark's step cites the statements that its days rest on" {
-  almanac = Almanac.compile(with_village("landmark fair = before 1900"))
+  almanac = Almanac.compile(with_village("landmark fair = before 1900\nlandmark sale = after 1900"))
   expect evidence(almanac, "the mill reopened") == [
     "landmark the mill reopened = two summers after the mill fire",
     "landmark the mill fire, the mill burned = October 1923 to January 1924",
@@ -155,6 +162,7 @@ test "a landmark's step cites the statements that its days rest on" {
   ]
 
   expect evidence(almanac, "the fair") == ["landmark fair = before 1900", "years 1840 to 1999"]
+  expect evidence(almanac, "the sale") == ["landmark sale = after 1900", "years 1840 to 1999"]
 }
 
 fn with_village(extra: Str) -> List<u8> { concat([village, extra]) }
@@ -190,6 +198,18 @@ test "every pair in a long order has to hold" {
     List.filled_by(8, at => "landmark e{at} = {1900 + 2 * at + if at == late { 3 } else { 0 }}")
   order = "order e0 < e1 < e2 < e3 < e4 < e5 < e6 < e7"
   expect conflict("{dated.join("\n")}\n{order}") == [dated[late], dated[late + 1], order]
+}
+
+test "a name in an order is the landmark's whose first name it is, or else the only one's" {
+  vocabulary = """
+    landmark sale, fair = 1900
+    landmark fair = 1910
+    landmark feast, supper
+    landmark feast, supper = before 1912
+    order fair < supper
+    """
+
+  expect show(dates(vocabulary, "the feast")) == "1910-01-02..1911-12-31"
 }
 
 test "a statement may be impossible by itself" {
@@ -231,6 +251,7 @@ test "a landmark or an order that can't be read is refused" {
     "landmark fair = last summer",
     "order the mill fire",
     "order the mill fire <= the school closed",
+    "order the mill fire < the school closed = 1931",
     "order the mill fire < the fair",
     "order the mill fire < the flood",
     "order the mill fire < the twenties",

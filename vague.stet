@@ -91,6 +91,7 @@ pub type Almanac {
   grammar: Grammar,
   chronicle: Chronicle,
   by_line: Map<Int, Statement>,
+  // What it was compiled from, so that the claims on `date` can speak of that.
   vocabulary: ProofOnly<Vocabulary>,
 }
   claim identical(@grammar, @vocabulary.grammar)
@@ -182,6 +183,7 @@ fn not_text(vocabulary: [u8]) -> Refusal {
 
 // Returns each reading of the phrase that has a possible day. There's at least one.
 export fn Almanac.date(self, phrase: [u8], issue: Issue) -> Answer fails Problem {
+  // Each way to read the phrase is returned, with just its days, unless it has none.
   claim if issue.period() is some(period) and phrase.utf8() is some(text) {
     (parses, issued) = (@grammar.parse(text), days_of(period))
     if @problem_with(parses, issued) is some(problem) {

@@ -135,9 +135,23 @@ fn date_fact(entry: Entry, phrase: Str, grammar: Grammar) -> Fact {
     routes.retain(route => route.start != :landmark(subject))
   }
 
+  Fact { line: entry.statement.line, subject, ways: ways_of(routes, entry) }
+}
+
+// The routes that start from a written date or a period become one way between them.
+fn ways_of(routes: [Route], entry: Entry) -> List<Way> {
+  claim if succeeds {
+    every timeline: List<Day>, subject: Size {
+      if subject < timeline.size {
+        (any way in result { way.is_true(subject, timeline) })
+          == any route in routes { reaches(route, timeline, timeline[subject]) }
+      }
+    }
+  }
+
   var ways = List<Way>(), days = Days.of([])
   for at, route in routes {
-    invariant every timeline: List<Day> {
+    invariant every timeline: List<Day>, subject: Size {
       if subject < timeline.size {
         (days.has(timeline[subject]) or any way in ways { way.is_true(subject, timeline) })
           == any done in routes[..at] { reaches(done, timeline, timeline[subject]) }
@@ -152,7 +166,7 @@ fn date_fact(entry: Entry, phrase: Str, grammar: Grammar) -> Fact {
   }
 
   if not days.is_empty() { ways.push(:on(days)) }
-  Fact { line: entry.statement.line, subject, ways }
+  ways
 }
 
 fn ordered_landmarks(entry: Entry, lexicon: Lexicon) -> List<Size> {

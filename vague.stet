@@ -328,10 +328,6 @@ fn Almanac.cut_step(self, parse: Parse, kept: Days) -> Step {
 fn ranges(days: Days) -> List<Range> {
   claim as_spans(result) == days.spans
 
-  prove every day: Day { time.Date.from_day_number(day).day_number() == day } by {
-    time.date_round_trip_from_day(day)
-  }
-
   days.spans.map(span => Range {
     first: time.Date.from_day_number(span.first),
     last: time.Date.from_day_number(span.last),

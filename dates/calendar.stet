@@ -97,12 +97,9 @@ proof fn months_match_dates(date: time.Date) {
 
   claim month_start(month) + date.day - 1 == time.epoch_day(date) by {
     time.day_number_matches_epoch_day(date)
-    cases date.month
   }
 
-  claim month_start(month + 1) - month_start(month) == time.month_length(date.year, date.month) by {
-    cases date.month
-  }
+  claim month_start(month + 1) - month_start(month) == time.month_length(date.year, date.month)
 }
 
 pub proof fn ticks_rise(earlier: Day, later: Day) {
@@ -111,19 +108,12 @@ pub proof fn ticks_rise(earlier: Day, later: Day) {
   claim year_of(earlier) <= year_of(later)
 }
 
-proof fn months_rise(earlier: Tick, later: Tick) {
-  claim if earlier <= later { month_start(earlier) <= month_start(later) }
-}
-
 pub proof fn days_rise(earlier: Tick, later: Tick) {
   spec month = earlier.floor_div(ticks_per_month)
   spec later_month = later.floor_div(ticks_per_month)
 
   claim if month < later_month { day_at(earlier) < day_at(later) }
   claim if earlier <= later { day_at(earlier) <= day_at(later) }
-
-  months_rise(month + 1, later_month)
-  month_length(later_month)
 }
 
 pub type FractionTerm = Int where 0 <= it <= 1_000_000
@@ -178,15 +168,12 @@ pub fn Period.part(self, part: Part) -> Period {
 // Takes in all the ticks of its first and last days. A part may begin or end among them.
 pub fn Period.whole_days(self) -> Period {
   claim every at: Tick { (at >= result.first) == (day_at(at) >= day_at(@first)) } by {
-    days_rise(at, @first)
     days_rise(@first, at)
-    month_length(@first.floor_div(ticks_per_month))
   }
 
   claim every at: Tick { (at <= result.last) == (day_at(at) <= day_at(@last)) } by {
     days_rise(at, @last)
     days_rise(@last, at)
-    month_length(@last.floor_div(ticks_per_month))
   }
 
   first_month = @first.floor_div(ticks_per_month)

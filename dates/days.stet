@@ -71,7 +71,6 @@ pub fn Days.has(self, day: Int) -> Bool {
 pub fn Days.is_empty(self) -> Bool {
   claim result == every day: Day { not @has(day) }
 
-  prove @spans.is_empty() or @has(@spans[0].first)
   @spans.is_empty()
 }
 

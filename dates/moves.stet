@@ -197,9 +197,7 @@ fn Yearly.years_touching(self, days: Days) -> List<AnyYear> {
       ticks_rise(day, span.last)
     }
 
-    spec before = years
     for year in first..last + 1 {
-      invariant every other in before { years.has(other) }
       invariant every other: AnyYear, day: Day {
         if first <= other < year and span.has(day) and @span(other).has(day) { years.has(other) }
       }

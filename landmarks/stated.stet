@@ -69,13 +69,7 @@ pub fn read(entries: [Entry], grammar: Grammar) -> List<Fact> {
   }
 
   var facts = List<Fact>()
-  for at, entry in entries {
-    invariant every timeline: List<Day>, line: Int {
-      breaks_fact(timeline, line, facts) == breaks_statement(timeline, line, entries[..at], grammar)
-    }
-
-    facts.append(facts_of(entry, grammar))
-  }
+  for entry in entries { facts.append(facts_of(entry, grammar)) }
 
   // With plain dates first, the other facts start from a few days and not from every year.
   facts.sort_by(fact => fact.landmarks().size > 1)

@@ -53,6 +53,7 @@ proof fn months_by_ticks(months: Distance, from: Day, to: Day) {
     months.most,
   )
 
+  // The move is defined by ticks, and a day's ticks are its date's.
   one_move(:months(months), from, to)
   calendar.ticks_match_dates(from)
   calendar.ticks_match_dates(to)
@@ -226,8 +227,11 @@ pub proof fn a_season_is_picked_only_if_alone(
   claim found.moves.is_empty()
     or (found.start == route.start and found.moves == Operation.same(season).moves())
 
-  inside_by_ticks(season, year - 1, period)
+  // The code compares ticks, and the claim compares days.
   inside_by_ticks(season, year, period)
+
+  // The same goes for the seasons on either side.
+  inside_by_ticks(season, year - 1, period)
   inside_by_ticks(season, year + 1, period)
 }
 

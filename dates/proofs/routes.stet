@@ -224,8 +224,13 @@ pub proof fn a_season_is_picked_only_if_alone(
     and not is_inside(season, year + 1, period)
 
   claim is_alone == (found.moves.is_empty() and found.start == :fixed(season.in_year(year)))
-  claim found.moves.is_empty()
-    or (found.start == route.start and found.moves == Operation.same(season).moves())
+  claim if found.moves.is_empty() {
+    found.start is :fixed(picked)
+      and (picked.first - season.first).floor_mod(ticks_per_year) == 0
+      and picked.last - picked.first == season.last - season.first
+  } else {
+    found.start == route.start and found.moves == Operation.same(season).moves()
+  }
 
   // The code compares ticks, and the claim compares days.
   inside_by_ticks(season, year, period)

@@ -125,33 +125,60 @@ each of them.
 
 ## What's proved, and what's tested
 
-Proved, for the calls that return, once the text has been turned into steps and facts:
+The proofs cover the calls that return. They start once the text has been read: they take as given
+which statements there are, which landmark a name means, and which readings the parser finds.
 
-- **Uncertainty carries.** For any timeline that agrees with the facts, each landmark's day is among
-  its possible days, and every day that follows from it is in the set that's worked out for a reading.
-- Each day in that set follows from one of the landmark's possible days, so the months between two
-  winters stay out.
-- A season after a landmark has no day up to the landmark's own, and one before it has none from
-  that day on.
+Proved of `Almanac.compile`, where a timeline is a day in the covered years for each landmark:
+
+- Landmarks are refused as conflicting only if no timeline satisfies them. That counts every name in
+  an `order`, and every reading of a landmark's date that isn't set aside for dating it from itself.
+- No timeline satisfies the statements that such a refusal names, and one does if any of them is
+  left out.
+
+Checked on every compile: a vocabulary is accepted only after a timeline has been found and tested
+against every statement.
+
+Proved of what `Almanac.date` returns:
+
+- **Uncertainty carries.** For any timeline that agrees with the statements, every covered day that
+  a reading leads to is in the answer.
+- Every reading that has a day in the covered years is returned. Given text and a valid issue date,
+  the call fails only if there's none.
+- A reading has just the covered days that follow from the days its start is taken to have, so the
+  months between two winters stay out. The answer's own ranges have just the readings' days.
+- Ranges are in order, with gaps between them, so a winter isn't split at New Year.
+- A reading has a step for its start and for each rule, with that step's words and days. The last
+  step's ranges are the reading's.
+
+Proved of the steps:
+
+- From a landmark, each step goes just as far as it says: so many days, weeks, months or years of
+  the Gregorian calendar, or to the Nth season. A season after a landmark has no day up to the
+  landmark's own, and one before it has none from that day on.
+- From a period or a season, a step later counts from its last day, and a step earlier from its
+  first. From the issue or a counted date, it counts from every day that it could be.
 - A step later or earlier from a part, or from a part of a part to any depth, reaches just the dates
   that it would from a landmark on any of the part's days. If it goes away from the whole's own edge,
   it's the same as that step from the whole.
-- Landmarks are refused as conflicting only if no timeline satisfies them, and then no timeline
-  satisfies the lines that are named.
-
-Checked on every compile: a vocabulary is accepted only after a timeline has been found and tested
-against every fact.
+- "The winter of" a period, or of a part of one, is the only winter wholly inside it. If there are
+  more or none, it's each that touches it.
 
 Only tested:
 
-- Reading the vocabulary and phrases, finding every reading, and turning rules into steps.
-- That the calendar is the Gregorian one, on every day of the years 0 to 9999, and which days a
-  season or a part has. The proofs take those as given.
-- That a refusal names no needless statement, and that the search ends with an answer.
-- Cutting a reading to the covered years, writing its ranges and steps, and the C interface.
+- Reading the vocabulary and phrases, finding every reading, turning rules into steps, and reporting
+  whatever isn't understood.
+- Which days a written date, an issue, a season or a part has. The proofs take those as given. They
+  also leave out `within` from a part, and `same` from a part of a season.
+- That a landmark keeps no impossible day, unless statements form a loop, and that the search ends
+  with an answer.
+- A step's kind and the statements that it cites, `is_after_issue`, messages, and the C interface.
+
+The tests in model/ draw vocabularies and phrases as text, and compare the ranges or the refusal
+with a plain model that shares no code with the library. They cover three years and up to six
+landmarks. The parser has a plain model of its own, for drawn patterns with every kind of slot.
 
 `sh test/hosts.sh` runs the C tests. One compiles 1,000 landmarks and dates 30,000 phrases, which
-takes about a second in an optimized build.
+takes a second or two in an optimized build.
 
 ## Limits
 
@@ -160,3 +187,5 @@ takes about a second in an optimized build.
 - If statements form a loop, as when two landmarks are related in two ways, a landmark may keep some
   days that are really impossible. It never loses a possible one.
 - Readings multiply. A phrase that nests fourteen ambiguous rules has 16,384, and takes seconds.
+- Refusing landmarks that have no dates of their own, and are dated from each other in ambiguous
+  words, can take many seconds.

@@ -317,6 +317,13 @@ test "a fraction isn't taken for a range" {
   expect readings("1923/07/04") == ["1923-07-04..1923-07-04"]
 }
 
+test "a range with a short year may run past the covered years" {
+  expect show(dates("period the panic = 1837 to '39", "the summer after the panic"))
+    == "1840-06-01..1840-08-31"
+  expect readings("'95 to '05") == ["1895-01-01..1905-12-31", "1995-01-01..1999-12-31"]
+  expect readings("between '38 and '42") == ["1840-01-01..1842-12-31", "1938-01-01..1942-12-31"]
+}
+
 test "a comment ends with its line, whatever ends that" {
   end = each("\n", "\r\n", "\r")
   text = "years 1850 to 1999{end}# Ours{end}{end}landmark fire{end}order fire < fire{end}"

@@ -1,10 +1,10 @@
 import ../dates/samples { day, show_span }
 import ./words { split }
 
+const village_years = Years { first: 1840, last: 1999 }
+
 fn read(text: Str) -> Text {
-  periods(split(text), Years { first: 1840, last: 1999 })
-    .map(period => show_span(period.span()))
-    .join(" or ")
+  periods(split(text), village_years).map(period => show_span(period.span())).join(" or ")
 }
 
 test "counts" {
@@ -84,6 +84,33 @@ test "a short year counts if it touches the covered years at all" {
   expect read("'99") == "1899-01-01..1899-12-31 or 1999-01-01..1999-12-31"
   expect periods(split("'40s"), Years { first: 1849, last: 1940 })
     == [Period.of_years(1840, 1849), Period.of_years(1940, 1949)]
+}
+
+test "shortening a range's years never loses what it meant" {
+  years = each(village_years, Years { first: 1923, last: 1925 })
+  length = each(0, 1, 9, 49)
+  for first in years.first - length..=years.last {
+    last = first + length
+    meant = Period.of_years(first, last)
+    (from, to) = ("'{(first % 100).zero_pad(2)}", "'{(last % 100).zero_pad(2)}")
+    expect periods(split("{first} to {to}"), years) == [meant]
+    expect periods(split("{from} to {last}"), years).has(meant)
+    expect periods(split("{from} to {to}"), years).has(meant)
+  }
+}
+
+test "a short year ends a range within a century of its start, or not at all" {
+  for first in 1800..2010 by 7 {
+    for ending in 0..100 by 3 {
+      for period in periods(split("{first} to '{ending.zero_pad(2)}"), village_years) {
+        expect period.last < Period.of_years(first + 100, first + 100).first
+      }
+    }
+  }
+}
+
+test "a backward range isn't stretched into a century that isn't covered" {
+  expect read(each("1925 to '23", "'25 to 1923", "'25 to '23")) == ""
 }
 
 test "what isn't a date isn't read as one" {

@@ -36,6 +36,8 @@ None.
 - Two numbers joined by a dash are years, so 1905-06 is never June 1905, and 1923-10 isn't understood.
 - A slash is a dash only in a date, as in 1923/24. So "1/2 year" isn't read as one to two years.
 - '23 has a reading for each century in the covered years, and "the 1900s" is a decade or a century.
+- A range ends at the first '23 to follow its start. Its short years may lie outside the covered years
+  if it's under fifty years long, so "1995 to '05" is understood and "1925 to '23" isn't.
 - Capitals, apostrophes and ordinary punctuation make no difference to a phrase. Any other mark, such
   as the ? of "1923?", is a word that a rule has to account for.
 - A season that ends on February 29 ends on the 28th in other years. None may begin on the 29th.

@@ -153,6 +153,10 @@ pub fn Period.of_season(first: MonthDay, last: MonthDay) -> Season {
 
 pub fn Period.span(self) -> Span { Span { first: day_at(@first), last: day_at(@last) } }
 
+pub fn Period.overlaps(self, other: Period) -> Bool {
+  @first <= other.last and other.first <= @last
+}
+
 pub fn Period.in_year(self, year: Int) -> Period {
   Period { first: @first + year * ticks_per_year, last: @last + year * ticks_per_year }
 }

@@ -1,7 +1,7 @@
 // Reads the numbers and dates that need no vocabulary, such as "twenty five" and "4 July 1923".
 
 import time
-import ../dates/calendar { MonthDay, Period }
+import ../dates/calendar { MonthDay, Period, ticks_per_year }
 import ../dates/routes { Count, max_count }
 
 // The years that a vocabulary covers. They decide which centuries '23 could be in.
@@ -89,13 +89,22 @@ pub fn periods(words: [Text], years: Years) -> List<Period> {
   dates(words, years)
 }
 
+const all_years = Years { first: 0, last: 9999 }
+
 fn ranges(from: [Text], to: [Text], years: Years) -> List<Period> {
   var found = List<Period>()
-  for start in dates(from, years) {
+  all_ends = dates(to, all_years)
+  for start in dates(from, all_years) {
     // In "1921 to '23", the end is the first '23 to follow.
-    ends = dates(to, years).filter(end => start.first <= end.last)
+    ends = all_ends.filter(end => start.first <= end.last)
     for end in ends.filter(end => end.first == ends[0].first) {
-      found.push(Period { first: start.first, last: end.last })
+      range = Period { first: start.first, last: end.last }
+      (has_start, has_end) = (dates(from, years).has(start), dates(to, years).has(end))
+      is_near = has_start or has_end or range.overlaps(years.period())
+
+      // "1995 to '05" runs past the covered years, but "1925 to '23" is likelier to be a slip.
+      is_brief = end.first - start.first < 50 * ticks_per_year
+      if (has_start and has_end) or (is_near and is_brief) { found.push(range) }
     }
   }
 

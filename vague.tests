@@ -317,6 +317,15 @@ test "a fraction isn't taken for a range" {
   expect readings("1923/07/04") == ["1923-07-04..1923-07-04"]
 }
 
+test "a decimal point or a footnote's mark doesn't make another number" {
+  expect ask(
+    each(".5 years after the mill fire", "the winter of 1923-4¹", "July 1², 1923")
+  ) fails Problem.not_understood
+  expect_mistake("number half a = .5")
+  expect readings(each("c.1923", "c...1923", "(c).1923")) == ["1922-01-01..1924-12-31"]
+  expect readings("4ᵗʰ July １９２３") == ["1923-07-04..1923-07-04"]
+}
+
 test "a range with a short year may run past the covered years" {
   expect show(dates("period the panic = 1837 to '39", "the summer after the panic"))
     == "1840-06-01..1840-08-31"

@@ -39,7 +39,7 @@ None.
 - A range ends at the first '23 to follow its start. Its short years may lie outside the covered years
   if it's under fifty years long, so "1995 to '05" is understood and "1925 to '23" isn't.
 - Capitals, apostrophes and ordinary punctuation make no difference to a phrase. Any other mark, such
-  as the ? of "1923?", is a word that a rule has to account for.
+  as the ? of "1923?", the point of ".5" or a footnote's ¹, is a word that a rule has to account for.
 - A season that ends on February 29 ends on the 28th in other years. None may begin on the 29th.
 - The last day of a short month stands for its missing days, so a month after April 30 is May 30 or 31.
 - A part is measured as if all months were equally long, and is rounded outward to whole days. A part

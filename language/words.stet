@@ -19,16 +19,32 @@ fn last_word_begins_with_year(text: Str) -> Bool {
   word.size >= 4 and word.bytes[..4].all(byte => byte.is_digit())
 }
 
+// Drops differences of appearance, except that a mark such as ¹ or ½ doesn't turn into digits.
+fn normalized(text: Str) -> Text {
+  var done = "", run = ""
+  for c in text.chars {
+    if not unicode.is_digit(c) and unicode.nfkc("{c}").bytes.any(byte => byte.is_digit()) {
+      done.add("{unicode.nfkc(run)}{c}")
+      run.clear()
+    } else {
+      run.push_char(c)
+    }
+  }
+
+  unicode.lower(done + unicode.nfkc(run))
+}
+
 // A dash between digits stays in its word, as in 1923-24, and so does the apostrophe of '23. A
 // slash is such a dash only after a year, since 1/2 doesn't mean 1-2. Any other mark that could
-// change a date, as in "1923?" or "1923-", is a word by itself.
+// change a date, as in "1923?", "1923-" or ".5", is a word by itself.
 pub fn split(text: Str) -> List<Text> {
-  chars = unicode.lower(unicode.nfkc(text)).char_list()
+  chars = normalized(text).char_list()
   var spaced = ""
   for at, c in chars {
     before = chars.get(at - 1) else ' '
     after = chars.get(at + 1) else ' '
     is_date_slash = c == '/' and last_word_begins_with_year(spaced)
+    is_point = c == '.' and after.is_digit() and not (is_word_char(before) or before is '.' | ')')
     if is_word_char(c) {
       spaced.push_char(c)
     } else if is_apostrophe(c) {
@@ -38,7 +54,7 @@ pub fn split(text: Str) -> List<Text> {
     } else if is_dash(c) {
       joins_words = is_word_char(before) and (is_word_char(after) or is_apostrophe(after))
       spaced.add(if joins_words { " " } else { " - " })
-    } else if is_separator(c) {
+    } else if is_separator(c) and not is_point {
       spaced.push(' ')
     } else if not unicode.is_default_ignorable(c) {
       spaced.add(" {c} ")

@@ -333,6 +333,21 @@ test "a range with a short year may run past the covered years" {
   expect readings("between '38 and '42") == ["1840-01-01..1842-12-31", "1938-01-01..1942-12-31"]
 }
 
+test "a pattern may have a hyphen beside a slot" {
+  expect show(dates(`phrase ante-{when} = {when}, before`, "ante-1923")) == "1840-01-01..1922-12-31"
+  expect show(dates(`phrase {when}-ish = {when}, within 1 year`, "1923-ish"))
+    == "1922-01-01..1924-12-31"
+}
+
+test "a dash that joins nothing is a word of its pattern" {
+  rules = "phrase \{when}- = \{when}, after\nphrase -\{when} = \{when}, before"
+  expect show(dates(rules, "1923-")) == "1924-01-01..1999-12-31"
+  expect show(dates(rules, "-1923")) == "1840-01-01..1922-12-31"
+  expect show(dates(rules, "1923")) == "1923-01-01..1923-12-31"
+  expect show(dates(`phrase {when}-[present] = {when}, after`, each("1923-", "1923 - present")))
+    == "1924-01-01..1999-12-31"
+}
+
 test "a comment ends with its line, whatever ends that" {
   end = each("\n", "\r\n", "\r")
   text = "years 1850 to 1999{end}# Ours{end}{end}landmark fire{end}order fire < fire{end}"

@@ -69,6 +69,25 @@ test "a parse has a stage for each rule, with the lines that it used" {
     ]
 }
 
+test "hyphens between a pattern's pieces do as well as spaces, and so do a phrase's" {
+  (pieces, words) = each(
+    ([`{part}`, "of", `{when}`, "ish"], "early of 1923 ish"),
+    (["(quite|very)", `{part}`, `{when}`, "(ish|like)"], "very early war like"),
+    (["so", "[quite-|very-]", `{part} {when}`, "(-ish|-like)"], "so very early 1923 ish"),
+  )
+
+  var pattern = Text(pieces[0])
+  for piece in pieces[1..] {
+    has_hyphen = pattern.ends_with("-]") or piece.starts_with("(-")
+    pattern += "{if has_hyphen { "" } else { each(" ", "-") }}{piece}"
+  }
+
+  grammar = Grammar(statements.read("{vocabulary}\nphrase {pattern} = \{when}, \{part}"))
+  found = grammar.parse(words.replace(" ", each(" ", "-")))
+  expected = parse(if words.contains("war") { "early war" } else { "early 1923" })
+  expect found.map(each => each.last.route) == expected.map(each => each.last.route)
+}
+
 test "every word has to be understood" {
   expect parse(each("", "the", "summer", "not in 1923", "1923 perhaps", "1923?", "early in"))
     .is_empty()

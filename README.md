@@ -99,7 +99,8 @@ vocabulary is refused, and the refusal lists the ones that conflict.
 
 **A pattern** has words, `(one|of these)`, `[optional|words]`, and the slots `{number}`, `{season}`
 and `{part}`. It may also have a `{when}`, which takes any phrase, or a `{date}`, which takes just a
-written date, a period or a landmark.
+written date, a period or a landmark. Each piece matches whole words. So `pre-{when}` works, but
+`{when}'s` doesn't, and `year[s]` has to be written `(year|years)`.
 
 **A meaning** begins with `{when}`, `{date}` or `issue`, and then has steps, with commas between
 them. N is `3`, `3 to 5` or `{number}`, and SEASON is a name or `{season}`.

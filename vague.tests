@@ -344,6 +344,7 @@ test "a dash that joins nothing is a word of its pattern" {
   expect show(dates(rules, "1923-")) == "1924-01-01..1999-12-31"
   expect show(dates(rules, "-1923")) == "1840-01-01..1922-12-31"
   expect show(dates(rules, "1923")) == "1923-01-01..1923-12-31"
+  expect dates(`phrase {when}- or so = {when}, after`, "1923 or so") fails Problem.not_understood
   expect show(dates(`phrase {when}-[present] = {when}, after`, each("1923-", "1923 - present")))
     == "1924-01-01..1999-12-31"
 }

@@ -6,6 +6,7 @@ import ../dates/calendar { Part, Season }
 import ../dates/routes { Count, Operation, Unit }
 import ./lexicon { Lexicon, Term, Terms }
 import ./statements { Entry, Statement }
+import ./words { unjoined }
 import ./written
 
 // {when} takes any phrase, and {date} only a written date or a name. With "{season} {when}" as a
@@ -14,6 +15,8 @@ pub type Slot = when | date | number | season | part
 
 // A piece of a pattern: a slot, or one of some runs of words. An optional piece has an empty run.
 pub type Piece = slot(Slot) | words(List<List<Text>>)
+
+fn Piece.is_optional(self) -> Bool { self is :words(runs) and runs.has([]) }
 
 // An operation whose arguments are none where they come from a slot.
 type Template =
@@ -79,9 +82,7 @@ pub fn Rule.new(entry: Entry, lexicon: Lexicon) -> Rule {
   }
 
   // Otherwise the rule would apply to its own result, without end.
-  if pattern.all(
-    piece => piece is :slot(:when | :date) or (piece is :words(runs) and runs.has([]))
-  ) {
+  if pattern.all(piece => piece is :slot(:when | :date) or piece.is_optional()) {
     fail entry.mistake("a pattern has to add something to its date that can't be left out")
   }
 
@@ -94,7 +95,9 @@ fn read_pattern(entry: Entry, lexicon: Lexicon) -> List<Piece> {
   var pattern = List<Piece>(), rest = entry.subject[..]
   loop {
     at = rest.find_in(pattern_marks) else rest.size
-    pattern.push(:words([lexicon.words(rest[..at])]))
+    has_neighbors =
+      pattern.last() is some(last) and not last.is_optional() and rest.get(at) is some('{' | '(')
+    pattern.push(:words(spellings(rest[..at], has_neighbors, lexicon)))
     opening = rest.get(at) else return pattern
     closing: u8 = match opening {
       '{' => '}'
@@ -114,11 +117,18 @@ fn read_pattern(entry: Entry, lexicon: Lexicon) -> List<Piece> {
         fail entry.mistake("a choice can hold only words")
       }
 
-      var runs = inside.split('|').map(choice => lexicon.words(choice))
+      var runs = inside.split('|').list().flat_map(choice => spellings(choice, false, lexicon))
       if opening == '[' { runs.push([]) }
       pattern.push(:words(runs))
     }
   }
+}
+
+// The hyphen of "pre-{when}" is a word in "pre - 1923", but not in "pre-1923", so it may be absent.
+fn spellings(text: Str, has_neighbors: Bool, lexicon: Lexicon) -> List<List<Text>> {
+  var runs: List<List<Text>> = [lexicon.words(text)]
+  runs.push_unique(lexicon.words(unjoined(text, has_neighbors)))
+  runs
 }
 
 type MeaningReader { entry: read Entry, lexicon: read Lexicon, statements: List<Statement> }

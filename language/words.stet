@@ -64,6 +64,20 @@ pub fn split(text: Str) -> List<Text> {
   spaced.words().map(word => Text(word))
 }
 
+// Returns a piece of a pattern without the hyphens that join it to its neighbors, as in "pre-" and
+// "-ish". A hyphen with no word only joins if there's something on both sides of it.
+pub fn unjoined(piece: Str, has_neighbors: Bool) -> Text {
+  if has_neighbors and unicode.trim_where(piece, is_dash).is_empty() { return "" }
+
+  var chars = piece.char_list()
+  if chars.last_items(2) is [before, last] and is_word_char(before) and is_dash(last) {
+    _ = chars.pop()
+  }
+
+  if chars is [first, after, ..] and is_dash(first) and is_word_char(after) { _ = chars.remove(0) }
+  chars.map(c => "{c}").join("")
+}
+
 expect split("Early in the mid-Twenties,") == ["early", "in", "the", "mid", "twenties"]
 expect split("St. Ann’s FÊTE") == split("st anns fe\u{302}te")
 expect split("winter of 1923–24 or 1923/4") == ["winter", "of", "1923-24", "or", "1923-4"]

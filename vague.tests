@@ -192,6 +192,17 @@ test "an impossible order is refused, with just the statements that conflict" {
   expect conflict("landmark a = 4 May 1920\nlandmark b = 4 May 1920\norder a < b").size == 3
 }
 
+test "two datings that disagree are refused quickly, however much is dated from them" {
+  set_time_limit(120s)
+  steps = ["the winter after", "two summers before", "shortly after", "a year after"]
+  others = List.filled_by(200, at => "landmark e{at} = {steps[at % 4]} the fair\n").join("")
+  both: List<Text> = [
+    "landmark sale = ten days after the fair",
+    "landmark sale = eleven days after the fair",
+  ]
+  expect conflict("landmark fair\n{others}{both.join("\n")}") == both
+}
+
 test "every pair in a long order has to hold" {
   late = each(0..7)
   dated =

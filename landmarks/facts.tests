@@ -68,3 +68,37 @@ test "an impossible order leaves no days" {
   expect narrowed(2, [relative(0, [way(:after, 1)]), relative(1, [way(:after, 0)])]) is none
   expect narrowed(1, [relative(0, [way(:before, 0)])]) is none
 }
+
+fn days_from(anchor: Size, days: Int) -> Way {
+  count = Count { least: max(days.abs(), 1), most: max(days.abs(), 1) }
+  if days == 0 { return :from(anchor, Route { start: :landmark(anchor) }) }
+  way(if days > 0 { :forward(count, :day) } else { :back(count, :day) }, anchor)
+}
+
+type Gap = Int where -20 <= it <= 20
+
+// The days from one landmark of a circle to the next. Either of them may be the fact's subject.
+data Link { gap: Gap, is_reversed: Bool }
+
+type Links = List<Link> where it.size <= 4
+
+test "a circle that's a day out is refuted without dragging others along" (links: Links, turn: u8) {
+  set_time_limit(120s)
+  var facts = List<Fact>()
+  for at, link in links {
+    (subject, anchor, sign) = if link.is_reversed { (at, at + 1, -1) } else { (at + 1, at, 1) }
+    facts.push(relative(subject, [days_from(anchor, sign * link.gap)]))
+  }
+
+  facts.push(relative(0, [days_from(links.size, 1 - links.sum(link => link.gap))]))
+  bystander = links.size + 1
+  facts.insert(turn % (facts.size + 1), relative(bystander, [way(:after, 0)]))
+
+  var possible = List.filled(bystander + 1, between("1900-01-01", "1901-12-31")), times = 0
+  has_days = Network(possible.size, facts)
+    .narrow(edit possible, List.filled(facts.size, true), (_, landmark) => {
+      if landmark == bystander { times += 1 }
+    })
+
+  expect not has_days and times <= 40
+}

@@ -1,8 +1,7 @@
 // Spots facts that go round in a circle, as in "a before b" and "b before a".
 //
-// Narrowing refutes a circle too, but only by a day or two in each pass, and each pass revisits all
-// that's dated from it. It's far quicker to try the circle by itself. What's found here is only a
-// suggestion, which the search then checks.
+// Narrowing refutes a circle only by a day or two in each pass, so it's far quicker to try one by
+// itself than with all that's dated from it. What's found here only says what to try first.
 
 import graph { Graph }
 import ../dates/days { Days, Span }
@@ -37,4 +36,28 @@ fn earlier_and_later(fact: Fact) -> (Int, Int)? {
 
   if (try reached.spans.first()).first > 0 { return (anchor, fact.subject) }
   if (try reached.spans.last()).last < 0 { (fact.subject, anchor) } else { none }
+}
+
+// `narrowed` pairs the position of a fact with a landmark that it narrowed. Returns the positions
+// of those by which landmarks narrowed one another.
+pub fn among(landmark_count: Size, facts: [Fact], narrowed: Set<(Size, Size)>) -> List<Size> {
+  var edges = List<(Int, Int)>(), causes = List<Size>()
+  for (index, landmark) in narrowed {
+    // A fact that dates a landmark from itself names it twice, so that's a circle too.
+    var others = facts[index].landmarks()
+    _ = others.remove(others.find(landmark) else panic("a fact narrows only its own landmarks"))
+    for other in others {
+      edges.push((other, landmark))
+      causes.push(index)
+    }
+  }
+
+  flow = Graph.from_edges(landmark_count, edges) else panic("facts name real landmarks")
+  group = flow.strongly_connected_components().labels
+  var found = Set<Size>()
+  for at, (from, to) in edges {
+    if group[from] == group[to] { _ = found.add(causes[at]) }
+  }
+
+  found.keys()
 }

@@ -4,6 +4,7 @@
 
 import ../dates/days { Day, Days, Span }
 import ../dates/routes { Route, leads }
+import ./circles
 
 // One reading of what's stated about a landmark: it's on some days, or a route leads to it from
 // another landmark, its anchor.
@@ -167,25 +168,41 @@ pub fn Network.narrow(
 
   claim is_narrower(possible, old possible)
 
-  // Passes go each way in turn, so that both ends of a long chain are heard in two of them.
-  var is_forward = true
+  var turns = List<Size>(), passes = 0, next_look = 0, recent = Set<(Size, Size)>()
   while is_due.has(true) {
     invariant every timeline: List<Day> {
       if fits(timeline, old possible) and all_true(@facts, timeline) { fits(timeline, possible) }
     }
 
-    for step in 0..@facts.size {
-      index = if is_forward { step } else { @facts.size - 1 - step }
+    if not turns.any(index => is_due[index]) {
+      turns = List.filled_by(@facts.size, index => Size(index))
+      (passes, next_look) = (0, 8)
+      recent.clear()
+    }
+
+    for index in turns {
       if not is_due[index] { continue }
       is_due[index] = false
       for landmark in @facts[index].narrow(edit possible) {
         if possible[landmark].is_empty() { return false }
         on_narrowed(index, landmark)
+        _ = recent.add((index, landmark))
         for other in @mentions[landmark] { is_due[other] = true }
       }
     }
 
-    is_forward = not is_forward
+    // Passes go each way in turn, so that both ends of a long chain are heard in two of them.
+    turns.reverse()
+    passes += 1
+
+    // Facts that narrow one another may take away just a day in each pass, so all the others wait
+    // until they've finished. A longer circle takes more passes to show.
+    if passes == next_look {
+      circling = circles.among(@mentions.size, @facts, recent)
+      if not circling.is_empty() { turns = circling }
+      recent.clear()
+      next_look *= 2
+    }
   }
 
   true

@@ -78,3 +78,8 @@ test "a wrong order among 200 landmarks is refused quickly" {
   set_time_limit(30s)
   check_wrong_order(0, 200)
 }
+
+test "a wrong order is refused quickly whatever history it's in" {
+  set_time_limit(30s)
+  check_wrong_order(each(1..40), 200)
+}

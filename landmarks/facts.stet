@@ -184,8 +184,8 @@ pub fn Network.narrow(
       if not is_due[index] { continue }
       is_due[index] = false
       for landmark in @facts[index].narrow(edit possible) {
-        if possible[landmark].is_empty() { return false }
         on_narrowed(index, landmark)
+        if possible[landmark].is_empty() { return false }
         _ = recent.add((index, landmark))
         for other in @mentions[landmark] { is_due[other] = true }
       }

@@ -156,7 +156,32 @@ pub fn find_conflict(landmark_count: Size, facts: [Fact], covered: Days) -> Set<
   }
 
   if find_timeline(landmark_count, facts, covered) is not none { return none }
-  smallest_conflict(landmark_count, facts, covered)
+
+  // Leaving lines out leaves landmarks undated, and a search among many of those is slow.
+  blamed = whole_statements(blame(landmark_count, facts, covered), facts)
+  is_enough = find_timeline(landmark_count, blamed, covered) is none
+  smallest_conflict(landmark_count, if is_enough { blamed } else { facts }, covered)
+}
+
+// If narrowing alone leaves a landmark with no day, returns the positions of the facts that led up
+// to that, in the order that they were applied.
+fn blame(landmark_count: Size, facts: [Fact], covered: Days) -> List<Size> {
+  var possible = List.filled(landmark_count, covered), history = List<(Size, Size)>()
+  has_days = Network(landmark_count, facts)
+    .narrow(edit possible, List.filled(facts.size, true), (fact, landmark) => {
+      history.push((fact, landmark))
+    })
+
+  if has_days { return [] }
+
+  var matters = possible.map(days => days.is_empty()), blamed = List<Size>()
+  for (index, landmark) in reverse history {
+    if not matters[landmark] { continue }
+    blamed.push(index)
+    for other in facts[index].landmarks() { matters[other] = true }
+  }
+
+  blamed.reversed()
 }
 
 // Returns the chosen facts, and then the others that come from the same lines.

@@ -165,6 +165,15 @@ test "a landmark's step cites the statements that its days rest on" {
   expect evidence(almanac, "the sale") == ["landmark sale = after 1900", "years 1840 to 1999"]
 }
 
+test "a landmark cites the covered years if they limit it, even away from their edges" {
+  vocabulary = each(
+    "landmark fair = a few summers after 1996",
+    "landmark sale\nlandmark fair\nlandmark feast\norder sale < fair < feast",
+  )
+
+  expect evidence(Almanac.compile(with_village(vocabulary)), "the fair").has("years 1840 to 1999")
+}
+
 fn with_village(extra: Str) -> List<u8> { concat([village, extra]) }
 
 fn conflict(extra: Str) -> List<Text> {

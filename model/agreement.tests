@@ -200,3 +200,19 @@ test "the drawn vocabularies have loops, trees and conflicts of several sizes" {
 
   expect outcomes.has(:refused(1)) and outcomes.has(:refused(4))
 }
+
+test "a landmark that doesn't cite the covered years has the same days in wider ones" (seed: u64) {
+  set_time_limit(120s)
+  var rng = random.new(seed)
+  vocabulary = Vocabulary.draw(edit rng, 3)
+  stated = draw_statements(edit rng, vocabulary, 3).map(each => each.text)
+  text = (vocabulary.lines + stated).join("\n")
+  almanac = Almanac.compile(text) catch Refusal { kind: :conflict, .. } { return }
+  wider = Almanac.compile(text.replace("years 1923 to 1925", "years 1900 to 1950"))
+  for name in ["e0", "e1", "e2"] {
+    answer = almanac.date(name, Issue { year: 1964 })
+    if answer.readings[0].steps[0].statements.all(each => not each.text.starts_with("years")) {
+      expect wider.date(name, Issue { year: 1964 }).ranges == answer.ranges
+    }
+  }
+}

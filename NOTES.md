@@ -33,6 +33,7 @@ None.
 - Readings that take the same steps from the same start are one reading. Those that only happen to
   reach the same days are both returned.
 - A reading that has no day in the covered years is left out. If none is left, the phrase fails.
+- A landmark's step cites the `years` line if another century on each side would give it more days.
 - Two numbers joined by a dash are years, so 1905-06 is never June 1905, and 1923-10 isn't understood.
 - A slash is a dash only in a date, as in 1923/24. So "1/2 year" isn't read as one to two years.
 - '23 has a reading for each century in the covered years, and "the 1900s" is a decade or a century.

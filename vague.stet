@@ -300,12 +300,7 @@ fn Almanac.evidence(self, stage: Stage) -> List<Statement> {
   var lines = Set.of(stage.statements.map(statement => statement.line))
   if stage.source is :name and stage.route.start is :landmark(landmark) {
     lines.add_all(@chronicle.evidence(landmark))
-
-    // A landmark that nothing else limits runs to the edge of the years that are covered.
-    days = @chronicle.possible[landmark]
-    if @chronicle.covered.spans.any(span => days.has(span.first) or days.has(span.last)) {
-      _ = lines.add(@grammar.lexicon.years.statement.line)
-    }
+    if @chronicle.is_cut[landmark] { _ = lines.add(@grammar.lexicon.years.statement.line) }
   }
 
   lines.map(line => @by_line[line])

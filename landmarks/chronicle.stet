@@ -1,6 +1,6 @@
 // What a vocabulary establishes about its landmarks.
 
-import ../dates/days { Day, Days }
+import ../dates/days { Day, Days, Span }
 import ../dates/routes { Route, leads }
 import ./facts { Fact, Network, all_true, fits }
 import ./search { are_all_needed, are_in_conflict, is_impossible, is_within }
@@ -13,6 +13,8 @@ pub type Chronicle {
   pub readonly possible: List<Days>,
   // For each landmark, the facts that ruled out some of its days.
   narrowed_by: List<Set<Size>>,
+  // For each landmark, whether the covered years ruled out some of its days.
+  pub readonly is_cut: List<Bool>,
   facts: List<Fact>,
   pub readonly covered: Days,
 }
@@ -48,7 +50,25 @@ pub fn Chronicle.new(landmark_count: Size, facts: [Fact], covered: Days) -> Chro
     })
 
   if not is_possible { panic("narrowing keeps the timeline that the search found") }
-  Chronicle { possible, narrowed_by, facts, covered }
+  is_cut = cut_by_years(possible, facts, covered)
+  Chronicle { possible, narrowed_by, is_cut, facts, covered }
+}
+
+const days_per_century = 36_525
+
+// Tells which landmarks would have more days if another century were covered on each side. The
+// whole calendar would be slow, since it has 10,000 of each season.
+fn cut_by_years(possible: [Days], facts: [Fact], covered: Days) -> List<Bool> {
+  wider = Days.of(covered.spans.map(span => Span {
+    first: span.first - days_per_century,
+    last: span.last + days_per_century,
+  }))
+
+  var uncut = List.filled(possible.size, wider)
+  is_possible =
+    Network(possible.size, facts).narrow(edit uncut, List.filled(facts.size, true), (_, _) => {})
+  if not is_possible { panic("wider years keep every timeline") }
+  List.filled_by(possible.size, landmark => uncut[landmark] != possible[landmark])
 }
 
 // Returns the days that a route could lead to from a landmark.

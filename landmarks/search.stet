@@ -156,11 +156,22 @@ pub fn find_conflict(landmark_count: Size, facts: [Fact], covered: Days) -> Set<
   }
 
   if find_timeline(landmark_count, facts, covered) is not none { return none }
+  likeliest_conflict(landmark_count, facts, covered)
+}
 
-  // Leaving lines out leaves landmarks undated, and a search among many of those is slow.
+// Starts from as few facts as it can. Leaving lines out leaves landmarks undated, and a search
+// among many of those is slow.
+fn likeliest_conflict(landmark_count: Size, facts: [Fact], covered: Days) -> Set<Int> {
+  proved require is_impossible(landmark_count, facts, covered)
+  claim are_in_conflict(result, landmark_count, facts, covered)
+  claim are_all_needed(result, landmark_count, facts, covered)
+
   blamed = whole_statements(blame(landmark_count, facts, covered), facts)
-  is_enough = find_timeline(landmark_count, blamed, covered) is none
-  smallest_conflict(landmark_count, if is_enough { blamed } else { facts }, covered)
+  if find_timeline(landmark_count, blamed, covered) is none {
+    return smallest_conflict(landmark_count, blamed, covered)
+  }
+
+  smallest_conflict(landmark_count, facts, covered)
 }
 
 // If narrowing alone leaves a landmark with no day, returns the positions of the facts that led up

@@ -176,7 +176,8 @@ Only tested:
 
 The tests in model/ draw vocabularies and phrases as text, and compare the ranges or the refusal
 with a plain model that shares no code with the library. They cover three years and up to six
-landmarks. The parser has a plain model of its own, for drawn patterns with every kind of slot.
+landmarks. Another test there sees that a wrong order among 200 landmarks is refused quickly. The
+parser has a plain model of its own, for drawn patterns with every kind of slot.
 
 `sh test/hosts.sh` runs the C tests. One compiles 1,000 landmarks and dates 30,000 phrases, which
 takes a second or two in an optimized build.
@@ -185,8 +186,10 @@ takes a second or two in an optimized build.
 
 - A phrase counts from one date, so "between the fire and the flood" can't be a rule. A landmark can
   be put between two others with `order`.
+- A range joins two written dates. So "late 1923 to 1925" is read as the late part of 1923–25, and
+  not as beginning in late 1923.
 - If statements form a loop, as when two landmarks are related in two ways, a landmark may keep some
   days that are really impossible. It never loses a possible one.
 - Readings multiply. A phrase that nests fourteen ambiguous rules has 16,384, and takes seconds.
-- Refusing landmarks that have no dates of their own, and are dated from each other in ambiguous
-  words, can take many seconds.
+- Compiling can take from seconds to over half a minute if many landmarks go back to no written date
+  and are related to each other in ambiguous words, or if one conflict runs through 1,000 statements.

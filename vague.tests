@@ -453,6 +453,27 @@ test "a landmark may lie inside the part that it came before" {
   ]
 }
 
+test "a count of years or months from a date that's no longer counts from all of it" {
+  expect readings("two years after 1923") == ["1924-07-01..1926-06-30"]
+  expect readings("ten years before 1930") == ["1919-07-01..1921-06-30"]
+  expect readings("two months after March 1923") == ["1923-04-16..1923-06-15"]
+  expect readings("two years after late 1923") == ["1925-02-07..1926-06-30"]
+  expect readings("two years after last year")
+    == ["1964-07-01..1966-06-30", "1964-07-01..1966-06-30"]
+}
+
+test "a count of days, or from a date that's longer than its unit, counts from the edge" {
+  expect readings("two months after 1923") == ["1924-02-14..1924-03-15"]
+  expect readings("shortly after 1923") == ["1924-01-01..1924-06-28"]
+  expect readings("two years after the twenties") == ["1931-06-30..1932-06-30"]
+  expect readings("a week after Christmas 1923") == ["1923-12-30..1924-01-05"]
+}
+
+test "a landmark two years after 1923 may be in March 1925" {
+  both = "landmark the hall opened = two years after 1923\nlandmark the hall opened = March 1925"
+  expect show(dates(both, "the hall opened")) == "1925-03-01..1925-03-31"
+}
+
 table Whole  | phrase: Str {
   day        | "28 February 1923"
   month      | "February 1924"

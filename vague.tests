@@ -474,6 +474,34 @@ test "a landmark two years after 1923 may be in March 1925" {
   expect show(dates(both, "the hall opened")) == "1925-03-01..1925-03-31"
 }
 
+type FewUnits = Int where 1 <= it <= 30
+
+test "whole years or months from any year or month give all of the one they reach" (
+  count: FewUnits,
+  is_later: Bool,
+) {
+  set_time_limit(120s)
+  (way, sign) = if is_later { ("forward", 1) } else { ("back", -1) }
+  for (unit, months, phrases) in [
+    ("years", 12, ["1923", "'24", "the drought", "this year", "the year of the old flood"]),
+    ("months", 1, ["Feb 1923", "May '24", "the thaw", "next February", "the April after 1923"]),
+  ] {
+    almanac = Almanac.compile(with_village("""
+      period the drought = 1 January 1921 to 31 December 1921
+      period the thaw = February 1924
+      phrase beyond \{when} = \{when}, {way} {count} {unit}
+      """))
+
+    for phrase in phrases {
+      [from] = almanac.date(phrase, march_1964).ranges else panic("it's one year or month")
+      first = from.first.plus_months(sign * count * months) else panic("it's in the calendar")
+      last = first.plus_months(months - 1) else panic("it's in the calendar")
+      expect almanac.date("beyond {phrase}", march_1964).ranges
+        == [Range { first, last: last.with_day(31) }]
+    }
+  }
+}
+
 table Whole  | phrase: Str {
   day        | "28 February 1923"
   month      | "February 1924"

@@ -139,10 +139,21 @@ fn Stretch.same(self, season: Season) -> List<Stretch> {
 // Stands for "any number", since no drawn phrase comes back from further than this.
 const horizon_days = 20 * 366
 
+// Whether the step is in months or years, and this is no longer than one of them.
+fn Stretch.is_short_for(self, step: Step) -> Bool {
+  measure = @measure else return false
+  size = measure.last - measure.first + 1
+  match step {
+    :forward(_, :months) | :back(_, :months) => size <= 31
+    :forward(_, :years) | :back(_, :years) => size <= 12 * 31
+    else => false
+  }
+}
+
 fn Stretch.then(self, step: Step) -> List<Stretch> {
   // A step later counts from `tail` to the last day, and a step earlier from the first to `head`.
-  tail = if @has_end { @last } else { @first }
-  head = if @has_start { @first } else { @last }
+  tail = if @has_end and not @is_short_for(step) { @last } else { @first }
+  head = if @has_start and not @is_short_for(step) { @first } else { @last }
   match step {
     :next(count, season) => season.in_years(
       season.year_after(tail) + count.least - 1,

@@ -144,6 +144,37 @@ proof fn one_move(move: Move, from: Day, to: Day) {
   claim leads([move], from, to) == move.leads(from, to)
 }
 
+// Whether a step from a written date or a period leads to `day`.
+spec fn Operation.leads_from(self, period: Period, day: Day) -> Bool {
+  route = Route { start: :fixed(period) }.then(self)
+  route.start is :fixed(start)
+    and any from: Day { start.span().has(from) and leads(route.moves, from, day) }
+}
+
+// Counting whole years from a year gives all of the year that it arrives at, and no more.
+pub proof fn a_year_leads_to_whole_years(year: time.Year, count: Count, day: Day) {
+  spec from = Period.of_years(year, year)
+  spec gap = time.date_of_epoch_day(day).year - year
+
+  claim Operation.forward(count, :year).leads_from(from, day) == (count.least <= gap <= count.most)
+  claim Operation.back(count, :year).leads_from(from, day) == (count.least <= -gap <= count.most)
+}
+
+// So does counting whole months from a month, however long either is.
+pub proof fn a_month_leads_to_whole_months(
+  year: time.Year,
+  month: time.Month,
+  count: Count,
+  day: Day,
+) {
+  spec from = Period.of_month(year, month)
+  spec to = time.date_of_epoch_day(day)
+  spec gap = (to.year - year) * 12 + to.month - month
+
+  claim Operation.forward(count, :month).leads_from(from, day) == (count.least <= gap <= count.most)
+  claim Operation.back(count, :month).leads_from(from, day) == (count.least <= -gap <= count.most)
+}
+
 // Whether a step counts from this day of a whole period or season.
 spec fn Operation.counts_from(self, whole: Span, day: Day) -> Bool {
   if @goes_later() {

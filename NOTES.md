@@ -1,17 +1,7 @@
 # Notes
 
 ## Open questions
-1. Should "two years after 1923" be all of 1925? A step counts from a written year's last day, so
-   with the sample it's mid-1925 to mid-1926. Written dates could count from every day instead.
-2. Should a range join two phrases? "Late 1923 to 1925" is only October 1924 onward, and "spring 1923
-   to 1925" is three springs. They could get a second reading, or be reported as not understood.
-3. Should every `#` begin a comment? Today `ignore our #not these` ignores "not", and
-   `landmark School # 2 closed = 1923` is an undated "School". Either could be refused instead.
-4. Should a `landmark` line that begins with another's second name be about that landmark? Today
-   `landmark the mill burned = 1950` makes a second event, and so conflicts with nothing.
-5. Are the limits in README.md acceptable: a loop that keeps impossible days, and a slow compile of
-   many undated landmarks? Exact days would need more searches. A limit on work could refuse the
-   slow vocabularies, but would break rule 4.
+None.
 
 ## Rules that must always hold
 1. If a landmark could have happened on a day, the dates that follow from that day are in my answer,
@@ -25,6 +15,8 @@
 6. A phrase or a line that isn't understood is reported, and never guessed at or skipped.
 7. If I count from a part, such as "the end of the war", every date that follows from one of its days
    is in my answer. The only exception is a step away from the whole's own edge (see README.md).
+8. Counting whole years from a year, or whole months from a month, gives me all of the year or month
+   that it arrives at.
 
 ## Other rules
 - The issue date rules out no reading. "The flood" in a 1930 issue still returns the flood of 1947,

@@ -124,6 +124,11 @@ own edge. Going later from a part whose fractions end at 1 counts from its last 
 earlier from one that begins at 0 counts from its first. For a part of a part, that has to be so of
 each of them.
 
+A `forward` or `back` step in months or years counts from every day of a written date, period, season
+or part that's no longer than one of the step's units, even at a whole's edge. So `forward 2 years`
+from 1923 is all of 1925, but `forward 2 months` counts from its last day. For this, all months are
+equally long.
+
 ## What's proved, and what's tested
 
 The proofs cover the calls that return. They start once the text has been read: they take as given
@@ -156,11 +161,15 @@ Proved of the steps:
 - From a landmark, each step goes just as far as it says: so many days, weeks, months or years of
   the Gregorian calendar, or to the Nth season. A season after a landmark has no day up to the
   landmark's own, and one before it has none from that day on.
-- From a period or a season, a step later counts from its last day, and a step earlier from its
-  first. From the issue or a counted date, it counts from every day that it could be.
-- A step later or earlier from a part, or from a part of a part to any depth, reaches just the dates
-  that it would from a landmark on any of the part's days. If it goes away from the whole's own edge,
-  it's the same as that step from the whole.
+- Counting whole years from a written year, or whole months from a written month, gives all of each
+  year or month that it arrives at, and no other day.
+- A step in months or years counts from every day of a period, a season or a part that's no longer
+  than one of them.
+- Otherwise a step later from a period or a season counts from its last day, and a step earlier from
+  its first. From the issue or a counted date, it counts from every day that it could be.
+- Any other step later or earlier from a part, or from a part of a part to any depth, reaches just
+  the dates that it would from a landmark on any of the part's days. If it goes away from the whole's
+  own edge, it's the same as that step from the whole.
 - "The winter of" a period, or of a part of one, is the only winter wholly inside it. If there are
   more or none, it's each that touches it.
 

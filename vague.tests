@@ -502,25 +502,28 @@ test "whole years or months from any year or month give all of the one they reac
   }
 }
 
-table Whole  | phrase: Str {
-  day        | "28 February 1923"
-  month      | "February 1924"
-  years      | "1923-24"
-  period     | "the Great War"
-  season     | "the winter of 1923-24"
-  seasons    | "the winter after the mill fire"
-  from_issue | "two Christmases ago"
+// A length is in days, as if every month had 31.
+table Whole  | phrase: Str                      | length: Int {
+  day        | "28 February 1923"               | 4
+  month      | "February 1924"                  | 31
+  year       | "1923"                           | 372
+  years      | "1923-24"                        | 744
+  period     | "the Great War"                  | 1589
+  season     | "the winter of 1923-24"          | 93
+  seasons    | "the winter after the mill fire" | 93
+  from_issue | "two Christmases ago"            | 3
 }
 
-table Stride | meaning: Str              | is_later: Bool {
-  next       | "next 1 winter"           | true
-  forward    | "forward 10 days"         | true
-  months_on  | "forward 1 to 2 months"   | true
-  after      | "after"                   | true
-  previous   | "previous 1 to 2 summers" | false
-  back       | "back 1 week"             | false
-  year_back  | "back 1 year"             | false
-  before     | "before"                  | false
+// A stride counts from every day of a part whose length is at most `short`.
+table Stride | meaning: Str              | is_later: Bool | short: Int {
+  next       | "next 1 winter"           | true           | 0
+  forward    | "forward 10 days"         | true           | 0
+  months_on  | "forward 1 to 2 months"   | true           | 31
+  after      | "after"                   | true           | 0
+  previous   | "previous 1 to 2 summers" | false          | 0
+  back       | "back 1 week"             | false          | 0
+  year_back  | "back 1 year"             | false          | 372
+  before     | "before"                  | false          | 0
 }
 
 type Sixth = Int where 0 <= it <= 6
@@ -540,14 +543,16 @@ test "a step from any part agrees with that step from a landmark" (
 ) {
   set_time_limit(120s)
   var vocabulary = "phrase beyond \{when} = \{when}, {stride.meaning}\n"
-  var phrase = Text(whole.phrase)
+  var phrase = Text(whole.phrase), length = whole.length
   for index, part in parts {
     vocabulary += "part p{index} = {part.from}/6 to {part.to}/6\n"
     phrase = "p{index} of {phrase}"
+    length = max((length * part.to).ceil_div(6) - length * part.from / 6, 1)
   }
 
   // Between them, the landmarks named "event" could be on just the days that count.
-  is_from_edge = parts.all(part => if stride.is_later { part.to == 6 } else { part.from == 0 })
+  is_from_edge = length > stride.short
+    and parts.all(part => if stride.is_later { part.to == 6 } else { part.from == 0 })
   for index, range in dates(vocabulary, phrase) {
     first = if is_from_edge and stride.is_later { range.last } else { range.first }
     last = if is_from_edge and not stride.is_later { range.first } else { range.last }

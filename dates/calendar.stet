@@ -153,6 +153,8 @@ pub fn Period.of_season(first: MonthDay, last: MonthDay) -> Season {
 
 pub fn Period.span(self) -> Span { Span { first: day_at(@first), last: day_at(@last) } }
 
+pub fn Period.size(self) -> Int { @last - @first + 1 }
+
 pub fn Period.overlaps(self, other: Period) -> Bool {
   @first <= other.last and other.first <= @last
 }
@@ -163,7 +165,7 @@ pub fn Period.in_year(self, year: Int) -> Period {
 
 // Rounds outward, and keeps at least one tick.
 pub fn Period.part(self, part: Part) -> Period {
-  size = @last - @first + 1
+  size = @size()
   first = min(@first + size * part.from.numerator / part.from.denominator, @last)
   last = @first + (size * part.to.numerator).ceil_div(part.to.denominator) - 1
   Period { first, last: max(first, last) }

@@ -4,12 +4,13 @@
 // made from each day that it could be. A period such as the war, or a winter that a move arrived
 // at, has length, so "after" counts from its end and "early" takes a part of it. A part says
 // roughly where something fell, so it's doubt again, except at an edge that it shares with the
-// whole.
+// whole. Length is also doubt where it's too short to count by: "two years after 1923" doesn't say
+// which day of 1923 it began on.
 
 part proofs/routes
 
 import time
-import ./calendar { AnyYear, Part, Period, Season, days_rise, ticks_per_year }
+import ./calendar { AnyYear, Part, Period, Season, days_rise, ticks_per_month, ticks_per_year }
 import ./days { Day, Days, Span }
 import ./moves { Distance, Hop, Move, Yearly }
 
@@ -98,8 +99,14 @@ pub fn Route.then(self, operation: Operation) -> Route {
     :previous(count, season) =>
       @beginning().hop(:until_end(season), season, count.times(1).reversed())
     :same(season) => @same(season)
-    :forward(count, unit) => @end().slide(unit, count.times(unit.size))
-    :back(count, unit) => @beginning().slide(unit, count.times(unit.size).reversed())
+    :forward(count, unit) => {
+      from = if @fits_in(unit) { self } else { @end() }
+      from.slide(unit, count.times(unit.size))
+    }
+    :back(count, unit) => {
+      from = if @fits_in(unit) { self } else { @beginning() }
+      from.slide(unit, count.times(unit.size).reversed())
+    }
     :within(count, unit) =>
       @slide(unit, Distance { least: -count.most * unit.size, most: count.most * unit.size })
     :after => @end().slide(:day, any_days.times(1))
@@ -121,9 +128,10 @@ pub proof fn seasons_keep_their_side(count: Count, season: Season, event: Day, d
 }
 
 // A step from a part leads just where it would from a landmark that could be on any of the part's
-// days, unless it goes away from the whole's own edge.
+// days, unless it goes away from the whole's own edge and the part isn't short for it.
 pub proof fn parts_count_from_every_day(whole: Route, parts: [Part], step: Operation) {
-  require (step.goes_later() or step.goes_earlier()) and not step.leaves_edge(parts)
+  require step.goes_later() or step.goes_earlier()
+  require not step.leaves_edge(parts) or whole.with_parts(parts).is_short_for(step)
 
   spec route = whole.with_parts(parts)
   spec from_landmark = Route { start: :landmark(0) }.then(step)
@@ -136,16 +144,16 @@ pub proof fn parts_count_from_every_day(whole: Route, parts: [Part], step: Opera
   }
 }
 
-// A step away from the whole's own edge is the same as that step from the whole.
+// Any other step away from the whole's own edge is the same as that step from the whole.
 pub proof fn parts_keep_the_wholes_edge(
   start: Start,
   moves: List<Move>,
   parts: [Part],
   step: Operation,
 ) {
-  require step.leaves_edge(parts)
-
   spec whole = Route { start, moves }
+
+  require step.leaves_edge(parts) and not whole.with_parts(parts).is_short_for(step)
 
   claim whole.with_parts(parts).then(step) == whole.then(step)
 }
@@ -158,6 +166,19 @@ spec fn Operation.goes_earlier(self) -> Bool { self is :previous(_, _) | :back(_
 spec fn Operation.leaves_edge(self, parts: [Part]) -> Bool {
   (@goes_later() and every part in parts { part.to.numerator == part.to.denominator })
     or (@goes_earlier() and every part in parts { part.from.numerator == 0 })
+}
+
+// Whether the step goes forward or back in months or years, and the period is no longer than one.
+spec fn is_short_for(period: Period, step: Operation) -> Bool {
+  match step {
+    :forward(_, :month) | :back(_, :month) => period.last - period.first < 31
+    :forward(_, :year) | :back(_, :year) => period.last - period.first < 12 * 31
+    else => false
+  }
+}
+
+spec fn Route.is_short_for(self, step: Operation) -> Bool {
+  @arrival() is some(period) and is_short_for(period, step)
 }
 
 // Takes the first of the parts, then the second of that, and so on.
@@ -195,6 +216,17 @@ fn Route.end(self) -> Route {
   if @ends_with_whole { @narrowed(period => period.end()) else self } else { self }
 }
 
+// Whether the unit is a month or a year, and what the route arrives at is no longer than one.
+fn Route.fits_in(self, unit: Unit) -> Bool {
+  unit.is_in_months and @arrival() is some(period) and period.size() <= unit.size * ticks_per_month
+}
+
+// The period or season that the route arrives at. A single day has none.
+fn Route.arrival(self) -> Period? {
+  if @moves.last() is some(:hop(hop)) and hop.to is :during(season) { return season }
+  if @moves.is_empty() and @start is :fixed(period) { period } else { none }
+}
+
 fn Route.part(self, part: Part) -> Route {
   narrowed = @narrowed(period => period.part(part)) else return self
   Route {
@@ -206,13 +238,12 @@ fn Route.part(self, part: Part) -> Route {
 
 // Narrows the period that the route arrives at. Returns none for a single day, which has no parts.
 fn Route.narrowed(self, narrow: fn(Period) -> Period) -> Route? {
+  period = narrow(try @arrival())
   var route = copy self
-  if @moves.last() is some(:hop(hop)) and hop.to is :during(season) {
-    route.moves[@moves.size - 1] = :hop(Hop { ..hop, to: :during(narrow(season)) })
-  } else if @moves.is_empty() and @start is :fixed(period) {
-    route.start = :fixed(narrow(period))
+  if @moves.last() is some(:hop(hop)) {
+    route.moves[@moves.size - 1] = :hop(Hop { ..hop, to: :during(period) })
   } else {
-    return none
+    route.start = :fixed(period)
   }
 
   route

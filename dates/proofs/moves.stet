@@ -11,7 +11,7 @@ proof fn days_from_span(span: Span, distance: Distance) {
   }
 }
 
-proof fn months_from_span(first: Day, last: Day, distance: Distance, to: Day) {
+pub proof fn months_from_span(first: Day, last: Day, distance: Distance, to: Day) {
   require first <= last
 
   spec earliest = first_tick(first) + distance.least * ticks_per_month

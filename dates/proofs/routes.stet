@@ -37,7 +37,11 @@ pub proof fn months_are_counted(count: Count, unit: Unit, event: Day, day: Day) 
   spec to = time.date_of_epoch_day(day)
 
   claim Operation.forward(count, unit).leads(event, day) == is_months_later(from, to, least, most)
-  claim Operation.back(count, unit).leads(event, day) == is_months_later(to, from, least, most)
+  claim Operation.back(count, unit).leads(event, day) == is_months_later(to, from, least, most) by {
+    prove Operation.back(count, unit).moves()
+      == [Move.months(Distance { least: -most, most: -least })]
+  }
+
   claim Operation.within(count, unit).leads(event, day) == is_months_later(from, to, -most, most)
 
   months_by_ticks(Distance { least, most }, event, day)
@@ -158,6 +162,10 @@ pub proof fn a_year_leads_to_whole_years(year: time.Year, count: Count, day: Day
 
   claim Operation.forward(count, :year).leads_from(from, day) == (count.least <= gap <= count.most)
   claim Operation.back(count, :year).leads_from(from, day) == (count.least <= -gap <= count.most)
+
+  months_from_whole_months(from, count.times(12), day)
+  months_from_whole_months(from, count.times(12).reversed(), day)
+  calendar.ticks_match_dates(day)
 }
 
 // So does counting whole months from a month, however long either is.
@@ -173,11 +181,39 @@ pub proof fn a_month_leads_to_whole_months(
 
   claim Operation.forward(count, :month).leads_from(from, day) == (count.least <= gap <= count.most)
   claim Operation.back(count, :month).leads_from(from, day) == (count.least <= -gap <= count.most)
+
+  months_from_whole_months(from, count.times(1), day)
+  months_from_whole_months(from, count.times(1).reversed(), day)
+  calendar.ticks_match_dates(day)
+}
+
+proof fn months_from_whole_months(period: Period, months: Distance, to: Day) {
+  require 0 <= period.first and period.last < 10_000 * ticks_per_year
+  require period.first % ticks_per_month == 0 and (period.last + 1) % ticks_per_month == 0
+
+  claim (any from: Day {
+    period.span().has(from) and leads([Move.months(months)], from, to)
+  })
+    == (calendar.last_tick(to) >= period.first + months.least * ticks_per_month
+      and calendar.first_tick(to) <= period.last + months.most * ticks_per_month)
+
+  days = period.span()
+  prove -719_528 <= days.first <= days.last <= 2_932_896 by { days_rise(period.first, period.last) }
+  calendar.ticks_of_day(days.first, period.first)
+  calendar.ticks_of_day(days.last, period.last)
+  prove calendar.first_tick(days.first) == period.first
+  prove calendar.last_tick(days.last) == period.last
+  moves.months_from_span(days.first, days.last, months, to)
+  calendar.ticks_of_day(to, period.first + months.least * ticks_per_month)
+  calendar.ticks_of_day(to, period.last + months.most * ticks_per_month)
 }
 
 // Whether a step counts from this day of a whole period or season.
-spec fn Operation.counts_from(self, whole: Span, day: Day) -> Bool {
-  if @goes_later() {
+spec fn Operation.counts_from(self, period: Period, day: Day) -> Bool {
+  whole = period.span()
+  if is_short_for(period, self) {
+    whole.has(day)
+  } else if @goes_later() {
     day == whole.last
   } else if @goes_earlier() {
     day == whole.first
@@ -193,11 +229,12 @@ pub proof fn periods_count_from_their_edge(period: Period, step: Operation, day:
 
   claim route.start is :fixed(start) and every from: Day {
     (start.span().has(from) and leads(route.moves, from, day))
-      == (step.counts_from(period.span(), from) and step.leads(from, day))
+      == (step.counts_from(period, from) and step.leads(from, day))
   }
 }
 
-// A step from a season that another step arrived at counts from each possible one's own edge.
+// A step from a season that another step arrived at counts from each possible one's own edge, or
+// from all of it if it's short for the step.
 pub proof fn seasons_count_from_their_edge(
   earlier: Route,
   from: Yearly,
@@ -208,7 +245,9 @@ pub proof fn seasons_count_from_their_edge(
   require step is not :part(_)
 
   spec route = earlier.hop(from, season, years).then(step)
-  spec edge = if step.goes_later() {
+  spec edge = if is_short_for(season, step) {
+    season
+  } else if step.goes_later() {
     season.end()
   } else if step.goes_earlier() {
     season.start()
@@ -217,7 +256,7 @@ pub proof fn seasons_count_from_their_edge(
   }
 
   claim every year: AnyYear, day: Day {
-    edge.in_year(year).span().has(day) == step.counts_from(season.in_year(year).span(), day)
+    edge.in_year(year).span().has(day) == step.counts_from(season.in_year(year), day)
   }
 
   claim route.start == earlier.start

@@ -568,6 +568,45 @@ test "a step from any part agrees with that step from a landmark" (
   }
 }
 
+fn sorted_readings(phrase: Str) -> List<Text> { readings(phrase).sorted() }
+
+test "a range may begin with a part or a season, and keeps its other readings" {
+  expect sorted_readings(each("late 1923 to 1925", "late 1923 – 1925", "late '23 to '25"))
+    == ["1923-08-07..1925-12-31", "1924-10-19..1925-12-31"]
+  expect sorted_readings("Christmas 1923 to March 1924")
+    == ["1923-12-24..1923-12-26", "1923-12-24..1924-03-31"]
+}
+
+test "a range runs from the first day that it could begin on to the last that it could end on" {
+  expect readings("late 1923 to early 1925") == ["1923-08-07..1925-05-25"]
+  expect readings("between spring 1923 and autumn 1925") == ["1923-03-01..1925-11-30"]
+  expect readings("winter 1923 to spring 1925") == ["1922-12-01..1925-05-31"]
+  expect readings("the summer after late 1923 to early 1925") == ["1925-06-01..1925-08-31"]
+  expect ask("late 1925 to early 1925") fails Problem.not_understood
+}
+
+test "1923-25 is one date, and the winter of 1923 to 1924 one winter" {
+  expect readings("late 1923-25") == ["1924-10-19..1925-12-31"]
+  expect readings(each("the winter of 1923 to 1924", "winter '23 - '24"))
+    == ["1923-12-01..1924-02-29"]
+  expect readings("late in the winter of 1923 to 1924") == ["1924-01-25..1924-02-29"]
+}
+
+test "a range cites the statements that were used at both ends" {
+  [step] = ask("late 1923 to early 1925").readings[0].steps else panic("one step")
+  expect step.kind == :written_date and step.words == "late 1923 to early 1925"
+  expect step.statements.map(statement => statement.text) == [
+    `phrase {part} [in|of] {when} = {when}, {part}`,
+    "part late, end = 3/5 to 1",
+    "part early, beginning, start = 0 to 2/5",
+  ]
+}
+
+test "a landmark of late 1923 to 1925 may be in late 1923" {
+  both = "landmark the hall opened = late 1923 to 1925\nlandmark the hall opened = 1923"
+  expect show(dates(both, "the hall opened")) == "1923-08-07..1923-12-31"
+}
+
 const phrase_parts = [
   "early in",
   "late",

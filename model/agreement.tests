@@ -3,6 +3,7 @@
 import random { Rng }
 import ../vague { Almanac, Issue, Problem, Range, Refusal }
 import ./drawn_phrases { Meaning, Phrase, Vocabulary, draw_day }
+import ./drawn_ranges { draw_range }
 import ./steps { Run, Stretch, date, day_count, day_index, indexed_day, marked }
 import ./timelines { Clause, Grid, has_loop, solve }
 
@@ -35,8 +36,17 @@ fn check_phrase(edit rng: Rng, vocabulary: Vocabulary, almanac: Almanac, possibl
   now = Phrase { text: "now", meanings: [Meaning { start: :issue }] }
   start = if rng.chance(0.15) { now } else { vocabulary.draw_start(edit rng) }
   phrase = vocabulary.draw_around(edit rng, start, rng.between(0, 3))
+  check_meanings(edit rng, phrase, almanac, possible)
+}
+
+fn check_meanings(edit rng: Rng, phrase: Phrase, almanac: Almanac, possible: [List<Range>]) {
   (issue, issued) = draw_issue(edit rng)
   Log.line("dating {phrase.text} in an issue of {issued.first} to {issued.last}")
+
+  if phrase.meanings.is_empty() {
+    expect almanac.date(phrase.text, issue) fails Problem.not_understood
+    return
+  }
 
   reached = phrase.meanings.map(meaning => match meaning.start {
     :issue => issued.follow(meaning.steps)
@@ -75,6 +85,32 @@ test "drawn phrases have the ranges that the model gives them" (seed: u64) {
   rng.shuffle(edit vocabulary.lines)
   almanac = Almanac.compile(vocabulary.lines.join("\n"))
   for _ in 0..100 { check_phrase(edit rng, vocabulary, almanac, possible) }
+}
+
+test "a drawn range has a reading for each way to group its words" (seed: u64) {
+  set_time_limit(120s)
+  var rng = random.new(seed)
+  vocabulary = Vocabulary.draw(edit rng, 1)
+  almanac = Almanac.compile(vocabulary.lines.join("\n"))
+  for _ in 0..100 {
+    check_meanings(edit rng, draw_range(edit rng, vocabulary), almanac, [])
+  }
+}
+
+test "a landmark that's dated by a drawn range has the days of all its readings" (seed: u64) {
+  set_time_limit(120s)
+  var rng = random.new(seed)
+  var vocabulary = Vocabulary.draw(edit rng, 1)
+  phrase = draw_range(edit rng, vocabulary)
+  vocabulary.lines.push("landmark e0 = {phrase.text}")
+  allowed = solve([Clause(0, phrase.meanings)], [List.filled(day_count, true)])
+  almanac = Almanac.compile(vocabulary.lines.join("\n")) catch refusal {
+    expect allowed is none
+    expect refusal.kind == if phrase.meanings.is_empty() { :mistake } else { :conflict }
+    return
+  }
+
+  expect allowed.map(grid => as_ranges(grid[0])) == almanac.date("e0", Issue { year: 1964 }).ranges
 }
 
 // A `landmark` or an `order` statement, and what it says.

@@ -173,12 +173,19 @@ pub fn Vocabulary.draw_start(self, edit rng: Rng) -> Phrase {
   if rng.chance(0.3) { draw_written(edit rng) } else { pick(edit rng, @names) }
 }
 
+pub fn prefix_for(step: Step) -> Prefix {
+  Prefix { text: "{step_text(step)} from", meanings: [[step]] }
+}
+
+pub fn Vocabulary.draw_prefix(self, edit rng: Rng) -> Prefix {
+  step = draw_step(edit rng)
+  if rng.chance(0.3) { pick(edit rng, @idioms) } else { prefix_for(step) }
+}
+
 // Wraps `depth` rules around a phrase.
 pub fn Vocabulary.draw_around(self, edit rng: Rng, take phrase: Phrase, depth: Size) -> Phrase {
   for _ in 0..depth {
-    step = draw_step(edit rng)
-    slotted = Prefix { text: "{step_text(step)} from", meanings: [[step]] }
-    prefix = if rng.chance(0.3) { pick(edit rng, @idioms) } else { slotted }
+    prefix = @draw_prefix(edit rng)
     phrase.text = "{prefix.text} {phrase.text}"
     phrase.meanings = phrase.meanings.flat_map(inner => prefix.meanings.map(more => Meaning {
       start: inner.start,

@@ -72,9 +72,10 @@ pub fn written(first: Date, last: Date) -> Stretch {
   Stretch { ..whole(first, last, is_month_end(last)), is_written: true }
 }
 
+pub fn Season.runs_over(self) -> Bool { (@to_month, @to_day) < (@from_month, @from_day) }
+
 fn Season.beginning_in(self, year: Int) -> Stretch {
-  runs_over = (@to_month, @to_day) < (@from_month, @from_day)
-  last = date(if runs_over { year + 1 } else { year }, @to_month, @to_day)
+  last = date(if @runs_over() { year + 1 } else { year }, @to_month, @to_day)
   whole(date(year, @from_month, @from_day), last, is_month_end(date(1924, @to_month, @to_day)))
 }
 

@@ -1,0 +1,110 @@
+// Draws ranges with rules before both of their dates, and lists each way to group the words.
+
+import random { Rng }
+import time
+import ./drawn_phrases { Meaning, Phrase, Prefix, Vocabulary, draw_day, pick, prefix_for }
+import ./steps { Part, Season, Step, Stretch, date, indexed_day, written }
+
+data Written { text: Text, days: Stretch, is_year: Bool = false }
+
+fn draw_written(edit rng: Rng) -> Written {
+  day = draw_day(edit rng)
+  (year, month) = (day.year, time.month_names[day.month - 1])
+  match rng.below(8) {
+    0 => Written { text: "{day.day} {month} {year}", days: written(day, day) }
+    1 => Written { text: "{month} {year}", days: written(day.with_day(1), day.with_day(31)) }
+    2 => Written {
+      text: "{year}-{year % 100 + 1}",
+      days: written(date(year, 1, 1), date(year + 1, 12, 31)),
+    }
+    else => Written {
+      text: if rng.chance(0.2) { "'{year % 100}" } else { "{year}" },
+      days: written(date(year, 1, 1), date(year, 12, 31)),
+      is_year: true,
+    }
+  }
+}
+
+// Most of these take a part or a season. The first is nearest to the date.
+fn draw_prefixes(edit rng: Rng, vocabulary: Vocabulary, most: Int) -> List<Prefix> {
+  List.filled_by(rng.between(0, most), _ => match rng.below(3) {
+    0 => prefix_for(:part(pick(edit rng, Part.all)))
+    1 => prefix_for(:same(pick(edit rng, Season.all)))
+    else => vocabulary.draw_prefix(edit rng)
+  })
+}
+
+fn text_of(prefixes: [Prefix]) -> Text { prefixes.reversed().map(prefix => prefix.text).join(" ") }
+
+fn meanings_of(prefixes: [Prefix]) -> List<List<Step>> {
+  var found: List<List<Step>> = [[]]
+  for prefix in prefixes {
+    found = found.flat_map(taken => prefix.meanings.map(more => taken + more))
+  }
+
+  found
+}
+
+// Returns none unless both ends take only parts and seasons, have a day, and are in order.
+fn joined(from: Written, from_steps: [Step], to: Written, to_steps: [Step]) -> Stretch? {
+  if not (from_steps.all(is_part_or_season) and to_steps.all(is_part_or_season)) { return none }
+  first = try from.days.follow(from_steps).map(run => run.first).min()
+  last = try to.days.follow(to_steps).map(run => run.last).max()
+  if first <= last { written(indexed_day(first), indexed_day(last)) } else { none }
+}
+
+fn is_part_or_season(step: Step) -> Bool { step is :part(_) | :same(_) }
+
+// One way to group the words: the rules around the range, and those at each end.
+data Grouping {
+  around: List<Prefix>,
+  at_from: List<Prefix>,
+  from: Written,
+  at_to: List<Prefix>,
+  to: Written,
+}
+
+fn Grouping.ranges(self) -> List<Stretch> {
+  if @from.days.first > @to.days.last { return [] }
+
+  is_two_years = @from.is_year
+    and @to.is_year
+    and @at_to.is_empty()
+    and @to.days.first.year == @from.days.first.year + 1
+  meanings_of(@at_from)
+    .filter(taken => not (is_two_years and taken is [:same(season), ..] and season.runs_over()))
+    .flat_map(taken => meanings_of(@at_to).filter_map(other => joined(@from, taken, @to, other)))
+}
+
+fn Grouping.meanings(self) -> List<Meaning> {
+  is_plain = @at_from.is_empty() and @at_to.is_empty()
+  onward = meanings_of(@around)
+    .filter(taken => is_plain or not taken.first_items(1).any(is_part_or_season))
+  @ranges().flat_map(range => onward.map(taken => Meaning { start: :period(range), steps: taken }))
+}
+
+// The phrase may have no meanings.
+pub fn draw_range(edit rng: Rng, vocabulary: Vocabulary) -> Phrase {
+  (from, to) = (draw_written(edit rng), draw_written(edit rng))
+  (leading, at_to) =
+    (draw_prefixes(edit rng, vocabulary, 3), draw_prefixes(edit rng, vocabulary, 2))
+  groupings = List.filled_by(leading.size + 1, cut => Grouping {
+    around: leading[cut..],
+    at_from: leading[..cut],
+    from,
+    at_to,
+    to,
+  })
+
+  second = "{text_of(at_to)} {to.text}"
+  if rng.chance(0.3) {
+    only = pick(edit rng, groupings)
+    text = "{text_of(only.around)} between {text_of(only.at_from)} {from.text} and {second}"
+    return Phrase { text, meanings: only.meanings() }
+  }
+
+  Phrase {
+    text: "{text_of(leading)} {from.text} {pick(edit rng, ["to", "-"])} {second}",
+    meanings: groupings.flat_map(grouping => grouping.meanings()),
+  }
+}

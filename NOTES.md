@@ -34,6 +34,13 @@ None.
 - "The winter of 1923" is one reading with two ranges, since either winter touches that year.
 - Readings that take the same steps from the same start are one reading. Those that only happen to
   reach the same days are both returned.
+- "1923 to the end of 1925" has a reading for each meaning of "end", though their days are the same.
+  "1923 to March 1924" has one: a range with a rule at an end is left out if it repeats a reading
+  that needs none.
+- A range with a rule at an end is one step, of the kind `written_date`, and may fill a `{date}`.
+  There's none if an end has no day, so "1920 to the summer of March 1923" isn't understood.
+- "Winter '23 to '24" and "late in the winter of 1923 to 1924" are also about just that winter. With
+  any rule at the second end, as in "winter 1923 to sometime in 1924", it's a range.
 - A reading that has no day in the covered years is left out. If none is left, the phrase fails.
 - A landmark's step cites the `years` line if another century on each side would give it more days.
 - Two numbers joined by a dash are years, so 1905-06 is never June 1905, and 1923-10 isn't understood.

@@ -97,6 +97,19 @@ vocabulary is refused, and the refusal lists the ones that conflict.
 **Written dates** are built in: `1923`, `October 1923`, `4 July 1923`, `July 4th, 1923`,
 `1923-07-04`, `1923-24`, `1920s`, `'23`, `'20s`, and `A to B` or `between A and B` with two of those.
 
+In a phrase or a landmark's date, **either end of a range** may be a part or a season of a written
+date: any phrase whose steps from that date are all `part` or `same`. That goes for `to`, a dash with
+spaces and `between … and`, but not for `1923-25`.
+
+- The range runs from the first day that its first end could be to the last day that its second could
+  be. It has a reading for each meaning of an end, and cites the statements used at both.
+- Its two written dates have to make a range by themselves, and it can't end before it begins.
+- Steps count from it as from any written range, but the first can't be `part` or `same`. So "late
+  1923 to early 1925" has one reading. "Late 1923 to 1925" has two, as it may also be the late part
+  of 1923–25.
+- There's no such range from a plain year's season that runs over New Year to just the following
+  year. "The winter of 1923 to 1924" is that winter.
+
 **A pattern** has words, `(one|of these)`, `[optional|words]`, and the slots `{number}`, `{season}`
 and `{part}`. It may also have a `{when}`, which takes any phrase, or a `{date}`, which takes just a
 written date, a period or a landmark. Each piece matches whole words. So `pre-{when}` works, but
@@ -195,8 +208,8 @@ takes a second or two in an optimized build.
 
 - A phrase counts from one date, so "between the fire and the flood" can't be a rule. A landmark can
   be put between two others with `order`.
-- A range joins two written dates. So "late 1923 to 1925" is read as the late part of 1923–25, and
-  not as beginning in late 1923.
+- Each end of a range needs a written date, so "1910 to the end of the war" isn't understood. In a
+  `period` statement, the ends can't be parts or seasons.
 - If statements form a loop, as when two landmarks are related in two ways, a landmark may keep some
   days that are really impossible. It never loses a possible one.
 - Readings multiply. A phrase that nests fourteen ambiguous rules has 16,384, and takes seconds.

@@ -38,7 +38,7 @@ pub data Issue { year: Int, month: Int = 0, day: Int = 0 }
 pub data Range { first: time.Date, last: time.Date }
 
 pub type StepKind =
-  // A date that the phrase spells out.
+  // A date or a range that the phrase spells out, with any statements that its ends used.
   | written_date
   // A period that the vocabulary names.
   | period

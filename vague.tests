@@ -602,6 +602,60 @@ test "a range cites the statements that were used at both ends" {
   ]
 }
 
+test "each meaning of a range's end gives a reading" {
+  expect sorted_readings("the end of 1923 to early 1925")
+    == ["1923-08-07..1925-05-25", "1923-12-31..1925-05-25"]
+  expect ask("1923 to the end of 1925").readings.map(each => lines(each.steps[0].statements))
+    == [[50, 36], [50, 40]]
+  expect sorted_readings("late '95 to early '05")
+    == ["1895-08-07..1905-05-25", "1995-08-07..1999-12-31"]
+}
+
+test "a range that needs no rule at its ends is one reading, and may have a part taken of it" {
+  [plain] = ask("1923 to March 1924").readings else panic("one reading")
+  expect plain.steps.map(step => step.statements.size) == [0]
+  expect readings("1923 to 9999-00") == ["1923-01-01..1999-12-31"]
+  expect readings("in 1923 to 1925") == ["1923-01-01..1925-12-31"]
+  expect readings("the summer of sometime in 1923 to March 1924").has("1923-06-01..1923-08-31")
+}
+
+test "a name with the same days doesn't hide a range's end" {
+  expect show(dates("period spring 1923 = March 1923 to May 1923", "spring 1923 to early 1925"))
+    == "1923-03-01..1925-05-25"
+}
+
+test "an end's own rule may have the words that join a range" {
+  rule = `phrase (close to|now and then in) {part} {when} = {when}, {part}`
+  phrase = each(
+    "close to late 1923 to close to early 1925",
+    "between now and then in late 1923 and now and then in early 1925",
+  )
+
+  expect show(dates(rule, phrase)) == "1923-08-07..1925-05-25"
+}
+
+test "a range's end is a part or a season of one written date, and has a day" {
+  phrase = each(
+    "1923 to about 1925",
+    "1910 to the end of the Great War",
+    "1910 to the winter that the mill burned",
+    "1960 to last summer",
+    "1920 to the summer of March 1923",
+    "1920 to summer late 1923",
+    "1920 to early 1923 to 1925",
+    "late 1925 to early '23",
+    "winter 1924 to Christmas 1923",
+  )
+
+  expect ask(phrase) fails Problem.not_understood
+  expect_mistake("period the boom = late 1923 to 1925")
+}
+
+test "a long phrase with many ways to cut it into a range is read quickly" {
+  expect ask("late 1923 to ".repeat(200) + "1925") fails Problem.not_understood
+  expect ask("the end of ".repeat(40) + "1923 to 1925") succeeds
+}
+
 test "a landmark of late 1923 to 1925 may be in late 1923" {
   both = "landmark the hall opened = late 1923 to 1925\nlandmark the hall opened = 1923"
   expect show(dates(both, "the hall opened")) == "1923-08-07..1923-12-31"

@@ -39,6 +39,8 @@ pub type Operation =
   | before
   | part(Part)
 
+pub fn Operation.is_part_or_same(self) -> Bool { self is :part(_) | :same(_) }
+
 // A landmark is given by its place in the vocabulary.
 pub type Start = issue | fixed(Period) | landmark(Size)
 

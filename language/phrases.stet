@@ -1,10 +1,12 @@
 // Finds every way to read a phrase.
 //
 // A rule has at most one {when} or {date}, so a reading is a name or a date with rules wrapped
-// around it. Each run of words is examined once, however many rules lead to it.
+// around it. Each run of words is examined once, however many rules lead to it. The date may be a
+// range whose ends have rules of their own, and those are read in the same way.
 
 import ../dates/routes { Route }
 import ./lexicon { Lexicon, Term, Terms }
+import ./ranges { End, Joined }
 import ./rules { Filling, Piece, Rule, Slot }
 import ./statements { Entry, Statement }
 import ./written
@@ -23,7 +25,12 @@ pub type Source = written_date | name | issue_date | rule
 pub data Stage { words: Text, source: Source, statements: List<Statement>, route: Route }
 
 // One way to read a phrase. Each stage builds on the one before, and the last covers all the words.
-pub data Parse { earlier: List<Stage>, last: Stage }
+pub data Parse {
+  earlier: List<Stage>,
+  last: Stage,
+  // What each end means, if it starts from a range that has rules at its ends.
+  ends: (Route, Route)? = none,
+}
 
 // Some of a phrase's words, up to but not including `to`.
 data Run { from: Size, to: Size }
@@ -42,8 +49,50 @@ data Match {
 pub fn Grammar.parse(self, phrase: Str) -> List<Parse> {
   words = @lexicon.words(phrase)
   whole = Run { from: 0, to: words.size }
+  matches = @matches_within(words, [whole])
+  ends = @ends_of(words, matches.keys().flat_map(run => run.sides(words)))
 
-  var matches = Map<Run, List<Match>>(), pending: List<Run> = [whole]
+  // A {when} is shorter than the run that it's in, so its parses are ready in time.
+  var parses = Map<Run, List<Parse>>()
+  for run in shortest_first(matches) {
+    var found = @simple_parses(words[run.from..run.to])
+    text = words[run.from..run.to].join(" ")
+    for each in matches[run] {
+      inner = if each.inner is some(inner) { parses[inner] } else { [issue_date()] }
+      found.append(inner.filter_map(parse => parse.extended(text, @rules[each.rule], each)))
+    }
+
+    for (left, right) in run.sides(words) {
+      for from in ends[left] {
+        joined = ends[right].filter_map(to => ranges.join(from, to, @lexicon.years.value))
+        found.append(joined.map(range => range_parse(text, range)))
+      }
+    }
+
+    parses[run] = distinct(found, run == whole)
+  }
+
+  parses[whole]
+}
+
+// Keeps one parse for each route. Ranges whose ends have different meanings are all kept, unless
+// the route needs no rule at an end, as that of "in 1923 to March 1925" doesn't.
+fn distinct(take parses: List<Parse>, is_finished: Bool) -> List<Parse> {
+  var plain = Set<Route>(), joined = Set<(Route, (Route, Route))>()
+  parses.sort_by(parse => parse.ends is not none)
+  parses.retain(parse => {
+    // Two parts with the same days only differ if a rule goes on to count from them.
+    route = if is_finished { parse.last.route.finished() } else { parse.last.route }
+    ends = parse.ends else return plain.add(route)
+    not plain.has(route) and joined.add((route, ends))
+  })
+
+  parses
+}
+
+// Returns the matches of these runs, of the {when} or {date} in each of those, and so on.
+fn Grammar.matches_within(self, words: [Text], take pending: List<Run>) -> Map<Run, List<Match>> {
+  var matches = Map<Run, List<Match>>()
   while pending.pop() is some(run) {
     if matches.has(run) { continue }
     found = @matches(words[..run.to], run.from)
@@ -51,28 +100,58 @@ pub fn Grammar.parse(self, phrase: Str) -> List<Parse> {
     matches[run] = found
   }
 
-  // A {when} is shorter than the run that it's in, so its parses are ready in time.
-  var parses = Map<Run, List<Parse>>()
-  for run in matches.keys().sorted_by(run => run.to - run.from) {
-    var found = @simple_parses(words[run.from..run.to])
-    text = words[run.from..run.to].join(" ")
+  matches
+}
+
+fn shortest_first(matches: Map<Run, List<Match>>) -> List<Run> {
+  matches.keys().sorted_by(run => run.to - run.from)
+}
+
+// Returns each way to cut the run into the two ends of a range. Each needs a year in it.
+fn Run.sides(self, words: [Text]) -> List<(Run, Run)> {
+  first = words[@from..@to].find_where(word => written.begins_with_year(word)) else return []
+  last = words[@from..@to].find_last_where(word => written.begins_with_year(word)) else return []
+
+  var found = List<(Run, Run)>()
+  for at in @from + first + 1..@from + last {
+    right = Run { from: at + 1, to: @to }
+    if words[at] is "to" | "-" {
+      found.push((Run { from: @from, to: at }, right))
+    } else if words[at] == "and" and words[@from] == "between" {
+      found.push((Run { from: @from + 1, to: at }, right))
+    }
+  }
+
+  found
+}
+
+// Returns what each side could mean as a range's end. Its parses wouldn't do, since the '05 of
+// "1995 to early '05" has a meaning there that it doesn't have alone.
+fn Grammar.ends_of(self, words: [Text], sides: [(Run, Run)]) -> Map<Run, List<End>> {
+  matches = @matches_within(words, sides.flat_map(((left, right)) => [left, right]))
+  var ends = Map<Run, List<End>>()
+  for run in shortest_first(matches) {
+    var found = written.bounds(words[run.from..run.to]).map(date => End(date))
     for each in matches[run] {
-      inner = if each.inner is some(inner) { parses[inner] } else { [issue_date()] }
-      for parse in inner {
-        if each.needs_plain_date and parse.last.source is :rule { continue }
-        found.push(parse.extended(text, @rules[each.rule], each))
+      inner = each.inner else continue
+      rule = @rules[each.rule]
+      (steps, statements) = (rule.operations(each.filling), rule.statements + each.statements)
+      for end in ends[inner] {
+        if each.needs_plain_date and not end.is_plain() { continue }
+        if end.then(steps, statements) is some(next) { found.push(next) }
       }
     }
 
-    // Two parts with the same days only differ if a rule goes on to count from them.
-    var routes = Set<Route>()
-    found.retain(
-      parse => routes.add(if run == whole { parse.last.route.finished() } else { parse.last.route })
-    )
-    parses[run] = found
+    ends[run] = ranges.distinct(found)
   }
 
-  parses[whole]
+  ends
+}
+
+fn range_parse(words: Str, range: Joined) -> Parse {
+  route = Route { start: :fixed(range.period) }
+  last = Stage { words, source: :written_date, statements: range.statements, route }
+  Parse { earlier: [], last, ends: range.ends }
 }
 
 fn begin(take stage: Stage) -> Parse { Parse { earlier: [], last: stage } }
@@ -97,12 +176,21 @@ fn Grammar.simple_parses(self, words: [Text]) -> List<Parse> {
   found
 }
 
-fn Parse.extended(self, words: Str, rule: Rule, found: Match) -> Parse {
+// Returns none if the rule can't be wrapped around this parse.
+fn Parse.extended(self, words: Str, rule: Rule, found: Match) -> Parse? {
+  if found.needs_plain_date and @last.source is :rule { return none }
+
   var route = @last.route
-  for operation in rule.operations(found.filling) { route = route.then(operation) }
+  for operation in rule.operations(found.filling) {
+    // The "late" of "late 1923 to early 1925" belongs to the first end. Any other step is a move.
+    if @ends is not none and route.moves.is_empty() and operation.is_part_or_same() { return none }
+    route = route.then(operation)
+  }
+
   Parse {
     earlier: @earlier + [@last],
     last: Stage { words, source: :rule, statements: rule.statements + found.statements, route },
+    ends: @ends,
   }
 }
 

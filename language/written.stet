@@ -50,6 +50,11 @@ pub fn year(word: Str) -> time.Year? {
   if word.size == 4 { time.Year.of(try digits(word)) } else { none }
 }
 
+// Every written date has such a word.
+pub fn begins_with_year(word: Str) -> Bool {
+  word.starts_with("'") or year(word.first_bytes(4)) is not none
+}
+
 // A month's name may be cut short, to three letters or more.
 fn month(word: Str) -> time.Month? {
   if word.size < 3 { return none }
@@ -91,24 +96,39 @@ pub fn periods(words: [Text], years: Years) -> List<Period> {
 
 const all_years = Years { first: 0, last: 9999 }
 
+// One meaning of a date that's written at an end of a range.
+pub data Bound { period: Period, is_short: Bool }
+
+// A short year has one in every century, since a range may run past the covered years.
+pub fn bounds(words: [Text]) -> List<Bound> {
+  is_short = words is [word] and word.starts_with("'")
+  dates(words, all_years).map(period => Bound { period, is_short })
+}
+
+// Whether the date has this meaning when it's written by itself.
+fn Bound.stands_alone(self, years: Years) -> Bool {
+  not @is_short or @period.overlaps(years.period())
+}
+
 fn ranges(from: [Text], to: [Text], years: Years) -> List<Period> {
-  var found = List<Period>()
-  all_ends = dates(to, all_years)
-  for start in dates(from, all_years) {
-    // In "1921 to '23", the end is the first '23 to follow.
-    ends = all_ends.filter(end => start.first <= end.last)
-    for end in ends.filter(end => end.first == ends[0].first) {
-      range = Period { first: start.first, last: end.last }
-      (has_start, has_end) = (dates(from, years).has(start), dates(to, years).has(end))
-      is_near = has_start or has_end or range.overlaps(years.period())
+  ends = bounds(to)
+  bounds(from).flat_map(start => ends.filter_map(end => range(start, end, years)))
+}
 
-      // "1995 to '05" runs past the covered years, but "1925 to '23" is likelier to be a slip.
-      is_brief = end.first - start.first < 50 * ticks_per_year
-      if (has_start and has_end) or (is_near and is_brief) { found.push(range) }
-    }
-  }
+pub fn range(from: Bound, to: Bound, years: Years) -> Period? {
+  (start, end) = (from.period, to.period)
+  if end.last < start.first { return none }
 
-  found
+  // In "1921 to '23", the end is the first '23 to follow.
+  period = Period { first: start.first, last: end.last }
+  if to.is_short and period.size() > 100 * ticks_per_year { return none }
+
+  (has_start, has_end) = (from.stands_alone(years), to.stands_alone(years))
+  is_near = has_start or has_end or period.overlaps(years.period())
+
+  // "1995 to '05" runs past the covered years, but "1925 to '23" is likelier to be a slip.
+  is_brief = end.first - start.first < 50 * ticks_per_year
+  if (has_start and has_end) or (is_near and is_brief) { period } else { none }
 }
 
 fn dates(words: [Text], years: Years) -> List<Period> {

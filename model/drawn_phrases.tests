@@ -3,13 +3,19 @@
 
 import random { Rng }
 import time { Date }
+import ./drawn_ranges
 import ./steps { Count, Part, Season, Step, Stretch, Unit, date, day_count, indexed_day, written }
 
 pub type Start = issue | period(Stretch) | landmark(Size)
 
 pub data Meaning { start: Start, steps: List<Step> = [] }
 
-pub data Phrase { text: Text, meanings: List<Meaning> }
+pub data Phrase {
+  text: Text,
+  meanings: List<Meaning>,
+  // If it's just "A to B", a rule that's put before it may also be about A alone.
+  ends: (Date, Date)? = none,
+}
 
 // Words that go before a phrase, and the steps that each of their meanings takes.
 pub data Prefix { text: Text, meanings: List<List<Step>> }
@@ -31,7 +37,8 @@ pub fn draw_written(edit rng: Rng) -> Phrase {
   (a, b) = (draw_day(edit rng), draw_day(edit rng))
   (earlier, later) = if a < b { (a, b) } else { (b, a) }
   month = time.month_names[a.month - 1]
-  (text, first, last) = match rng.below(6) {
+  form = rng.below(6)
+  (text, first, last) = match form {
     0 => ("{a.day} {month} {a.year}", a, a)
     1 => ("{month} {a.year}", a.with_day(1), a.with_day(31))
     2 => ("{a.year}", date(a.year, 1, 1), date(a.year, 12, 31))
@@ -39,7 +46,11 @@ pub fn draw_written(edit rng: Rng) -> Phrase {
     else => ("{earlier} to {later}", earlier, later)
   }
 
-  Phrase { text, meanings: [Meaning { start: :period(written(first, last)) }] }
+  Phrase {
+    text,
+    meanings: [Meaning { start: :period(written(first, last)) }],
+    ends: if form > 3 { (first, last) } else { none },
+  }
 }
 
 fn draw_count(edit rng: Rng, limit: Int) -> Count {
@@ -183,15 +194,28 @@ pub fn Vocabulary.draw_prefix(self, edit rng: Rng) -> Prefix {
 }
 
 // Wraps `depth` rules around a phrase.
-pub fn Vocabulary.draw_around(self, edit rng: Rng, take phrase: Phrase, depth: Size) -> Phrase {
-  for _ in 0..depth {
-    prefix = @draw_prefix(edit rng)
-    phrase.text = "{prefix.text} {phrase.text}"
-    phrase.meanings = phrase.meanings.flat_map(inner => prefix.meanings.map(more => Meaning {
-      start: inner.start,
-      steps: inner.steps + more,
-    }))
+pub fn Vocabulary.draw_around(self, edit rng: Rng, phrase: Phrase, depth: Size) -> Phrase {
+  prefixes = List.filled_by(depth, _ => @draw_prefix(edit rng))
+  meanings = if phrase.ends is some((first, last)) {
+    drawn_ranges.meanings_before(prefixes, first, last)
+  } else {
+    phrase.meanings.flat_map(inner => meanings_of(prefixes)
+      .map(more => Meaning { start: inner.start, steps: inner.steps + more }))
   }
 
-  phrase
+  Phrase { text: "{text_of(prefixes)} {phrase.text}".trim(), meanings }
+}
+
+// The first prefix is nearest to the date.
+pub fn text_of(prefixes: [Prefix]) -> Text {
+  prefixes.reversed().map(prefix => prefix.text).join(" ")
+}
+
+pub fn meanings_of(prefixes: [Prefix]) -> List<List<Step>> {
+  var found: List<List<Step>> = [[]]
+  for prefix in prefixes {
+    found = found.flat_map(taken => prefix.meanings.map(more => taken + more))
+  }
+
+  found
 }

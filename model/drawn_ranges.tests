@@ -2,7 +2,9 @@
 
 import random { Rng }
 import time
-import ./drawn_phrases { Meaning, Phrase, Prefix, Vocabulary, draw_day, pick, prefix_for }
+import ./drawn_phrases {
+  Meaning, Phrase, Prefix, Vocabulary, draw_day, meanings_of, pick, prefix_for, text_of,
+}
 import ./steps { Part, Season, Step, Stretch, date, indexed_day, written }
 
 data Written { text: Text, days: Stretch, is_year: Bool = false }
@@ -25,24 +27,13 @@ fn draw_written(edit rng: Rng) -> Written {
   }
 }
 
-// Most of these take a part or a season. The first is nearest to the date.
+// Most of these take a part or a season.
 fn draw_prefixes(edit rng: Rng, vocabulary: Vocabulary, most: Int) -> List<Prefix> {
   List.filled_by(rng.between(0, most), _ => match rng.below(3) {
     0 => prefix_for(:part(pick(edit rng, Part.all)))
     1 => prefix_for(:same(pick(edit rng, Season.all)))
     else => vocabulary.draw_prefix(edit rng)
   })
-}
-
-fn text_of(prefixes: [Prefix]) -> Text { prefixes.reversed().map(prefix => prefix.text).join(" ") }
-
-fn meanings_of(prefixes: [Prefix]) -> List<List<Step>> {
-  var found: List<List<Step>> = [[]]
-  for prefix in prefixes {
-    found = found.flat_map(taken => prefix.meanings.map(more => taken + more))
-  }
-
-  found
 }
 
 // Returns none unless both ends take only parts and seasons, have a day, and are in order.
@@ -83,19 +74,29 @@ fn Grouping.meanings(self) -> List<Meaning> {
   @ranges().flat_map(range => onward.map(taken => Meaning { start: :period(range), steps: taken }))
 }
 
-// The phrase may have no meanings.
-pub fn draw_range(edit rng: Rng, vocabulary: Vocabulary) -> Phrase {
-  (from, to) = (draw_written(edit rng), draw_written(edit rng))
-  (leading, at_to) =
-    (draw_prefixes(edit rng, vocabulary, 3), draw_prefixes(edit rng, vocabulary, 2))
-  groupings = List.filled_by(leading.size + 1, cut => Grouping {
+fn all_groupings(leading: [Prefix], from: Written, at_to: [Prefix], to: Written) -> List<Grouping> {
+  List.filled_by(leading.size + 1, cut => Grouping {
     around: leading[cut..],
     at_from: leading[..cut],
     from,
     at_to,
     to,
   })
+}
 
+// What some rules mean when they come before a range from one written day to another.
+pub fn meanings_before(leading: [Prefix], first: time.Date, last: time.Date) -> List<Meaning> {
+  from = Written { text: "{first}", days: written(first, first) }
+  to = Written { text: "{last}", days: written(last, last) }
+  all_groupings(leading, from, [], to).flat_map(grouping => grouping.meanings())
+}
+
+// The phrase may have no meanings.
+pub fn draw_range(edit rng: Rng, vocabulary: Vocabulary) -> Phrase {
+  (from, to) = (draw_written(edit rng), draw_written(edit rng))
+  (leading, at_to) =
+    (draw_prefixes(edit rng, vocabulary, 3), draw_prefixes(edit rng, vocabulary, 2))
+  groupings = all_groupings(leading, from, at_to, to)
   second = "{text_of(at_to)} {to.text}"
   if rng.chance(0.3) {
     only = pick(edit rng, groupings)

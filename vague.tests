@@ -376,6 +376,23 @@ test "a comment ends with its line, whatever ends that" {
   expect lines(refusal_of(concat([text, [0xea]])).statements) == [6]
 }
 
+test "a # can't swallow a date, or turn a comment into words" {
+  line = each(
+    "landmark School # 2 closed = 1923",
+    "landmark the C# bell rang = 1923",
+    "ignore our #not these",
+  )
+
+  expect_mistake(line)
+  message = refusal_of(with_village(line)).message
+  expect message.contains("a space on each side") and message.contains("School #2")
+}
+
+test "a line may have both a numbered name and a comment that begins with a digit" {
+  line = "landmark School #2 closed = 1923 # 2 sources agree"
+  expect show(dates(line, "School #2 closed")) == "1923-01-01..1923-12-31"
+}
+
 test "a scrap of a statement isn't skipped" {
   expect_mistake(each("?", "x", "=", "= 1923", "order", "landmark"))
   expect_mistake(`phrase {number} days off = issue, back {number} to 9 days`)

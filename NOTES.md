@@ -58,4 +58,5 @@ None.
 - A season or a part that a rule's meaning names has to have just one meaning. So in the sample
   vocabulary, "end", "start" and "beginning" can fill a `{part}`, but `part end` can't be a step.
 - A line of the vocabulary ends at LF, CR LF or a lone CR.
+- Beside a `#`, white space and digits are those of any script. A line that's a comment may be indented.
 - A count runs from 1 to 4,000,000, which is more days than the calendar has.

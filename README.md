@@ -73,8 +73,12 @@ aborts the process, unless the call is made inside `vague_TRY` (see `vague_rt.h`
 ## Write a vocabulary
 
 Start from [examples/village.txt](examples/village.txt). There's one statement to a line, in any
-order, and `# ` begins a comment. Commas separate names, and a name that's defined twice has both
-meanings.
+order. Commas separate names, and a name that's defined twice has both meanings.
+
+A line that begins with `#` is a comment. Later in a line, a `#` begins one if it has white space
+before it, and white space or the line's end after it. Directly before a digit it's a word, as in
+`School #2`. Any other `#` outside a comment is a mistake. So is a comment that begins with a digit on
+a `landmark` line that has no `=` before it, as in `landmark School # 2 closed = 1923`.
 
 | Statement | What it says |
 |-|-|

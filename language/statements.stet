@@ -2,7 +2,8 @@
 
 import unicode
 
-// A line of the vocabulary, without its comment. Lines are numbered from 1.
+// A line of the vocabulary, without its comment unless that's the mistake.
+// Lines are numbered from 1.
 pub data Statement { line: Int, text: Text }
 
 // A statement that can't be understood, and what's wrong with it.
@@ -25,17 +26,52 @@ pub fn read(vocabulary: Str) -> List<Entry> {
   // A lone CR ends a line too, or a comment in an old Mac file would hide all that follows it.
   plain = vocabulary.trim_prefix("\u{feff}").replace("\r\n", "\n").replace("\r", "\n")
   for index, line in plain.lines() {
-    text = unicode.trim(without_comment(line))
-    if not text.is_empty() { entries.push(entry(Statement { line: index + 1, text })) }
+    text = unicode.trim(line)
+    if not (text.is_empty() or text.starts_with("#")) { entries.push(read_line(index + 1, text)) }
   }
 
   entries
 }
 
-// A comment needs a space after its #, unless it fills the line, so that "School #2" is a name.
-fn without_comment(line: Str) -> Str {
-  if line.trim_start().starts_with("#") { "" } else { line.cut_text("# ").0 }
+const hash_advice = "write a comment's # with a space on each side, as in \"fire # a note\", "
+  + "and a numbered name with no space after it, as in \"School #2\""
+
+fn read_line(line: Int, whole: Str) -> Entry {
+  (text, comment) = cut_comment(whole)
+  statement = Statement { line, text }
+  if not text.split('#').list()[1..].all(rest => begins_with_digit(rest)) {
+    fail Mistake { statement, reason: "a # is out of place; {hash_advice}" }
+  }
+
+  // "landmark School # 2 closed = 1923" would otherwise be an undated "School".
+  found = entry(statement)
+  if found.keyword is :landmark and found.value is none and begins_with_digit(comment) {
+    fail Mistake {
+      statement: Statement { line, text: whole },
+      reason: "an undated landmark's comment can't begin with a digit; {hash_advice}",
+    }
+  }
+
+  found
 }
+
+// Returns a line's statement and its comment, which may be empty.
+fn cut_comment(line: Str) -> (Str, Str) {
+  var is_after_space = false
+  for (at, c) in unicode.char_indices(line) {
+    if c == '#' and is_after_space and (first_char(line[at + 1..]) else ' ').is_space() {
+      return (unicode.trim(line[..at]), unicode.trim(line[at + 1..]))
+    }
+
+    is_after_space = c.is_space()
+  }
+
+  (line, "")
+}
+
+fn first_char(text: Str) -> Char? { (try text.decode_char(0)).0 }
+
+fn begins_with_digit(text: Str) -> Bool { first_char(text) is some(c) and unicode.is_digit(c) }
 
 fn entry(statement: Statement) -> Entry {
   (head, value) = statement.text.cut('=')

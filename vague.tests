@@ -232,6 +232,23 @@ test "a name in an order is the landmark's whose first name it is, or else the o
   expect show(dates(vocabulary, "the feast")) == "1910-01-02..1911-12-31"
 }
 
+test "a landmark can't be dated by its second name" {
+  line = "landmark the mill burned = 1950"
+  expect_mistake(line)
+  expect refusal_of(with_village(line)).message.contains("mill fire")
+
+  if_first = refusal_of(concat([line, "\n", village]))
+  expect if_first.kind == :mistake and lines(if_first.statements) == [1]
+  expect if_first.message.contains("mill fire")
+
+  expect_mistake("landmark the flood = 1927")
+}
+
+test "another landmark may share a second name" {
+  almanac = Almanac.compile(with_village("landmark the third flood, the flood = 1927"))
+  expect almanac.date("the flood", march_1964).readings.size == 3
+}
+
 test "a statement may be impossible by itself" {
   text = each(
     "order the old flood < the old flood",

@@ -64,3 +64,32 @@ test "a vocabulary may cover a single year" {
   expect Lexicon(statements.read("years 1923 to 1923")).years.value
     == Years { first: 1923, last: 1923 }
 }
+
+type Name = fire | flood | fair | sale | feast
+
+data Naming { first: Name, others: List<Name>, is_dated: Bool } where others.size <= 2
+
+type Namings = List<Naming> where it.size <= 5
+
+test "landmarks are accepted just if each first name means one of them" (namings: Namings) {
+  lines = namings.map(naming => {
+    others = naming.others.map(other => ", The {other.name.upper_ascii()}!").join("")
+    "landmark {naming.first.name}{others}{if naming.is_dated { " = 1923" } else { "" }}"
+  })
+
+  // A period isn't a landmark, so it may have any name.
+  lexicon = lexicon_of("{lines.join("\n")}\nperiod fire, flood = 1923") catch Mistake(mistake) {
+    name = namings[mistake.statement.line - 3].first
+    expect namings.any(
+      owner => owner.first != name
+        and owner.others.has(name)
+        and mistake.reason.contains("\"{owner.first.name}\"")
+    )
+    return
+  }
+
+  for naming in namings {
+    meanings = Set.of(lexicon.starts.named([naming.first.name]).map(term => term.value))
+    expect meanings.count(start => start is :landmark(_)) == 1
+  }
+}

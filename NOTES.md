@@ -24,8 +24,8 @@ None.
 - The season that an event falls in isn't the one after it. The winter after a fire in January is the
   one that begins the next December.
 - "Before" means on an earlier day, so two landmarks in a stated order can't share a day.
-- In an `order`, a name that landmarks share means the one whose first name it is. If there's none,
-  it's a mistake.
+- In an `order`, a name that landmarks share is a mistake.
+- If a line begins with a name that several other landmarks share, its refusal gives the first of them.
 - A landmark is one day. Something long with known ends is a period. If its ends are uncertain,
   they're two landmarks.
 - A refusal names one mistake or one conflict. If there's another, it's named once that one is mended.

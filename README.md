@@ -95,8 +95,9 @@ a `landmark` line that has no `=` before it, as in `landmark School # 2 closed =
 
 **Landmarks** may be dated from each other, as in `landmark the bus came = the autumn after the
 school closed`. Statements with the same first name are about the same event, and all have to hold.
-Other names may be shared, as "the flood" is by two floods. If the statements can't all be true, the
-vocabulary is refused, and the refusal lists the ones that conflict.
+Other names may be shared, as "the flood" is by two floods, but it's a mistake for one to be a
+different landmark's first name. If the statements can't all be true, the vocabulary is refused, and
+the refusal lists the ones that conflict.
 
 **Written dates** are built in: `1923`, `October 1923`, `4 July 1923`, `July 4th, 1923`,
 `1923-07-04`, `1923-24`, `1920s`, `'23`, `'20s`, and `A to B` or `between A and B` with two of those.

@@ -222,14 +222,17 @@ test "every pair in a long order has to hold" {
 
 test "a name in an order is the landmark's whose first name it is, or else the only one's" {
   vocabulary = """
-    landmark sale, fair = 1900
-    landmark fair = 1910
+    landmark sale, market = 1900
+    landmark fair, market = 1910
     landmark feast, supper
     landmark feast, supper = before 1912
     order fair < supper
     """
 
   expect show(dates(vocabulary, "the feast")) == "1910-01-02..1911-12-31"
+  expect refusal_of(with_village(vocabulary + "\nlandmark sale, fair")).statements
+      .map(each => each.text)
+    == ["landmark fair, market = 1910"]
 }
 
 test "a landmark can't be dated by its second name" {

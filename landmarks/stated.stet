@@ -198,11 +198,8 @@ fn order_facts(entry: Entry, lexicon: Lexicon) -> List<Fact> {
 }
 
 fn landmark_named(name: Str, entry: Entry, lexicon: Lexicon) -> Size {
-  words = lexicon.words(name)
-  if lexicon.landmarks.get(words) is some(landmark) { return landmark }
-
   var found = List<Size>()
-  for term in lexicon.starts.named(words) {
+  for term in lexicon.starts.named(lexicon.words(name)) {
     if term.value is :landmark(landmark) { found.push_unique(landmark) }
   }
 

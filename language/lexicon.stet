@@ -51,6 +51,7 @@ pub fn Lexicon.new(entries: [Entry]) -> Lexicon {
   }
 
   for entry in entries { lexicon.define(entry) }
+  lexicon.check_first_names(entries.filter(entry => entry.keyword is :landmark))
   lexicon
 }
 
@@ -93,6 +94,26 @@ fn Lexicon.define(edit self, entry: Entry) {
       @starts.add(names, Term { value: :landmark(landmark), statement })
     }
     :years | :ignore | :phrase | :order => {}
+  }
+}
+
+// A line that began with another landmark's second name would quietly make a second event.
+fn Lexicon.check_first_names(self, landmarks: [Entry]) {
+  // For each other name, the first name of a landmark that has it, as that was written.
+  var owners = Map<List<Text>, Text>()
+  for entry in landmarks {
+    names = @names(entry)
+    for name in names.filter(name => name != names[0]) {
+      _ = owners.get_or_insert(name, entry.subject.cut(',').0.trim())
+    }
+  }
+
+  for entry in landmarks {
+    owner = owners.get(@names(entry)[0]) else continue
+    fail entry.mistake(
+      "this begins with another name of \"{owner}\"; begin with that if it's the same event, "
+        + "or else with a name of its own"
+    )
   }
 }
 

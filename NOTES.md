@@ -1,7 +1,10 @@
 # Notes
 
 ## Open questions
-None.
+1. May a landmark that's named after its own range lose days? `landmark the drought, late 1923 to
+   early 1925 = late 1923 to early 1925` is dated by that range, since a reading from itself is set
+   aside. While such ranges weren't understood it could be any day, and no phrase was to lose one.
+   Keeping those days would skip its stated date, against rule 4, so it doesn't keep them.
 
 ## Rules that must always hold
 1. If a landmark could have happened on a day, the dates that follow from that day are in my answer,

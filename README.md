@@ -195,8 +195,8 @@ Only tested:
 
 - Reading the vocabulary and phrases, finding every reading, turning rules into steps, and reporting
   whatever isn't understood.
-- Which days a written date, an issue, a season or a part has. The proofs take those as given. They
-  also leave out `within` from a part, and `same` from a part of a season.
+- Which days a written date, a range, an issue, a season or a part has. The proofs take those as
+  given. They also leave out `within` from a part, and `same` from a part of a season.
 - That a landmark keeps no impossible day, unless statements form a loop, and that the search ends
   with an answer.
 - A step's kind and the statements that it cites, `is_after_issue`, messages, and the C interface.
@@ -204,7 +204,8 @@ Only tested:
 The tests in model/ draw vocabularies and phrases as text, and compare the ranges or the refusal
 with a plain model that shares no code with the library. They cover three years and up to six
 landmarks. Another test there sees that a wrong order among 200 landmarks is refused quickly. The
-parser has a plain model of its own, for drawn patterns with every kind of slot.
+parser has a plain model of its own, for drawn patterns with every kind of slot. Drawn ranges are
+compared with every way to group their words.
 
 `sh test/hosts.sh` runs the C tests. One compiles 1,000 landmarks and dates 30,000 phrases, which
 takes a second or two in an optimized build.

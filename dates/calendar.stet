@@ -179,7 +179,6 @@ pub fn Period.whole_days(self) -> Period {
 
   claim every at: Tick { (at <= result.last) == (day_at(at) <= day_at(@last)) } by {
     days_rise(at, @last)
-    days_rise(@last, at)
   }
 
   first_month = @first.floor_div(ticks_per_month)

@@ -181,8 +181,8 @@ Proved of the steps:
   landmark's own, and one before it has none from that day on.
 - Counting whole years from a written year, or whole months from a written month, gives all of each
   year or month that it arrives at, and no other day.
-- A step in months or years counts from every day of a period, a season or a part that's no longer
-  than one of them.
+- A step forward or back in months or years counts from every day of a period, a season or a part
+  that's no longer than one of them.
 - Otherwise a step later from a period or a season counts from its last day, and a step earlier from
   its first. From the issue or a counted date, it counts from every day that it could be.
 - Any other step later or earlier from a part, or from a part of a part to any depth, reaches just
@@ -195,8 +195,9 @@ Only tested:
 
 - Reading the vocabulary and phrases, finding every reading, turning rules into steps, and reporting
   whatever isn't understood.
-- Which days a written date, a range, an issue, a season or a part has. The proofs take those as
-  given. They also leave out `within` from a part, and `same` from a part of a season.
+- Which days a written date, a range, an issue, a season or a part has, and how long it is. The
+  proofs take those as given. They also leave out `within` from a part, and `same` from a part of a
+  season.
 - That a landmark keeps no impossible day, unless statements form a loop, and that the search ends
   with an answer.
 - A step's kind and the statements that it cites, `is_after_issue`, messages, and the C interface.

@@ -1,10 +1,9 @@
 # Notes
 
 ## Open questions
-1. May a landmark that's named after its own range lose days? `landmark the drought, late 1923 to
-   early 1925 = late 1923 to early 1925` is dated by that range, since a reading from itself is set
-   aside. While such ranges weren't understood it could be any day, and no phrase was to lose one.
-   Keeping those days would skip its stated date, against rule 4, so it doesn't keep them.
+1. Should a step count from one half of an `or` when it can't count from the other? As the ticket has
+   it, it does. So "after 1920 but before 1923 or 1924" also has the reading "after 1924", and "shortly
+   after between the mill fire and the flood or 1950" is just "shortly after 1950", with no warning.
 
 ## Rules that must always hold
 1. If a landmark could have happened on a day, the dates that follow from that day are in my answer,
@@ -20,6 +19,11 @@
    is in my answer. The only exception is a step away from the whole's own edge (see README.md).
 8. Counting whole years from a year, or whole months from a month, gives me all of the year or month
    that it arrives at.
+9. However the landmarks really fell, every day that a two-date phrase could then mean is in my
+   answer. An `and` reading has no day that either half rules out.
+10. Rules 4 and 5 hold for landmarks that are dated by two-date phrases. An `and` reading is true only
+    if both halves are true together, with each landmark on one day.
+11. A vocabulary's phrases cost no more time for the two-date rules that it doesn't have.
 
 ## Other rules
 - The issue date rules out no reading. "The flood" in a 1930 issue still returns the flood of 1947,
@@ -32,11 +36,19 @@
 - A landmark is one day. Something long with known ends is a period. If its ends are uncertain,
   they're two landmarks.
 - A refusal names one mistake or one conflict. If there's another, it's named once that one is mended.
-- A landmark whose phrase has several readings may satisfy any of them. A reading that dates it from
-  itself is set aside if there's another. One that counts from the issue is a mistake.
+- A landmark whose phrase has several readings may satisfy any of them. A reading with any half that
+  dates it from itself is set aside if another has none. So a landmark that's named after its own range
+  is dated by that range. A half that counts from the issue is a mistake, even in such a reading.
 - "The winter of 1923" is one reading with two ranges, since either winter touches that year.
 - Readings that take the same steps from the same start are one reading. Those that only happen to
   reach the same days are both returned.
+- Among the pieces of an `and` reading, one that's repeated counts once. Where several groupings give
+  one reading, its steps show just one of them.
+- An `or` rule doesn't apply if one half's steps can't count from any reading of that half's words.
+- A two-date phrase can't fill a `{date}` or be an end of a written range. So "summer 1923 or 1924" is
+  that summer or all of 1924, while "the summer of 1923 or 1924" may be either summer too.
+- An `and` reading that runs outside the covered years is cut to them by a last step, as any other is.
+- `{when}-{other}` is a mistake, since a hyphen that joins may be left out. `{when} - {other}` isn't.
 - "1923 to the end of 1925" has a reading for each meaning of "end", though their days are the same.
   "1923 to March 1924" has one: a range with a rule at an end is left out if it repeats a reading
   that needs none.

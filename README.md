@@ -131,6 +131,8 @@ them. N is `3`, `3 to 5` or `{number}`, and SEASON is a name or `{season}`.
 | `forward N UNITS`, `back N UNITS` | That many days, weeks, months or years away. |
 | `within N UNITS` | The date, give or take that much. |
 | `after`, `before` | Any later day, or any earlier one. |
+| `onward` | Every day that the date has or could be, and any later day. |
+| `until` | Every day that the date has or could be, and any earlier day. |
 | `{part}`, `part NAME` | That part of the period or season. |
 
 Steps forward count from the end of a period or a season, and steps back from its start. From a

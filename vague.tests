@@ -698,6 +698,18 @@ test "a landmark of late 1923 to 1925 may be in late 1923" {
   expect show(dates(both, "the hall opened")) == "1923-08-07..1923-12-31"
 }
 
+test "a landmark that's named after its own range is dated by that range" {
+  line = "landmark the drought, late 1923 to early 1925 = late 1923 to early 1925"
+  expect show(dates(line, "the drought")) == "1923-08-07..1925-05-25"
+}
+
+test "onward and until keep every day that the date has or could be" {
+  expect readings("by 1930") == ["1840-01-01..1930-12-31"]
+  expect readings("until the bus came") == ["1840-01-01..1931-11-30"]
+  expect readings("from late 1923 on") == ["1923-08-07..1999-12-31"]
+  expect readings("from the winter after the mill fire onward") == ["1923-12-01..1999-12-31"]
+}
+
 const phrase_parts = [
   "early in",
   "late",

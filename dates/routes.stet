@@ -37,6 +37,8 @@ pub type Operation =
   | within(Count, Unit)
   | after
   | before
+  | onward
+  | until
   | part(Part)
 
 pub fn Operation.is_part_or_same(self) -> Bool { self is :part(_) | :same(_) }
@@ -113,6 +115,8 @@ pub fn Route.then(self, operation: Operation) -> Route {
       @slide(unit, Distance { least: -count.most * unit.size, most: count.most * unit.size })
     :after => @end().slide(:day, any_days.times(1))
     :before => @beginning().slide(:day, any_days.times(1).reversed())
+    :onward => @slide(:day, Distance { least: 0, most: max_count })
+    :until => @slide(:day, Distance { least: -max_count, most: 0 })
     :part(part) => @part(part)
   }
 }

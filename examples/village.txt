@@ -91,3 +91,6 @@ landmark the new bridge, the bridge opened = a year after the flood
 landmark the chapel bell cracked
 
 order the mill reopened < the chapel bell cracked < the school closed
+
+phrase (by|until) {when} = {when}, until
+phrase from {when} (on|onward) = {when}, onward

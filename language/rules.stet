@@ -28,6 +28,8 @@ type Template =
   | within(Count?, Unit)
   | after
   | before
+  | onward
+  | until
   | part(Part?)
 
 // A rule starts from its {when} or {date}, or from the issue date if it has neither.
@@ -52,6 +54,8 @@ pub fn Rule.operations(self, filling: Filling) -> List<Operation> {
     :within(count, unit) => :within(filled(count, filling.number), unit)
     :after => Operation.after
     :before => Operation.before
+    :onward => Operation.onward
+    :until => Operation.until
     :part(part) => :part(filled(part, filling.part))
   })
 }
@@ -139,6 +143,8 @@ fn MeaningReader.step(edit self, words: [Str]) -> Template {
   match words {
     ["after"] => :after
     ["before"] => :before
+    ["onward"] => :onward
+    ["until"] => :until
     ["\{part}"] => :part(none)
     ["part", _, ..] => :part(@named(@lexicon.parts, words[1..], :part))
     ["same", _, ..] => :same(@season(words[1..]))
@@ -149,7 +155,8 @@ fn MeaningReader.step(edit self, words: [Str]) -> Template {
     ["within", _, _, ..] => :within(@count(words[1..count_end]), @unit(words[count_end..]))
     else => fail @entry.mistake(
       "\"{words.join(" ")}\" isn't one of: next N SEASON, previous N SEASON, same SEASON, "
-        + "forward N UNITS, back N UNITS, within N UNITS, before, after, part NAME, \{part}"
+        + "forward N UNITS, back N UNITS, within N UNITS, before, after, onward, until, "
+        + "part NAME, \{part}"
     )
   }
 }

@@ -62,7 +62,7 @@ fn draw_step(edit rng: Rng) -> Step {
   season = pick(edit rng, Season.all)
   (unit, limit) =
     pick(edit rng, [(Unit.days, 2), (:days, 400), (:weeks, 30), (:months, 14), (:years, 2)])
-  match rng.below(12) {
+  match rng.below(14) {
     0 => :next(draw_count(edit rng, 2), season)
     1 => :previous(draw_count(edit rng, 2), season)
     2 | 3 => :same(season)
@@ -71,6 +71,8 @@ fn draw_step(edit rng: Rng) -> Step {
     6 => :within(draw_count(edit rng, limit), unit)
     7 => :after
     8 => :before
+    9 => :onward
+    10 => :until
     else => :part(pick(edit rng, Part.all))
   }
 }
@@ -90,6 +92,8 @@ fn step_text(step: Step) -> Text {
     :within(count, unit) => "within {count_text(count)} {unit.name}"
     :after => "after"
     :before => "before"
+    :onward => "onward"
+    :until => "until"
     :part(part) => "part {part.name}"
   }
 }
@@ -118,6 +122,8 @@ fn definitions() -> List<Text> {
     `same {season}`,
     "after",
     "before",
+    "onward",
+    "until",
   ]
   for unit in Unit.all {
     for way in ["forward", "back", "within"] { slotted.push("{way} \{number} {unit.name}") }

@@ -36,6 +36,8 @@ pub type Step =
   | within(Count, Unit)
   | after
   | before
+  | onward
+  | until
   | part(Part)
 
 // One thing that a phrase may refer to, such as one of two winters.
@@ -170,6 +172,8 @@ fn Stretch.then(self, step: Step) -> List<Stretch> {
     :within(count, unit) => [shifted(@first, @last, -count.most, count.most, unit)]
     :after => [shifted(tail, @last, 1, horizon_days, :days)]
     :before => [shifted(@first, head, -horizon_days, -1, :days)]
+    :onward => [shifted(@first, @last, 0, horizon_days, :days)]
+    :until => [shifted(@first, @last, -horizon_days, 0, :days)]
     :part(part) => [@part(part)]
   }
 }

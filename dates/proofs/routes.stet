@@ -19,6 +19,16 @@ pub proof fn days_are_counted(count: Count, event: Day, day: Day) {
     == (-count.most <= day - event <= count.most)
 }
 
+// Whatever a route arrives at, `onward` has those days and all later ones, and `until` has those
+// days and all earlier ones.
+pub proof fn open_ends_keep_every_day(route: Route, start: Day, day: Day) {
+  claim route.then(:onward).start == route.start and route.then(:until).start == route.start
+  claim leads(route.then(:onward).moves, start, day)
+    == any own: Day { leads(route.moves, start, own) and own <= day }
+  claim leads(route.then(:until).moves, start, day)
+    == any own: Day { leads(route.moves, start, own) and day <= own }
+}
+
 pub proof fn weeks_are_counted(count: Count, event: Day, day: Day) {
   spec least = 7 * count.least
   spec most = 7 * count.most

@@ -86,6 +86,17 @@ pub fn Days.union(self, other: Days) -> Days {
   Days.of(copy @spans + other.spans)
 }
 
+pub fn Days.union_of(sets: [Days]) -> Days {
+  claim every day: Day {
+    result.has(day) == any days in sets { days.has(day) }
+  }
+
+  var all = Days {}
+  for days in sets { all = all.union(days) }
+
+  all
+}
+
 pub fn Days.intersection(self, other: Days) -> Days {
   claim every day: Day { result.has(day) == (@has(day) and other.has(day)) }
 

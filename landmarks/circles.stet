@@ -12,7 +12,10 @@ import ./facts { Fact }
 pub fn suggest(landmark_count: Size, facts: [Fact]) -> List<Size> {
   var edges = Map<(Int, Int), Size>()
   for index, fact in facts {
-    if earlier_and_later(fact) is some(edge) { _ = edges.get_or_insert(edge, index) }
+    first = fact.ways.first() else continue
+    for anchor in first.ties.filter_map(tie => tie.anchor()) {
+      if earlier_and_later(fact, anchor) is some(edge) { _ = edges.get_or_insert(edge, index) }
+    }
   }
 
   order = Graph.from_edges(landmark_count, edges.keys()) else panic("facts name real landmarks")
@@ -24,14 +27,17 @@ pub fn suggest(landmark_count: Size, facts: [Fact]) -> List<Size> {
   []
 }
 
-// Tells which way a fact points by trying it on one day. Its readings have to share an anchor.
-fn earlier_and_later(fact: Fact) -> (Int, Int)? {
-  anchor = try fact.ways.first()?.anchor()
+// Tells which way a fact points by trying it on one day. Its readings all have to use the anchor.
+fn earlier_and_later(fact: Fact, anchor: Size) -> (Int, Int)? {
+  if not fact.ways.all(way => way.has_anchor(anchor)) { return none }
+
   var reached = Days.of([])
   for way in fact.ways {
-    :from(other, route) = way else return none
-    if other != anchor { return none }
-    reached = reached.union(route.destinations(Days.of([Span { first: 0, last: 0 }])))
+    for tie in way.ties {
+      if tie is :from(other, route) and other == anchor {
+        reached = reached.union(route.destinations(Days.of([Span { first: 0, last: 0 }])))
+      }
+    }
   }
 
   if (try reached.spans.first()).first > 0 { return (anchor, fact.subject) }

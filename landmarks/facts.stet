@@ -6,25 +6,43 @@ import ../dates/days { Day, Days, Span }
 import ../dates/routes { Route, leads }
 import ./circles
 
-// One reading of what's stated about a landmark: it's on some days, or a route leads to it from
-// another landmark, its anchor.
-pub type Way = on(Days) | from(Size, Route)
+// One thing that's said of a landmark: it's on some days, or a route leads to it from another
+// landmark, its anchor.
+pub type Tie = on(Days) | from(Size, Route)
+
+// One reading of what's stated about a landmark. It holds if all of its ties hold together.
+pub data Way { ties: List<Tie> }
 
 // A fact holds if any one of its ways does. `line` is the statement that it came from.
 pub data Fact { line: Int, subject: Size, ways: List<Way> }
 
-pub fn Way.anchor(self) -> Size? {
+pub fn Tie.anchor(self) -> Size? {
   if self is :from(anchor, _) { anchor } else { none }
 }
 
-pub fn Fact.landmarks(self) -> List<Size> { [@subject] + @ways.filter_map(way => way.anchor()) }
+pub fn Way.has_anchor(self, anchor: Size) -> Bool { @ties.any(tie => tie.anchor() == anchor) }
 
-pub spec fn Way.is_true(self, subject: Size, timeline: [Day]) -> Bool {
+pub fn Fact.landmarks(self) -> List<Size> {
+  var found: List<Size> = [@subject]
+  for way in @ways {
+    for tie in way.ties {
+      if tie.anchor() is some(anchor) { found.push(anchor) }
+    }
+  }
+
+  found
+}
+
+pub spec fn Tie.is_true(self, subject: Size, timeline: [Day]) -> Bool {
   subject < timeline.size and match self {
     :on(days) => days.has(timeline[subject])
     :from(anchor, route) =>
       anchor < timeline.size and leads(route.moves, timeline[anchor], timeline[subject])
   }
+}
+
+pub spec fn Way.is_true(self, subject: Size, timeline: [Day]) -> Bool {
+  every tie in @ties { tie.is_true(subject, timeline) }
 }
 
 pub spec fn Fact.is_true(self, timeline: [Day]) -> Bool {
@@ -51,25 +69,67 @@ pub spec fn is_narrower(now: [Days], before: [Days]) -> Bool {
 pub fn Fact.holds(self, timeline: [Day]) -> Bool {
   claim result == @is_true(timeline)
 
-  @ways.any(way => match way {
-    :on(days) => days.has(timeline[@subject])
-    :from(anchor, route) => {
-      start = Days.of([Span { first: timeline[anchor], last: timeline[anchor] }])
-      route.destinations(start).has(timeline[@subject])
-    }
-  })
+  @ways.any(way => way.ties.all(tie => tie.holds(@subject, timeline)))
 }
 
-// Returns the days that the subject could be on in this way.
-fn Way.days(self, possible: [Days]) -> Days {
-  claim every timeline: List<Day>, subject: Size {
+fn Tie.holds(self, subject: Size, timeline: [Day]) -> Bool {
+  claim result == @is_true(subject, timeline)
+
+  match self {
+    :on(days) => days.has(timeline[subject])
+    :from(anchor, route) => {
+      start = Days.of([Span { first: timeline[anchor], last: timeline[anchor] }])
+      route.destinations(start).has(timeline[subject])
+    }
+  }
+}
+
+// Returns those of the subject's possible days that it could be on in this way.
+fn Way.days(self, subject: Size, possible: [Days]) -> Days {
+  claim subject < possible.size and every day: Day {
+    if result.has(day) { possible[subject].has(day) }
+  }
+
+  claim every timeline: List<Day> {
     if fits(timeline, possible) and @is_true(subject, timeline) { result.has(timeline[subject]) }
   }
 
-  match self {
-    :on(days) => days
-    :from(anchor, route) => route.destinations(possible[anchor])
+  var days = possible[subject]
+  for tie in @ties {
+    days = match tie {
+      :on(given) => days.intersection(given)
+      :from(anchor, route) => days.intersection(route.destinations(possible[anchor]))
+    }
   }
+
+  days
+}
+
+// Returns those of an anchor's possible days from which this way leads to `subject_days`.
+fn Way.origins(self, anchor: Size, subject_days: Days, possible: [Days]) -> Days {
+  claim anchor < possible.size and every day: Day {
+    if result.has(day) { possible[anchor].has(day) }
+  }
+
+  claim every timeline: List<Day>, subject: Size {
+    if fits(timeline, possible)
+        and subject < timeline.size
+        and @is_true(subject, timeline)
+        and subject_days.has(timeline[subject]) {
+      result.has(timeline[anchor])
+    }
+  }
+
+  if subject_days.is_empty() { return Days.of([]) }
+
+  var days = possible[anchor]
+  for tie in @ties {
+    if tie is :from(other, route) and other == anchor {
+      days = days.intersection(route.origins(subject_days))
+    }
+  }
+
+  days
 }
 
 // Takes away the days that this fact rules out, and returns the landmarks that lost any.
@@ -79,55 +139,35 @@ fn Fact.narrow(self, edit possible: [Days]) -> List<Size> {
     if fits(timeline, old possible) and @is_true(timeline) { fits(timeline, possible) }
   }
 
-  var subject_days = Days.of([]), open_ways = List<Way>()
-  for at, way in @ways {
-    invariant every day: Day {
-      if subject_days.has(day) { @subject < possible.size and possible[@subject].has(day) }
-    }
-
-    invariant every done in @ways[..at], timeline: List<Day> {
-      if fits(timeline, possible) and done.is_true(@subject, timeline) {
-        subject_days.has(timeline[@subject]) and open_ways.has(done)
-      }
-    }
-
-    days = way.days(possible).intersection(possible[@subject])
-    if days.is_empty() { continue }
-    subject_days = subject_days.union(days)
-    open_ways.push(way)
-  }
+  by_way = @ways.map(way => way.days(@subject, possible))
+  subject_days = Days.union_of(by_way)
 
   var narrowed = List<Size>()
   if subject_days != possible[@subject] { narrowed.push(@subject) }
   possible[@subject] = subject_days
 
-  (anchor, origins) = common_anchor(open_ways, subject_days) else return narrowed
-  anchor_days = origins.intersection(possible[anchor])
-  if anchor_days != possible[anchor] { narrowed.push(anchor) }
-  possible[anchor] = anchor_days
+  for anchor in @common_anchors(by_way) {
+    anchor_days = Days.union_of(
+      List.filled_by(@ways.size, at => @ways[at].origins(anchor, by_way[at], possible))
+    )
+
+    if anchor_days != possible[anchor] { narrowed.push(anchor) }
+    possible[anchor] = anchor_days
+  }
+
   narrowed
 }
 
-// What's known of a subject only limits an anchor if there's no way that does without it. Returns
-// that anchor, and the days from which some way leads to `subject_days`.
-fn common_anchor(ways: [Way], subject_days: Days) -> (Size, Days)? {
-  claim if result is some((anchor, origins)) {
-    every way in ways, timeline: List<Day>, subject: Size {
-      if way.is_true(subject, timeline) and subject_days.has(timeline[subject]) {
-        anchor < timeline.size and origins.has(timeline[anchor])
-      }
-    }
+// What's known of a subject only limits an anchor if there's no way left that does without it.
+// `by_way` has the subject's days in each way.
+fn Fact.common_anchors(self, by_way: [Days]) -> List<Size> {
+  first = by_way.find_where(days => not days.is_empty()) else return []
+  var anchors = @ways[first].ties.filter_map(tie => tie.anchor())
+  for at, way in @ways {
+    if not by_way[at].is_empty() { anchors.retain(anchor => way.has_anchor(anchor)) }
   }
 
-  anchor = try ways.first()?.anchor()
-  var origins = Days.of([])
-  for way in ways {
-    :from(other, route) = way else return none
-    if other != anchor { return none }
-    origins = origins.union(route.origins(subject_days))
-  }
-
-  (anchor, origins)
+  anchors
 }
 
 pub type Network {

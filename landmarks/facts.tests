@@ -4,12 +4,14 @@ import ../dates/samples { between, show, summer, winter }
 const one = Count { least: 1, most: 1 }
 
 fn dated(subject: Size, first: Str, last: Str) -> Fact {
-  Fact { line: 0, subject, ways: [:on(between(first, last))] }
+  Fact { line: 0, subject, ways: [Way { ties: [:on(between(first, last))] }] }
 }
 
 fn way(operation: Operation, anchor: Size) -> Way {
-  :from(anchor, Route { start: :landmark(anchor) }.then(operation))
+  Way { ties: [:from(anchor, Route { start: :landmark(anchor) }.then(operation))] }
 }
+
+fn both(first: Way, second: Way) -> Way { Way { ties: first.ties + second.ties } }
 
 fn relative(subject: Size, ways: [Way]) -> Fact { Fact { line: 0, subject, ways } }
 
@@ -64,6 +66,26 @@ test "a fact with two anchors keeps both ways, and narrows neither anchor" {
     == ["1912-01-01..1912-12-31", "1947-06-01..1947-08-31", "1947-06-01..1947-08-31"]
 }
 
+test "a way with two ties narrows its subject and both anchors" {
+  facts = [
+    dated(0, "1920-01-01", "1929-12-31"),
+    dated(1, "1915-01-01", "1924-12-31"),
+    relative(2, [both(way(:after, 0), way(:before, 1))]),
+  ]
+
+  expect narrowed(3, facts)
+    == ["1920-01-01..1924-12-29", "1920-01-03..1924-12-31", "1920-01-02..1924-12-30"]
+}
+
+test "an anchor keeps only the days that go with the rest of the same way" {
+  (in_1921, in_1925) = (dated(1, "1921-07-01", "1921-07-01"), dated(1, "1925-07-01", "1925-07-01"))
+  ways = [both(way(:back(one, :day), 0), in_1921.ways[0]), both(days_from(0, 1), in_1925.ways[0])]
+  expect narrowed(2, [relative(1, ways)]) == [
+    "1921-07-02..1921-07-02 1925-06-30..1925-06-30",
+    "1921-07-01..1921-07-01 1925-07-01..1925-07-01",
+  ]
+}
+
 test "an impossible order leaves no days" {
   expect narrowed(2, [relative(0, [way(:after, 1)]), relative(1, [way(:after, 0)])]) is none
   expect narrowed(1, [relative(0, [way(:before, 0)])]) is none
@@ -71,7 +93,10 @@ test "an impossible order leaves no days" {
 
 fn days_from(anchor: Size, days: Int) -> Way {
   count = Count { least: max(days.abs(), 1), most: max(days.abs(), 1) }
-  if days == 0 { return :from(anchor, Route { start: :landmark(anchor) }) }
+  if days == 0 {
+    return Way { ties: [:from(anchor, Route { start: :landmark(anchor) })] }
+  }
+
   way(if days > 0 { :forward(count, :day) } else { :back(count, :day) }, anchor)
 }
 

@@ -78,7 +78,7 @@ type Search {
 }
 
 // Moves keep days in order. So once narrowing has finished, the earliest days satisfy every fact
-// that has one way, and the search only has to choose among the ways of the others.
+// that has one way, whatever ties it has, and the search only has to choose among the others' ways.
 fn Search.run(
   edit self,
   take possible: List<Days>,

@@ -9,10 +9,14 @@ const one = Count { least: 1, most: 1 }
 fn way(operations: [Operation], anchor: Size) -> Way {
   var route = Route { start: :landmark(anchor) }
   for operation in operations { route = route.then(operation) }
-  :from(anchor, route)
+  Way { ties: [:from(anchor, route)] }
 }
 
-fn on_day(day: Int) -> Way { :on(Days.of([Span { first: day, last: day }])) }
+fn on(days: Days) -> Way { Way { ties: [:on(days)] } }
+
+fn on_day(day: Int) -> Way { on(Days.of([Span { first: day, last: day }])) }
+
+fn both(first: Way, second: Way) -> Way { Way { ties: first.ties + second.ties } }
 
 fn conflict(count: Size, facts: [Fact]) -> List<Int>? {
   find_conflict(count, facts, between("1929-01-01", "1931-12-31"))?.keys().sorted()
@@ -20,7 +24,7 @@ fn conflict(count: Size, facts: [Fact]) -> List<Int>? {
 
 test "a circle is named, and the statements around it aren't" {
   facts = [
-    Fact { line: 1, subject: 0, ways: [:on(between("1929-01-01", "1929-12-31"))] },
+    Fact { line: 1, subject: 0, ways: [on(between("1929-01-01", "1929-12-31"))] },
     Fact { line: 2, subject: 1, ways: [way([:after], 0)] },
     Fact { line: 3, subject: 3, ways: [way([:after], 1)] },
     Fact { line: 4, subject: 2, ways: [way([:next(one, winter)], 1)] },
@@ -54,6 +58,13 @@ test "a circle is spotted through a statement whose readings all point the same 
 
   before = Fact { line: 2, subject: 0, ways: [way([:before], 1), other_reading] }
   expect circles.suggest(3, [after, before]).size == circle_size
+}
+
+test "a circle is spotted through both ties of a way" {
+  inside = Fact { line: 1, subject: 2, ways: [both(way([:after], 0), way([:before], 1))] }
+  reversed = Fact { line: 2, subject: 0, ways: [way([:after], 1)] }
+  expect Set.of(circles.suggest(3, [inside, reversed])) == Set.of([0, 1])
+  expect conflict(3, [inside, reversed]) == [1, 2]
 }
 
 // Puts `count` landmarks in order, each on the day of landmark 0 or of landmark 1.
@@ -98,6 +109,8 @@ const sample_operations: List<Operation> = [
   :same(summer),
   :forward(Count { least: 1, most: 12 }, :month),
   :back(one, :day),
+  :onward,
+  :until,
   :within(one, :year),
   :part(third(1)),
 ]
@@ -105,7 +118,9 @@ const sample_operations: List<Operation> = [
 // A mask has a bit for each of the sample days.
 type Reading = dated(u8) | one_step(Landmark, u8) | two_steps(Landmark, u8, u8)
 
-data Stated { subject: Landmark, reading: Reading, other: Reading? }
+data Halves { first: Reading, second: Reading? }
+
+data Stated { subject: Landmark, reading: Halves, other: Halves? }
 
 fn masked_days(mask: u8) -> Days {
   var spans = List<Span>()
@@ -118,10 +133,14 @@ fn masked_days(mask: u8) -> Days {
 
 fn Reading.way(self) -> Way {
   match self {
-    :dated(mask) => :on(masked_days(~mask))
-    :one_step(anchor, a) => way([sample_operations[a % 10]], anchor)
-    :two_steps(anchor, a, b) => way([sample_operations[a % 10], sample_operations[b % 10]], anchor)
+    :dated(mask) => on(masked_days(~mask))
+    :one_step(anchor, a) => way([sample_operations[a % 12]], anchor)
+    :two_steps(anchor, a, b) => way([sample_operations[a % 12], sample_operations[b % 12]], anchor)
   }
+}
+
+fn Halves.way(self) -> Way {
+  if @second is some(second) { both(@first.way(), second.way()) } else { @first.way() }
 }
 
 fn all_timelines(facts: [Fact]) -> List<List<Day>> {

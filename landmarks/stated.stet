@@ -155,11 +155,11 @@ fn ways_of(routes: [Route], entry: Entry) -> List<Way> {
     match route.start {
       :issue => fail entry.mistake("a landmark has no issue to count from, so write that date out")
       :fixed(period) => days = days.union(route.destinations(Days.of([period.span()])))
-      :landmark(anchor) => ways.push(:from(anchor, route))
+      :landmark(anchor) => ways.push(Way { ties: [:from(anchor, route)] })
     }
   }
 
-  if not days.is_empty() { ways.push(:on(days)) }
+  if not days.is_empty() { ways.push(Way { ties: [:on(days)] }) }
   ways
 }
 
@@ -192,7 +192,7 @@ fn order_facts(entry: Entry, lexicon: Lexicon) -> List<Fact> {
     Fact {
       line: entry.statement.line,
       subject: landmarks[at + 1],
-      ways: [:from(landmarks[at], after)],
+      ways: [Way { ties: [:from(landmarks[at], after)] }],
     }
   })
 }

@@ -45,34 +45,46 @@ data Match {
   statements: List<Statement> = [],
 }
 
+// What has been found out so far about the runs of one phrase.
+type Chart {
+  grammar: read Grammar,
+  words: [Text],
+  parses: Map<Run, List<Parse>> = Map(),
+  // What a run could mean as a range's end. Its parses wouldn't do, since the '05 of "1995 to early
+  // '05" has a meaning there that it doesn't have alone.
+  ends: Map<Run, List<End>> = Map(),
+}
+
 // Returns one parse for each meaning that the phrase has.
 pub fn Grammar.parse(self, phrase: Str) -> List<Parse> {
   words = @lexicon.words(phrase)
   whole = Run { from: 0, to: words.size }
-  matches = @matches_within(words, [whole])
-  ends = @ends_of(words, matches.keys().flat_map(run => run.sides(words)))
+  var chart = Chart { grammar: self, words }
+  chart.find_parses(whole)
+  chart.parses.swap_remove(whole) else panic("its parses were just found")
+}
+
+fn Chart.find_parses(edit self, outer: Run) {
+  matches = @grammar.matches_within(@words, outer, @parses)
 
   // A {when} is shorter than the run that it's in, so its parses are ready in time.
-  var parses = Map<Run, List<Parse>>()
   for run in shortest_first(matches) {
-    var found = @simple_parses(words[run.from..run.to])
-    text = words[run.from..run.to].join(" ")
+    var found = @grammar.simple_parses(@words[run.from..run.to])
+    text = @words[run.from..run.to].join(" ")
     for each in matches[run] {
-      inner = if each.inner is some(inner) { parses[inner] } else { [issue_date()] }
-      found.append(inner.filter_map(parse => parse.extended(text, @rules[each.rule], each)))
+      inner = if each.inner is some(inner) { @parses[inner] } else { [issue_date()] }
+      found.append(inner.filter_map(parse => parse.extended(text, @grammar.rules[each.rule], each)))
     }
 
-    for (left, right) in run.sides(words) {
-      for from in ends[left] {
-        joined = ends[right].filter_map(to => ranges.join(from, to, @lexicon.years.value))
+    for (left, right) in @range_sides(run) {
+      for from in @ends[left] {
+        joined = @ends[right].filter_map(to => ranges.join(from, to, @grammar.lexicon.years.value))
         found.append(joined.map(range => range_parse(text, range)))
       }
     }
 
-    parses[run] = distinct(found, run == whole)
+    @parses[run] = distinct(found, run.to - run.from == @words.size)
   }
-
-  parses[whole]
 }
 
 // Keeps one parse for each route. Ranges whose ends have different meanings are all kept, unless
@@ -90,11 +102,17 @@ fn distinct(take parses: List<Parse>, is_finished: Bool) -> List<Parse> {
   parses
 }
 
-// Returns the matches of these runs, of the {when} or {date} in each of those, and so on.
-fn Grammar.matches_within(self, words: [Text], take pending: List<Run>) -> Map<Run, List<Match>> {
-  var matches = Map<Run, List<Match>>()
+// Returns the matches of a run, of the {when} or {date} in each of those, and so on. It leaves out
+// the runs that are already `known`.
+fn Grammar.matches_within<T: Owned>(
+  self,
+  words: [Text],
+  outer: Run,
+  known: Map<Run, T>,
+) -> Map<Run, List<Match>> {
+  var matches = Map<Run, List<Match>>(), pending: List<Run> = [outer]
   while pending.pop() is some(run) {
-    if matches.has(run) { continue }
+    if matches.has(run) or known.has(run) { continue }
     found = @matches(words[..run.to], run.from)
     pending.extend(found.filter_map(each => each.inner))
     matches[run] = found
@@ -125,27 +143,37 @@ fn Run.sides(self, words: [Text]) -> List<(Run, Run)> {
   found
 }
 
-// Returns what each side could mean as a range's end. Its parses wouldn't do, since the '05 of
-// "1995 to early '05" has a meaning there that it doesn't have alone.
-fn Grammar.ends_of(self, words: [Text], sides: [(Run, Run)]) -> Map<Run, List<End>> {
-  matches = @matches_within(words, sides.flat_map(((left, right)) => [left, right]))
-  var ends = Map<Run, List<End>>()
+// Returns those of the run's sides that are both a written date, or a part or a season of one.
+fn Chart.range_sides(edit self, run: Run) -> List<(Run, Run)> {
+  var found = List<(Run, Run)>()
+  for (left, right) in run.sides(@words) {
+    if @is_end(left) and @is_end(right) { found.push((left, right)) }
+  }
+
+  found
+}
+
+fn Chart.is_end(edit self, run: Run) -> Bool {
+  if not @ends.has(run) { @find_ends(run) }
+  not @ends[run].is_empty()
+}
+
+fn Chart.find_ends(edit self, outer: Run) {
+  matches = @grammar.matches_within(@words, outer, @ends)
   for run in shortest_first(matches) {
-    var found = written.bounds(words[run.from..run.to]).map(date => End(date))
+    var found = written.bounds(@words[run.from..run.to]).map(date => End(date))
     for each in matches[run] {
       inner = each.inner else continue
-      rule = @rules[each.rule]
+      rule = @grammar.rules[each.rule]
       (steps, statements) = (rule.operations(each.filling), rule.statements + each.statements)
-      for end in ends[inner] {
+      for end in @ends[inner] {
         if each.needs_plain_date and not end.is_plain() { continue }
         if end.then(steps, statements) is some(next) { found.push(next) }
       }
     }
 
-    ends[run] = ranges.distinct(found)
+    @ends[run] = ranges.distinct(found)
   }
-
-  ends
 }
 
 fn range_parse(words: Str, range: Joined) -> Parse {

@@ -710,6 +710,63 @@ test "onward and until keep every day that the date has or could be" {
   expect readings("from the winter after the mill fire onward") == ["1923-12-01..1999-12-31"]
 }
 
+test "each reading of either half of an or is a reading of the whole" {
+  expect readings("1923 or 1924") == ["1923-01-01..1923-12-31", "1924-01-01..1924-12-31"]
+  expect sorted_readings("the summer of 1923 or 1924")
+    == ["1923-06-01..1923-08-31", "1924-01-01..1924-12-31", "1924-06-01..1924-08-31"]
+  expect readings("the flood or the war").size == 4
+  expect readings(each("1923 or 2050", "1923 or 1923")) == ["1923-01-01..1923-12-31"]
+  expect ask(each("1923 or the picnic", "the picnic or 1923")) fails Problem.not_understood
+  expect ask("1066 or 2050") fails Problem.outside_years
+}
+
+test "a rule counts from an or just as from that half" {
+  half = each("the twenties", "the end of the Great War", "the mill fire", "late 1923 to 1925")
+  rule = each("shortly after", "two years before", "early in", "the winter of")
+
+  // "Only" keeps the rule from being read as part of a range's first end.
+  vocabulary = """
+    phrase either \{when} else \{other} = \{when} or \{other}
+    phrase only \{when} then = \{when}
+    """
+
+  expect dates(vocabulary, "{rule} either 1066 else {half}")
+    == dates(vocabulary, "{rule} only {half} then")
+}
+
+test "an or isn't a plain date" {
+  expect sorted_readings("summer 1923 or 1924")
+    == ["1923-06-01..1923-08-31", "1924-01-01..1924-12-31"]
+}
+
+test "an or lists the steps of its own half, and then the rule's" {
+  rule = `phrase either {when} else {other} = {when} or {other}, forward 1 day`
+  answer = Almanac.compile(with_village(rule)).date("either in 1923 else the Great War", march_1964)
+  whole = "either in 1923 else great war"
+  expect answer.readings.map(each => each.steps.map(step => (step.words, show(step.ranges)))) == [
+    [
+      ("1923", "1923-01-01..1923-12-31"),
+      ("in 1923", "1923-01-01..1923-12-31"),
+      (whole, "1923-01-01..1923-12-31"),
+    ],
+    [("great war", "1914-08-04..1918-11-11"), (whole, "1918-11-12..1918-11-12")],
+  ]
+
+  expect answer.readings[1].steps[1].statements.map(statement => statement.text) == [rule]
+}
+
+test "twenty years joined by or are twenty readings" {
+  set_time_limit(5s)
+  years = List.filled_by(20, at => "{1901 + at}")
+  expect sorted_readings(years.join(" or ")) == years.map(year => "{year}-01-01..{year}-12-31")
+}
+
+test "a landmark may be dated by an or" {
+  both = "landmark the fair = 1923 or 1925\norder the mill reopened < the fair"
+  expect show(dates(both, "the fair")) == "1925-06-02..1925-12-31"
+  expect_mistake("landmark the fair = 1923 or last summer")
+}
+
 const phrase_parts = [
   "early in",
   "late",

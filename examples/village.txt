@@ -92,5 +92,7 @@ landmark the chapel bell cracked
 
 order the mill reopened < the chapel bell cracked < the school closed
 
+# These rest on two dates, or leave one end open.
+phrase {when} or {other} = {when} or {other}
 phrase (by|until) {when} = {when}, until
 phrase from {when} (on|onward) = {when}, onward

@@ -1,10 +1,10 @@
 // Finds every way to read a phrase.
 //
-// A rule has at most one {when} or {date}, so a reading is a name or a date with rules wrapped
-// around it. Each run of words is examined once, however many rules lead to it. The date may be a
-// range whose ends have rules of their own, and those are read in the same way.
+// A reading is a name or a date with rules wrapped around it, and a rule with an {other} is wrapped
+// around two readings. Each run of words is examined once, however many rules lead to it. The date
+// may be a range whose ends have rules of their own, and those are read in the same way.
 
-import ../dates/routes { Route }
+import ../dates/routes { Operation, Route }
 import ./lexicon { Lexicon, Term, Terms }
 import ./ranges { End, Joined }
 import ./rules { Filling, Piece, Rule, Slot }
@@ -40,9 +40,14 @@ data Match {
   rule: Size,
   at: Size,
   inner: Run? = none,
+  other: Run? = none,
   needs_plain_date: Bool = false,
   filling: Filling = Filling {},
   statements: List<Statement> = [],
+}
+
+fn Match.only_date(self) -> Run? {
+  if @other is none { @inner } else { none }
 }
 
 // What has been found out so far about the runs of one phrase.
@@ -69,14 +74,22 @@ fn Chart.find_parses(edit self, outer: Run) {
 
   // A {when} is shorter than the run that it's in, so its parses are ready in time.
   for run in shortest_first(matches) {
+    if @parses.has(run) { continue }
+
     var found = @grammar.simple_parses(@words[run.from..run.to])
     text = @words[run.from..run.to].join(" ")
+    sides = @range_sides(run)
     for each in matches[run] {
-      inner = if each.inner is some(inner) { @parses[inner] } else { [issue_date()] }
-      found.append(inner.filter_map(parse => parse.extended(text, @grammar.rules[each.rule], each)))
+      rule = @grammar.rules[each.rule]
+      if rule.joint is none {
+        inner = if each.inner is some(inner) { @parses[inner] } else { [issue_date()] }
+        found.append(extended(inner, text, rule.operations(each.filling), rule, each))
+      } else if sides.is_empty() {
+        found.append(@two_date_parses(text, rule, each))
+      }
     }
 
-    for (left, right) in @range_sides(run) {
+    for (left, right) in sides {
       for from in @ends[left] {
         joined = @ends[right].filter_map(to => ranges.join(from, to, @grammar.lexicon.years.value))
         found.append(joined.map(range => range_parse(text, range)))
@@ -85,6 +98,32 @@ fn Chart.find_parses(edit self, outer: Run) {
 
     @parses[run] = distinct(found, run.to - run.from == @words.size)
   }
+}
+
+// The {other} is only examined if the {when} can be read. Otherwise every run between two joints
+// would be, in any long phrase.
+fn Chart.two_date_parses(edit self, text: Str, rule: Rule, found: Match) -> List<Parse> {
+  (some(when), some(other)) = (found.inner, found.other) else panic("the rule has both slots")
+  firsts = @half(when, text, rule.operations(found.filling), rule, found)
+  if firsts.is_empty() { return [] }
+
+  seconds = @half(other, text, rule.other_operations(found.filling), rule, found)
+  if seconds.is_empty() { return [] }
+
+  firsts + seconds
+}
+
+// Returns the readings of one slot of a two-date rule, with that half's steps taken.
+fn Chart.half(
+  edit self,
+  run: Run,
+  text: Str,
+  steps: [Operation],
+  rule: Rule,
+  found: Match,
+) -> List<Parse> {
+  if not @parses.has(run) { @find_parses(run) }
+  extended(@parses[run], text, steps, rule, found)
 }
 
 // Keeps one parse for each route. Ranges whose ends have different meanings are all kept, unless
@@ -102,8 +141,8 @@ fn distinct(take parses: List<Parse>, is_finished: Bool) -> List<Parse> {
   parses
 }
 
-// Returns the matches of a run, of the {when} or {date} in each of those, and so on. It leaves out
-// the runs that are already `known`.
+// Returns the matches of a run, of the {when} or {date} in each that has one date, and so on. It
+// leaves out the runs that are already `known`.
 fn Grammar.matches_within<T: Owned>(
   self,
   words: [Text],
@@ -114,7 +153,7 @@ fn Grammar.matches_within<T: Owned>(
   while pending.pop() is some(run) {
     if matches.has(run) or known.has(run) { continue }
     found = @matches(words[..run.to], run.from)
-    pending.extend(found.filter_map(each => each.inner))
+    pending.extend(found.filter_map(each => each.only_date()))
     matches[run] = found
   }
 
@@ -163,7 +202,7 @@ fn Chart.find_ends(edit self, outer: Run) {
   for run in shortest_first(matches) {
     var found = written.bounds(@words[run.from..run.to]).map(date => End(date))
     for each in matches[run] {
-      inner = each.inner else continue
+      inner = each.only_date() else continue
       rule = @grammar.rules[each.rule]
       (steps, statements) = (rule.operations(each.filling), rule.statements + each.statements)
       for end in @ends[inner] {
@@ -204,12 +243,22 @@ fn Grammar.simple_parses(self, words: [Text]) -> List<Parse> {
   found
 }
 
-// Returns none if the rule can't be wrapped around this parse.
-fn Parse.extended(self, words: Str, rule: Rule, found: Match) -> Parse? {
+// Wraps a rule that takes these steps around each of the parses that it can count from.
+fn extended(
+  parses: [Parse],
+  words: Str,
+  steps: [Operation],
+  rule: Rule,
+  found: Match,
+) -> List<Parse> {
+  parses.filter_map(parse => parse.extended(words, steps, rule, found))
+}
+
+fn Parse.extended(self, words: Str, steps: [Operation], rule: Rule, found: Match) -> Parse? {
   if found.needs_plain_date and @last.source is :rule { return none }
 
   var route = @last.route
-  for operation in rule.operations(found.filling) {
+  for operation in steps {
     // The "late" of "late 1923 to early 1925" belongs to the first end. Any other step is a move.
     if @ends is not none and route.moves.is_empty() and operation.is_part_or_same() { return none }
     route = route.then(operation)
@@ -227,8 +276,10 @@ fn Grammar.matches(self, words: [Text], from: Size) -> List<Match> {
   var complete = List<Match>()
   for index, rule in @rules {
     var partial: List<Match> = [Match { rule: index, at: from }]
-    for piece in rule.pattern {
-      partial = partial.flat_map(each => each.advance(piece, words, @lexicon))
+    for at, piece in rule.pattern {
+      if partial.is_empty() { break }
+      partial =
+        partial.flat_map(each => each.advance(piece, rule.pattern[at + 1..], words, @lexicon))
     }
 
     complete.append(partial.filter(each => each.at == words.size))
@@ -240,21 +291,21 @@ fn Grammar.matches(self, words: [Text], from: Size) -> List<Match> {
 // "twenty one to twenty five" is as long as a written number gets.
 const longest_written_number = 5
 
-fn Match.advance(self, piece: Piece, words: [Text], lexicon: Lexicon) -> List<Match> {
+fn Match.advance(
+  self,
+  piece: Piece,
+  later: [Piece],
+  words: [Text],
+  lexicon: Lexicon,
+) -> List<Match> {
   rest = words[@at..]
   match piece {
     :words(runs) => runs
       .filter(run => rest.first_items(run.size) == run[..])
       .map(run => Match { ..self, at: @at + run.size })
-    :slot(:when | :date) => List.filled_by(rest.size, index => {
-      to = @at + index + 1
-      Match {
-        ..self,
-        at: to,
-        inner: Run { from: @at, to },
-        needs_plain_date: piece is :slot(:date),
-      }
-    })
+    :slot(:when | :date) => @date_runs(later, words)
+      .map(run => Match { ..self, at: run.to, inner: run, needs_plain_date: piece is :slot(:date) })
+    :slot(:other) => @date_runs(later, words).map(run => Match { ..self, at: run.to, other: run })
     :slot(:season) => @fill(rest, lexicon.seasons, season => Filling { ..@filling, season })
     :slot(:part) => @fill(rest, lexicon.parts, part => Filling { ..@filling, part })
     :slot(:number) => {
@@ -267,6 +318,17 @@ fn Match.advance(self, piece: Piece, words: [Text], lexicon: Lexicon) -> List<Ma
       found
     }
   }
+}
+
+// Returns the runs that a date could have here. It has to take all that the `later` pieces can't.
+fn Match.date_runs(self, later: [Piece], words: [Text]) -> List<Run> {
+  most_left = later.sum(piece => match piece {
+    :words(runs) => runs.max_by(run => run.size)?.size else 0
+    :slot(_) => words.size
+  })
+
+  first_end = max(@at + 1, words.size - most_left)
+  List.filled_by(words.size + 1 - first_end, index => Run { from: @at, to: first_end + index })
 }
 
 // Returns a match for each meaning of each name that `rest` begins with.

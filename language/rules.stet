@@ -1,6 +1,7 @@
 // Compiles phrase rules, such as:
 //
 //     phrase {number} {season} before {when} = {when}, previous {number} {season}
+//     phrase after {when} or {other} = {when}, after or {other}, after
 
 import ../dates/calendar { Part, Season }
 import ../dates/routes { Count, Operation, Unit }
@@ -9,9 +10,9 @@ import ./statements { Entry, Statement }
 import ./words { unjoined }
 import ./written
 
-// {when} takes any phrase, and {date} only a written date or a name. With "{season} {when}" as a
-// rule, "the summer after the fire" could be any summer after it.
-pub type Slot = when | date | number | season | part
+// {when} and {other} take any phrase, and {date} only a written date or a name. With
+// "{season} {when}" as a rule, "the summer after the fire" could be any summer after it.
+pub type Slot = when | other | date | number | season | part
 
 // A piece of a pattern: a slot, or one of some runs of words. An optional piece has an empty run.
 pub type Piece = slot(Slot) | words(List<List<Text>>)
@@ -32,19 +33,33 @@ type Template =
   | until
   | part(Part?)
 
+// What stands between the halves of a rule with two dates.
+pub table Joint | word: Str {
+  either        | "or"
+}
+
 // A rule starts from its {when} or {date}, or from the issue date if it has neither.
 pub type Rule {
   pub readonly pattern: List<Piece>,
   templates: List<Template>,
+  // A rule with an {other} has a joint, and then that half's steps.
+  pub readonly joint: Joint?,
+  other_templates: List<Template>,
   // The rule itself, and the definitions that its meaning names.
   pub readonly statements: List<Statement>,
 }
 
-// What a phrase put in a rule's slots, apart from its {when} or {date}.
+// What a phrase put in a rule's slots, apart from its dates.
 pub data Filling { number: Count? = none, season: Season? = none, part: Part? = none }
 
-pub fn Rule.operations(self, filling: Filling) -> List<Operation> {
-  @templates.map(template => match template {
+pub fn Rule.operations(self, filling: Filling) -> List<Operation> { fill(@templates, filling) }
+
+pub fn Rule.other_operations(self, filling: Filling) -> List<Operation> {
+  fill(@other_templates, filling)
+}
+
+fn fill(templates: [Template], filling: Filling) -> List<Operation> {
+  templates.map(template => match template {
     :next(count, season) => :next(filled(count, filling.number), filled(season, filling.season))
     :previous(count, season) =>
       :previous(filled(count, filling.number), filled(season, filling.season))
@@ -66,31 +81,50 @@ fn filled<T: Plain>(given: T?, from_slot: T?) -> T {
 
 pub fn Rule.new(entry: Entry, lexicon: Lexicon) -> Rule {
   pattern = read_pattern(entry, lexicon)
-  steps = entry.required_value().split(',').map(step => step.trim())
-  if steps[0] is not ("\{when}" | "\{date}" | "issue") {
+  value = entry.required_value()
+  (first, joint, second) = cut_halves(value) else fail entry.mistake(
+    `a meaning with two dates is {when} and its steps, "or", and then {other} and its steps`
+  )
+
+  if first.cut(',').0.trim() is not ("\{when}" | "\{date}" | "issue") {
     fail entry.mistake("a meaning begins with \{when}, \{date} or issue")
   }
 
   var reader = MeaningReader { entry, lexicon, statements: [entry.statement] }
-  var templates = List<Template>()
-  for step in steps[1..] { templates.push(reader.step(step.words().list())) }
+  templates = reader.steps(first)
+  other_templates = reader.steps(second)
 
   // A slot that the meaning left out would be silently dropped from every phrase.
   for slot in Slot.all {
     mark = "\{{slot.name}}"
     uses = pattern.count(piece => piece == :slot(slot))
     if uses > 1 { fail entry.mistake("a pattern can have only one {mark}") }
-    if (uses == 1) != entry.required_value().contains(mark) {
+    if (uses == 1) != value.contains(mark) {
       fail entry.mistake("{mark} has to be on both sides of the =, or on neither")
     }
   }
 
-  // Otherwise the rule would apply to its own result, without end.
-  if pattern.all(piece => piece is :slot(:when | :date) or piece.is_optional()) {
+  if pattern.find(:slot(:other)) is some(at) and not pattern[..at].has(:slot(:when)) {
+    fail entry.mistake("a pattern can have \{other} only after a \{when}")
+  }
+
+  // Otherwise the rule would apply to its own result, without end, or to any two dates in a row.
+  if pattern.all(piece => piece is :slot(:when | :other | :date) or piece.is_optional()) {
     fail entry.mistake("a pattern has to add something to its date that can't be left out")
   }
 
-  Rule { pattern, templates, statements: reader.statements }
+  Rule { pattern, templates, joint, other_templates, statements: reader.statements }
+}
+
+// Returns a meaning's first half, its joint, and the steps after its {other}, if it has one. The
+// joint is the word just before that, since a season's name may have such a word too.
+fn cut_halves(meaning: Str) -> (Str, Joint?, Str)? {
+  (before, after) = meaning.cut_text(`{other}`)
+  second = after else return (meaning, none, "")
+  word = try before.words().last()
+  joint = try Joint.all.first_where(each => each.word == word)
+  if not second.cut(',').0.is_blank() { return none }
+  (before.trim().trim_suffix(word), joint, second)
 }
 
 const pattern_marks = ascii_set("\{}[]()|")
@@ -113,8 +147,9 @@ fn read_pattern(entry: Entry, lexicon: Lexicon) -> List<Piece> {
     (inside, after) = rest[at + 1..].cut(closing)
     rest = after else fail entry.mistake("{Char(opening)} isn't closed")
     if opening == '{' {
-      slot = Slot.from_name(inside)
-        else fail entry.mistake("the slots are \{when}, \{date}, \{number}, \{season} and \{part}")
+      slot = Slot.from_name(inside) else fail entry.mistake(
+        `the slots are {when}, {other}, {date}, {number}, {season} and {part}`
+      )
       pattern.push(:slot(slot))
     } else {
       if inside.split('|').any(choice => choice.find_in(pattern_marks) is not none) {
@@ -136,6 +171,14 @@ fn spellings(text: Str, has_neighbors: Bool, lexicon: Lexicon) -> List<List<Text
 }
 
 type MeaningReader { entry: read Entry, lexicon: read Lexicon, statements: List<Statement> }
+
+// Reads the steps that follow the first comma.
+fn MeaningReader.steps(edit self, half: Str) -> List<Template> {
+  var templates = List<Template>()
+  for step in half.split(',').list()[1..] { templates.push(@step(step.words().list())) }
+
+  templates
+}
 
 fn MeaningReader.step(edit self, words: [Str]) -> Template {
   // A count is one word, or three if it's a range.

@@ -45,6 +45,42 @@ test "a meaning may name its own arguments, and cites their definitions" {
   expect rule.statements.map(statement => statement.line) == [7, 3, 6]
 }
 
+test "a meaning with two dates has steps for each, and either may use a slot" {
+  rule =
+    rule_of(`{season} {when} or {other} = {when}, same {season} or {other}, next 1 {season}, until`)
+  expect rule.joint == :either
+  expect rule.operations(Filling { season: winter }) == [:same(winter)]
+  expect rule.other_operations(Filling { season: winter }) == [:next(one, winter), :until]
+}
+
+test "any other use of a second date is reported with its line" {
+  text = each(
+    `{when} versus {other} = {when}`,
+    `near {other} = {other}`,
+    `near {other} = issue or {other}`,
+    `near {when} = {when} or {other}`,
+    `{other} versus {when} = {when} or {other}`,
+    `{when} versus {other} = {other} or {when}`,
+    `{when} versus {other} = issue or {other}`,
+    `{date} versus {other} = {date} or {other}`,
+    `{when} [versus] {other} = {when} or {other}`,
+    `{when} the {other} = {when} or {other}`,
+    `{when}-{other} = {when} or {other}`,
+    `{when} versus {other} or {other} = {when} or {other}`,
+    `{when} versus {other} = {when} or {other} or {other}`,
+    `{when} versus {other} = {when} or {other}, after or {other}`,
+    `{when} versus {other} = {when} {other}`,
+    `{when} versus {other} = {when}, {other}`,
+    `{when} versus {other} = {when} nor {other}`,
+    `{when} versus {other} = {when}, or {other}`,
+    `{when} versus {other} = {when} or {other} after`,
+    `{when} versus {other} = {when} or {other},`,
+    `{when} versus {other} = {when} or {other}, same {season}`,
+  )
+
+  expect rule_of(text) fails Mistake { statement: Statement { line: 7, .. }, .. }
+}
+
 test "a pattern has choices and optional words" {
   pattern = rule_of(`[in the|Part of] (about|circa) {when} = {when}`).pattern
   expect pattern.filter(piece => piece != :words([[]]))

@@ -71,7 +71,7 @@ spec fn includes(ranges: [Range], day: Day) -> Bool { covers(as_spans(ranges), d
 spec fn are_tidy(ranges: [Range]) -> Bool { is_tidy(as_spans(ranges)) }
 
 // Whether a route leads to `day` from some day that its start could be.
-spec fn Almanac.reaches(self, route: Route, issued: Days, day: Day) -> Bool {
+spec fn Almanac.route_reaches(self, route: Route, issued: Days, day: Day) -> Bool {
   opaque
   any from: Day {
     leads(route.moves, from, day) and match route.start {
@@ -83,8 +83,14 @@ spec fn Almanac.reaches(self, route: Route, issued: Days, day: Day) -> Bool {
   }
 }
 
+// A stage that `and` made has several routes, and just the days that they all have.
+spec fn Almanac.reaches(self, routes: [Route], issued: Days, day: Day) -> Bool {
+  opaque
+  every route in routes { @route_reaches(route, issued, day) }
+}
+
 spec fn Almanac.could_mean(self, parse: Parse, issued: Days, day: Day) -> Bool {
-  @chronicle.covered.has(day) and @reaches(parse.last.route, issued, day)
+  @chronicle.covered.has(day) and @reaches(parse.last.routes, issued, day)
 }
 
 spec fn Almanac.has_a_day(self, parse: Parse, issued: Days) -> Bool {
@@ -113,7 +119,7 @@ spec fn Almanac.are_steps_of(self, parse: Parse, issued: Days, steps: [Step]) ->
 spec fn Almanac.is_step_of(self, stage: Stage, issued: Days, step: Step) -> Bool {
   opaque
   step.words == stage.words and every day: Day {
-    includes(step.ranges, day) == @reaches(stage.route, issued, day)
+    includes(step.ranges, day) == @reaches(stage.routes, issued, day)
   }
 }
 
@@ -132,7 +138,7 @@ spec fn Almanac.is_answer_to(self, parses: [Parse], issued: Days, answer: Answer
 spec fn Almanac.problem_with(self, parses: [Parse], issued: Days) -> Problem? {
   if parses.is_empty() { return :not_understood }
   if any parse in parses { @has_a_day(parse, issued) } { return none }
-  if any parse in parses, day: Day { @reaches(parse.last.route, issued, day) } {
+  if any parse in parses, day: Day { @reaches(parse.last.routes, issued, day) } {
     return :outside_years
   }
 

@@ -46,7 +46,8 @@ pub type StepKind =
   | landmark
   // The issue's own date.
   | issue_date
-  // A phrase rule, applied to the step before.
+  // A phrase rule, applied to the step before, or to the steps of both its dates if `and` joins
+  // them.
   | rule
   // The step before went beyond the vocabulary's years, and was cut to them.
   | covered_years
@@ -200,7 +201,7 @@ export fn Almanac.date(self, phrase: [u8], issue: Issue) -> Answer fails Problem
     every parse in @grammar.parse(text), timeline: List<Day>, day: Day {
       if @vocabulary.allows(timeline)
           and @vocabulary.covers(day)
-          and stated.reaches(parse.last.route, timeline, day) {
+          and stated.reaches(parse.last.routes, timeline, day) {
         succeeds and includes(result.ranges, day)
       }
     }
@@ -231,10 +232,10 @@ fn Almanac.answer(self, parses: [Parse], issue_days: Days) -> Answer fails Probl
 
     invariant if readings.is_empty() {
       is_any_outside
-        == any each in parses[..at], day: Day { @reaches(each.last.route, issue_days, day) }
+        == any each in parses[..at], day: Day { @reaches(each.last.routes, issue_days, day) }
     }
 
-    reached = @days(parse.last.route, issue_days)
+    reached = @days(parse.last.routes, issue_days)
     kept = reached.intersection(@chronicle.covered)
     prove kept.is_empty() == not @has_a_day(parse, issue_days)
     if kept.is_empty() {
@@ -255,7 +256,7 @@ fn Almanac.answer(self, parses: [Parse], issue_days: Days) -> Answer fails Probl
 
 // `kept` has those of the days that were reached that are in the covered years.
 fn Almanac.reading(self, parse: Parse, issue_days: Days, reached: Days, kept: Days) -> Reading {
-  proved require reached == @days(parse.last.route, issue_days)
+  proved require reached == @days(parse.last.routes, issue_days)
   proved require every day: Day { kept.has(day) == @could_mean(parse, issue_days, day) }
   claim @is_reading_of(parse, issue_days, result)
 
@@ -274,8 +275,18 @@ fn Issue.period(self) -> Period? {
 
 fn days_of(period: Period) -> Days { Days.of([period.span()]) }
 
-fn Almanac.days(self, route: Route, issue_days: Days) -> Days {
-  claim every day: Day { result.has(day) == @reaches(route, issue_days, day) }
+// Returns the days that all of the routes lead to. Each is followed by itself.
+fn Almanac.days(self, routes: [Route], issue_days: Days) -> Days {
+  claim every day: Day { result.has(day) == @reaches(routes, issue_days, day) }
+
+  var common = @route_days(routes[0], issue_days)
+  for route in routes[1..] { common = common.intersection(@route_days(route, issue_days)) }
+
+  common
+}
+
+fn Almanac.route_days(self, route: Route, issue_days: Days) -> Days {
+  claim every day: Day { result.has(day) == @route_reaches(route, issue_days, day) }
 
   match route.start {
     :issue => route.destinations(issue_days)
@@ -286,19 +297,19 @@ fn Almanac.days(self, route: Route, issue_days: Days) -> Days {
 
 fn Almanac.steps(self, parse: Parse, issue_days: Days) -> List<Step> {
   claim result.size == parse.earlier.size + 1 and @are_steps_of(parse, issue_days, result)
-  claim result[parse.earlier.size].ranges == ranges(@days(parse.last.route, issue_days))
+  claim result[parse.earlier.size].ranges == ranges(@days(parse.last.routes, issue_days))
 
   (parse.earlier + [parse.last]).map(stage => Step {
     kind: step_kind(stage),
     words: stage.words,
-    ranges: ranges(@days(stage.route, issue_days)),
+    ranges: ranges(@days(stage.routes, issue_days)),
     statements: @evidence(stage),
   })
 }
 
 fn Almanac.evidence(self, stage: Stage) -> List<Statement> {
   var lines = Set.of(stage.statements.map(statement => statement.line))
-  if stage.source is :name and stage.route.start is :landmark(landmark) {
+  if stage.source is :name and stage.routes[0].start is :landmark(landmark) {
     lines.add_all(@chronicle.evidence(landmark))
     if @chronicle.is_cut[landmark] { _ = lines.add(@grammar.lexicon.years.statement.line) }
   }
@@ -309,7 +320,7 @@ fn Almanac.evidence(self, stage: Stage) -> List<Statement> {
 fn step_kind(stage: Stage) -> StepKind {
   match stage.source {
     :written_date => :written_date
-    :name => if stage.route.start is :landmark(_) { :landmark } else { :period }
+    :name => if stage.routes[0].start is :landmark(_) { :landmark } else { :period }
     :issue_date => :issue_date
     :rule => :rule
   }

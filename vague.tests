@@ -607,6 +607,12 @@ test "a step from any part agrees with that step from a landmark" (
 
 fn sorted_readings(phrase: Str) -> List<Text> { readings(phrase).sorted() }
 
+// The sample vocabulary without its two-date rules. Every other line keeps its number.
+fn one_date_village() -> Almanac {
+  kept = village.utf8_lossy().lines().map(line => if line.contains(`{other}`) { "" } else { line })
+  Almanac.compile(kept.join("\n"))
+}
+
 test "a range may begin with a part or a season, and keeps its other readings" {
   expect sorted_readings(each("late 1923 to 1925", "late 1923 – 1925", "late '23 to '25"))
     == ["1923-08-07..1925-12-31", "1924-10-19..1925-12-31"]
@@ -618,8 +624,13 @@ test "a range runs from the first day that it could begin on to the last that it
   expect readings("late 1923 to early 1925") == ["1923-08-07..1925-05-25"]
   expect readings("between spring 1923 and autumn 1925") == ["1923-03-01..1925-11-30"]
   expect readings("winter 1923 to spring 1925") == ["1922-12-01..1925-05-31"]
-  expect readings("the summer after late 1923 to early 1925") == ["1925-06-01..1925-08-31"]
   expect ask("late 1925 to early 1925") fails Problem.not_understood
+
+  // With a two-date rule for "to", this may also run from the summer after late 1923.
+  phrase = "the summer after late 1923 to early 1925"
+  expect one_date_village().date(phrase, march_1964).readings.map(each => show(each.ranges))
+    == ["1925-06-01..1925-08-31"]
+  expect readings(phrase) == ["1924-06-01..1925-05-25", "1925-06-01..1925-08-31"]
 }
 
 test "1923-25 is one date, and the winter of 1923 to 1924 one winter" {
@@ -684,7 +695,7 @@ test "a range's end is a part or a season of one written date, and has a day" {
     "winter 1924 to Christmas 1923",
   )
 
-  expect ask(phrase) fails Problem.not_understood
+  expect one_date_village().date(phrase, march_1964) fails Problem.not_understood
   expect_mistake("period the boom = late 1923 to 1925")
 }
 
@@ -724,13 +735,13 @@ test "a rule counts from an or just as from that half" {
   half = each("the twenties", "the end of the Great War", "the mill fire", "late 1923 to 1925")
   rule = each("shortly after", "two years before", "early in", "the winter of")
 
-  // "Only" keeps the rule from being read as part of a range's first end.
+  // These rules enclose the half, so that the words can't be grouped in any other way.
   vocabulary = """
-    phrase either \{when} else \{other} = \{when} or \{other}
+    phrase either \{when} else \{other} then = \{when} or \{other}
     phrase only \{when} then = \{when}
     """
 
-  expect dates(vocabulary, "{rule} either 1066 else {half}")
+  expect dates(vocabulary, "{rule} either 1066 else {half} then")
     == dates(vocabulary, "{rule} only {half} then")
 }
 
@@ -765,6 +776,140 @@ test "a landmark may be dated by an or" {
   both = "landmark the fair = 1923 or 1925\norder the mill reopened < the fair"
   expect show(dates(both, "the fair")) == "1925-06-02..1925-12-31"
   expect_mistake("landmark the fair = 1923 or last summer")
+}
+
+test "an and has the days that both halves have" {
+  expect readings("after the mill fire {each("but", "and")} before the school closed")
+    == ["1923-10-02..1931-08-30"]
+  expect readings("shortly after the mill fire but before 1924") == ["1923-10-02..1923-12-31"]
+  expect readings("one winter between the mill fire and the mill reopened")
+    == ["1923-12-01..1924-02-29 1924-12-01..1925-02-28"]
+  expect readings("from 1923 to 1925") == ["1923-01-01..1925-12-31"]
+  expect readings("from 1960 until this summer") == ["1960-01-01..1964-08-31"]
+  expect ask("after the school closed but before the mill fire") fails Problem.no_such_date
+  expect ask("after 2000 but before 2050") fails Problem.outside_years
+  expect ask("after 1923 but before the picnic") fails Problem.not_understood
+}
+
+test "an and lists the steps of both halves, and then the rule's" {
+  steps = ask("after the mill fire but before the school closed").readings[0].steps
+  expect steps.map(step => (step.kind, step.words, show(step.ranges))) == [
+    (:landmark, "mill fire", "1923-10-01..1924-01-31"),
+    (:rule, "after mill fire", "1923-10-02..9999-12-31"),
+    (:landmark, "school closed", "1930-01-01..1931-08-31"),
+    (:rule, "before school closed", "0000-01-01..1931-08-30"),
+    (:rule, "after mill fire but before school closed", "1923-10-02..1931-08-30"),
+  ]
+
+  expect steps[4].statements.map(statement => statement.text)
+    == [`phrase {when} but {other} = {when} and {other}`]
+  expect ask("from 1990 to 2005").readings[0].steps[2..].map(step => (step.kind, show(step.ranges)))
+    == [(:rule, "1990-01-01..2005-12-31"), (:covered_years, "1990-01-01..1999-12-31")]
+}
+
+test "each pairing of the halves' readings is a reading, if it has a day" {
+  expect readings("between the Great War and the Second War")
+    == ["1918-11-12..1939-09-02", "1914-08-04..1945-09-02"]
+  expect readings("{each("", "sometime in")} between the mill fire and the flood")
+    == ["1923-10-02..1947-03-15", "1923-10-01..1947-03-16"]
+  expect readings("1910 to the end of the Great War")
+    == ["1910-01-01..1918-11-11", "1910-01-01..1918-11-11"]
+  expect readings("1923 to the end of 1925 but after 1923")
+    == ["1924-01-01..1925-12-31", "1924-01-01..1925-12-31"]
+}
+
+test "the same pieces are one reading, however they're grouped or ordered" {
+  expect readings("in the twenties but after the mill fire but before the mill reopened")
+    == ["1923-10-02..1925-08-30"]
+  expect sorted_readings("the nineties but the nineties")
+    == ["1890-01-01..1899-12-31", "1990-01-01..1999-12-31"]
+
+  // The century with the decade is the same as the decade with the century.
+  expect sorted_readings("the 1900s but the 1900s")
+    == ["1900-01-01..1909-12-31", "1900-01-01..1909-12-31", "1900-01-01..1999-12-31"]
+  expect readings(List.filled_by(20, at => "after {1901 + at}").join(" but "))
+    == ["1921-01-01..1999-12-31"]
+}
+
+test "no step counts from an and" {
+  rule = each("shortly after", "early in", "the summer", "by", "1900 until", "about sometime in")
+  expect ask("{rule} between the mill fire and the flood") fails Problem.not_understood
+}
+
+test "an or needs a reading from each half" {
+  rule = `phrase either {when} else {other} then = {when} or {other}, after`
+  expect show(dates(rule, "either 1923 but 1923 else 1990 then"))
+    == "1923-01-01..1923-12-31 1991-01-01..1999-12-31"
+  expect dates(rule, "either 1990 else 1923 but 1923 then") fails Problem.not_understood
+}
+
+test "no two-date rule is tried on a written range" {
+  expect readings("between 1923 and 1925") == ["1923-01-01..1925-12-31"]
+  expect ask(
+    each(
+      "1925 to 1923",
+      "between late 1925 and early 1925",
+      "1920 to the summer of March 1923",
+      "late 1925 to early '23",
+      "winter 1924 to Christmas 1923",
+    )
+  ) fails Problem.not_understood
+
+  dash = Almanac.compile(with_village(`phrase {when} - {other} = {when} or {other}`))
+  expect dash.date("spring 1923 - early 1925", march_1964).readings.size == 1
+  expect dash.date("1923 - the Great War", march_1964).readings.size == 2
+}
+
+test "a landmark that's dated by an and narrows those that it names, and is cited there" {
+  line = "landmark the fair = after the mill fire but before 15 November 1923"
+  expect show(dates(line, "the fair")) == "1923-10-02..1923-11-14"
+  expect show(dates(line, "the mill fire")) == "1923-10-01..1923-11-13"
+  expect show(dates(line, "the winter after the mill fire")) == "1923-12-01..1924-02-29"
+
+  almanac = Almanac.compile(with_village(line))
+  expect evidence(almanac, "the mill fire").has(line)
+  expect not evidence(almanac, "the school closed").has(line)
+}
+
+test "both halves of a landmark's date have to hold together" {
+  line = "landmark the fair = between the great flood and the old flood"
+  expect conflict(line) == [
+    "landmark the old flood, the flood = the spring of 1912",
+    "landmark the great flood, the flood = 16 March 1947",
+    line,
+  ]
+
+  alone = "landmark the fair = after the mill fire but before the mill fire"
+  expect conflict(alone) == [alone]
+}
+
+test "a reading with a half from the landmark itself is set aside if another has none" {
+  expect show(dates("landmark the fair = 1930 but the fair or 1923", "the fair"))
+    == "1923-01-01..1923-12-31"
+  expect show(dates("landmark the fair = 1930 but the fair", "the fair"))
+    == "1930-01-01..1930-12-31"
+
+  alone = "landmark the fair = 1930 but after the fair"
+  expect conflict(alone) == [alone]
+}
+
+test "a half that counts from the issue is a mistake, even in a reading that's set aside" {
+  expect_mistake("landmark the fair = between the mill fire and last summer")
+
+  line = "landmark the fair = either 1923 else the fair but last summer then"
+  rule = `phrase either {when} else {other} then = {when} or {other}`
+  expect refusal_of(with_village("{rule}\n{line}")).statements.map(each => each.text) == [line]
+}
+
+test "a rule that misuses its second date is refused" {
+  expect_mistake(
+    each(
+      `phrase {when} versus {other} = {when}`,
+      `phrase near {other} = {other}`,
+      `phrase {other} versus {when} = {when} or {other}`,
+      `phrase {when} [versus] {other} = {when} and {other}`,
+    )
+  )
 }
 
 const phrase_parts = [

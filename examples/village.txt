@@ -94,5 +94,11 @@ order the mill reopened < the chapel bell cracked < the school closed
 
 # These rest on two dates, or leave one end open.
 phrase {when} or {other} = {when} or {other}
+phrase {when} but {other} = {when} and {other}
+phrase after {when} and before {other} = {when}, after and {other}, before
+phrase between {when} and {other} = {when}, after and {other}, before
+phrase between {when} and {other} = {when}, onward and {other}, until
+phrase (a|one) {season} between {when} and {other} = {when}, after, same {season} and {other}, before, same {season}
+phrase [from] {when} (to|until) {other} = {when}, onward and {other}, until
 phrase (by|until) {when} = {when}, until
 phrase from {when} (on|onward) = {when}, onward

@@ -5,7 +5,7 @@ import ../dates/routes { Route, leads }
 import ../language/lexicon { Lexicon }
 import ../language/phrases { Grammar }
 import ../language/statements { Entry }
-import ./facts { Fact, Way, all_true }
+import ./facts { Fact, Tie, Way, all_true }
 
 // Whether a statement is true of a timeline. Only `landmark` and `order` statements can be false.
 pub spec fn is_true(entry: Entry, grammar: Grammar, timeline: [Day]) -> Bool {
@@ -19,17 +19,26 @@ pub spec fn is_true(entry: Entry, grammar: Grammar, timeline: [Day]) -> Bool {
   }
 }
 
-// Any reading will do, but one that dates the landmark from itself only if there's no other kind.
-pub spec fn is_dated(subject: Size, readings: [Route], timeline: [Day]) -> Bool {
-  has_other = any route in readings { route.start != :landmark(subject) }
-  subject < timeline.size and any route in readings {
-    not (has_other and route.start == :landmark(subject))
-      and reaches(route, timeline, timeline[subject])
+// Any reading will do, but one with a route from the landmark itself only if they all have one.
+pub spec fn is_dated(subject: Size, readings: [List<Route>], timeline: [Day]) -> Bool {
+  has_other = any routes in readings { not starts_from(subject, routes) }
+  subject < timeline.size and any routes in readings {
+    not (has_other and starts_from(subject, routes))
+      and reaches(routes, timeline, timeline[subject])
   }
 }
 
+pub spec fn starts_from(landmark: Size, routes: [Route]) -> Bool {
+  any route in routes { route.start == :landmark(landmark) }
+}
+
+// Whether all of a reading's routes lead to `day`, in one and the same timeline.
+pub spec fn reaches(routes: [Route], timeline: [Day], day: Day) -> Bool {
+  every route in routes { route_reaches(route, timeline, day) }
+}
+
 // Whether a route leads to `day`, from a period or from its landmark's day in the timeline.
-pub spec fn reaches(route: Route, timeline: [Day], day: Day) -> Bool {
+pub spec fn route_reaches(route: Route, timeline: [Day], day: Day) -> Bool {
   match route.start {
     :issue => false
     :fixed(period) => any from: Day { period.span().has(from) and leads(route.moves, from, day) }
@@ -97,18 +106,18 @@ fn facts_of(entry: Entry, grammar: Grammar) -> List<Fact> {
 
 fn subject_of(entry: Entry, lexicon: Lexicon) -> Size { lexicon.landmarks[lexicon.names(entry)[0]] }
 
-fn readings_of(phrase: Str, entry: Entry, grammar: Grammar) -> List<Route> {
+fn readings_of(phrase: Str, entry: Entry, grammar: Grammar) -> List<List<Route>> {
   claim fails == grammar.parse(phrase).is_empty()
   claim if succeeds {
-    result == grammar.parse(phrase).map(parse => parse.last.route)
+    result == grammar.parse(phrase).map(parse => parse.last.routes)
   }
 
-  routes = grammar.parse(phrase).map(parse => parse.last.route)
-  if routes.is_empty() {
+  readings = grammar.parse(phrase).map(parse => parse.last.routes)
+  if readings.is_empty() {
     fail entry.mistake("the vocabulary has no way to read \"{phrase}\"")
   }
 
-  routes
+  readings
 }
 
 fn date_fact(entry: Entry, phrase: Str, grammar: Grammar) -> Fact {
@@ -122,45 +131,73 @@ fn date_fact(entry: Entry, phrase: Str, grammar: Grammar) -> Fact {
   }
 
   subject = subject_of(entry, grammar.lexicon)
-  var routes = readings_of(phrase, entry, grammar)
-
-  // "landmark the harvest of 1921 = the harvest of 1921" would otherwise be true of any day.
-  if routes.any(route => route.start != :landmark(subject)) {
-    routes.retain(route => route.start != :landmark(subject))
+  var readings = readings_of(phrase, entry, grammar)
+  if readings.any(routes => routes.any(route => route.start is :issue)) {
+    fail entry.mistake("a landmark has no issue to count from, so write that date out")
   }
 
-  Fact { line: entry.statement.line, subject, ways: ways_of(routes, entry) }
+  // "landmark the harvest of 1921 = the harvest of 1921" would otherwise be true of any day.
+  if readings.any(routes => not counts_from(subject, routes)) {
+    readings.retain(routes => not counts_from(subject, routes))
+  }
+
+  Fact { line: entry.statement.line, subject, ways: ways_of(readings) }
 }
 
-// The routes that start from a written date or a period become one way between them.
-fn ways_of(routes: [Route], entry: Entry) -> List<Way> {
-  claim if succeeds {
-    every timeline: List<Day>, subject: Size {
-      if subject < timeline.size {
-        (any way in result { way.is_true(subject, timeline) })
-          == any route in routes { reaches(route, timeline, timeline[subject]) }
-      }
+fn counts_from(landmark: Size, routes: [Route]) -> Bool {
+  claim result == starts_from(landmark, routes)
+
+  routes.any(route => route.start == :landmark(landmark))
+}
+
+// The readings that name no landmark become one way between them.
+fn ways_of(readings: [List<Route>]) -> List<Way> {
+  claim every timeline: List<Day>, subject: Size {
+    if subject < timeline.size {
+      (any way in result { way.is_true(subject, timeline) })
+        == any routes in readings { reaches(routes, timeline, timeline[subject]) }
     }
   }
 
   var ways = List<Way>(), days = Days.of([])
-  for at, route in routes {
+  for at, routes in readings {
     invariant every timeline: List<Day>, subject: Size {
       if subject < timeline.size {
         (days.has(timeline[subject]) or any way in ways { way.is_true(subject, timeline) })
-          == any done in routes[..at] { reaches(done, timeline, timeline[subject]) }
+          == any done in readings[..at] { reaches(done, timeline, timeline[subject]) }
       }
     }
 
-    match route.start {
-      :issue => fail entry.mistake("a landmark has no issue to count from, so write that date out")
-      :fixed(period) => days = days.union(route.destinations(Days.of([period.span()])))
-      :landmark(anchor) => ways.push(Way { ties: [:from(anchor, route)] })
-    }
+    way = way_of(routes)
+    if way.ties is [:on(given)] { days = days.union(given) } else { ways.push(way) }
   }
 
   if not days.is_empty() { ways.push(Way { ties: [:on(days)] }) }
   ways
+}
+
+// The routes that start from a written date or a period become one tie between them.
+fn way_of(routes: [Route]) -> Way {
+  claim every timeline: List<Day>, subject: Size {
+    if subject < timeline.size {
+      result.is_true(subject, timeline) == reaches(routes, timeline, timeline[subject])
+    }
+  }
+
+  var ties = List<Tie>(), days: Days? = none
+  for route in routes {
+    match route.start {
+      :issue => panic("a date that counts from the issue was refused")
+      :fixed(period) => {
+        reached = route.destinations(Days.of([period.span()]))
+        days = if days is some(so_far) { so_far.intersection(reached) } else { reached }
+      }
+      :landmark(anchor) => ties.push(:from(anchor, route))
+    }
+  }
+
+  if days is some(given) { ties.push(:on(given)) }
+  Way { ties }
 }
 
 fn ordered_landmarks(entry: Entry, lexicon: Lexicon) -> List<Size> {

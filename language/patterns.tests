@@ -195,7 +195,8 @@ test "drawn patterns find every reading once, and no others" (seed: u64) {
     if rng.chance(0.2) { _ = words.remove(rng.below(words.size)) }
     Log.line("reading {words.join(" ")} by {rules.join("; ")}")
 
-    found = grammar.parse(words.join(" ")).map(parse => parse.last.route.finished())
+    found = grammar.parse(words.join(" "))
+      .flat_map(parse => parse.last.routes.map(route => route.finished()))
     expected = Set.of(plain_routes(patterns, words).map(route => route.finished()))
     expect Set.of(found) == expected and found.size == expected.size
   }

@@ -21,19 +21,31 @@ pub fn Grammar.new(entries: [Entry]) -> Grammar {
 
 pub type Source = written_date | name | issue_date | rule
 
-// What some of a phrase's words mean, and the statements that say so.
-pub data Stage { words: Text, source: Source, statements: List<Statement>, route: Route }
+// What some of a phrase's words mean, and the statements that say so. It has the days that all of
+// its routes lead to. There's one route, unless `and` made it.
+pub data Stage { words: Text, source: Source, statements: List<Statement>, routes: List<Route> }
 
-// One way to read a phrase. Each stage builds on the one before, and the last covers all the words.
+// What each end of a range means.
+pub type Ends = (Route, Route)
+
+// One way to read a phrase. Each stage builds on earlier ones, and the last covers all the words.
 pub data Parse {
   earlier: List<Stage>,
   last: Stage,
-  // What each end means, if it starts from a range that has rules at its ends.
-  ends: (Route, Route)? = none,
+  // Given if it starts from a range that has rules at its ends.
+  ends: Ends? = none,
+  // If `and` made it, the numbers that its chart gave to its pieces, in order and without repeats.
+  pieces: List<Size> = [],
 }
 
 // Some of a phrase's words, up to but not including `to`.
-data Run { from: Size, to: Size }
+data Run {
+  from: Size,
+  to: Size,
+  // No step can count from an `and` reading, so its rules aren't tried where a step will follow.
+  // Otherwise "a to b to c to …" would have every run between two joints examined.
+  tries_and: Bool = false,
+}
 
 // A rule's pattern, matched as far as the word `at`.
 data Match {
@@ -46,8 +58,10 @@ data Match {
   statements: List<Statement> = [],
 }
 
-fn Match.only_date(self) -> Run? {
-  if @other is none { @inner } else { none }
+// Returns the {when} or {date} of a rule that has no {other}. `run` is what the rule matched.
+fn Match.only_date(self, run: Run, rule: Rule) -> Run? {
+  if @other is not none { return none }
+  Run { ..try @inner, tries_and: run.tries_and and not rule.has_steps() }
 }
 
 // What has been found out so far about the runs of one phrase.
@@ -58,12 +72,14 @@ type Chart {
   // What a run could mean as a range's end. Its parses wouldn't do, since the '05 of "1995 to early
   // '05" has a meaning there that it doesn't have alone.
   ends: Map<Run, List<End>> = Map(),
+  // A number for each piece that `and` has joined.
+  pieces: Map<(Route, Ends?), Size> = Map(),
 }
 
 // Returns one parse for each meaning that the phrase has.
 pub fn Grammar.parse(self, phrase: Str) -> List<Parse> {
   words = @lexicon.words(phrase)
-  whole = Run { from: 0, to: words.size }
+  whole = Run { from: 0, to: words.size, tries_and: @rules.any(rule => rule.joint == :both) }
   var chart = Chart { grammar: self, words }
   chart.find_parses(whole)
   chart.parses.swap_remove(whole) else panic("its parses were just found")
@@ -82,7 +98,12 @@ fn Chart.find_parses(edit self, outer: Run) {
     for each in matches[run] {
       rule = @grammar.rules[each.rule]
       if rule.joint is none {
-        inner = if each.inner is some(inner) { @parses[inner] } else { [issue_date()] }
+        inner = if each.only_date(run, rule) is some(inner) {
+          @parses[inner]
+        } else {
+          [issue_date()]
+        }
+
         found.append(extended(inner, text, rule.operations(each.filling), rule, each))
       } else if sides.is_empty() {
         found.append(@two_date_parses(text, rule, each))
@@ -110,30 +131,59 @@ fn Chart.two_date_parses(edit self, text: Str, rule: Rule, found: Match) -> List
   seconds = @half(other, text, rule.other_operations(found.filling), rule, found)
   if seconds.is_empty() { return [] }
 
-  firsts + seconds
+  if rule.joint == :either { return firsts + seconds }
+
+  var pairs = List<Parse>()
+  for first in firsts {
+    for second in seconds { pairs.push(@both(first, second)) }
+  }
+
+  pairs
+}
+
+// Each half's last stage is the rule's own, so those two become one.
+fn Chart.both(edit self, first: Parse, second: Parse) -> Parse {
+  var pieces = @pieces_of(first) + @pieces_of(second)
+  pieces.sort()
+  pieces.dedup()
+  Parse {
+    earlier: first.earlier + second.earlier,
+    last: Stage { ..first.last, routes: first.last.routes + second.last.routes },
+    pieces,
+  }
+}
+
+fn Chart.pieces_of(edit self, half: Parse) -> List<Size> {
+  [route] = half.last.routes else return half.pieces
+  count = @pieces.size
+  [@pieces.get_or_insert((route.finished(), copy half.ends), count)]
 }
 
 // Returns the readings of one slot of a two-date rule, with that half's steps taken.
 fn Chart.half(
   edit self,
-  run: Run,
+  slot: Run,
   text: Str,
   steps: [Operation],
   rule: Rule,
   found: Match,
 ) -> List<Parse> {
+  run = Run { ..slot, tries_and: steps.is_empty() }
   if not @parses.has(run) { @find_parses(run) }
   extended(@parses[run], text, steps, rule, found)
 }
 
-// Keeps one parse for each route. Ranges whose ends have different meanings are all kept, unless
-// the route needs no rule at an end, as that of "in 1923 to March 1925" doesn't.
+// Keeps one parse for each route, and one for each set of pieces. Ranges whose ends have different
+// meanings are all kept, unless the route needs no rule at an end, as that of "in 1923 to March
+// 1925" doesn't.
 fn distinct(take parses: List<Parse>, is_finished: Bool) -> List<Parse> {
-  var plain = Set<Route>(), joined = Set<(Route, (Route, Route))>()
+  var plain = Set<Route>(), joined = Set<(Route, Ends)>(), paired = Set<List<Size>>()
   parses.sort_by(parse => parse.ends is not none)
   parses.retain(parse => {
+    [only] = parse.last.routes else return paired.add(parse.pieces)
+
     // Two parts with the same days only differ if a rule goes on to count from them.
-    route = if is_finished { parse.last.route.finished() } else { parse.last.route }
+    route = if is_finished { only.finished() } else { only }
     ends = parse.ends else return plain.add(route)
     not plain.has(route) and joined.add((route, ends))
   })
@@ -152,8 +202,8 @@ fn Grammar.matches_within<T: Owned>(
   var matches = Map<Run, List<Match>>(), pending: List<Run> = [outer]
   while pending.pop() is some(run) {
     if matches.has(run) or known.has(run) { continue }
-    found = @matches(words[..run.to], run.from)
-    pending.extend(found.filter_map(each => each.only_date()))
+    found = @matches(words[..run.to], run.from, run.tries_and)
+    pending.extend(found.filter_map(each => each.only_date(run, @rules[each.rule])))
     matches[run] = found
   }
 
@@ -202,8 +252,8 @@ fn Chart.find_ends(edit self, outer: Run) {
   for run in shortest_first(matches) {
     var found = written.bounds(@words[run.from..run.to]).map(date => End(date))
     for each in matches[run] {
-      inner = each.only_date() else continue
       rule = @grammar.rules[each.rule]
+      inner = each.only_date(run, rule) else continue
       (steps, statements) = (rule.operations(each.filling), rule.statements + each.statements)
       for end in @ends[inner] {
         if each.needs_plain_date and not end.is_plain() { continue }
@@ -217,14 +267,15 @@ fn Chart.find_ends(edit self, outer: Run) {
 
 fn range_parse(words: Str, range: Joined) -> Parse {
   route = Route { start: :fixed(range.period) }
-  last = Stage { words, source: :written_date, statements: range.statements, route }
+  last = Stage { words, source: :written_date, statements: range.statements, routes: [route] }
   Parse { earlier: [], last, ends: range.ends }
 }
 
 fn begin(take stage: Stage) -> Parse { Parse { earlier: [], last: stage } }
 
 fn issue_date() -> Parse {
-  begin(Stage { words: "", source: :issue_date, statements: [], route: Route { start: :issue } })
+  route = Route { start: :issue }
+  begin(Stage { words: "", source: :issue_date, statements: [], routes: [route] })
 }
 
 fn Grammar.simple_parses(self, words: [Text]) -> List<Parse> {
@@ -232,12 +283,17 @@ fn Grammar.simple_parses(self, words: [Text]) -> List<Parse> {
   var found = List<Parse>()
   for period in written.periods(words, @lexicon.years.value) {
     route = Route { start: :fixed(period) }
-    found.push(begin(Stage { words: text, source: :written_date, statements: [], route }))
+    found.push(begin(Stage { words: text, source: :written_date, statements: [], routes: [route] }))
   }
 
   for term in @lexicon.starts.named(words) {
     route = Route { start: term.value }
-    found.push(begin(Stage { words: text, source: :name, statements: [term.statement], route }))
+    found.push(begin(Stage {
+      words: text,
+      source: :name,
+      statements: [term.statement],
+      routes: [route],
+    }))
   }
 
   found
@@ -257,24 +313,30 @@ fn extended(
 fn Parse.extended(self, words: Str, steps: [Operation], rule: Rule, found: Match) -> Parse? {
   if found.needs_plain_date and @last.source is :rule { return none }
 
-  var route = @last.route
+  var routes = @last.routes
   for operation in steps {
+    // No step counts from what `and` made.
+    [route] = routes else return none
+
     // The "late" of "late 1923 to early 1925" belongs to the first end. Any other step is a move.
     if @ends is not none and route.moves.is_empty() and operation.is_part_or_same() { return none }
-    route = route.then(operation)
+    routes[0] = route.then(operation)
   }
 
   Parse {
     earlier: @earlier + [@last],
-    last: Stage { words, source: :rule, statements: rule.statements + found.statements, route },
+    last: Stage { words, source: :rule, statements: rule.statements + found.statements, routes },
     ends: @ends,
+    pieces: @pieces,
   }
 }
 
 // Returns each way that a rule matches all of the words that begin at `from`.
-fn Grammar.matches(self, words: [Text], from: Size) -> List<Match> {
+fn Grammar.matches(self, words: [Text], from: Size, tries_and: Bool) -> List<Match> {
   var complete = List<Match>()
   for index, rule in @rules {
+    if rule.joint == :both and not tries_and { continue }
+
     var partial: List<Match> = [Match { rule: index, at: from }]
     for at, piece in rule.pattern {
       if partial.is_empty() { break }

@@ -24,14 +24,19 @@ const vocabulary = `
 
 fn parse(phrase: Str) -> List<Parse> { Grammar(statements.read(vocabulary)).parse(phrase) }
 
+fn Parse.route(self) -> Route {
+  [route] = @last.routes else panic("these rules have one date")
+  route
+}
+
 fn dates(phrase: Str) -> List<Text> {
   parse(phrase).map(each => {
-    start = match each.last.route.start {
+    start = match each.route().start {
       :fixed(period) => Days.of([period.span()])
       else => between("1964-03-01", "1964-03-01")
     }
 
-    show(each.last.route.destinations(start))
+    show(each.route().destinations(start))
   })
 }
 
@@ -85,7 +90,7 @@ test "hyphens between a pattern's pieces do as well as spaces, and so do a phras
   grammar = Grammar(statements.read("{vocabulary}\nphrase {pattern} = \{when}, \{part}"))
   found = grammar.parse(words.replace(" ", each(" ", "-")))
   expected = parse(if words.contains("war") { "early war" } else { "early 1923" })
-  expect found.map(each => each.last.route) == expected.map(each => each.last.route)
+  expect found.map(each => each.route()) == expected.map(each => each.route())
 }
 
 test "every word has to be understood" {
@@ -136,7 +141,7 @@ test "every reading is found, once" (before: [u8; 4], size: u8, heart: u8, after
     + ["war", "last summer", "of war"][heart % 3]
     + " or so".repeat(after % 3)
 
-  found = parse(phrase).map(each => each.last.route)
+  found = parse(phrase).map(each => each.route())
   expected = Set.of(plain_routes(split(phrase)))
   expect Set.of(found) == expected and found.size == expected.size
 }

@@ -1,7 +1,7 @@
 // Compiles phrase rules, such as:
 //
 //     phrase {number} {season} before {when} = {when}, previous {number} {season}
-//     phrase after {when} or {other} = {when}, after or {other}, after
+//     phrase between {when} and {other} = {when}, after and {other}, before
 
 import ../dates/calendar { Part, Season }
 import ../dates/routes { Count, Operation, Unit }
@@ -36,6 +36,7 @@ type Template =
 // What stands between the halves of a rule with two dates.
 pub table Joint | word: Str {
   either        | "or"
+  both          | "and"
 }
 
 // A rule starts from its {when} or {date}, or from the issue date if it has neither.
@@ -51,6 +52,9 @@ pub type Rule {
 
 // What a phrase put in a rule's slots, apart from its dates.
 pub data Filling { number: Count? = none, season: Season? = none, part: Part? = none }
+
+// Whether the meaning does anything to its first date.
+pub fn Rule.has_steps(self) -> Bool { not @templates.is_empty() }
 
 pub fn Rule.operations(self, filling: Filling) -> List<Operation> { fill(@templates, filling) }
 
@@ -83,7 +87,7 @@ pub fn Rule.new(entry: Entry, lexicon: Lexicon) -> Rule {
   pattern = read_pattern(entry, lexicon)
   value = entry.required_value()
   (first, joint, second) = cut_halves(value) else fail entry.mistake(
-    `a meaning with two dates is {when} and its steps, "or", and then {other} and its steps`
+    `a meaning with two dates is {when} with its steps, "and" or "or", and {other} with its steps`
   )
 
   if first.cut(',').0.trim() is not ("\{when}" | "\{date}" | "issue") {

@@ -53,6 +53,18 @@ test "a meaning with two dates has steps for each, and either may use a slot" {
   expect rule.other_operations(Filling { season: winter }) == [:next(one, winter), :until]
 }
 
+test "a season's name may have the word that joins two halves" {
+  entries = statements.read(
+    definitions
+      + "\nseason hay and corn = June 1 to August 31\n"
+      + `phrase {when} but {other} = {when}, same hay and corn and {other}, same hay and corn`
+  )
+  rule = Rule(entries[entries.size - 1], Lexicon(entries))
+  expect rule.joint == :both
+  expect rule.operations(Filling {}) + rule.other_operations(Filling {})
+    == [:same(summer), :same(summer)]
+}
+
 test "any other use of a second date is reported with its line" {
   text = each(
     `{when} versus {other} = {when}`,
@@ -64,6 +76,8 @@ test "any other use of a second date is reported with its line" {
     `{when} versus {other} = issue or {other}`,
     `{date} versus {other} = {date} or {other}`,
     `{when} [versus] {other} = {when} or {other}`,
+    `{when} [versus] {other} = {when} and {other}`,
+    `{when} versus {other} = {when} and or {other}`,
     `{when} the {other} = {when} or {other}`,
     `{when}-{other} = {when} or {other}`,
     `{when} versus {other} or {other} = {when} or {other}`,

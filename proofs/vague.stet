@@ -62,9 +62,9 @@ proof fn same_conflict(
 }
 
 proof fn real_days_are_reached(almanac: Almanac, issued: Days) {
-  claim every route: Route, timeline: List<Day>, day: Day {
-    if almanac.vocabulary.allows(timeline) and stated.reaches(route, timeline, day) {
-      almanac.reaches(route, issued, day)
+  claim every routes: List<Route>, timeline: List<Day>, day: Day {
+    if almanac.vocabulary.allows(timeline) and stated.reaches(routes, timeline, day) {
+      almanac.reaches(routes, issued, day)
     }
   }
 }

@@ -84,7 +84,8 @@ fn filled<T: Plain>(given: T?, from_slot: T?) -> T {
 }
 
 pub fn Rule.new(entry: Entry, lexicon: Lexicon) -> Rule {
-  pattern = read_pattern(entry, lexicon)
+  // Matching an empty piece would only cost time.
+  pattern = read_pattern(entry, lexicon).filter(piece => piece != :words([[]]))
   value = entry.required_value()
   (first, joint, second) = cut_halves(value) else fail entry.mistake(
     `a meaning with two dates is {when} with its steps, "and" or "or", and {other} with its steps`

@@ -2,8 +2,9 @@
 
 import random { Rng }
 import ../vague { Almanac, Issue, Problem, Range, Refusal }
+import ./drawn_pairs { draw_joiners, draw_pair }
 import ./drawn_phrases { Meaning, Phrase, Vocabulary, draw_day }
-import ./drawn_ranges { draw_range }
+import ./drawn_ranges { draw_range, two_date_rules }
 import ./steps { Run, Stretch, date, day_count, day_index, indexed_day, marked }
 import ./timelines { Clause, Grid, has_loop, solve }
 
@@ -39,22 +40,31 @@ fn check_phrase(edit rng: Rng, vocabulary: Vocabulary, almanac: Almanac, possibl
   check_meanings(edit rng, phrase, almanac, possible)
 }
 
+// Returns the days that every one of the pieces has.
+fn common(pieces: [List<Run>]) -> List<Run> {
+  if pieces is [only] { return only }
+  others = Set.of(common(pieces[1..])).keys()
+  pieces[0]
+    .flat_map(a => others.map(b => Run { first: max(a.first, b.first), last: min(a.last, b.last) }))
+    .filter(run => run.first <= run.last)
+}
+
 fn check_meanings(edit rng: Rng, phrase: Phrase, almanac: Almanac, possible: [List<Range>]) {
   (issue, issued) = draw_issue(edit rng)
   Log.line("dating {phrase.text} in an issue of {issued.first} to {issued.last}")
 
-  if phrase.meanings.is_empty() {
+  if phrase.readings().is_empty() {
     expect almanac.date(phrase.text, issue) fails Problem.not_understood
     return
   }
 
-  reached = phrase.meanings.map(meaning => match meaning.start {
+  reached = phrase.readings().map(reading => common(reading.map(meaning => match meaning.start {
     :issue => issued.follow(meaning.steps)
     :period(period) => period.follow(meaning.steps)
     :landmark(landmark) => possible[landmark].flat_map(
       range => Stretch { first: range.first, last: range.last }.follow(meaning.steps)
     )
-  })
+  })))
 
   readings = reached.map(runs => as_ranges(marked(runs))).filter(ranges => not ranges.is_empty())
   answer = almanac.date(phrase.text, issue) catch problem {
@@ -74,17 +84,52 @@ fn check_meanings(edit rng: Rng, phrase: Phrase, almanac: Almanac, possible: [Li
 test "drawn phrases have the ranges that the model gives them" (seed: u64) {
   set_time_limit(120s)
   var rng = random.new(seed)
-  var vocabulary = Vocabulary.draw(edit rng, 2), possible = List<List<Range>>()
-  for landmark in 0..2 {
+  var vocabulary = Vocabulary.draw(edit rng, 2)
+  possible = date_landmarks(edit rng, edit vocabulary, 2)
+  rng.shuffle(edit vocabulary.lines)
+  almanac = Almanac.compile(vocabulary.lines.join("\n"))
+  for _ in 0..100 { check_phrase(edit rng, vocabulary, almanac, possible) }
+}
+
+// Gives each landmark a written date, and returns its days.
+fn date_landmarks(edit rng: Rng, edit vocabulary: Vocabulary, count: Size) -> List<List<Range>> {
+  var possible = List<List<Range>>()
+  for landmark in 0..count {
     first = draw_day(edit rng)
     last = [first, draw_day(edit rng)].sorted()[1]
     vocabulary.lines.push("landmark e{landmark} = {first} to {last}")
     possible.push([Range { first, last }])
   }
 
+  possible
+}
+
+test "drawn two-date phrases have the ranges that the model gives them" (seed: u64) {
+  set_time_limit(120s)
+  var rng = random.new(seed)
+  var vocabulary = Vocabulary.draw(edit rng, 2)
+  joiners = draw_joiners(edit rng, edit vocabulary)
+  possible = date_landmarks(edit rng, edit vocabulary, 2)
   rng.shuffle(edit vocabulary.lines)
   almanac = Almanac.compile(vocabulary.lines.join("\n"))
-  for _ in 0..100 { check_phrase(edit rng, vocabulary, almanac, possible) }
+  starts = List.filled_by(8, _ => vocabulary.draw_start(edit rng))
+    + [Phrase { text: "now", meanings: [Meaning { start: :issue }] }]
+  for _ in 0..20 {
+    phrase = draw_pair(edit rng, vocabulary, joiners, starts, 2)
+    check_meanings(edit rng, phrase, almanac, possible)
+  }
+}
+
+test "two-date rules add to a drawn range only where it isn't a written one" (seed: u64) {
+  set_time_limit(120s)
+  var rng = random.new(seed)
+  var vocabulary = Vocabulary.draw(edit rng, 1)
+  for rule in two_date_rules { vocabulary.lines.push(rule) }
+
+  almanac = Almanac.compile(vocabulary.lines.join("\n"))
+  for _ in 0..50 {
+    check_meanings(edit rng, draw_range(edit rng, vocabulary), almanac, [])
+  }
 }
 
 test "a drawn range has a reading for each way to group its words" (seed: u64) {
@@ -103,7 +148,7 @@ test "a landmark that's dated by a drawn range has the days of all its readings"
   var vocabulary = Vocabulary.draw(edit rng, 1)
   phrase = draw_range(edit rng, vocabulary)
   vocabulary.lines.push("landmark e0 = {phrase.text}")
-  allowed = solve([Clause(0, phrase.meanings)], [List.filled(day_count, true)])
+  allowed = solve([Clause(0, phrase.readings())], [List.filled(day_count, true)])
   almanac = Almanac.compile(vocabulary.lines.join("\n")) catch refusal {
     expect allowed is none
     expect refusal.kind == if phrase.meanings.is_empty() { :mistake } else { :conflict }
@@ -132,7 +177,7 @@ fn draw_dating(
     if not extends_chain and rng.chance(0.7) { continue }
 
     phrase = vocabulary.draw_around(edit rng, start, rng.between(0, 2))
-    clause = Clause(subject, phrase.meanings)
+    clause = Clause(subject, phrase.readings())
     if (clause.is_true(timeline) and not clause.is_true(other)) or rng.chance(0.005) {
       return Stated { text: "landmark e{subject} = {phrase.text}", clauses: [clause] }
     }
@@ -145,7 +190,7 @@ fn draw_order(edit rng: Rng, timeline: [Int]) -> Stated {
   Stated {
     text: "order " + chosen.map(landmark => "e{landmark}").join(" < "),
     clauses: List.filled_by(chosen.size - 1, at => Clause(chosen[at + 1], [
-      Meaning { start: :landmark(chosen[at]), steps: [:after] },
+      [Meaning { start: :landmark(chosen[at]), steps: [:after] }],
     ])),
   }
 }

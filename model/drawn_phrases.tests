@@ -8,13 +8,43 @@ import ./steps { Count, Part, Season, Step, Stretch, Unit, date, day_count, inde
 
 pub type Start = issue | period(Stretch) | landmark(Size)
 
-pub data Meaning { start: Start, steps: List<Step> = [] }
+pub data Meaning {
+  start: Start,
+  steps: List<Step> = [],
+  // Whether it starts from a range with a rule at an end.
+  is_joined: Bool = false,
+}
+
+// The first step from a range with a rule at an end can't take a part or a season.
+fn Meaning.then(self, more: [Step]) -> Meaning? {
+  if @is_joined and @steps.is_empty() and more is [:part(_) | :same(_), ..] { return none }
+  Meaning { ..self, steps: @steps + more }
+}
 
 pub data Phrase {
   text: Text,
   meanings: List<Meaning>,
+  // The readings that `and` made, each as a list of its pieces.
+  pairings: List<List<Meaning>> = [],
   // If it's just "A to B", a rule that's put before it may also be about A alone.
   ends: (Date, Date)? = none,
+}
+
+// Every reading, as the meanings whose common days it has.
+pub fn Phrase.readings(self) -> List<List<Meaning>> {
+  var found = @pairings
+  for meaning in @meanings { found.push([meaning]) }
+
+  found
+}
+
+// Takes each of these lists of steps from each reading. No step counts from one that `and` made.
+pub fn Phrase.then(self, choices: [List<Step>]) -> Phrase {
+  Phrase {
+    text: @text,
+    meanings: @meanings.flat_map(inner => choices.filter_map(more => inner.then(more))),
+    pairings: if choices.has([]) { @pairings } else { [] },
+  }
 }
 
 // Words that go before a phrase, and the steps that each of their meanings takes.
@@ -58,7 +88,7 @@ fn draw_count(edit rng: Rng, limit: Int) -> Count {
   Count { least, most: if rng.chance(0.5) { least } else { rng.between(least, limit + 1) } }
 }
 
-fn draw_step(edit rng: Rng) -> Step {
+pub fn draw_step(edit rng: Rng) -> Step {
   season = pick(edit rng, Season.all)
   (unit, limit) =
     pick(edit rng, [(Unit.days, 2), (:days, 400), (:weeks, 30), (:months, 14), (:years, 2)])
@@ -82,7 +112,7 @@ fn count_text(count: Count) -> Text {
 }
 
 // A rule's meaning spells a step this way, and with `definitions`, so does a phrase.
-fn step_text(step: Step) -> Text {
+pub fn step_text(step: Step) -> Text {
   match step {
     :next(count, season) => "next {count_text(count)} {season.name}"
     :previous(count, season) => "previous {count_text(count)} {season.name}"
@@ -202,14 +232,12 @@ pub fn Vocabulary.draw_prefix(self, edit rng: Rng) -> Prefix {
 // Wraps `depth` rules around a phrase.
 pub fn Vocabulary.draw_around(self, edit rng: Rng, phrase: Phrase, depth: Size) -> Phrase {
   prefixes = List.filled_by(depth, _ => @draw_prefix(edit rng))
-  meanings = if phrase.ends is some((first, last)) {
-    drawn_ranges.meanings_before(prefixes, first, last)
-  } else {
-    phrase.meanings.flat_map(inner => meanings_of(prefixes)
-      .map(more => Meaning { start: inner.start, steps: inner.steps + more }))
+  text = Text("{text_of(prefixes)} {phrase.text}".trim())
+  if phrase.ends is some((first, last)) {
+    return Phrase { text, meanings: drawn_ranges.meanings_before(prefixes, first, last) }
   }
 
-  Phrase { text: "{text_of(prefixes)} {phrase.text}".trim(), meanings }
+  Phrase { ..phrase.then(meanings_of(prefixes)), text }
 }
 
 // The first prefix is nearest to the date.

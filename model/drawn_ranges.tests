@@ -71,7 +71,36 @@ fn Grouping.meanings(self) -> List<Meaning> {
   is_plain = @at_from.is_empty() and @at_to.is_empty()
   onward = meanings_of(@around)
     .filter(taken => is_plain or not taken.first_items(1).any(is_part_or_season))
-  @ranges().flat_map(range => onward.map(taken => Meaning { start: :period(range), steps: taken }))
+  @ranges().flat_map(range => onward.map(taken => Meaning {
+    start: :period(range),
+    steps: taken,
+    is_joined: not is_plain,
+  }))
+}
+
+pub const two_date_rules = [
+  `phrase {when} (to|-) {other} = {when}, onward and {other}, until`,
+  `phrase between {when} and {other} = {when}, onward and {other}, until`,
+]
+
+// What those rules add. They aren't tried on words that could be the ends of a written range.
+fn Grouping.pairings(self) -> List<List<Meaning>> {
+  (firsts, seconds) = (meanings_of(@at_from), meanings_of(@at_to))
+  is_written = firsts.any(taken => taken.all(is_part_or_season))
+    and seconds.any(taken => taken.all(is_part_or_season))
+  if is_written or not meanings_of(@around).has([]) { return [] }
+
+  var found = List<List<Meaning>>()
+  for first in firsts {
+    for second in seconds {
+      found.push([
+        Meaning { start: :period(@from.days), steps: first + [Step.onward] },
+        Meaning { start: :period(@to.days), steps: second + [Step.until] },
+      ])
+    }
+  }
+
+  found
 }
 
 fn all_groupings(leading: [Prefix], from: Written, at_to: [Prefix], to: Written) -> List<Grouping> {
@@ -93,6 +122,7 @@ pub fn meanings_before(leading: [Prefix], first: time.Date, last: time.Date) -> 
 
 // The phrase may have no meanings.
 pub fn draw_range(edit rng: Rng, vocabulary: Vocabulary) -> Phrase {
+  has_rules = vocabulary.lines.has(two_date_rules[0])
   (from, to) = (draw_written(edit rng), draw_written(edit rng))
   (leading, at_to) =
     (draw_prefixes(edit rng, vocabulary, 3), draw_prefixes(edit rng, vocabulary, 2))
@@ -101,11 +131,16 @@ pub fn draw_range(edit rng: Rng, vocabulary: Vocabulary) -> Phrase {
   if rng.chance(0.3) {
     only = pick(edit rng, groupings)
     text = "{text_of(only.around)} between {text_of(only.at_from)} {from.text} and {second}"
-    return Phrase { text, meanings: only.meanings() }
+    return Phrase {
+      text,
+      meanings: only.meanings(),
+      pairings: if has_rules { only.pairings() } else { [] },
+    }
   }
 
   Phrase {
     text: "{text_of(leading)} {from.text} {pick(edit rng, ["to", "-"])} {second}",
     meanings: groupings.flat_map(grouping => grouping.meanings()),
+    pairings: if has_rules { groupings.flat_map(grouping => grouping.pairings()) } else { [] },
   }
 }

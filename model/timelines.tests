@@ -11,12 +11,13 @@ import ./steps { Run, Step, Stretch, day_count, indexed_day, marked }
 pub type Grid = List<List<Bool>>
 
 // What a statement says of one landmark. An order says one of these for each `<`.
-pub data Clause { subject: Size, meanings: List<Meaning> }
+// It's true if all the meanings of some reading are.
+pub data Clause { subject: Size, readings: List<List<Meaning>> }
 
-// A reading that dates a landmark from itself is set aside if there's another.
-pub fn Clause.new(subject: Size, meanings: [Meaning]) -> Clause {
-  others = meanings.filter(meaning => meaning.start != :landmark(subject))
-  Clause { subject, meanings: if others.is_empty() { copy meanings } else { others } }
+// A reading with a half that dates a landmark from itself is set aside if another has none.
+pub fn Clause.new(subject: Size, readings: [List<Meaning>]) -> Clause {
+  others = readings.filter(reading => reading.all(meaning => meaning.start != :landmark(subject)))
+  Clause { subject, readings: if others.is_empty() { copy readings } else { others } }
 }
 
 fn from_day(day: Int, taken: [Step]) -> List<Run> {
@@ -25,7 +26,7 @@ fn from_day(day: Int, taken: [Step]) -> List<Run> {
 
 // A timeline has a numbered day for each landmark.
 pub fn Clause.is_true(self, timeline: [Int]) -> Bool {
-  @meanings.any(meaning => {
+  @readings.any(reading => reading.all(meaning => {
     runs = match meaning.start {
       :period(period) => period.follow(meaning.steps)
       :landmark(anchor) => from_day(timeline[anchor], meaning.steps)
@@ -33,14 +34,14 @@ pub fn Clause.is_true(self, timeline: [Int]) -> Bool {
     }
 
     runs.any(run => run.first <= timeline[@subject] <= run.last)
-  })
+  }))
 }
 
-// One reading of a clause, with the days that its subject may be on for each day of its anchor.
+// One meaning in a clause, with the days that its subject may be on for each day of its anchor.
 data Table { clause: Clause, anchor: Size, allowed: List<List<Run>> }
 
 fn Table.new(subject: Size, meaning: Meaning) -> Table {
-  clause = Clause(subject, [meaning])
+  clause = Clause(subject, [[meaning]])
   match meaning.start {
     :period(period) => Table {
       clause,
@@ -82,8 +83,11 @@ fn Table.strike_out(self, edit grid: Grid) {
   }
 }
 
+// A reading has a table for each of its meanings.
+type Tables = List<Frozen<Table>>
+
 // Returns the days that are left by each combination of readings that has a timeline.
-fn outcomes(open: [List<Frozen<Table>>], chosen: [Frozen<Table>], take grid: Grid) -> List<Grid> {
+fn outcomes(open: [List<Tables>], chosen: [Frozen<Table>], take grid: Grid) -> List<Grid> {
   loop {
     was = copy grid
     for table in chosen { table.strike_out(edit grid) }
@@ -91,8 +95,8 @@ fn outcomes(open: [List<Frozen<Table>>], chosen: [Frozen<Table>], take grid: Gri
     if grid == was { break }
   }
 
-  if open.first() is some(tables) {
-    return tables.flat_map(table => outcomes(open[1..], copy chosen + [table], grid))
+  if open.first() is some(readings) {
+    return readings.flat_map(tables => outcomes(open[1..], copy chosen + tables, grid))
   }
 
   earliest = grid.filter_map(days => days.find(true).map(day => Int(day)))
@@ -104,8 +108,12 @@ fn outcomes(open: [List<Frozen<Table>>], chosen: [Frozen<Table>], take grid: Gri
 // day of those that do, and unless the clauses form a loop, it has no others.
 pub fn solve(clauses: [Clause], grid: Grid) -> Grid? {
   open = clauses
-    .sorted_by(clause => clause.meanings.size)
-    .map(clause => clause.meanings.map(meaning => Frozen.of(Table(clause.subject, meaning))))
+    .sorted_by(clause => clause.readings.size)
+    .map(
+      clause => clause.readings.map(
+        reading => reading.map(meaning => Frozen.of(Table(clause.subject, meaning)))
+      )
+    )
   found = outcomes(open, [], grid)
   if found.is_empty() { return none }
   List.filled_by(
@@ -114,11 +122,17 @@ pub fn solve(clauses: [Clause], grid: Grid) -> Grid? {
   )
 }
 
-// Whether some clause relates landmarks that are already related, or one to itself.
+// Whether some clause relates landmarks that are already related, or one to itself. Two halves
+// that name one landmark relate it twice.
 pub fn has_loop(clauses: [Clause], landmark_count: Size) -> Bool {
   var groups = List.filled_by(landmark_count, landmark => landmark)
   for clause in clauses {
-    for start in Set.of(clause.meanings.map(meaning => meaning.start)) {
+    for reading in clause.readings {
+      named = reading.map(meaning => meaning.start).filter(start => start is :landmark(_))
+      if Set.of(named).size < named.size { return true }
+    }
+
+    for start in Set.of(clause.readings.join([]).map(meaning => meaning.start)) {
       :landmark(anchor) = start else continue
       (ours, theirs) = (groups[clause.subject], groups[anchor])
       if ours == theirs { return true }

@@ -2,7 +2,7 @@
 
 import random { Rng }
 import ../vague { Almanac, Issue, Problem, Range, Refusal }
-import ./drawn_pairs { draw_joiners, draw_pair }
+import ./drawn_pairs { Joiner, draw_joiners, draw_pair }
 import ./drawn_phrases { Meaning, Phrase, Vocabulary, draw_day }
 import ./drawn_ranges { draw_range, two_date_rules }
 import ./steps { Run, Stretch, date, day_count, day_index, indexed_day, marked }
@@ -167,16 +167,27 @@ data Stated { text: Text, clauses: List<Clause> }
 fn draw_dating(
   edit rng: Rng,
   vocabulary: Vocabulary,
+  joiners: [Joiner],
   subject: Size,
   timeline: [Int],
   other: [Int],
 ) -> Stated {
+  has_two_dates = not joiners.is_empty() and rng.chance(0.5)
   loop {
     start = vocabulary.draw_start(edit rng)
     extends_chain = start.meanings.any(each => each.start is :landmark(anchor) and anchor < subject)
     if not extends_chain and rng.chance(0.7) { continue }
 
-    phrase = vocabulary.draw_around(edit rng, start, rng.between(0, 2))
+    phrase = if has_two_dates {
+      starts = [start, vocabulary.draw_start(edit rng), vocabulary.draw_start(edit rng)]
+      draw_pair(edit rng, vocabulary, joiners, starts, 2)
+    } else {
+      vocabulary.draw_around(edit rng, start, rng.between(0, 2))
+    }
+
+    // The model tries every combination of all the statements' readings.
+    if has_two_dates and not (1 <= phrase.readings().size <= 4) { continue }
+
     clause = Clause(subject, phrase.readings())
     if (clause.is_true(timeline) and not clause.is_true(other)) or rng.chance(0.005) {
       return Stated { text: "landmark e{subject} = {phrase.text}", clauses: [clause] }
@@ -196,20 +207,25 @@ fn draw_order(edit rng: Rng, timeline: [Int]) -> Stated {
 }
 
 // Most landmarks are dated from one history. The statements after that may be from its rival.
-fn draw_statements(edit rng: Rng, vocabulary: Vocabulary, count: Size) -> List<Stated> {
+fn draw_statements(
+  edit rng: Rng,
+  vocabulary: Vocabulary,
+  joiners: [Joiner],
+  count: Size,
+) -> List<Stated> {
   var history = List.filled_by(count, _ => day_index(draw_day(edit rng)))
   var rival = List.filled_by(count, _ => day_index(draw_day(edit rng)))
   var stated = List<Stated>()
   for subject in 0..count {
     if rng.chance(0.85) {
-      stated.push(draw_dating(edit rng, vocabulary, subject, history, rival))
+      stated.push(draw_dating(edit rng, vocabulary, joiners, subject, history, rival))
     }
   }
 
   if rng.chance(0.7) { swap(edit history, edit rival) }
   if rng.chance(0.6) { stated.push(draw_order(edit rng, history)) }
   for _ in 0..rng.between(0, 2) {
-    stated.push(draw_dating(edit rng, vocabulary, rng.below(count), history, rival))
+    stated.push(draw_dating(edit rng, vocabulary, joiners, rng.below(count), history, rival))
   }
 
   stated
@@ -244,11 +260,12 @@ fn check_landmark(ranges: [Range], landmark: Size, clauses: [Clause], allowed: G
 
 type Outcome = accepted | accepted_with_loop | refused(Size)
 
-fn check_vocabulary(seed: u64) -> Outcome {
+fn check_vocabulary(seed: u64, has_two_dates: Bool = false) -> Outcome {
   var rng = random.new(seed)
   count = Size(rng.between(2, 6))
   var vocabulary = Vocabulary.draw(edit rng, count)
-  stated = draw_statements(edit rng, vocabulary, count)
+  joiners: List<Joiner> = if has_two_dates { draw_joiners(edit rng, edit vocabulary) } else { [] }
+  stated = draw_statements(edit rng, vocabulary, joiners, count)
   vocabulary.lines.extend(stated.map(each => each.text))
   rng.shuffle(edit vocabulary.lines)
   for line in vocabulary.lines { Log.line("{line}") }
@@ -282,11 +299,25 @@ test "the drawn vocabularies have loops, trees and conflicts of several sizes" {
   expect outcomes.has(:refused(1)) and outcomes.has(:refused(4))
 }
 
+test "landmarks with drawn two-date phrases are dated or refused as the model says" (seed: u64) {
+  // About one draw in several hundred has a reading that's ruled out a day at a time, for a minute.
+  set_time_limit(600s)
+  _ = check_vocabulary(seed, has_two_dates: true)
+}
+
+test "the drawn two-date vocabularies have loops, trees and conflicts of several sizes" {
+  set_time_limit(120s)
+  outcomes = List.filled_by(100, seed => check_vocabulary(u64(seed), has_two_dates: true))
+  for kind in [Outcome.accepted, :accepted_with_loop, :refused(2), :refused(3)] {
+    expect outcomes.count(outcome => outcome == kind) >= 3
+  }
+}
+
 test "a landmark that doesn't cite the covered years has the same days in wider ones" (seed: u64) {
   set_time_limit(120s)
   var rng = random.new(seed)
   vocabulary = Vocabulary.draw(edit rng, 3)
-  stated = draw_statements(edit rng, vocabulary, 3).map(each => each.text)
+  stated = draw_statements(edit rng, vocabulary, [], 3).map(each => each.text)
   text = (vocabulary.lines + stated).join("\n")
   almanac = Almanac.compile(text) catch Refusal { kind: :conflict, .. } { return }
   wider = Almanac.compile(text.replace("years 1923 to 1925", "years 1900 to 1950"))

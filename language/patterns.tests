@@ -75,6 +75,8 @@ const starts: List<(Text, Start)> = [
 
 table Piece | spelling: Str {
   when      | `{when}`
+  and_other | `{other}`
+  or_other  | `{other}`
   date      | `{date}`
   number    | `{number}`
   season    | `{season}`
@@ -87,7 +89,7 @@ table Piece | spelling: Str {
 // What a piece may match, apart from a whole phrase.
 fn Piece.texts(self) -> List<Text> {
   match self {
-    :when | :date => starts.map(each => each.0)
+    :when | :and_other | :or_other | :date => starts.map(each => each.0)
     :number => numbers.map(each => each.0)
     :season => seasons.map(each => each.0)
     :part => parts.map(each => each.0)
@@ -96,6 +98,8 @@ fn Piece.texts(self) -> List<Text> {
     :optional => ["in", "one", ""]
   }
 }
+
+fn Piece.takes_phrase(self) -> Bool { self is :when | :and_other | :or_other }
 
 fn draw_pattern(edit rng: Rng) -> List<Piece> {
   var pattern = rng.sample([Piece.number, :season, :part, :word, :choice], rng.between(1, 3))
@@ -108,13 +112,31 @@ fn draw_pattern(edit rng: Rng) -> List<Piece> {
   pattern
 }
 
-// Each slot adds a step, in the pattern's order.
+// Most of these have no slot but their dates, so that they have no steps and can hold each other.
+fn draw_two_date_pattern(edit rng: Rng) -> List<Piece> {
+  var pattern: List<Piece> = [if rng.chance(0.5) { :word } else { :choice }]
+  if rng.chance(0.4) {
+    pattern = rng.sample([Piece.number, :season, :part, :word], rng.between(1, 2))
+  }
+
+  if rng.chance(0.2) { pattern.push(:optional) }
+
+  first = if rng.chance(0.7) { 0 } else { rng.below(pattern.size + 1) }
+  second = if rng.chance(0.7) { pattern.size } else { rng.between(first, pattern.size) }
+  pattern.insert(second, if rng.chance(0.5) { :and_other } else { :or_other })
+  pattern.insert(first, :when)
+  pattern
+}
+
+// Each slot adds a step, in the pattern's order. Those after an {other} are that half's.
 fn rule_text(pattern: [Piece]) -> Text {
   start = pattern.first_where(piece => piece is :when | :date)?.spelling else "issue"
   steps = pattern.map(piece => match piece {
     :number => `, back {number} days`
     :season => `, next 1 {season}`
     :part => `, {part}`
+    :and_other => ` and {other}`
+    :or_other => ` or {other}`
     else => ""
   })
 
@@ -127,7 +149,7 @@ fn draw_phrase(edit rng: Rng, patterns: [List<Piece>], depth: Size) -> Text {
   for piece in pattern {
     texts = piece.texts()
     phrase += " "
-      + if piece is :when {
+      + if piece.takes_phrase() {
         draw_phrase(edit rng, patterns, depth - 1)
       } else {
         texts[rng.below(texts.size)]
@@ -137,23 +159,56 @@ fn draw_phrase(edit rng: Rng, patterns: [List<Piece>], depth: Size) -> Text {
   phrase
 }
 
-// What some pieces of a pattern were matched with.
-data Filled { inner: Route? = none, steps: List<Operation> = [] }
+// A reading is the routes whose common days it has. There are several if `and` made it.
+type Reading = List<Route>
+
+// What some pieces of a pattern were matched with. A date's slot has all the readings of its words.
+data Filled {
+  inner: List<Reading>? = none,
+  other: List<Reading>? = none,
+  steps: List<Operation> = [],
+  other_steps: List<Operation> = [],
+}
+
+// Joins one piece's match to that of the pieces after it.
+fn Filled.before(self, tail: Filled) -> Filled {
+  if @other is not none { return Filled { other: @other, other_steps: tail.steps } }
+  Filled { ..tail, inner: @inner else tail.inner, steps: @steps + tail.steps }
+}
+
+fn take_steps(readings: [Reading], steps: [Operation]) -> List<Reading> {
+  var found = readings.filter(reading => steps.is_empty() or reading.size == 1)
+  for edit reading in found {
+    for step in steps { reading[0] = reading[0].then(step) }
+  }
+
+  found
+}
+
+fn Filled.readings(self, pattern: [Piece]) -> List<Reading> {
+  from_issue: List<Reading> = [[Route { start: :issue }]]
+  firsts = take_steps(@inner else from_issue, @steps)
+  seconds = take_steps(@other else return firsts, @other_steps)
+  if pattern.has(:and_other) { return firsts.flat_map(a => seconds.map(b => a + b)) }
+  if firsts.is_empty() or seconds.is_empty() { [] } else { firsts + seconds }
+}
 
 fn named<T: Plain + Owned>(terms: [(Text, T)], words: [Text]) -> List<T> {
   text = words.join(" ")
   terms.filter(term => term.0 == text).map(term => term.1)
 }
 
-fn plain_routes(patterns: [List<Piece>], words: [Text]) -> List<Route> {
-  var found = named(starts, words).map(start => Route { start })
-  for filled in patterns.flat_map(pattern => fill_all(patterns, pattern, words)) {
-    var route = filled.inner else Route { start: :issue }
-    for step in filled.steps { route = route.then(step) }
-    found.push(route)
+fn plain_starts(words: [Text]) -> List<Reading> {
+  named(starts, words).map(start => [Route { start }])
+}
+
+fn plain_readings(patterns: [List<Piece>], words: [Text]) -> List<Reading> {
+  var found = plain_starts(words)
+  for pattern in patterns {
+    for filled in fill_all(patterns, pattern, words) { found.append(filled.readings(pattern)) }
   }
 
-  found
+  Set.of(found).keys()
 }
 
 fn fill_all(patterns: [List<Piece>], pieces: [Piece], words: [Text]) -> List<Filled> {
@@ -161,11 +216,16 @@ fn fill_all(patterns: [List<Piece>], pieces: [Piece], words: [Text]) -> List<Fil
 
   var found = List<Filled>()
   for cut in 0..=words.size {
-    // A {when} is only tried once the other pieces have matched, or it would recurse without end.
-    if pieces[0] is :when and fill_all(patterns, pieces[1..], words[cut..]).is_empty() { continue }
-    for head in fill(patterns, pieces[0], words[..cut]) {
-      for tail in fill_all(patterns, pieces[1..], words[cut..]) {
-        found.push(Filled { inner: head.inner else tail.inner, steps: head.steps + tail.steps })
+    // A phrase is only tried once the later pieces have matched, or it would recurse without end.
+    if pieces[0].takes_phrase() {
+      tails = fill_all(patterns, pieces[1..], words[cut..])
+      if tails.is_empty() { continue }
+      for head in fill(patterns, pieces[0], words[..cut]) {
+        found.append(tails.map(tail => head.before(tail)))
+      }
+    } else {
+      for head in fill(patterns, pieces[0], words[..cut]) {
+        found.append(fill_all(patterns, pieces[1..], words[cut..]).map(tail => head.before(tail)))
       }
     }
   }
@@ -175,8 +235,11 @@ fn fill_all(patterns: [List<Piece>], pieces: [Piece], words: [Text]) -> List<Fil
 
 fn fill(patterns: [List<Piece>], piece: Piece, words: [Text]) -> List<Filled> {
   match piece {
-    :when => plain_routes(patterns, words).map(route => Filled { inner: route })
-    :date => named(starts, words).map(start => Filled { inner: Route { start } })
+    :when | :and_other | :or_other | :date => {
+      readings = if piece is :date { plain_starts(words) } else { plain_readings(patterns, words) }
+      if readings.is_empty() { return [] }
+      [if piece is :when | :date { Filled { inner: readings } } else { Filled { other: readings } }]
+    }
     :number => named(numbers, words).map(count => Filled { steps: [:back(count, :day)] })
     :season => named(seasons, words).map(season => Filled { steps: [:next(exactly(1), season)] })
     :part => named(parts, words).map(part => Filled { steps: [:part(part)] })
@@ -184,20 +247,43 @@ fn fill(patterns: [List<Piece>], piece: Piece, words: [Text]) -> List<Filled> {
   }
 }
 
-test "drawn patterns find every reading once, and no others" (seed: u64) {
-  set_time_limit(120s)
-  var rng = random.new(seed)
-  patterns = List.filled_by(rng.between(1, 5), _ => draw_pattern(edit rng))
+// What tells a reading from another: whether `and` made it, and which pieces it has. `seen` numbers
+// the pieces.
+fn identity(reading: Reading, edit seen: List<Route>) -> (Bool, List<Int>) {
+  for route in reading { seen.push_unique(route.finished()) }
+  pieces = reading.filter_map(route => seen.find(route.finished()))
+  (reading.size > 1, Set.of(pieces).keys().sorted())
+}
+
+fn check_patterns(edit rng: Rng, patterns: [List<Piece>], most_words: Int) {
   rules = patterns.map(pattern => rule_text(pattern))
   grammar = Grammar(statements.read("{definitions}\n{rules.join("\n")}"))
   for _ in 0..10 {
     var words = draw_phrase(edit rng, patterns, rng.between(1, 2)).words().map(word => Text(word))
     if rng.chance(0.2) { _ = words.remove(rng.below(words.size)) }
+    if words.size > most_words { continue }
     Log.line("reading {words.join(" ")} by {rules.join("; ")}")
 
-    found = grammar.parse(words.join(" "))
-      .flat_map(parse => parse.last.routes.map(route => route.finished()))
-    expected = Set.of(plain_routes(patterns, words).map(route => route.finished()))
+    var seen = List<Route>()
+    found = grammar.parse(words.join(" ")).map(parse => identity(parse.last.routes, edit seen))
+    expected = Set.of(plain_readings(patterns, words).map(reading => identity(reading, edit seen)))
     expect Set.of(found) == expected and found.size == expected.size
   }
+}
+
+test "drawn patterns find every reading once, and no others" (seed: u64) {
+  set_time_limit(120s)
+  var rng = random.new(seed)
+  patterns = List.filled_by(rng.between(1, 5), _ => draw_pattern(edit rng))
+  check_patterns(edit rng, patterns, Int.max_value())
+}
+
+test "so do drawn patterns with two dates" (seed: u64) {
+  set_time_limit(120s)
+  var rng = random.new(seed)
+  patterns = List.filled_by(rng.between(0, 2), _ => draw_pattern(edit rng))
+    + List.filled_by(rng.between(1, 3), _ => draw_two_date_pattern(edit rng))
+
+  // The plain parser's time grows severalfold with each word.
+  check_patterns(edit rng, patterns, 9)
 }

@@ -1,3 +1,5 @@
+import random
+
 const village: [u8] = embed "examples/village.txt"
 const march_1964 = Issue { year: 1964, month: 3 }
 
@@ -961,6 +963,23 @@ test "any phrase gives ranges in order, or says why not" (
       expect 1840 <= range.first.year and range.last.year <= 1999
       expect answer.ranges.any(whole => whole.first <= range.first and range.last <= whole.last)
     }
+  }
+}
+
+test "the sample's two-date rules take no reading from a phrase" (seed: u64) {
+  set_time_limit(120s)
+  var rng = random.new(seed)
+  (without, with_them) = (one_date_village(), Almanac.compile(village))
+  rules = ["", "", "in", "late", "the end of", "winter", "about", "after", "one or two years after"]
+  starts = ["1923", "March 1924", "'25", "the war", "the flood"]
+  for _ in 0..20 {
+    sides =
+      List.filled_by(2, _ => "{rules[rng.below(rules.size)]} {starts[rng.below(starts.size)]}")
+    forms = [sides[0], "{sides[0]} to {sides[1]}", "between {sides[0]} and {sides[1]}"]
+    phrase = "{rules[rng.below(rules.size)]} {forms[rng.below(forms.size)]}"
+    before = without.date(phrase, march_1964) catch _ { continue }
+    after = with_them.date(phrase, march_1964)
+    for reading in before.readings { expect after.readings.has(reading) }
   }
 }
 

@@ -4,6 +4,7 @@
 #include <stdio.h>
 #include <stdlib.h>
 #include <string.h>
+#include <time.h>
 #include "vague.h"
 
 #define EXPECT(condition) \
@@ -61,6 +62,20 @@ static void test_bad_input_is_reported(void) {
   EXPECT(answer.kind == vague_AnswerOrProblem_failed && answer.failed == vague_Problem_not_understood);
   answer = vague_Almanac_date(&almanac.ok, bytes("1923"), &(vague_Issue){.year = INT64_MAX, .month = -1});
   EXPECT(answer.kind == vague_AnswerOrProblem_failed && answer.failed == vague_Problem_bad_issue_date);
+  vague_drop_Almanac(&almanac.ok);
+}
+
+static void test_twenty_years_joined_by_or_take_under_a_second(void) {
+  vague_AlmanacOrRefusal almanac = vague_Almanac_compile(bytes(RULES "phrase {when} or {other} = {when} or {other}"));
+  EXPECT(almanac.kind == vague_AlmanacOrRefusal_ok);
+
+  char phrase[200] = "1901";
+  for (int year = 1902; year <= 1920; year++) sprintf(phrase + strlen(phrase), " or %d", year);
+  clock_t start = clock();
+  vague_AnswerOrProblem answer = vague_Almanac_date(&almanac.ok, bytes(phrase), &issue);
+  EXPECT(clock() - start < CLOCKS_PER_SEC);
+  EXPECT(answer.kind == vague_AnswerOrProblem_ok && answer.ok.readings.size == 20);
+  vague_drop_Answer(&answer.ok);
   vague_drop_Almanac(&almanac.ok);
 }
 
@@ -154,6 +169,7 @@ static void test_a_conflict_is_picked_out_of_an_archive(void) {
 int main(void) {
   test_an_answer_outlives_its_inputs();
   test_bad_input_is_reported();
+  test_twenty_years_joined_by_or_take_under_a_second();
   invent_history();
   test_every_answer_for_an_archive_has_the_true_date();
   test_a_conflict_is_picked_out_of_an_archive();

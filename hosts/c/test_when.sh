@@ -42,6 +42,20 @@ two winters ago
       line 10: season winter, winters = December 1 to February 29
 END
 
+check 0 examples/village.txt 1964-03 "after the Great War but before 1925" <<'END'
+after the Great War but before 1925
+  reading 1: 1918-11-12 to 1924-12-31
+    "great war": 1914-08-04 to 1918-11-11
+      line 46: period the Great War, the war = 4 August 1914 to 11 November 1918
+    "after great war": 1918-11-12 to 9999-12-31
+      line 53: phrase (after|post) {when} = {when}, after
+    "1925": 1925-01-01 to 1925-12-31
+    "before 1925": 0000-01-01 to 1924-12-31
+      line 52: phrase (before|prior to|pre) {when} = {when}, before
+    "after great war but before 1925": 1918-11-12 to 1924-12-31
+      line 97: phrase {when} but {other} = {when} and {other}
+END
+
 check 1 examples/village.txt 1964-02-30 "1923" <<'END'
 1923
   not dated: the issue's date isn't in the calendar

@@ -42,7 +42,7 @@ pub spec fn Tie.is_true(self, subject: Size, timeline: [Day]) -> Bool {
 }
 
 pub spec fn Way.is_true(self, subject: Size, timeline: [Day]) -> Bool {
-  every tie in @ties { tie.is_true(subject, timeline) }
+  subject < timeline.size and every tie in @ties { tie.is_true(subject, timeline) }
 }
 
 pub spec fn Fact.is_true(self, timeline: [Day]) -> Bool {
@@ -69,17 +69,20 @@ pub spec fn is_narrower(now: [Days], before: [Days]) -> Bool {
 pub fn Fact.holds(self, timeline: [Day]) -> Bool {
   claim result == @is_true(timeline)
 
-  @ways.any(way => way.ties.all(tie => tie.holds(@subject, timeline)))
+  day = timeline[@subject]
+  @ways.any(way => way.ties.all(tie => tie.allows(day, timeline)))
 }
 
-fn Tie.holds(self, subject: Size, timeline: [Day]) -> Bool {
-  claim result == @is_true(subject, timeline)
+fn Tie.allows(self, day: Day, timeline: [Day]) -> Bool {
+  claim every subject in 0..timeline.size {
+    if timeline[subject] == day { result == @is_true(subject, timeline) }
+  }
 
   match self {
-    :on(days) => days.has(timeline[subject])
+    :on(days) => days.has(day)
     :from(anchor, route) => {
       start = Days.of([Span { first: timeline[anchor], last: timeline[anchor] }])
-      route.destinations(start).has(timeline[subject])
+      route.destinations(start).has(day)
     }
   }
 }
@@ -113,16 +116,15 @@ fn Way.origins(self, anchor: Size, subject_days: Days, possible: [Days]) -> Days
 
   claim every timeline: List<Day>, subject: Size {
     if fits(timeline, possible)
-        and subject < timeline.size
         and @is_true(subject, timeline)
         and subject_days.has(timeline[subject]) {
       result.has(timeline[anchor])
     }
   }
 
+  var days = possible[anchor]
   if subject_days.is_empty() { return Days.of([]) }
 
-  var days = possible[anchor]
   for tie in @ties {
     if tie is :from(other, route) and other == anchor {
       days = days.intersection(route.origins(subject_days))

@@ -185,7 +185,15 @@ fn way_of(routes: [Route]) -> Way {
   }
 
   var ties = List<Tie>(), days: Days? = none
-  for route in routes {
+  for at, route in routes {
+    invariant every timeline: List<Day>, subject: Size {
+      if subject < timeline.size {
+        ((days is not some(given) or given.has(timeline[subject]))
+            and every tie in ties { tie.is_true(subject, timeline) })
+          == reaches(routes[..at], timeline, timeline[subject])
+      }
+    }
+
     match route.start {
       :issue => panic("a date that counts from the issue was refused")
       :fixed(period) => {

@@ -23,7 +23,8 @@
    answer. An `and` reading has no day that either half rules out.
 10. Rules 4 and 5 hold for landmarks that are dated by two-date phrases. An `and` reading is true only
     if both halves are true together, with each landmark on one day.
-11. A vocabulary's phrases cost no more time for the two-date rules that it doesn't have.
+11. If my vocabulary has no two-date rule, their being possible changes neither my answers nor their
+    speed.
 
 ## Other rules
 - The issue date rules out no reading. "The flood" in a 1930 issue still returns the flood of 1947,
@@ -47,6 +48,8 @@
 - An `or` rule doesn't apply if one half's steps can't count from any reading of that half's words.
 - A two-date phrase can't fill a `{date}` or be an end of a written range. So "summer 1923 or 1924" is
   that summer or all of 1924, while "the summer of 1923 or 1924" may be either summer too.
+- Each half of a two-date phrase is read by itself, so the '05 of "from '95 to '05" is only a covered
+  year, unlike that of the written range "'95 to '05".
 - An `and` reading that runs outside the covered years is cut to them by a last step, as any other is.
 - `{when}-{other}` is a mistake, since a hyphen that joins may be left out. `{when} - {other}` isn't.
 - "1923 to the end of 1925" has a reading for each meaning of "end", though their days are the same.

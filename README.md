@@ -149,15 +149,39 @@ or part that's no longer than one of the step's units, even at a whole's edge. S
 from 1923 is all of 1925, but `forward 2 months` counts from its last day. For this, all months are
 equally long.
 
+**A rule with two dates** has a `{when}` and, later in its pattern, one `{other}`, which takes any
+phrase too. Its meaning is `{when}` with its steps, then `and` or `or`, then `{other}` with its steps.
+Either half may use the other slots. The pattern needs something else that can't be left out, and the
+rule applies only if both slots' words can be read.
+
+```
+phrase {when} or {other} = {when} or {other}
+phrase between {when} and {other} = {when}, after and {other}, before
+```
+
+- With `or`, each reading of either half is a reading of the whole, and further rules count from it
+  as from that half. It lists the steps of its own slot, and then the rule's.
+- With `and`, each pairing of the halves' readings is one reading, with the days that both have. It
+  lists the steps of its `{when}`, then those of its `{other}`, and then the rule's. The same pieces
+  are one reading, however they're grouped or ordered.
+- No step can count from an `and` reading, so it fills only a `{when}` or `{other}` that has no steps.
+  "After X but before Y" never means after "X but before Y".
+- No such rule is tried on words that are just `A to B`, `A - B` or `between A and B`, where each end
+  is a written date, or a part or a season of one. The rules for ranges decide those.
+- A landmark may be dated by such a phrase. Both halves of an `and` then have to hold together, with
+  each landmark on one day. That narrows the landmarks that it names, as an `order` does.
+
 ## What's proved, and what's tested
 
 The proofs cover the calls that return. They start once the text has been read: they take as given
-which statements there are, which landmark a name means, and which readings the parser finds.
+which statements there are, which landmark a name means, which readings the parser finds, and which
+pieces an `and` reading has.
 
 Proved of `Almanac.compile`, where a timeline is a day in the covered years for each landmark:
 
 - Landmarks are refused as conflicting only if no timeline satisfies them. That counts every name in
   an `order`, and every reading of a landmark's date that isn't set aside for dating it from itself.
+  An `and` reading counts only where all of its pieces hold in the same timeline.
 - No timeline satisfies the statements that such a refusal names, and one does if any of them is
   left out.
 
@@ -167,11 +191,12 @@ against every statement.
 Proved of what `Almanac.date` returns:
 
 - **Uncertainty carries.** For any timeline that agrees with the statements, every covered day that
-  a reading leads to is in the answer.
+  a reading leads to is in the answer. An `and` reading leads to the days that all its pieces do.
 - Every reading that has a day in the covered years is returned. Given text and a valid issue date,
   the call fails only if there's none.
 - A reading has just the covered days that follow from the days its start is taken to have, so the
   months between two winters stay out. The answer's own ranges have just the readings' days.
+- An `and` reading has just the covered days that each of its pieces has by itself.
 - Ranges are in order, with gaps between them, so a winter isn't split at New Year.
 - A reading has a step for its start and for each rule, with that step's words and days. The last
   step's ranges are the reading's.
@@ -181,6 +206,8 @@ Proved of the steps:
 - From a landmark, each step goes just as far as it says: so many days, weeks, months or years of
   the Gregorian calendar, or to the Nth season. A season after a landmark has no day up to the
   landmark's own, and one before it has none from that day on.
+- `onward` has just the days that any date could be and all later ones, and `until` those and all
+  earlier ones. They aren't among the steps later or earlier below.
 - Counting whole years from a written year, or whole months from a written month, gives all of each
   year or month that it arrives at, and no other day.
 - A step forward or back in months or years counts from every day of a period, a season or a part
@@ -196,7 +223,8 @@ Proved of the steps:
 Only tested:
 
 - Reading the vocabulary and phrases, finding every reading, turning rules into steps, and reporting
-  whatever isn't understood.
+  whatever isn't understood. That includes which readings `and` and `or` make of their halves, and the
+  order of their steps.
 - Which days a written date, a range, an issue, a season or a part has, and how long it is. The
   proofs take those as given. They also leave out `within` from a part, and `same` from a part of a
   season.
@@ -206,21 +234,25 @@ Only tested:
 
 The tests in model/ draw vocabularies and phrases as text, and compare the ranges or the refusal
 with a plain model that shares no code with the library. They cover three years and up to six
-landmarks. Another test there sees that a wrong order among 200 landmarks is refused quickly. The
-parser has a plain model of its own, for drawn patterns with every kind of slot. Drawn ranges are
-compared with every way to group their words.
+landmarks, with and without two-date rules. Another test there sees that a wrong order among 200
+landmarks is refused quickly. The parser has a plain model of its own, for drawn patterns with every
+kind of slot. Drawn ranges are compared with every way to group their words.
 
 `sh test/hosts.sh` runs the C tests. One compiles 1,000 landmarks and dates 30,000 phrases, which
 takes a second or two in an optimized build.
 
 ## Limits
 
-- A phrase counts from one date, so "between the fire and the flood" can't be a rule. A landmark can
-  be put between two others with `order`.
-- Each end of a range needs a written date, so "1910 to the end of the war" isn't understood. In a
-  `period` statement, the ends can't be parts or seasons.
+- In a phrase, each half of an `and` is dated by itself. So halves that rest on related landmarks may
+  keep some impossible days: "after the mill fire but before the mill fire" has most of the fire's.
+- Each end of a written range needs a written date, so "1910 to the end of the war" takes a two-date
+  rule, as the sample has. In a `period` statement, the ends can't be parts or seasons.
 - If statements form a loop, as when two landmarks are related in two ways, a landmark may keep some
-  days that are really impossible. It never loses a possible one.
+  days that are really impossible. It never loses a possible one. Two halves of a landmark's date
+  that name the same landmark are such a loop.
 - Readings multiply. A phrase that nests fourteen ambiguous rules has 16,384, and takes seconds.
+  Twenty years joined by "or" take a fiftieth of a second, but fifty take seconds and ninety a minute.
 - Compiling can take from seconds to over half a minute if many landmarks go back to no written date
   and are related to each other in ambiguous words, or if one conflict runs through 1,000 statements.
+  A refusal can take minutes if a long conflict runs through many ambiguous two-date statements. So can
+  a loop that's a day out, if a statement in it has a season next to an open-ended step.

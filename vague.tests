@@ -793,6 +793,11 @@ test "an and has the days that both halves have" {
   expect ask("after 1923 but before the picnic") fails Problem.not_understood
 }
 
+test "each half of a phrase is dated by itself" {
+  expect readings("after the mill fire but before the mill fire") == ["1923-10-02..1924-01-30"]
+  expect readings("from '95 to '05") == ["1895-01-01..1905-12-31"]
+}
+
 test "an and lists the steps of both halves, and then the rule's" {
   steps = ask("after the mill fire but before the school closed").readings[0].steps
   expect steps.map(step => (step.kind, step.words, show(step.ranges))) == [

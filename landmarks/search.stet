@@ -105,7 +105,6 @@ fn Search.run(
 
   var found: List<Day>? = none
   for at, way in ways {
-    invariant found is none
     invariant every tried in ways[..at], other: List<Day> {
       not (fits(other, possible)
         and all_true(facts, other)

@@ -23,8 +23,7 @@
    answer. An `and` reading has no day that either half rules out.
 10. Rules 4 and 5 hold for landmarks that are dated by two-date phrases. An `and` reading is true only
     if both halves are true together, with each landmark on one day.
-11. If my vocabulary has no two-date rule, their being possible changes neither my answers nor their
-    speed.
+11. A vocabulary with no two-date rule answers as it did before there were any, and as fast.
 
 ## Other rules
 - The issue date rules out no reading. "The flood" in a 1930 issue still returns the flood of 1947,

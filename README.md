@@ -254,5 +254,6 @@ takes a second or two in an optimized build.
   Twenty years joined by "or" take a fiftieth of a second, but fifty take seconds and ninety a minute.
 - Compiling can take from seconds to over half a minute if many landmarks go back to no written date
   and are related to each other in ambiguous words, or if one conflict runs through 1,000 statements.
-  A refusal can take minutes if a long conflict runs through many ambiguous two-date statements. So can
-  a loop that's a day out, if a statement in it has a season next to an open-ended step.
+- Two-date statements make that likelier. Among 200 landmarks, a conflict that runs through many
+  ambiguous ones can take minutes to name. A reading that forms a loop is ruled out a day at a time,
+  which can take a minute if its statement also has both a season and an open-ended step.

@@ -850,6 +850,47 @@ test "an or needs a reading from each half" {
   expect dates(rule, "either 1990 else 1923 but 1923 then") fails Problem.not_understood
 }
 
+test "a step doesn't count from one half of an or and drop the other" {
+  expect sorted_readings("after 1920 but before 1923 or 1924") == [
+    "1921-01-01..1922-12-31",
+    "1921-01-01..1923-12-31",
+    "1924-01-01..1924-12-31",
+    "1924-01-01..1924-12-31",
+  ]
+
+  expect ask(
+    "shortly after between the mill fire and the flood or 1950"
+  ) fails Problem.not_understood
+}
+
+test "nor does the step of any other rule, however deep the or lies" {
+  rules = `
+    phrase {when} roughly = {when}, within 1 year
+    phrase only {when} then = {when}
+    `
+
+  pair = "only between the mill fire and the flood or 1950 then"
+  inner = each(pair, "only 1960 or sometime in {pair} then")
+  expect dates(rules, inner) succeeds
+  expect dates(
+    rules,
+    each("{inner} roughly", "from {inner} on", "between 1900 and {inner}"),
+  ) fails Problem.not_understood
+}
+
+test "a part isn't taken of an or if one half is a range with a rule at an end" {
+  halves = "between late 1923 and early 1925 or 1950"
+  expect ask("{each("late in", "the summer of")} {halves}") fails Problem.not_understood
+  expect sorted_readings("a day after {halves}")
+    == ["1925-05-26..1925-05-26", "1950-01-01..1950-12-31", "1951-01-01..1951-01-01"]
+}
+
+test "no step drops a half of a landmark's date" {
+  expect show(dates("landmark the fair = after 1920 but before 1923 or 1924", "the fair"))
+    == "1921-01-01..1924-12-31"
+  expect_mistake("landmark the fair = shortly after between the mill fire and the flood or 1950")
+}
+
 test "no two-date rule is tried on a written range" {
   expect readings("between 1923 and 1925") == ["1923-01-01..1925-12-31"]
   expect ask(

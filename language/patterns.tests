@@ -162,10 +162,14 @@ fn draw_phrase(edit rng: Rng, patterns: [List<Piece>], depth: Size) -> Text {
 // A reading is the routes whose common days it has. There are several if `and` made it.
 type Reading = List<Route>
 
-// What some pieces of a pattern were matched with. A date's slot has all the readings of its words.
+// One way to group some words, with one meaning for each of them. It has several readings if `or`
+// made it.
+data Grouping { readings: List<Reading> }
+
+// What some pieces of a pattern were matched with. A date's slot has every grouping of its words.
 data Filled {
-  inner: List<Reading>? = none,
-  other: List<Reading>? = none,
+  inner: List<Grouping>? = none,
+  other: List<Grouping>? = none,
   steps: List<Operation> = [],
   other_steps: List<Operation> = [],
 }
@@ -176,21 +180,32 @@ fn Filled.before(self, tail: Filled) -> Filled {
   Filled { ..tail, inner: @inner else tail.inner, steps: @steps + tail.steps }
 }
 
-fn take_steps(readings: [Reading], steps: [Operation]) -> List<Reading> {
-  var found = readings.filter(reading => steps.is_empty() or reading.size == 1)
-  for edit reading in found {
-    for step in steps { reading[0] = reading[0].then(step) }
+// Steps have to count from all of a grouping's readings, and can't from one that `and` made.
+fn take_steps(groupings: [Grouping], steps: [Operation]) -> List<Grouping> {
+  var found =
+    groupings.filter(each => steps.is_empty() or each.readings.all(reading => reading.size == 1))
+  for edit grouping in found {
+    for step in steps {
+      for edit reading in grouping.readings { reading[0] = reading[0].then(step) }
+    }
   }
 
   found
 }
 
-fn Filled.readings(self, pattern: [Piece]) -> List<Reading> {
-  from_issue: List<Reading> = [[Route { start: :issue }]]
-  firsts = take_steps(@inner else from_issue, @steps)
+fn starting_at(start: Start) -> Grouping { Grouping { readings: [[Route { start }]] } }
+
+fn Filled.groupings(self, pattern: [Piece]) -> List<Grouping> {
+  inner = @inner else return take_steps([starting_at(:issue)], @steps)
+  firsts = take_steps(inner, @steps)
   seconds = take_steps(@other else return firsts, @other_steps)
-  if pattern.has(:and_other) { return firsts.flat_map(a => seconds.map(b => a + b)) }
-  if firsts.is_empty() or seconds.is_empty() { [] } else { firsts + seconds }
+  firsts.flat_map(first => seconds.map(second => Grouping {
+    readings: if pattern.has(:and_other) {
+      first.readings.flat_map(a => second.readings.map(b => a + b))
+    } else {
+      first.readings + second.readings
+    },
+  }))
 }
 
 fn named<T: Plain + Owned>(terms: [(Text, T)], words: [Text]) -> List<T> {
@@ -198,14 +213,14 @@ fn named<T: Plain + Owned>(terms: [(Text, T)], words: [Text]) -> List<T> {
   terms.filter(term => term.0 == text).map(term => term.1)
 }
 
-fn plain_starts(words: [Text]) -> List<Reading> {
-  named(starts, words).map(start => [Route { start }])
+fn plain_starts(words: [Text]) -> List<Grouping> {
+  named(starts, words).map(start => starting_at(start))
 }
 
-fn plain_readings(patterns: [List<Piece>], words: [Text]) -> List<Reading> {
+fn plain_groupings(patterns: [List<Piece>], words: [Text]) -> List<Grouping> {
   var found = plain_starts(words)
   for pattern in patterns {
-    for filled in fill_all(patterns, pattern, words) { found.append(filled.readings(pattern)) }
+    for filled in fill_all(patterns, pattern, words) { found.append(filled.groupings(pattern)) }
   }
 
   Set.of(found).keys()
@@ -236,9 +251,9 @@ fn fill_all(patterns: [List<Piece>], pieces: [Piece], words: [Text]) -> List<Fil
 fn fill(patterns: [List<Piece>], piece: Piece, words: [Text]) -> List<Filled> {
   match piece {
     :when | :and_other | :or_other | :date => {
-      readings = if piece is :date { plain_starts(words) } else { plain_readings(patterns, words) }
-      if readings.is_empty() { return [] }
-      [if piece is :when | :date { Filled { inner: readings } } else { Filled { other: readings } }]
+      found = if piece is :date { plain_starts(words) } else { plain_groupings(patterns, words) }
+      if found.is_empty() { return [] }
+      [if piece is :when | :date { Filled { inner: found } } else { Filled { other: found } }]
     }
     :number => named(numbers, words).map(count => Filled { steps: [:back(count, :day)] })
     :season => named(seasons, words).map(season => Filled { steps: [:next(exactly(1), season)] })
@@ -266,7 +281,8 @@ fn check_patterns(edit rng: Rng, patterns: [List<Piece>], most_words: Int) {
 
     var seen = List<Route>()
     found = grammar.parse(words.join(" ")).map(parse => identity(parse.last.routes, edit seen))
-    expected = Set.of(plain_readings(patterns, words).map(reading => identity(reading, edit seen)))
+    readings = plain_groupings(patterns, words).flat_map(grouping => grouping.readings)
+    expected = Set.of(readings.map(reading => identity(reading, edit seen)))
     expect Set.of(found) == expected and found.size == expected.size
   }
 }

@@ -2,6 +2,7 @@
 
 import random { Rng }
 import ../vague { Almanac, Issue, Problem, Range, Refusal }
+import ./drawn_groupings { draw_grouped, draw_rules }
 import ./drawn_pairs { Joiner, draw_joiners, draw_pair }
 import ./drawn_phrases { Meaning, Phrase, Vocabulary, draw_day }
 import ./drawn_ranges { draw_range, two_date_rules }
@@ -117,6 +118,17 @@ test "drawn two-date phrases have the ranges that the model gives them" (seed: u
   for _ in 0..20 {
     phrase = draw_pair(edit rng, vocabulary, joiners, starts, 2)
     check_meanings(edit rng, phrase, almanac, possible)
+  }
+}
+
+test "a drawn phrase has the readings of just the groupings that are allowed" (seed: u64) {
+  set_time_limit(120s)
+  var rng = random.new(seed)
+  var vocabulary = Vocabulary.draw(edit rng, 1)
+  rules = draw_rules(edit rng, edit vocabulary)
+  almanac = Almanac.compile(vocabulary.lines.join("\n"))
+  for _ in 0..20 {
+    check_meanings(edit rng, draw_grouped(edit rng, vocabulary, rules), almanac, [])
   }
 }
 

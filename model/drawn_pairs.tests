@@ -1,8 +1,8 @@
 // Draws rules with two dates, and phrases that use them. Each rule has a word at both of its ends,
-// so there's just one way to group a phrase. language/patterns.tests tries the other ways.
+// so there's just one way to group a phrase. drawn_groupings.tests tries the other ways.
 
 import random { Rng }
-import ./drawn_phrases { Phrase, Vocabulary, draw_step, pick, step_text }
+import ./drawn_phrases { Meaning, Phrase, Vocabulary, draw_step, pick, step_text }
 import ./steps { Step }
 
 data Halves { first: List<Step>, is_and: Bool, second: List<Step> }
@@ -44,6 +44,11 @@ pub fn draw_joiners(edit rng: Rng, edit vocabulary: Vocabulary) -> List<Joiner> 
   joiners
 }
 
+// Returns the meanings that an `or` has from one of its halves.
+fn beside(half: Phrase, other: Phrase) -> List<Meaning> {
+  half.meanings.map(each => Meaning { ..each, other_halves: each.other_halves + [other.meanings] })
+}
+
 // The phrase may have no readings.
 pub fn Joiner.join(self, when: Phrase, other: Phrase) -> Phrase {
   var phrase = Phrase { text: "{@word} {when.text} with {other.text} done", meanings: [] }
@@ -56,7 +61,7 @@ pub fn Joiner.join(self, when: Phrase, other: Phrase) -> Phrase {
         phrase.pairings.extend(second.readings().map(more => pieces + more))
       }
     } else {
-      phrase.meanings.extend(first.meanings + second.meanings)
+      phrase.meanings.extend(beside(first, second) + beside(second, first))
       phrase.pairings.extend(first.pairings + second.pairings)
     }
   }

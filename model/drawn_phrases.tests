@@ -13,12 +13,20 @@ pub data Meaning {
   steps: List<Step> = [],
   // Whether it starts from a range with a rule at an end.
   is_joined: Bool = false,
+  // For each `or` that it has come through since its last step, the meanings of the other half.
+  other_halves: List<List<Meaning>> = [],
 }
 
-// The first step from a range with a rule at an end can't take a part or a season.
-fn Meaning.then(self, more: [Step]) -> Meaning? {
+// The first step from a range with a rule at an end can't take a part or a season. Steps count from
+// an `or` only if they can count from some reading of each half.
+pub fn Meaning.then(self, more: [Step]) -> Meaning? {
+  if more.is_empty() { return self }
   if @is_joined and @steps.is_empty() and more is [:part(_) | :same(_), ..] { return none }
-  Meaning { ..self, steps: @steps + more }
+  for half in @other_halves {
+    if half.all(other => other.then(more) is none) { return none }
+  }
+
+  Meaning { ..self, steps: @steps + more, other_halves: [] }
 }
 
 pub data Phrase {

@@ -1,9 +1,7 @@
 # Notes
 
 ## Open questions
-1. Should a step count from one half of an `or` when it can't count from the other? As the ticket has
-   it, it does. So "after 1920 but before 1923 or 1924" also has the reading "after 1924", and "shortly
-   after between the mill fire and the flood or 1950" is just "shortly after 1950", with no warning.
+None.
 
 ## Rules that must always hold
 1. If a landmark could have happened on a day, the dates that follow from that day are in my answer,

@@ -161,6 +161,9 @@ phrase between {when} and {other} = {when}, after and {other}, before
 
 - With `or`, each reading of either half is a reading of the whole, and further rules count from it
   as from that half. It lists the steps of its own slot, and then the rule's.
+- Steps count from an `or` phrase only if they can count from some reading of each half. That goes
+  for any rule's steps, and for any `or`, however deep it lies. So "after 1920 but before 1923 or
+  1924" never means after 1924.
 - With `and`, each pairing of the halves' readings is one reading, with the days that both have. It
   lists the steps of its `{when}`, then those of its `{other}`, and then the rule's. The same pieces
   are one reading, however they're grouped or ordered.

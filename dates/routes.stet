@@ -41,7 +41,12 @@ pub type Operation =
   | until
   | part(Part)
 
-pub fn Operation.is_part_or_same(self) -> Bool { self is :part(_) | :same(_) }
+// The two kinds of step, which decide how a phrase's words may be grouped.
+pub type Kind = part_or_same | move
+
+pub fn Operation.kind(self) -> Kind {
+  if self is :part(_) | :same(_) { :part_or_same } else { :move }
+}
 
 // A landmark is given by its place in the vocabulary.
 pub type Start = issue | fixed(Period) | landmark(Size)

@@ -1,10 +1,12 @@
 // Finds every way to read a phrase.
 //
 // A reading is a name or a date with rules wrapped around it, and a rule with an {other} is wrapped
-// around two readings. Each run of words is examined once, however many rules lead to it. The date
-// may be a range whose ends have rules of their own, and those are read in the same way.
+// around two readings. Each run of words is examined once in each of its contexts, however many
+// rules lead to it. The date may be a range whose ends have rules of their own, and those are read
+// in the same way.
 
-import ../dates/routes { Operation, Route }
+import ../dates/routes { Kind, Operation, Route }
+import ./contexts { Context }
 import ./lexicon { Lexicon, Term, Terms }
 import ./ranges { End, Joined }
 import ./rules { Filling, Piece, Rule, Slot }
@@ -42,9 +44,9 @@ pub data Parse {
 data Run {
   from: Size,
   to: Size,
-  // No step can count from an `and` reading, so its rules aren't tried where a step will follow.
-  // Otherwise "a to b to c to …" would have every run between two joints examined.
-  tries_and: Bool = false,
+  // Only two-date rules need this. Where none is tried, it's left out, so that the same words
+  // aren't examined in several contexts.
+  context: Context? = none,
 }
 
 // A rule's pattern, matched as far as the word `at`.
@@ -61,7 +63,7 @@ data Match {
 // Returns the {when} or {date} of a rule that has no {other}. `run` is what the rule matched.
 fn Match.only_date(self, run: Run, rule: Rule) -> Run? {
   if @other is not none { return none }
-  Run { ..try @inner, tries_and: run.tries_and and not rule.has_steps() }
+  Run { ..try @inner, context: run.context.map(around => around.before(rule.operations(@filling))) }
 }
 
 // What has been found out so far about the runs of one phrase.
@@ -79,7 +81,8 @@ type Chart {
 // Returns one parse for each meaning that the phrase has.
 pub fn Grammar.parse(self, phrase: Str) -> List<Parse> {
   words = @lexicon.words(phrase)
-  whole = Run { from: 0, to: words.size, tries_and: @rules.any(rule => rule.joint == :both) }
+  has_joints = @rules.any(rule => rule.joint is not none)
+  whole = Run { from: 0, to: words.size, context: if has_joints { Context {} } else { none } }
   var chart = Chart { grammar: self, words }
   chart.find_parses(whole)
   chart.parses.swap_remove(whole) else panic("its parses were just found")
@@ -106,7 +109,7 @@ fn Chart.find_parses(edit self, outer: Run) {
 
         found.append(extended(inner, text, rule.operations(each.filling), rule, each))
       } else if sides.is_empty() {
-        found.append(@two_date_parses(text, rule, each))
+        found.append(@two_date_parses(run, text, rule, each))
       }
     }
 
@@ -117,18 +120,24 @@ fn Chart.find_parses(edit self, outer: Run) {
       }
     }
 
+    // A half of an `or` is then left with no reading if the next step can't count from it.
+    if run.context?.next_step is some(kind) { found.retain(parse => parse.can_take(kind)) }
+
     @parses[run] = distinct(found, run.to - run.from == @words.size)
   }
 }
 
 // The {other} is only examined if the {when} can be read. Otherwise every run between two joints
 // would be, in any long phrase.
-fn Chart.two_date_parses(edit self, text: Str, rule: Rule, found: Match) -> List<Parse> {
+fn Chart.two_date_parses(edit self, run: Run, text: Str, rule: Rule, found: Match) -> List<Parse> {
+  around = run.context else panic("two-date rules are only tried in a context")
   (some(when), some(other)) = (found.inner, found.other) else panic("the rule has both slots")
-  firsts = @half(when, text, rule.operations(found.filling), rule, found)
+  steps = rule.operations(found.filling)
+  firsts = @half(Run { ..when, context: around.before(steps) }, text, steps, rule, found)
   if firsts.is_empty() { return [] }
 
-  seconds = @half(other, text, rule.other_operations(found.filling), rule, found)
+  more = rule.other_operations(found.filling)
+  seconds = @half(Run { ..other, context: around.before(more) }, text, more, rule, found)
   if seconds.is_empty() { return [] }
 
   if rule.joint == :either { return firsts + seconds }
@@ -162,13 +171,12 @@ fn Chart.pieces_of(edit self, half: Parse) -> List<Size> {
 // Returns the readings of one slot of a two-date rule, with that half's steps taken.
 fn Chart.half(
   edit self,
-  slot: Run,
+  run: Run,
   text: Str,
   steps: [Operation],
   rule: Rule,
   found: Match,
 ) -> List<Parse> {
-  run = Run { ..slot, tries_and: steps.is_empty() }
   if not @parses.has(run) { @find_parses(run) }
   extended(@parses[run], text, steps, rule, found)
 }
@@ -202,7 +210,7 @@ fn Grammar.matches_within<T: Owned>(
   var matches = Map<Run, List<Match>>(), pending: List<Run> = [outer]
   while pending.pop() is some(run) {
     if matches.has(run) or known.has(run) { continue }
-    found = @matches(words[..run.to], run.from, run.tries_and)
+    found = @matches(words[..run.to], run.from, run.context)
     pending.extend(found.filter_map(each => each.only_date(run, @rules[each.rule])))
     matches[run] = found
   }
@@ -310,18 +318,19 @@ fn extended(
   parses.filter_map(parse => parse.extended(words, steps, rule, found))
 }
 
+// No step counts from what `and` made, and the "late" of "late 1923 to early 1925" belongs to the
+// first end.
+fn Parse.can_take(self, step: Kind) -> Bool {
+  [route] = @last.routes else return false
+  not (@ends is not none and route.moves.is_empty() and step is :part_or_same)
+}
+
 fn Parse.extended(self, words: Str, steps: [Operation], rule: Rule, found: Match) -> Parse? {
   if found.needs_plain_date and @last.source is :rule { return none }
+  if steps.first() is some(step) and not @can_take(step.kind()) { return none }
 
   var routes = @last.routes
-  for operation in steps {
-    // No step counts from what `and` made.
-    [route] = routes else return none
-
-    // The "late" of "late 1923 to early 1925" belongs to the first end. Any other step is a move.
-    if @ends is not none and route.moves.is_empty() and operation.is_part_or_same() { return none }
-    routes[0] = route.then(operation)
-  }
+  for step in steps { routes[0] = routes[0].then(step) }
 
   Parse {
     earlier: @earlier + [@last],
@@ -332,10 +341,12 @@ fn Parse.extended(self, words: Str, steps: [Operation], rule: Rule, found: Match
 }
 
 // Returns each way that a rule matches all of the words that begin at `from`.
-fn Grammar.matches(self, words: [Text], from: Size, tries_and: Bool) -> List<Match> {
+fn Grammar.matches(self, words: [Text], from: Size, context: Context?) -> List<Match> {
   var complete = List<Match>()
   for index, rule in @rules {
-    if rule.joint == :both and not tries_and { continue }
+    if rule.joint is some(joint) and not (context is some(around) and around.allows(joint)) {
+      continue
+    }
 
     var partial: List<Match> = [Match { rule: index, at: from }]
     for at, piece in rule.pattern {

@@ -23,7 +23,7 @@ pub fn End.is_plain(self) -> Bool { @statements.is_empty() }
 pub fn End.then(self, steps: [Operation], statements: [Statement]) -> End? {
   var end = copy self
   for step in steps {
-    if not step.is_part_or_same() { return none }
+    if step.kind() is :move { return none }
     end.route = end.route.then(step)
     end.first_step = end.first_step else step
   }

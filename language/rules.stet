@@ -53,9 +53,6 @@ pub type Rule {
 // What a phrase put in a rule's slots, apart from its dates.
 pub data Filling { number: Count? = none, season: Season? = none, part: Part? = none }
 
-// Whether the meaning does anything to its first date.
-pub fn Rule.has_steps(self) -> Bool { not @templates.is_empty() }
-
 pub fn Rule.operations(self, filling: Filling) -> List<Operation> { fill(@templates, filling) }
 
 pub fn Rule.other_operations(self, filling: Filling) -> List<Operation> {

@@ -780,6 +780,80 @@ test "a landmark may be dated by an or" {
   expect_mistake("landmark the fair = 1923 or last summer")
 }
 
+test "the first half's words aren't put on top of the second half's" {
+  expect sorted_readings("before the Great War or after the Second War")
+    == ["1840-01-01..1914-08-03", "1945-09-03..1999-12-31"]
+  expect sorted_readings("two years after the mill fire or three years after the mill fire")
+    == ["1925-04-01..1926-07-31", "1926-04-01..1927-07-31"]
+  expect sorted_readings("about 1923 or about 1930")
+    == ["1922-01-01..1924-12-31", "1929-01-01..1931-12-31"]
+  expect sorted_readings(each("late 1923 or early 1924", "late in 1923 or early in 1924"))
+    == ["1923-08-07..1923-12-31", "1924-01-01..1924-05-25"]
+}
+
+test "each of several rules that lead into an or is held to that" {
+  expect sorted_readings("shortly before the end of the Great War or shortly after the mill fire")
+    == ["1916-08-31..1918-11-10", "1918-05-15..1918-11-10", "1923-10-02..1924-07-29"]
+}
+
+test "the same words lead into an or that's the first half of another" {
+  late = each("late", "late in", "late sometime in")
+  expect sorted_readings("{late} 1901 or {late} 1902 or {late} 1903")
+    == ["1901-08-07..1901-12-31", "1902-08-07..1902-12-31", "1903-08-07..1903-12-31"]
+  expect sorted_readings("before 1910 or after 1930 or 1935") == [
+    "1840-01-01..1909-12-31",
+    "1931-01-01..1999-12-31",
+    "1935-01-01..1935-12-31",
+    "1936-01-01..1999-12-31",
+  ]
+}
+
+test "a landmark that's dated by an or has no day that neither half means" {
+  line = "landmark the fair = before the Great War or after the Second War"
+  expect show(dates(line, "the fair")) == "1840-01-01..1914-08-03 1945-09-03..1999-12-31"
+  expect conflict("{line}\nlandmark the fair = 1925") == [line, "landmark the fair = 1925"]
+}
+
+test "leading words apply to a whole or unless just its second half has their kind of step" {
+  expect sorted_readings("shortly after the mill fire or the summer of 1925")
+    == ["1923-10-02..1924-07-29", "1925-06-01..1925-08-31", "1925-09-01..1926-02-27"]
+  expect sorted_readings("late in the summer of 1923 or the spring of 1924")
+    == ["1923-07-25..1923-08-31", "1924-03-01..1924-05-31", "1924-04-25..1924-05-31"]
+}
+
+test "a half has the steps of an and, and of a grouping that repeats another's reading" {
+  expect sorted_readings("late 1923 or October 1924")
+    == ["1923-08-07..1923-12-31", "1924-10-01..1924-10-31"]
+
+  // No step can count from the only reading of the second half that has a step.
+  name = "period between the Great War and the Second War = 1919 to 1938"
+  expect show(dates(name, "after 1950 or between the Great War and the Second War"))
+    == "1914-08-04..1945-09-02 1951-01-01..1999-12-31"
+}
+
+test "steps from the issue, and those at a range's ends, aren't a half's" {
+  found = readings("shortly before the great flood or last Christmas")
+  expect found.size == 5 and found.count(each => each == "1963-06-27..1963-12-23") == 2
+  expect readings("shortly before the great flood or just after last Christmas").size == 3
+  expect sorted_readings("a day after 1950 or between late 1923 and early 1925")
+    == ["1923-08-07..1925-05-25", "1925-05-26..1925-05-26", "1951-01-01..1951-01-01"]
+}
+
+test "only a one-date rule that ends with its date leads into an or" {
+  expect sorted_readings("from 1950 or the summer after the great flood on")
+    == ["1947-06-01..1999-12-31", "1950-01-01..1999-12-31"]
+
+  found = readings("between the mill fire and 1930 or the summer after the great flood")
+  expect found.size == 5 and found.has("1923-10-02..1947-05-31")
+}
+
+test "no words lead into an or that has a word of its own first" {
+  almanac = Almanac.compile(with_village(`phrase either {when} or {other} = {when} or {other}`))
+  phrase = "shortly after either the mill fire or the summer after the great flood"
+  expect almanac.date(phrase, march_1964).readings.map(reading => show(reading.ranges))
+    == ["1923-10-02..1924-07-29", "1947-09-01..1948-02-27"]
+}
+
 test "an and has the days that both halves have" {
   expect readings("after the mill fire {each("but", "and")} before the school closed")
     == ["1923-10-02..1931-08-30"]

@@ -1103,6 +1103,57 @@ test "the sample's two-date rules take no reading from a phrase" (seed: u64) {
   }
 }
 
+fn pick(edit rng: random.Rng, choices: [Str]) -> Text { choices[rng.below(choices.size)] }
+
+// Returns the days of each reading. It's empty if no covered day fits the phrase.
+fn days_by_reading(almanac: Almanac, phrase: Str) -> Set<Text> {
+  answer = almanac.date(phrase, march_1964) catch Problem(:no_such_date | :outside_years) {
+    return Set()
+  }
+
+  Set.of(answer.readings.map(reading => show(reading.ranges)))
+}
+
+test "halves that are worded alike give just the readings that each has by itself" (seed: u64) {
+  set_time_limit(120s)
+  var rng = random.new(seed)
+  almanac = Almanac.compile(village)
+  (has_move, has_part) = (rng.chance(0.6), rng.chance(0.6))
+  halves = List.filled_by(rng.between(2, 4), _ => {
+    move = pick(edit rng, ["before", "about", "shortly after", "two years after", "by"])
+    part = pick(edit rng, ["late", "early in", "the end of", "the winter of", "summer"])
+    start = pick(edit rng, ["1923", "'25", "the war", "the flood", "the mill fire"])
+    "{if has_move { move } else { "" }} {if has_part { part } else { "in" }} {start}"
+  })
+
+  var expected = Set<Text>()
+  for half in halves { expected.add_all(days_by_reading(almanac, half)) }
+
+  Log.line("dating {halves.join(" or ")}")
+  expect days_by_reading(almanac, halves.join(" or ")) == expected
+}
+
+test "an or has every reading that either half has by itself" (seed: u64) {
+  set_time_limit(120s)
+  var rng = random.new(seed)
+  almanac = Almanac.compile(village)
+  rules = ["", "", "", "in", "late", "the summer of", "before", "one or two years after"]
+  starts = ["1923", "March 1924", "1925", "the Great War", "the mill fire", "next summer"]
+  for _ in 0..5 {
+    halves = List.filled_by(2, _ => {
+      sides = List.filled_by(2, _ => "{pick(edit rng, rules)} {pick(edit rng, starts)}")
+      joined = sides.join(pick(edit rng, [" or ", " to ", " but "]))
+      form = pick(edit rng, [sides[0], joined, joined, "between {sides.join(" and ")}"])
+      "{pick(edit rng, rules)} {form}"
+    })
+
+    alone = halves.map(half => days_by_reading(almanac, half)) catch :not_understood { continue }
+    Log.line("dating {halves.join(" or ")}")
+    together = days_by_reading(almanac, halves.join(" or "))
+    expect alone.all(half => together.has_all(half))
+  }
+}
+
 test "a damaged vocabulary is compiled or refused" (at: u16, size: u8, inserted: Text) {
   set_time_limit(120s)
   start = at % village.size

@@ -164,7 +164,13 @@ type Reading = List<Route>
 
 // One way to group some words, with one meaning for each of them. It has several readings if `or`
 // made it.
-data Grouping { readings: List<Reading> }
+data Grouping {
+  readings: List<Reading>,
+  // Whether each of its steps is a part. Those of a rule that starts from the issue are left out.
+  kinds: List<Bool> = [],
+  // The kinds of step that words which lead into it can't have.
+  barred: List<Bool> = [],
+}
 
 // What some pieces of a pattern were matched with. A date's slot has every grouping of its words.
 data Filled {
@@ -186,6 +192,7 @@ fn take_steps(groupings: [Grouping], steps: [Operation]) -> List<Grouping> {
     groupings.filter(each => steps.is_empty() or each.readings.all(reading => reading.size == 1))
   for edit grouping in found {
     for step in steps {
+      grouping.kinds.push(step is :part(_))
       for edit reading in grouping.readings { reading[0] = reading[0].then(step) }
     }
   }
@@ -197,14 +204,25 @@ fn starting_at(start: Start) -> Grouping { Grouping { readings: [[Route { start 
 
 fn Filled.groupings(self, pattern: [Piece]) -> List<Grouping> {
   inner = @inner else return take_steps([starting_at(:issue)], @steps)
+    .map(each => Grouping { ..each, kinds: [] })
+
   firsts = take_steps(inner, @steps)
-  seconds = take_steps(@other else return firsts, @other_steps)
+  other = @other else {
+    if pattern.last() != :when { return firsts.map(each => Grouping { ..each, barred: [] }) }
+    return firsts.filter(each => not @steps.any(step => each.barred.has(step is :part(_))))
+  }
+
+  is_led_into = pattern[0] is :when and pattern.has(:or_other)
+  barred = other.flat_map(each => each.kinds).filter(kind => not inner.any(a => a.kinds.has(kind)))
+  seconds = take_steps(other, @other_steps)
   firsts.flat_map(first => seconds.map(second => Grouping {
     readings: if pattern.has(:and_other) {
       first.readings.flat_map(a => second.readings.map(b => a + b))
     } else {
       first.readings + second.readings
     },
+    kinds: first.kinds + second.kinds,
+    barred: if is_led_into { first.barred + barred } else { [] },
   }))
 }
 

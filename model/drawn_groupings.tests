@@ -97,7 +97,23 @@ fn draw_words(edit rng: Rng, rules: [Rule], dates: [Phrase]) -> List<Text> {
 
 // One way to group some words, with one meaning for each of them. A reading is a list of its
 // pieces.
-data Grouping { readings: List<List<Meaning>> }
+data Grouping {
+  readings: List<List<Meaning>>,
+  // The steps that a second half has and its first half has nothing like, in each `or` that words
+  // before this grouping would lead into.
+  unmatched: List<Step> = [],
+}
+
+fn has_kind_of(taken: [Step], step: Step) -> Bool {
+  taken.any(other => (other is :part(_) | :same(_)) == (step is :part(_) | :same(_)))
+}
+
+// Returns the steps of every reading, apart from those of the rule that starts from the issue.
+fn steps_in(groupings: [Grouping]) -> List<Step> {
+  groupings
+    .flat_map(grouping => grouping.readings.join([]))
+    .flat_map(each => copy each.steps[if each.start is :issue { lately.size } else { 0 }..])
+}
 
 // Returns none unless the steps can count from every reading, so that no half is dropped.
 fn Grouping.then(self, taken: [Step]) -> Grouping? {
@@ -127,7 +143,7 @@ fn Language.groupings(self, words: [Text]) -> List<Grouping> {
         }
       }
     } else {
-      found.append(@groupings(inside).filter_map(inner => inner.then(rule.steps)))
+      found.append(@groupings(inside).filter_map(inner => rule.around(inner)))
     }
   }
 
@@ -141,18 +157,30 @@ fn Rule.inside(self, words: [Text]) -> [Text]? {
   rest[..rest.size - if @closing is none { 0 } else { 1 }]
 }
 
+fn Rule.around(self, inner: Grouping) -> Grouping? {
+  if @closing is not none { return Grouping { readings: inner.readings }.then(@steps) }
+  if @steps.any(step => has_kind_of(inner.unmatched, step)) { none } else { inner.then(@steps) }
+}
+
 fn Language.pairs(self, a: [Text], rule: Rule, half: Half, b: [Text]) -> List<Grouping> {
-  seconds = @groupings(b).filter_map(each => each.then(half.steps))
+  (firsts, seconds) = (@groupings(a), @groupings(b))
+  first_steps = steps_in(firsts)
+  unmatched = Set.of(steps_in(seconds)).keys().filter(step => not has_kind_of(first_steps, step))
+  is_led_into = not half.is_and and rule.opening is none
+
   var found = List<Grouping>()
-  for first in @groupings(a).filter_map(each => each.then(rule.steps)) {
-    for second in seconds {
+  for first in firsts.filter_map(each => each.then(rule.steps)) {
+    for second in seconds.filter_map(each => each.then(half.steps)) {
       readings = if half.is_and {
         first.readings.flat_map(pieces => second.readings.map(more => pieces + more))
       } else {
         first.readings + second.readings
       }
 
-      found.push(Grouping { readings })
+      found.push(Grouping {
+        readings,
+        unmatched: if is_led_into { first.unmatched + unmatched } else { [] },
+      })
     }
   }
 

@@ -6,7 +6,7 @@
 // in the same way.
 
 import ../dates/routes { Kind, Operation, Route }
-import ./contexts { Context }
+import ./contexts { Context, Kinds }
 import ./lexicon { Lexicon, Term, Terms }
 import ./ranges { End, Joined }
 import ./rules { Filling, Piece, Rule, Slot }
@@ -40,6 +40,20 @@ pub data Parse {
   pieces: List<Size> = [],
 }
 
+// Some ways to read the same words.
+data Readings {
+  parses: List<Parse> = [],
+  // The steps of any of them, or of one that was left out as a repeat. Those from the issue and at
+  // a range's ends don't count.
+  kinds: Kinds = Kinds {},
+}
+
+fn Readings.add(edit self, take more: Readings) {
+  if more.parses.is_empty() { return }
+  @kinds = @kinds.union(more.kinds)
+  @parses.append(take more.parses)
+}
+
 // Some of a phrase's words, up to but not including `to`.
 data Run {
   from: Size,
@@ -63,14 +77,15 @@ data Match {
 // Returns the {when} or {date} of a rule that has no {other}. `run` is what the rule matched.
 fn Match.only_date(self, run: Run, rule: Rule) -> Run? {
   if @other is not none { return none }
-  Run { ..try @inner, context: run.context.map(around => around.before(rule.operations(@filling))) }
+  context = run.context.map(around => around.of_first_date(rule, rule.operations(@filling)))
+  Run { ..try @inner, context }
 }
 
 // What has been found out so far about the runs of one phrase.
 type Chart {
   grammar: read Grammar,
   words: [Text],
-  parses: Map<Run, List<Parse>> = Map(),
+  readings: Map<Run, Readings> = Map(),
   // What a run could mean as a range's end. Its parses wouldn't do, since the '05 of "1995 to early
   // '05" has a meaning there that it doesn't have alone.
   ends: Map<Run, List<End>> = Map(),
@@ -85,69 +100,89 @@ pub fn Grammar.parse(self, phrase: Str) -> List<Parse> {
   whole = Run { from: 0, to: words.size, context: if has_joints { Context {} } else { none } }
   var chart = Chart { grammar: self, words }
   chart.find_parses(whole)
-  chart.parses.swap_remove(whole) else panic("its parses were just found")
+  (chart.readings.swap_remove(whole) else panic("its parses were just found")).parses
 }
 
 fn Chart.find_parses(edit self, outer: Run) {
-  matches = @grammar.matches_within(@words, outer, @parses)
+  matches = @grammar.matches_within(@words, outer, @readings)
 
   // A {when} is shorter than the run that it's in, so its parses are ready in time.
   for run in shortest_first(matches) {
-    if @parses.has(run) { continue }
+    if @readings.has(run) { continue }
 
-    var found = @grammar.simple_parses(@words[run.from..run.to])
+    var found = Readings { parses: @grammar.simple_parses(@words[run.from..run.to]) }
     text = @words[run.from..run.to].join(" ")
     sides = @range_sides(run)
     for each in matches[run] {
       rule = @grammar.rules[each.rule]
       if rule.joint is none {
-        inner = if each.only_date(run, rule) is some(inner) {
-          @parses[inner]
-        } else {
-          [issue_date()]
-        }
-
-        found.append(extended(inner, text, rule.operations(each.filling), rule, each))
+        found.add(@one_date_readings(run, text, rule, each))
       } else if sides.is_empty() {
-        found.append(@two_date_parses(run, text, rule, each))
+        found.add(@two_date_readings(run, text, rule, each))
       }
     }
 
     for (left, right) in sides {
       for from in @ends[left] {
         joined = @ends[right].filter_map(to => ranges.join(from, to, @grammar.lexicon.years.value))
-        found.append(joined.map(range => range_parse(text, range)))
+        found.parses.append(joined.map(range => range_parse(text, range)))
       }
     }
 
     // A half of an `or` is then left with no reading if the next step can't count from it.
-    if run.context?.next_step is some(kind) { found.retain(parse => parse.can_take(kind)) }
+    if run.context?.next_step is some(kind) { found.parses.retain(parse => parse.can_take(kind)) }
 
-    @parses[run] = distinct(found, run.to - run.from == @words.size)
+    found.parses = distinct(take found.parses, run.to - run.from == @words.size)
+    @readings[run] = found
+  }
+}
+
+fn Chart.one_date_readings(self, run: Run, text: Str, rule: Rule, found: Match) -> Readings {
+  steps = rule.operations(found.filling)
+  if found.only_date(run, rule) is some(inner) {
+    @readings[inner].extended(text, steps, rule, found)
+  } else {
+    Readings { parses: extended([issue_date()], text, steps, rule, found) }
   }
 }
 
 // The {other} is only examined if the {when} can be read. Otherwise every run between two joints
 // would be, in any long phrase.
-fn Chart.two_date_parses(edit self, run: Run, text: Str, rule: Rule, found: Match) -> List<Parse> {
+fn Chart.two_date_readings(edit self, run: Run, text: Str, rule: Rule, found: Match) -> Readings {
   around = run.context else panic("two-date rules are only tried in a context")
   (some(when), some(other)) = (found.inner, found.other) else panic("the rule has both slots")
   steps = rule.operations(found.filling)
-  firsts = @half(Run { ..when, context: around.before(steps) }, text, steps, rule, found)
-  if firsts.is_empty() { return [] }
+  context = around.of_first_date(rule, steps)
+  firsts = @half(Run { ..when, context }, text, steps, rule, found)
+  if firsts.parses.is_empty() { return Readings {} }
 
   more = rule.other_operations(found.filling)
   seconds = @half(Run { ..other, context: around.before(more) }, text, more, rule, found)
-  if seconds.is_empty() { return [] }
+  if seconds.parses.is_empty() { return Readings {} }
 
-  if rule.joint == :either { return firsts + seconds }
-
-  var pairs = List<Parse>()
-  for first in firsts {
-    for second in seconds { pairs.push(@both(first, second)) }
+  is_led_into = context.leading != Kinds {}
+  if is_led_into and context.belongs_to_first(@kinds_in(when), @kinds_in(other)) {
+    return Readings {}
   }
 
-  pairs
+  kinds = firsts.kinds.union(seconds.kinds)
+  if rule.joint == :either {
+    return Readings { parses: firsts.parses + seconds.parses, kinds }
+  }
+
+  var pairs = List<Parse>()
+  for first in firsts.parses {
+    for second in seconds.parses { pairs.push(@both(first, second)) }
+  }
+
+  Readings { parses: pairs, kinds }
+}
+
+// Returns the kinds of step that the words have as a phrase by themselves.
+fn Chart.kinds_in(edit self, words: Run) -> Kinds {
+  run = Run { ..words, context: Context {} }
+  if not @readings.has(run) { @find_parses(run) }
+  @readings[run].kinds
 }
 
 // Each half's last stage is the rule's own, so those two become one.
@@ -176,9 +211,9 @@ fn Chart.half(
   steps: [Operation],
   rule: Rule,
   found: Match,
-) -> List<Parse> {
-  if not @parses.has(run) { @find_parses(run) }
-  extended(@parses[run], text, steps, rule, found)
+) -> Readings {
+  if not @readings.has(run) { @find_parses(run) }
+  @readings[run].extended(text, steps, rule, found)
 }
 
 // Keeps one parse for each route, and one for each set of pieces. Ranges whose ends have different
@@ -305,6 +340,12 @@ fn Grammar.simple_parses(self, words: [Text]) -> List<Parse> {
   }
 
   found
+}
+
+fn Readings.extended(self, words: Str, steps: [Operation], rule: Rule, found: Match) -> Readings {
+  // A {date} takes none of the readings that have steps.
+  kinds = if found.needs_plain_date { Kinds(steps) } else { @kinds.union(Kinds(steps)) }
+  Readings { parses: extended(@parses, words, steps, rule, found), kinds }
 }
 
 // Wraps a rule that takes these steps around each of the parses that it can count from.

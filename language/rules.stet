@@ -53,6 +53,12 @@ pub type Rule {
 // What a phrase put in a rule's slots, apart from its dates.
 pub data Filling { number: Count? = none, season: Season? = none, part: Part? = none }
 
+// Whether its words lead into whatever phrase comes after them.
+pub fn Rule.is_leading(self) -> Bool { @pattern is [.., :slot(:when)] }
+
+// Whether it's an `or` with nothing of its own to say where its first half begins.
+pub fn Rule.is_open_or(self) -> Bool { @joint == :either and @pattern is [:slot(:when), ..] }
+
 pub fn Rule.operations(self, filling: Filling) -> List<Operation> { fill(@templates, filling) }
 
 pub fn Rule.other_operations(self, filling: Filling) -> List<Operation> {

@@ -774,6 +774,14 @@ test "twenty years joined by or are twenty readings" {
   expect sorted_readings(years.join(" or ")) == years.map(year => "{year}-01-01..{year}-12-31")
 }
 
+test "twenty years joined by or are read quickly with words before them too" {
+  set_time_limit(30s)
+  years = List.filled_by(20, at => "{1901 + at}")
+  expect sorted_readings("late {years.join(" or late ")}")
+    == years.map(year => "{year}-08-07..{year}-12-31")
+  expect readings("shortly after the summer of {years.join(" or ")}").size == 1 + 19 * 3
+}
+
 test "a landmark may be dated by an or" {
   both = "landmark the fair = 1923 or 1925\norder the mill reopened < the fair"
   expect show(dates(both, "the fair")) == "1925-06-02..1925-12-31"

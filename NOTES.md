@@ -1,12 +1,18 @@
 # Notes
 
 ## Open questions
-None.
+1. Should leading words also stay in the first half of an `or` when both halves have their kind of
+   step? As the ticket has it, they needn't. So "late in the summer of 1923 or early in the spring of
+   1924" still has the late part of that early spring.
+2. Does "October 1924" have a `same` step, as a half of an `or`? It's shown as a written date, but the
+   sample's `{season} {date}` rule reads it too, so I've counted that. "Late 1923 or October 1924"
+   thus doesn't mean late October.
 
 ## Rules that must always hold
 1. If a landmark could have happened on a day, the dates that follow from that day are in my answer,
    however many other landmarks lie in between.
-2. If my phrase can be read in two ways, I get both, and each says how it was reached.
+2. If my phrase can be read in two ways, I get both, and each says how it was reached. A grouping that
+   README.md rules out isn't a way to read it.
 3. A winter that runs over New Year comes back as one range, and the months between two possible
    winters aren't in my answer.
 4. If my landmarks can't all have happened as I stated, the vocabulary is refused. If they can, it
@@ -22,6 +28,13 @@ None.
 10. Rules 4 and 5 hold for landmarks that are dated by two-date phrases. An `and` reading is true only
     if both halves are true together, with each landmark on one day.
 11. A vocabulary with no two-date rule answers as it did before there were any, and as fast.
+12. If A and B are each understood, "A or B" in the sample vocabulary has every reading that either has
+    by itself.
+13. No step counts from one half of an `or` and drops the other. Words that lead into an `or` don't
+    apply to all of it if just its second half has their kind of step.
+14. Rule 13 only takes readings away, and only from phrases that use an `or` rule. Landmarks' dates
+    are read in the same way as phrases.
+15. Twenty years joined by "or" are dated within a second.
 
 ## Other rules
 - The issue date rules out no reading. "The flood" in a 1930 issue still returns the flood of 1947,
@@ -43,6 +56,11 @@ None.
 - Among the pieces of an `and` reading, one that's repeated counts once. Where several groupings give
   one reading, its steps show just one of them.
 - An `or` rule doesn't apply if one half's steps can't count from any reading of that half's words.
+- A half with no day still counts as a half. So "after 2050 or 1923" may mean after 1923.
+- Leading words reach an `or` in a first half through any more leading words. So "late in 1901 or late
+  in 1902 or late in 1903" has three readings. They don't reach through a rule such as `{when} or so`.
+- A pattern with optional words before its `{when}` doesn't begin with it, even where they're left out.
+  Nor does one with optional words after it end with it.
 - A two-date phrase can't fill a `{date}` or be an end of a written range. So "summer 1923 or 1924" is
   that summer or all of 1924, while "the summer of 1923 or 1924" may be either summer too.
 - Each half of a two-date phrase is read by itself, so the '05 of "from '95 to '05" is only a covered

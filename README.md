@@ -174,6 +174,19 @@ phrase between {when} and {other} = {when}, after and {other}, before
 - A landmark may be dated by such a phrase. Both halves of an `and` then have to hold together, with
   each landmark on one day. That narrows the landmarks that it names, as an `order` does.
 
+**Words that lead into `A or B`** can't apply to the whole of it if they have a kind of step that B
+has and A hasn't. They then apply within the first half alone. `part` and `same` are one kind of step,
+and all the rest are the other. So "late 1923 or early 1924" has just two readings, while "the summer
+of 1923 or 1924" may be either summer or all of 1924.
+
+- A half has a kind of step if any reading of its words has one. The steps of a rule that starts from
+  the issue don't count, and nor do those at the ends of a written range.
+- The leading words are those of a one-date rule whose pattern ends with `{when}`, or of several such
+  rules in a row, with or without steps. Each of them is held to this.
+- It's only for an `or` rule whose pattern begins with `{when}`. If A is itself such an `or`, the same
+  words lead into that too.
+- A reading that another grouping of the words gives is still returned.
+
 ## What's proved, and what's tested
 
 The proofs cover the calls that return. They start once the text has been read: they take as given
@@ -226,8 +239,8 @@ Proved of the steps:
 Only tested:
 
 - Reading the vocabulary and phrases, finding every reading, turning rules into steps, and reporting
-  whatever isn't understood. That includes which readings `and` and `or` make of their halves, and the
-  order of their steps.
+  whatever isn't understood. That includes which readings `and` and `or` make of their halves, the
+  order of their steps, and which steps and leading words may apply to a whole `or`.
 - Which days a written date, a range, an issue, a season or a part has, and how long it is. The
   proofs take those as given. They also leave out `within` from a part, and `same` from a part of a
   season.
@@ -239,7 +252,8 @@ The tests in model/ draw vocabularies and phrases as text, and compare the range
 with a plain model that shares no code with the library. They cover three years and up to six
 landmarks, with and without two-date rules. Another test there sees that a wrong order among 200
 landmarks is refused quickly. The parser has a plain model of its own, for drawn patterns with every
-kind of slot. Drawn ranges are compared with every way to group their words.
+kind of slot. Drawn ranges, and drawn phrases with rules before, between and after their dates, are
+compared with every way to group their words.
 
 `sh test/hosts.sh` runs the C tests. One compiles 1,000 landmarks and dates 30,000 phrases, which
 takes a second or two in an optimized build.
@@ -248,13 +262,18 @@ takes a second or two in an optimized build.
 
 - In a phrase, each half of an `and` is dated by itself. So halves that rest on related landmarks may
   keep some impossible days: "after the mill fire but before the mill fire" has most of the fire's.
+- The rule for leading words goes only by kinds of step. So "shortly after the fire or the summer
+  before the flood" doesn't mean shortly after that summer, unless "shortly after" is repeated. And
+  "late in the summer of 1923 or early in the spring of 1924" also has the late part of that early
+  spring, since "the summer of 1923" has the same kind of step.
 - Each end of a written range needs a written date, so "1910 to the end of the war" takes a two-date
   rule, as the sample has. In a `period` statement, the ends can't be parts or seasons.
 - If statements form a loop, as when two landmarks are related in two ways, a landmark may keep some
   days that are really impossible. It never loses a possible one. Two halves of a landmark's date
   that name the same landmark are such a loop.
 - Readings multiply. A phrase that nests fourteen ambiguous rules has 16,384, and takes seconds.
-  Twenty years joined by "or" take a fiftieth of a second, but fifty take seconds and ninety a minute.
+  Twenty years joined by "or" take under a tenth of a second, but fifty take seconds and ninety a
+  minute. Words that lead into them make that several times as long.
 - Compiling can take from seconds to over half a minute if many landmarks go back to no written date
   and are related to each other in ambiguous words, or if one conflict runs through 1,000 statements.
 - Two-date statements make that likelier. Among 200 landmarks, a conflict that runs through many

@@ -1,12 +1,10 @@
 # Notes
 
 ## Open questions
-1. Should leading words also stay in the first half of an `or` when both halves have their kind of
-   step? As the ticket has it, they needn't. So "late in the summer of 1923 or early in the spring of
-   1924" still has the late part of that early spring.
-2. Does "October 1924" have a `same` step, as a half of an `or`? It's shown as a written date, but the
-   sample's `{season} {date}` rule reads it too, so I've counted that. "Late 1923 or October 1924"
-   thus doesn't mean late October.
+1. Where halfway falls in a gap between ranges, should the day to sort by be in that gap? None of the
+   ticket's cases has a gap. I take the nearest day that the reading or the answer has, since rule 3
+   keeps the months between two winters out of an answer. So "the winter after the mill fire" sorts by
+   1924-02-29 and not 1924-07-15, and the answer to "the nineties" by 1899-12-31 and not 1944-12-31.
 
 ## Rules that must always hold
 1. If a landmark could have happened on a day, the dates that follow from that day are in my answer,
@@ -35,6 +33,11 @@
 14. Rule 13 only takes readings away, and only from phrases that use an `or` rule. Landmarks' dates
     are read in the same way as phrases.
 15. Twenty years joined by "or" are dated within a second.
+16. Each reading has one day to sort by: of its own days, the nearest to halfway between its first and
+    its last, or the earlier of two. So has the answer, from all its readings' days together. My
+    article is never sorted by a day that its phrase can't mean.
+17. The same days always give the same day to sort by, however they were reached, and however many
+    readings have them.
 
 ## Other rules
 - The issue date rules out no reading. "The flood" in a 1930 issue still returns the flood of 1947,
@@ -59,6 +62,8 @@
 - A half with no day still counts as a half. So "after 2050 or 1923" may mean after 1923.
 - Leading words reach an `or` in a first half through any more leading words. So "late in 1901 or late
   in 1902 or late in 1903" has three readings. They don't reach through a rule such as `{when} or so`.
+- As a half of an `or`, "October 1924" has a `same` step, since the sample's `{season} {date}` rule
+  reads it too. So "late 1923 or October 1924" doesn't mean late October.
 - A pattern with optional words before its `{when}` doesn't begin with it, even where they're left out.
   Nor does one with optional words after it end with it.
 - A two-date phrase can't fill a `{date}` or be an end of a written range. So "summer 1923 or 1924" is

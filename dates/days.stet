@@ -80,6 +80,22 @@ pub fn Days.earliest(self) -> Day? {
   (try @spans.first()).first
 }
 
+// Returns the one of these days that's nearest to halfway between the first and the last, or the
+// earlier of two. Halfway itself may be in a gap.
+pub fn Days.middle(self) -> Day {
+  proved require not @is_empty()
+
+  // Distances are doubled, since halfway may fall between two days.
+  twice_halfway = @spans[0].first + @spans[@spans.size - 1].last
+  var nearest = @spans[0].first
+  for span in @spans {
+    day = twice_halfway.floor_div(2).clamp(span.first, span.last)
+    if (2 * day - twice_halfway).abs() < (2 * nearest - twice_halfway).abs() { nearest = day }
+  }
+
+  nearest
+}
+
 pub fn Days.union(self, other: Days) -> Days {
   claim every day: Day { result.has(day) == (@has(day) or other.has(day)) }
 

@@ -63,10 +63,13 @@ pub data Reading {
   steps: List<Step>,
   // All of its days come after the issue, so it's only right if the article was looking ahead.
   is_after_issue: Bool,
+  // Of its days, the nearest to halfway between its first and its last, or the earlier of two.
+  sort_day: time.Date,
 }
 
-// `ranges` has the days of all the readings together.
-pub data Answer { ranges: List<Range>, readings: List<Reading> }
+// `ranges` has the days of all the readings together, and `sort_day` is found from those as a
+// reading's is.
+pub data Answer { ranges: List<Range>, readings: List<Reading>, sort_day: time.Date }
 
 pub type Problem =
   | bad_issue_date
@@ -251,7 +254,8 @@ fn Almanac.answer(self, parses: [Parse], issue_days: Days) -> Answer fails Probl
     fail if is_any_outside { :outside_years } else { :no_such_date }
   }
 
-  Answer { ranges: ranges(Days.of(all_spans)), readings }
+  all_days = Days.of(all_spans)
+  Answer { ranges: ranges(all_days), readings, sort_day: sort_day(all_days) }
 }
 
 // `kept` has those of the days that were reached that are in the covered years.
@@ -263,7 +267,7 @@ fn Almanac.reading(self, parse: Parse, issue_days: Days, reached: Days, kept: Da
   var steps = @steps(parse, issue_days)
   if kept != reached { steps.push(@cut_step(parse, kept)) }
   is_after_issue = kept.spans[0].first > issue_days.spans[0].last
-  Reading { ranges: ranges(kept), steps, is_after_issue }
+  Reading { ranges: ranges(kept), steps, is_after_issue, sort_day: sort_day(kept) }
 }
 
 fn Issue.period(self) -> Period? {
@@ -338,4 +342,10 @@ fn ranges(days: Days) -> List<Range> {
     first: time.Date.from_day_number(span.first),
     last: time.Date.from_day_number(span.last),
   })
+}
+
+fn sort_day(days: Days) -> time.Date {
+  proved require not days.is_empty()
+
+  time.Date.from_day_number(days.middle())
 }

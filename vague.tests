@@ -48,6 +48,58 @@ test "a reading that's later than the issue is kept, and marked" {
   expect ask("1 April 1964").readings[0].is_after_issue
 }
 
+// Returns the answer's day to sort by, and each reading's.
+fn sort_days(phrase: Str) -> (Text, List<Text>) {
+  answer = ask(phrase)
+  ("{answer.sort_day}", answer.readings.map(reading => "{reading.sort_day}"))
+}
+
+fn expect_sorts_by(phrase: Str, day: Text) { expect sort_days(phrase) == (day, [day]) }
+
+test "a range sorts by the day nearest to halfway, or the earlier of two" {
+  expect_sorts_by("1923", "1923-07-02")
+  expect_sorts_by("1924", "1924-07-01")
+  expect_sorts_by("the twenties", "1924-12-31")
+  expect_sorts_by("the great flood", "1947-03-16")
+  expect_sorts_by("the mill fire", "1923-12-01")
+}
+
+test "halfway counts leap days, and just the covered years" {
+  expect_sorts_by("the winter after the great flood", "1948-01-15")
+  expect_sorts_by("after 1990", "1995-07-02")
+}
+
+test "an answer sorts by the days of all its readings together" {
+  expect sort_days("late 1923 or early 1924") == ("1923-12-31", ["1923-10-19", "1924-03-13"])
+  expect sort_days("the end of the Second War") == ("1944-06-20", ["1944-06-20", "1945-09-02"])
+}
+
+test "a reading after the issue counts toward the day to sort by" {
+  expect_sorts_by("next summer", "1964-07-16")
+  expect sort_days("1964 or 1965") == ("1964-12-31", ["1964-07-01", "1965-07-02"])
+}
+
+test "nothing sorts by a day in a gap between its ranges" {
+  expect_sorts_by("the winter after the mill fire", "1924-02-29")
+  expect_sorts_by("the winter of 1923", "1923-12-01")
+  expect sort_days("the flood") == ("1912-05-31", ["1912-04-15", "1947-03-16"])
+
+  // The first day of the 1990s is just as near.
+  expect sort_days("the nineties") == ("1899-12-31", ["1894-12-31", "1994-12-31"])
+}
+
+test "the same days sort by the same day, however many readings have them" {
+  phrase = each(
+    "1923-25",
+    "1925 or 1923 or 1924",
+    "after 1922 but before 1926",
+    "1923 to the end of 1925",
+    "1923 or 1923-24 or 1923-25",
+  )
+  answer = ask(phrase)
+  expect (show(answer.ranges), "{answer.sort_day}") == ("1923-01-01..1925-12-31", "1924-07-01")
+}
+
 test "an issue with no day or month could be any of them" {
   expect readings("forty years ago", Issue { year: 1964, month: 3, day: 15 })
     == ["1923-09-15..1924-09-15"]

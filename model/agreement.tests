@@ -1,6 +1,7 @@
 // Compares the library with the model, from a vocabulary's text to what a caller is given.
 
 import random { Rng }
+import time { Date }
 import ../vague { Almanac, Issue, Problem, Range, Refusal }
 import ./drawn_groupings { draw_grouped, draw_rules }
 import ./drawn_pairs { Joiner, draw_joiners, draw_pair }
@@ -20,6 +21,19 @@ fn as_ranges(marks: [Bool]) -> List<Range> {
   }
 
   ranges
+}
+
+// Walks outward from halfway until it meets a day in the ranges, trying the earlier side first.
+fn sort_day(ranges: [Range]) -> Date {
+  runs = ranges.map(range => Run { first: day_index(range.first), last: day_index(range.last) })
+  (first, last) = (runs[0].first, runs[runs.size - 1].last)
+  for from_end in reverse 0..=(last - first) / 2 {
+    for day in [first + from_end, last - from_end] {
+      if runs.any(run => run.first <= day <= run.last) { return indexed_day(day) }
+    }
+  }
+
+  panic("the first day is in the ranges")
 }
 
 // Returns an issue, and the days that it could have come out on.
@@ -75,11 +89,13 @@ fn check_meanings(edit rng: Rng, phrase: Phrase, almanac: Almanac, possible: [Li
   }
 
   expect answer.ranges == as_ranges(marked(reached.join([])))
+  expect answer.sort_day == sort_day(answer.ranges)
 
   // Two meanings may turn out to take the same steps, and so be one reading.
   expect answer.readings.size <= readings.size
   expect Set.of(answer.readings.map(reading => (reading.ranges, reading.is_after_issue)))
     == Set.of(readings.map(ranges => (ranges, ranges[0].first > issued.last)))
+  for reading in answer.readings { expect reading.sort_day == sort_day(reading.ranges) }
 }
 
 test "drawn phrases have the ranges that the model gives them" (seed: u64) {

@@ -42,6 +42,7 @@ static void test_an_answer_outlives_its_inputs(void) {
   EXPECT(reading.ranges.size == 2);
   EXPECT(number(reading.ranges.data[0].first) == 19241201 && number(reading.ranges.data[0].last) == 19250228);
   EXPECT(number(reading.ranges.data[1].first) == 19251201 && number(reading.ranges.data[1].last) == 19260228);
+  EXPECT(number(reading.sort_day) == 19250228 && number(answer.ok.sort_day) == 19250228);
   EXPECT(reading.steps.size == 2 && reading.steps.data[0].kind == vague_StepKind_landmark);
 
   vague_Statement cited = reading.steps.data[0].statements.data[0];

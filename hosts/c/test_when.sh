@@ -17,13 +17,14 @@ check() {
 
 check 1 examples/village.txt 1964-03 "early in the nineties" "when the cows came home" <<'END'
 early in the nineties
-  reading 1: 1890-01-01 to 1893-12-31
+  sort by 1893-12-31
+  reading 1: 1890-01-01 to 1893-12-31, sort by 1892-01-01
     "nineties": 1890-01-01 to 1899-12-31
       line 41: period the nineties = 1890s
     "early in nineties": 1890-01-01 to 1893-12-31
       line 50: phrase {part} [in|of] {when} = {when}, {part}
       line 34: part early, beginning, start = 0 to 2/5
-  reading 2: 1990-01-01 to 1993-12-31 (after the issue)
+  reading 2: 1990-01-01 to 1993-12-31 (after the issue), sort by 1992-01-01
     "nineties": 1990-01-01 to 1999-12-31
       line 42: period the nineties = 1990s
     "early in nineties": 1990-01-01 to 1993-12-31
@@ -35,7 +36,8 @@ END
 
 check 0 examples/village.txt 1964-03-15 "two winters ago" <<'END'
 two winters ago
-  reading 1: 1962-12-01 to 1963-02-28
+  sort by 1963-01-14
+  reading 1: 1962-12-01 to 1963-02-28, sort by 1963-01-14
     the issue: 1964-03-15 to 1964-03-15
     "two winters ago": 1962-12-01 to 1963-02-28
       line 79: phrase {number} {season} ago = issue, previous {number} {season}
@@ -44,7 +46,8 @@ END
 
 check 0 examples/village.txt 1964-03 "after the Great War but before 1925" <<'END'
 after the Great War but before 1925
-  reading 1: 1918-11-12 to 1924-12-31
+  sort by 1921-12-06
+  reading 1: 1918-11-12 to 1924-12-31, sort by 1921-12-06
     "great war": 1914-08-04 to 1918-11-11
       line 46: period the Great War, the war = 4 August 1914 to 11 November 1918
     "after great war": 1918-11-12 to 9999-12-31
@@ -54,6 +57,18 @@ after the Great War but before 1925
       line 52: phrase (before|prior to|pre) {when} = {when}, before
     "after great war but before 1925": 1918-11-12 to 1924-12-31
       line 97: phrase {when} but {other} = {when} and {other}
+END
+
+check 1 examples/village.txt 1964-03 "next summer" "the summer of March 1923" <<'END'
+next summer
+  sort by 1964-07-16
+  reading 1: 1964-06-01 to 1964-08-31 (after the issue), sort by 1964-07-16
+    the issue: 1964-03-01 to 1964-03-31
+    "next summer": 1964-06-01 to 1964-08-31
+      line 78: phrase next {season} = issue, next 1 {season}
+      line 8: season summer, summers = June 1 to August 31
+the summer of March 1923
+  not dated: no day fits the phrase
 END
 
 check 1 examples/village.txt 1964-02-30 "1923" <<'END'

@@ -62,6 +62,12 @@ static void print_ranges(vague_RangeList ranges) {
   }
 }
 
+static void print_sort_day(const char *before, vague_Date day) {
+  printf("%ssort by ", before);
+  print_date(day);
+  printf("\n");
+}
+
 static void print_step(const vague_Step *step) {
   if (step->kind == vague_StepKind_issue_date) printf("    the issue: ");
   else if (step->kind == vague_StepKind_covered_years) printf("    within the years covered: ");
@@ -85,11 +91,13 @@ static bool print_phrase(const vague_Almanac *almanac, const char *phrase, const
     return false;
   }
 
+  print_sort_day("  ", answer.ok.sort_day);
   for (size_t i = 0; i < answer.ok.readings.size; i++) {
     const vague_Reading *reading = &answer.ok.readings.data[i];
     printf("  reading %zu: ", i + 1);
     print_ranges(reading->ranges);
-    printf("%s\n", reading->is_after_issue ? " (after the issue)" : "");
+    if (reading->is_after_issue) printf(" (after the issue)");
+    print_sort_day(", ", reading->sort_day);
     for (size_t j = 0; j < reading->steps.size; j++) print_step(&reading->steps.data[j]);
   }
 

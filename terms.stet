@@ -70,6 +70,11 @@ spec fn includes(ranges: [Range], day: Day) -> Bool { covers(as_spans(ranges), d
 // The ranges are in order, with a gap after each. So days that run on are always in one range.
 spec fn are_tidy(ranges: [Range]) -> Bool { is_tidy(as_spans(ranges)) }
 
+spec fn sorts_by(ranges: [Range], date: time.Date) -> Bool {
+  opaque
+  is_middle(as_spans(ranges), date.day_number())
+}
+
 // Whether a route leads to `day` from some day that its start could be.
 spec fn Almanac.route_reaches(self, route: Route, issued: Days, day: Day) -> Bool {
   opaque
@@ -98,10 +103,12 @@ spec fn Almanac.has_a_day(self, parse: Parse, issued: Days) -> Bool {
   any day: Day { @could_mean(parse, issued, day) }
 }
 
-// Whether a reading has just the days of a parse, and says how they were reached.
+// Whether a reading has just the days of a parse, sorts by their middle, and says how they were
+// reached.
 spec fn Almanac.is_reading_of(self, parse: Parse, issued: Days, reading: Reading) -> Bool {
   opaque
   are_tidy(reading.ranges)
+    and sorts_by(reading.ranges, reading.sort_day)
     and (every day: Day {
       includes(reading.ranges, day) == @could_mean(parse, issued, day)
     })
@@ -129,6 +136,7 @@ spec fn Almanac.is_answer_to(self, parses: [Parse], issued: Days, answer: Answer
   answer.readings.size == dated.size
     and (every at, parse in dated { @is_reading_of(parse, issued, answer.readings[at]) })
     and are_tidy(answer.ranges)
+    and sorts_by(answer.ranges, answer.sort_day)
     and every day: Day {
       includes(answer.ranges, day) == any parse in parses { @could_mean(parse, issued, day) }
     }

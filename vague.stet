@@ -7,7 +7,7 @@ part terms, proofs/vague
 
 import time
 import ./dates/calendar { Period }
-import ./dates/days { Day, Days, Span, covers, is_tidy }
+import ./dates/days { Day, Days, Span, covers, is_middle, is_tidy }
 import ./dates/routes { Route, leads }
 import ./landmarks/chronicle { Chronicle }
 import ./landmarks/facts { Fact, all_true }
@@ -210,6 +210,13 @@ export fn Almanac.date(self, phrase: [u8], issue: Issue) -> Answer fails Problem
     }
   }
 
+  // An article is never sorted by a day that its phrase can't mean.
+  claim if succeeds {
+    includes(result.ranges, result.sort_day.day_number()) and every reading in result.readings {
+      includes(reading.ranges, reading.sort_day.day_number())
+    }
+  }
+
   issue_days = days_of(issue.period() else fail :bad_issue_date)
   proof real_days_are_reached(self, issue_days)
   @answer(@grammar.parse(phrase.utf8() else fail :not_text), issue_days)
@@ -346,6 +353,7 @@ fn ranges(days: Days) -> List<Range> {
 
 fn sort_day(days: Days) -> time.Date {
   proved require not days.is_empty()
+  claim sorts_by(ranges(days), result)
 
   time.Date.from_day_number(days.middle())
 }

@@ -68,3 +68,25 @@ proof fn real_days_are_reached(almanac: Almanac, issued: Days) {
     }
   }
 }
+
+// This goes for any two readings or answers, whatever phrases and vocabularies they came from.
+pub proof fn same_days_sort_alike(a: [Range], a_day: time.Date, b: [Range], b_day: time.Date) {
+  require are_tidy(a), sorts_by(a, a_day)
+  require are_tidy(b), sorts_by(b, b_day)
+  require every day: Day { includes(a, day) == includes(b, day) }
+
+  claim a_day == b_day
+
+  same_ends(as_spans(a), as_spans(b))
+  prove a_day.day_number() == b_day.day_number()
+}
+
+proof fn same_ends(a: [Span], b: [Span]) {
+  require is_tidy(a), is_tidy(b), not a.is_empty(), not b.is_empty()
+  require every day: Day { covers(a, day) == covers(b, day) }
+
+  claim a[0].first == b[0].first and a[a.size - 1].last == b[b.size - 1].last
+
+  prove covers(a, a[0].first) and covers(a, a[a.size - 1].last)
+  prove covers(b, b[0].first) and covers(b, b[b.size - 1].last)
+}

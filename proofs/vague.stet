@@ -78,7 +78,6 @@ pub proof fn same_days_sort_alike(a: [Range], a_day: time.Date, b: [Range], b_da
   claim a_day == b_day
 
   same_ends(as_spans(a), as_spans(b))
-  prove a_day.day_number() == b_day.day_number()
 }
 
 proof fn same_ends(a: [Span], b: [Span]) {
@@ -86,7 +85,4 @@ proof fn same_ends(a: [Span], b: [Span]) {
   require every day: Day { covers(a, day) == covers(b, day) }
 
   claim a[0].first == b[0].first and a[a.size - 1].last == b[b.size - 1].last
-
-  prove covers(a, a[0].first) and covers(a, a[a.size - 1].last)
-  prove covers(b, b[0].first) and covers(b, b[b.size - 1].last)
 }

@@ -2,7 +2,8 @@
 
 A library for C programs that turns phrases such as "the winter after the mill fire" into possible
 date ranges. It compiles a village's vocabulary of seasons, phrase rules and landmark events. Given
-a phrase and its issue date, it returns each reading, its ranges, and how they were reached.
+a phrase and its issue date, it returns each reading, its ranges, and how they were reached. It also
+gives one day to sort the article by.
 
 ## Try it
 
@@ -13,7 +14,8 @@ dist/when examples/village.txt 1964-03 "the winter after the mill fire"
 ```
 ```
 the winter after the mill fire
-  reading 1: 1923-12-01 to 1924-02-29 or 1924-12-01 to 1925-02-28
+  sort by 1924-02-29
+  reading 1: 1923-12-01 to 1924-02-29 or 1924-12-01 to 1925-02-28, sort by 1924-02-29
     "mill fire": 1923-10-01 to 1924-01-31
       line 83: landmark the mill fire, the mill burned = October 1923 to January 1924
     "winter after mill fire": 1923-12-01 to 1924-02-29 or 1924-12-01 to 1925-02-28
@@ -55,6 +57,8 @@ int main(void) {
     for (size_t i = 0; i < answer.ok.ranges.size; i++) {
       printf("summer of %d\n", (int)answer.ok.ranges.data[i].first.year);  // 1929, then 1930
     }
+    vague_Date day = answer.ok.sort_day;
+    printf("sort by %04d-%02d-%02d\n", (int)day.year, (int)day.month, (int)day.day);  // 1929-08-31
     vague_drop_Answer(&answer.ok);
   } else {
     vague_Str why = vague_Problem_message(answer.failed);
@@ -69,6 +73,19 @@ The generated `vague.h` describes each field, and [hosts/c/when.c](hosts/c/when.
 and their steps. Text is UTF-8, with no zero byte after it. An answer owns its memory, and several
 threads may share an almanac. Leave 2 MB of stack for compiling one. Running out of memory or stack
 aborts the process, unless the call is made inside `vague_TRY` (see `vague_rt.h`).
+
+## The day to sort by
+
+Each reading has a `sort_day`, which is a year, a month and a day. Of the reading's days, it's the one
+nearest to halfway between its first and its last, or the earlier of two that are equally near. So
+"1923" sorts by 1923-07-02, and "1924" by 1924-07-01.
+
+- The answer's `sort_day` is found in the same way, from the days of all its readings together. Those
+  after the issue count like any others, and it doesn't matter how many readings have a day.
+- Halfway is counted in calendar days, leap days included, and after any cut to the covered years.
+- It's always a day that the phrase can mean. If halfway falls in a gap between ranges, it's the
+  nearer day beside the gap. So "the winter after the mill fire" sorts by the first winter's last day.
+- Steps don't have one, and nor does a phrase that fails.
 
 ## Write a vocabulary
 
@@ -216,6 +233,8 @@ Proved of what `Almanac.date` returns:
 - Ranges are in order, with gaps between them, so a winter isn't split at New Year.
 - A reading has a step for its start and for each rule, with that step's words and days. The last
   step's ranges are the reading's.
+- A reading's day to sort by, or the answer's, is one of its own days: the nearest to halfway between
+  its first and its last, or the earlier of two. The same days always give the same one.
 
 Proved of the steps:
 
@@ -248,12 +267,12 @@ Only tested:
   with an answer.
 - A step's kind and the statements that it cites, `is_after_issue`, messages, and the C interface.
 
-The tests in model/ draw vocabularies and phrases as text, and compare the ranges or the refusal
-with a plain model that shares no code with the library. They cover three years and up to six
-landmarks, with and without two-date rules. Another test there sees that a wrong order among 200
-landmarks is refused quickly. The parser has a plain model of its own, for drawn patterns with every
-kind of slot. Drawn ranges, and drawn phrases with rules before, between and after their dates, are
-compared with every way to group their words.
+The tests in model/ draw vocabularies and phrases as text, and compare the ranges and the days to sort
+by, or the refusal, with a plain model that shares no code with the library. They cover three years
+and up to six landmarks, with and without two-date rules. Another test there sees that a wrong order
+among 200 landmarks is refused quickly. The parser has a plain model of its own, for drawn patterns
+with every kind of slot. Drawn ranges, and drawn phrases with rules before, between and after their
+dates, are compared with every way to group their words.
 
 `sh test/hosts.sh` runs the C tests. One compiles 1,000 landmarks and dates 30,000 phrases, which
 takes a second or two in an optimized build.

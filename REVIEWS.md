@@ -29,3 +29,62 @@ Gaps that I tried and left for the owner, whose questions are in NOTES.md:
 The claims say what README.md calls proved. They'd permit a parser that misreads or misses any
 phrase, a landmark that keeps every covered day, any citations, and any running time. README.md lists
 the first three as only tested, and all six bugs lay in parsing, citations or time.
+
+## 2027-01-08: second review, after two-date phrases and the day to sort by
+I read the code and its claims, and tried about 250 odd phrases and vocabularies through the C caller.
+These found nothing wrong:
+- 6,000 drawn phrases. None panicked, and each day to sort by matched one that I worked out myself.
+- 600 vocabularies of 3 to 200 landmarks, built from known dates. None was refused or lost a true day.
+  For one landmark in each, the lines that it cites gave the same days by themselves.
+- 600 more with a wrong order added, none of which took over five seconds.
+- 6,000 landmarks on a 2 MB stack, and four threads that share an almanac.
+
+Bugs, worst first. None is fixed yet. Each uses the sample vocabulary and an issue of March 1964.
+
+1. **A dash that means "to" between two parts or two months gives wrong dates, with no warning.** Each
+   of these should be read as a range, or else reported as not understood (rule 6), as "the mid to late
+   twenties" and "March – April 1923" are.
+
+   | Input | What it means | What it did |
+   |-|-|-|
+   | `the mid-late twenties` | 1923 to 1929 | Just 1927-03-13 to 1928-10-19, with no day of the mid twenties |
+   | `early–mid 1920s` | 1920 to 1926 | Just 1923-01-01 to 1924-08-07 |
+   | `October-November 1923 or March 1924` | Either of those | Just March 1924 |
+   | `June–July 1923 to March 1925` | 1923-06-01 to 1925-03-31 | Just June 1924 |
+   | `landmark the fair = the early-mid twenties` and `landmark the fair = 1921` | 1921 | Refused as a conflict, against rule 4 |
+   | `landmark the fair = March–April 1923` | Those two months | Refused as a statement that "can't be true" |
+
+2. **A conflict between two lines takes minutes to name.** A release build took two minutes to refuse
+   these, though it named the right lines:
+   ```
+   landmark the sale = between the mill fire and the summer before the school closed
+   order the sale < the mill fire
+   ```
+   It should take seconds at most. Without "the summer before", it takes under one. README.md warns of
+   a minute, but these three lines took over seven:
+   ```
+   landmark the fair
+   landmark the sale = between the fair and the winter after the fair
+   order the sale < the fair
+   ```
+
+3. **A phrase in single quotes isn't understood if it begins with a digit.** `‘1923’`, `‘20 years ago’`
+   and `'16 March 1947'` all fail. They should be dated, as `‘two years ago’` is, since NOTES.md says
+   that apostrophes and ordinary punctuation make no difference.
+
+Gaps that follow the written rules but could hurt a user, for the owner to decide:
+- **A short year can sort a century early.** In a 1964 issue, "the summer of '45" sorts by 1845-08-31,
+  "the '50s" by 1859-12-31 and "the winter of '47" by 1848-02-29. The plain halfway day of NOTES.md's
+  open question wouldn't help, as it's about fifty years from either reading.
+- **"Or" beside a range still gives dates that neither half means.** "1920 to 1923 or 1930 to 1933" has
+  every day from 1920 to 1933, and sorts by 1926-12-31. A landmark with that date is accepted if it's
+  also put in 1926. "1920-23 or 1930-33" has just the two ranges.
+- The same goes for "after 1920 and before 1923 or after 1950", which has all of 1921 to 1999, and for
+  "before about 1910 or after about 1930", which has every covered day.
+- "Before the winter of 1923 to 1924" has a second reading, which runs to 1924-12-31 and so includes
+  that winter.
+- A comma in a date splits a name. After `landmark the storm of July 4, 1923 = 4 July 1923`, that name
+  isn't understood, "1923" may mean the storm, and "after 1923" begins on 1923-07-05.
+- A loop can keep decades of impossible days, and an article may sort by one. With "or 1925" added to
+  the sale's date in bug 2's three lines, the sale can only be in 1925. It's given 1925 to 1999, and
+  sorts by 1962-07-01.

@@ -206,11 +206,14 @@ of 1923 or 1924" may be either summer or all of 1924.
 
 ## What's proved, and what's tested
 
-The proofs cover the calls that return. They start once the text has been read: they take as given
-which statements there are, which landmark a name means, which readings the parser finds, and which
-pieces an `and` reading has.
+The proofs start once the text has been read. They take as given which statements there are, which
+landmark a name means, and which readings a phrase has, with their steps and pieces. So a phrase
+that's misread can still get wrong dates, or be named in a false conflict. Nor do the proofs rule out
+a call that aborts or takes too long.
 
-Proved of `Almanac.compile`, where a timeline is a day in the covered years for each landmark:
+Below, a timeline is one way that things could have happened: a covered day for each landmark.
+
+Proved of `Almanac.compile`:
 
 - Landmarks are refused as conflicting only if no timeline satisfies them. That counts every name in
   an `order`, and every reading of a landmark's date that isn't set aside for dating it from itself.
@@ -227,28 +230,34 @@ Proved of what `Almanac.date` returns:
   a reading leads to is in the answer. An `and` reading leads to the days that all its pieces do.
 - Every reading that has a day in the covered years is returned. Given text and a valid issue date,
   the call fails only if there's none.
-- A reading has just the covered days that follow from the days its start is taken to have, so the
-  months between two winters stay out. The answer's own ranges have just the readings' days.
+- A reading has just the covered days that follow from its start, so the months between two winters
+  stay out. If it starts from a landmark, that means from each day that the landmark keeps, and some
+  of those may be impossible (see Limits). The answer's own ranges have just the readings' days.
 - An `and` reading has just the covered days that each of its pieces has by itself.
-- Ranges are in order, with gaps between them, so a winter isn't split at New Year.
-- A reading has a step for its start and for each rule, with that step's words and days. The last
-  step's ranges are the reading's.
+- A reading's ranges, and the answer's, are in order with gaps between them, so a winter isn't split
+  at New Year.
+- A reading shows each step that was found for it, with that step's days, and the last step's ranges
+  are the reading's. That there's one for its start and for each rule, with the right words, is only
+  tested.
 - A reading's day to sort by, or the answer's, is one of its own days: the nearest to halfway between
   its first and its last, or the earlier of two. The same days always give the same one.
 
-Proved of the steps:
+Proved of the steps, where `next`, `forward` and `after` are the steps later, and `previous`, `back`
+and `before` are the steps earlier:
 
 - From a landmark, each step goes just as far as it says: so many days, weeks, months or years of
   the Gregorian calendar, or to the Nth season. A season after a landmark has no day up to the
   landmark's own, and one before it has none from that day on.
 - `onward` has just the days that any date could be and all later ones, and `until` those and all
-  earlier ones. They aren't among the steps later or earlier below.
+  earlier ones.
 - Counting whole years from a written year, or whole months from a written month, gives all of each
-  year or month that it arrives at, and no other day.
+  year or month that it arrives at, and no other day. A further step may add to that, as `within`
+  does in the sample's "two years after".
 - A step forward or back in months or years counts from every day of a period, a season or a part
   that's no longer than one of them.
 - Otherwise a step later from a period or a season counts from its last day, and a step earlier from
-  its first. From the issue or a counted date, it counts from every day that it could be.
+  its first. From the issue, or from a date that was counted in days, weeks, months or years, it
+  counts from every day that the date could be.
 - Any other step later or earlier from a part, or from a part of a part to any depth, reaches just
   the dates that it would from a landmark on any of the part's days. If it goes away from the whole's
   own edge, it's the same as that step from the whole.
@@ -260,9 +269,9 @@ Only tested:
 - Reading the vocabulary and phrases, finding every reading, turning rules into steps, and reporting
   whatever isn't understood. That includes which readings `and` and `or` make of their halves, the
   order of their steps, and which steps and leading words may apply to a whole `or`.
-- Which days a written date, a range, an issue, a season or a part has, and how long it is. The
-  proofs take those as given. They also leave out `within` from a part, and `same` from a part of a
-  season.
+- Which issue dates are valid, and which days are in the covered years.
+- Which days a written date, a range, an issue, a season or a part has, and how long it is.
+- `within` from a part, and `same` from a part of a season.
 - That a landmark keeps no impossible day, unless statements form a loop, and that the search ends
   with an answer.
 - A step's kind and the statements that it cites, `is_after_issue`, messages, and the C interface.

@@ -88,3 +88,59 @@ Gaps that follow the written rules but could hurt a user, for the owner to decid
 - A loop can keep decades of impossible days, and an article may sort by one. With "or 1925" added to
   the sale's date in bug 2's three lines, the sale can only be in 1925. It's given 1925 to 1999, and
   sorts by 1962-07-01.
+
+## 2027-01-08: third review, of other vocabularies and issue dates
+The code is as the second review left it, so that review's bugs stand. I read it, and tried about 300
+phrases and vocabularies by hand through a release build, with ten issue dates. These found nothing wrong:
+- 20,000 copies of the sample with one line garbled, and garbled phrases. Most were refused, and none
+  panicked or hung.
+- 3,000 vocabularies with drawn seasons, parts and rules, near leap days and 1900. A phrase from an
+  uncertain landmark had just the days that it had from each of the landmark's. Counting from the issue
+  agreed with that, and moving everything 400 years changed nothing else.
+- 7,240 vocabularies of 3 to 250 landmarks, built from known dates, with `between`, `but` and `or`. No
+  true one was refused or lost a true day, and shuffling the lines changed no landmark's days. Half of
+  the small ones had "before" and "after" swapped in one line, and no refusal took over 20 s.
+- README.md's C example, and answers, failures and refusals under valgrind.
+
+Bugs, worst first. None is fixed yet. Each uses the sample vocabulary and an issue of March 1964.
+
+1. **A day of the month is read as a count of years, with no warning.** Each phrase should give the day
+   that it names, or else be reported as not understood (rule 6), as "the 11th November after the Great
+   War" is. The sample's `{number} {season}` rules allow this reading, but no writer means it.
+
+   | Input | What it means | What it did |
+   |-|-|-|
+   | `the 11 November after the Great War` | 1919-11-11 | Just November 1929 |
+   | `on the 25 December before the great flood` | 1946-12-25 | Just December 1922 |
+   | `landmark the memorial was unveiled = the 11 November after the Great War`, and the same landmark `= 1919` | 1919-11-11 | Refused as a conflict, against rule 4 |
+
+2. **Minor: two spellings of a season's name make it unusable in a rule's meaning.** These lines should
+   compile, as they do without `hay-time`, since the name has just one meaning. They're refused with
+   `exactly one season has to be named "hay time"`, though exactly one is.
+   ```
+   season hay time, hay-time = June 15 to July 20
+   phrase mowing after {when} = {when}, next 1 hay time
+   ```
+
+3. **Minor: a hyphen before a double quote isn't understood.** `pre-“Great War”` and `the mid-"twenties"`
+   fail. They should be dated, as they are without the quotes and as `pre-‘Great War’` is, since
+   NOTES.md says that ordinary punctuation makes no difference.
+
+Gaps that follow the written rules but could hurt a user, for the owner to decide:
+- **A landmark line without its `=` is accepted, and its date is lost.** `landmark the bus came: 1950`
+  makes a new, undated landmark. The bus stays in 1930 or 1931, though with `=` the line is refused as
+  a conflict. After `landmark the fair, 1923`, the phrase "1923" has every covered day.
+- **"A summer between 1923 and 1925" is only 1924's,** though "between 1923 and 1925" has all three
+  years. A landmark with that date is refused if it's also put in 1925, and no day fits "a summer
+  between 1923 and 1924".
+- `between` takes its first date to be the earlier. No day fits "between the school closed and the mill
+  fire". If the two are uncertain, a landmark that's dated between them silently puts them in order.
+- A feast that moves can only be a season, and steps count from its edge. With `season Easter = March 22
+  to April 25`, "two weeks after Easter 1923" is 6 to 12 May. Easter fell on 1 April.
+- `ignore of` turns the sample's `{season} of {when}` into `{season} {when}`. "The winter after the mill
+  fire" then has every later winter, and sorts by 1961-12-15.
+- A dash without spaces, as newsletters print it, still loses days. "Late 1923–1925" begins on
+  1924-10-19, and "October 1923–1925" is just three Octobers.
+- A landmark named "the last harvest" can't date another, as its name also counts from the issue.
+- Ten phrases like "after 1900 but before 1903", joined by "or", take 36 s and 5.6 GB. Six take under a
+  second, and no real phrase is likely to have more.

@@ -768,6 +768,39 @@ test "a landmark that's named after its own range is dated by that range" {
   expect show(dates(line, "the drought")) == "1923-08-07..1925-05-25"
 }
 
+test "a dash between two parts or two months doesn't take one of the other" {
+  phrase = each(
+    "the mid-late twenties",
+    "early–mid 1920s",
+    "October-November 1923 or March 1924",
+    "June–July 1923 to March 1925",
+  )
+
+  expect ask(phrase) fails Problem.not_understood
+}
+
+test "a landmark's date with a dash between two months is a mistake, and not a conflict" {
+  expect_mistake("landmark the fair = March–April 1923")
+}
+
+test "a name may have a dash between two parts" {
+  almanac = Almanac.compile(with_village("part early-mid = 0 to 7/10"))
+  expect almanac.date("the early-mid twenties", march_1964).readings.map(each => show(each.ranges))
+    == ["1920-01-01..1926-12-31"]
+}
+
+test "a dash between two whole years makes a range, with or without spaces" {
+  expect sorted_readings("late 1923–1925") == ["1923-08-07..1925-12-31", "1924-10-19..1925-12-31"]
+  expect readings("the winter of 1923–1924") == ["1923-12-01..1924-02-29"]
+}
+
+test "any other dash without spaces only joins its words" {
+  expect readings("mid-October 1923") == ["1923-10-10..1923-10-22"]
+  expect readings("late-summer 1923") == ["1923-07-25..1923-08-31"]
+  expect readings(each("late 1923-25", "late 1923/1925")) == ["1924-10-19..1925-12-31"]
+  expect readings("1000-2000 days after 1923") == ["1926-09-26..1929-06-22"]
+}
+
 test "onward and until keep every day that the date has or could be" {
   expect readings("by 1930") == ["1840-01-01..1930-12-31"]
   expect readings("until the bus came") == ["1840-01-01..1931-11-30"]

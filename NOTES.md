@@ -38,6 +38,7 @@
     article is never sorted by a day that its phrase can't mean.
 17. The same days always give the same day to sort by, however they were reached, and however many
     readings have them.
+18. A dash between two parts or two seasons never takes one of the other.
 
 ## Other rules
 - The issue date rules out no reading. "The flood" in a 1930 issue still returns the flood of 1947,
@@ -83,6 +84,11 @@
 - A landmark's step cites the `years` line if another century on each side would give it more days.
 - Two numbers joined by a dash are years, so 1905-06 is never June 1905, and 1923-10 isn't understood.
 - A slash is a dash only in a date, as in 1923/24. So "1/2 year" isn't read as one to two years.
+  It's never read as a dash with spaces, so "late 1923/1925" has just the reading of "late 1923-25".
+- Ignored words beside a dash make no difference, so "spring-the summer" has one between two seasons.
+- "1000-2000 days" is still a count. A step's words show a dash without spaces as a name would have it.
+- "1914-1918" is a range, as "1914 - 1918" is, so it can't be an end of a written range, in a phrase or
+  in a `period`. "1914-18" can.
 - '23 has a reading for each century in the covered years, and "the 1900s" is a decade or a century.
 - A range ends at the first '23 to follow its start. Its short years may lie outside the covered years
   if it's under fifty years long, so "1995 to '05" is understood and "1925 to '23" isn't.

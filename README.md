@@ -132,6 +132,16 @@ spaces and `between … and`, but not for `1923-25`.
 - There's no such range from a plain year's season that runs over New Year to just the following
   year. "The winter of 1923 to 1924" is that winter.
 
+**A dash without spaces** is read as one with spaces if it stands between two parts, between two
+seasons or months, or between two four-digit years. So "late 1923–1925" has both readings of "late
+1923 to 1925", and "the mid-late twenties" and "June–July 1923" aren't understood.
+
+- A name or a pattern that spells out the words on both sides still matches them, as `part early-mid`
+  or `period the 1914-1918 war` would.
+- No rule takes a part or a season across a dash between two parts or two seasons, with or without
+  spaces. That goes for a pattern such as `{part}-{when}` too.
+- Any other dash without spaces just joins its words, as in "mid-October" and "1923-25".
+
 **A pattern** has words, `(one|of these)`, `[optional|words]`, and the slots `{number}`, `{season}`
 and `{part}`. It may also have a `{when}`, which takes any phrase, or a `{date}`, which takes just a
 written date, a period or a landmark. Each piece matches whole words. So `pre-{when}` works, but

@@ -102,6 +102,7 @@ test "a name or a pattern that spells out the words on both sides of a dash matc
     ("season NAME fair = May 1", "NAME fair 1950"),
     ("number NAME dozen = 7", "NAME dozen days after 1950"),
     (`phrase (or|NAME) so {when} = {when}`, "NAME so 1950"),
+    (`phrase {when} so NAME = {when}`, "1950 so NAME"),
   )
 
   found = meanings(village_with(line.replace("NAME", spelled)), phrase.replace("NAME", dashed))

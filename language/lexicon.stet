@@ -81,7 +81,7 @@ fn Lexicon.define(edit self, entry: Entry) {
       @numbers.add(@names(entry), Term { value, statement })
     }
     :period => {
-      periods = written.periods(words.split(entry.required_value()), @years.value)
+      periods = written.periods(words.split_dates(entry.required_value()), @years.value)
       if periods.is_empty() { fail entry.mistake("expected dates such as 1920 to 1929") }
       for period in periods {
         @starts.add(@names(entry), Term { value: :fixed(period), statement })

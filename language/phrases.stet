@@ -11,6 +11,7 @@ import ./lexicon { Lexicon, Term, Terms }
 import ./ranges { End, Joined }
 import ./rules { Filling, Piece, Rule, Slot }
 import ./statements { Entry, Statement }
+import ./wording { Wording }
 import ./written
 
 pub data Grammar { lexicon: Lexicon, rules: List<Rule> }
@@ -67,6 +68,8 @@ data Run {
 data Match {
   rule: Size,
   at: Size,
+  // Where the last of the words that the pattern itself spells out ended.
+  spelled_to: Size? = none,
   inner: Run? = none,
   other: Run? = none,
   needs_plain_date: Bool = false,
@@ -84,7 +87,7 @@ fn Match.only_date(self, run: Run, rule: Rule) -> Run? {
 // What has been found out so far about the runs of one phrase.
 type Chart {
   grammar: read Grammar,
-  words: [Text],
+  wording: read Wording,
   readings: Map<Run, Readings> = Map(),
   // What a run could mean as a range's end. Its parses wouldn't do, since the '05 of "1995 to early
   // '05" has a meaning there that it doesn't have alone.
@@ -95,23 +98,24 @@ type Chart {
 
 // Returns one parse for each meaning that the phrase has.
 pub fn Grammar.parse(self, phrase: Str) -> List<Parse> {
-  words = @lexicon.words(phrase)
+  wording = Wording(phrase, @lexicon)
   has_joints = @rules.any(rule => rule.joint is not none)
-  whole = Run { from: 0, to: words.size, context: if has_joints { Context {} } else { none } }
-  var chart = Chart { grammar: self, words }
+  context: Context? = if has_joints { Context {} } else { none }
+  whole = Run { from: 0, to: wording.words.size, context }
+  var chart = Chart { grammar: self, wording }
   chart.find_parses(whole)
   (chart.readings.swap_remove(whole) else panic("its parses were just found")).parses
 }
 
 fn Chart.find_parses(edit self, outer: Run) {
-  matches = @grammar.matches_within(@words, outer, @readings)
+  matches = @grammar.matches_within(@wording, outer, @readings)
 
   // A {when} is shorter than the run that it's in, so its parses are ready in time.
   for run in shortest_first(matches) {
     if @readings.has(run) { continue }
 
-    var found = Readings { parses: @grammar.simple_parses(@words[run.from..run.to]) }
-    text = @words[run.from..run.to].join(" ")
+    text = @wording.closed_up(run.from, run.to).join(" ")
+    var found = Readings { parses: @grammar.simple_parses(@wording, run, text) }
     sides = @range_sides(run)
     for each in matches[run] {
       rule = @grammar.rules[each.rule]
@@ -132,7 +136,7 @@ fn Chart.find_parses(edit self, outer: Run) {
     // A half of an `or` is then left with no reading if the next step can't count from it.
     if run.context?.next_step is some(kind) { found.parses.retain(parse => parse.can_take(kind)) }
 
-    found.parses = distinct(take found.parses, run.to - run.from == @words.size)
+    found.parses = distinct(take found.parses, run.to - run.from == @wording.words.size)
     @readings[run] = found
   }
 }
@@ -238,14 +242,14 @@ fn distinct(take parses: List<Parse>, is_finished: Bool) -> List<Parse> {
 // leaves out the runs that are already `known`.
 fn Grammar.matches_within<T: Owned>(
   self,
-  words: [Text],
+  wording: Wording,
   outer: Run,
   known: Map<Run, T>,
 ) -> Map<Run, List<Match>> {
   var matches = Map<Run, List<Match>>(), pending: List<Run> = [outer]
   while pending.pop() is some(run) {
     if matches.has(run) or known.has(run) { continue }
-    found = @matches(words[..run.to], run.from, run.context)
+    found = @matches(wording, run)
     pending.extend(found.filter_map(each => each.only_date(run, @rules[each.rule])))
     matches[run] = found
   }
@@ -278,7 +282,7 @@ fn Run.sides(self, words: [Text]) -> List<(Run, Run)> {
 // Returns those of the run's sides that are both a written date, or a part or a season of one.
 fn Chart.range_sides(edit self, run: Run) -> List<(Run, Run)> {
   var found = List<(Run, Run)>()
-  for (left, right) in run.sides(@words) {
+  for (left, right) in run.sides(@wording.words) {
     if @is_end(left) and @is_end(right) { found.push((left, right)) }
   }
 
@@ -291,9 +295,9 @@ fn Chart.is_end(edit self, run: Run) -> Bool {
 }
 
 fn Chart.find_ends(edit self, outer: Run) {
-  matches = @grammar.matches_within(@words, outer, @ends)
+  matches = @grammar.matches_within(@wording, outer, @ends)
   for run in shortest_first(matches) {
-    var found = written.bounds(@words[run.from..run.to]).map(date => End(date))
+    var found = written.bounds(@wording.words[run.from..run.to]).map(date => End(date))
     for each in matches[run] {
       rule = @grammar.rules[each.rule]
       inner = each.only_date(run, rule) else continue
@@ -321,15 +325,14 @@ fn issue_date() -> Parse {
   begin(Stage { words: "", source: :issue_date, statements: [], routes: [route] })
 }
 
-fn Grammar.simple_parses(self, words: [Text]) -> List<Parse> {
-  text = words.join(" ")
+fn Grammar.simple_parses(self, wording: Wording, run: Run, text: Str) -> List<Parse> {
   var found = List<Parse>()
-  for period in written.periods(words, @lexicon.years.value) {
+  for period in written.periods(wording.words[run.from..run.to], @lexicon.years.value) {
     route = Route { start: :fixed(period) }
     found.push(begin(Stage { words: text, source: :written_date, statements: [], routes: [route] }))
   }
 
-  for term in @lexicon.starts.named(words) {
+  for term in wording.named(@lexicon.starts, run.from, run.to) {
     route = Route { start: term.value }
     found.push(begin(Stage {
       words: text,
@@ -381,52 +384,61 @@ fn Parse.extended(self, words: Str, steps: [Operation], rule: Rule, found: Match
   }
 }
 
-// Returns each way that a rule matches all of the words that begin at `from`.
-fn Grammar.matches(self, words: [Text], from: Size, context: Context?) -> List<Match> {
+// Returns each way that a rule matches all of a run's words.
+fn Grammar.matches(self, wording: Wording, run: Run) -> List<Match> {
   var complete = List<Match>()
   for index, rule in @rules {
-    if rule.joint is some(joint) and not (context is some(around) and around.allows(joint)) {
+    if rule.joint is some(joint) and not (run.context is some(around) and around.allows(joint)) {
       continue
     }
 
-    var partial: List<Match> = [Match { rule: index, at: from }]
+    var partial: List<Match> = [Match { rule: index, at: run.from }]
     for at, piece in rule.pattern {
       if partial.is_empty() { break }
-      partial =
-        partial.flat_map(each => each.advance(piece, rule.pattern[at + 1..], words, @lexicon))
+      later = rule.pattern[at + 1..]
+      partial = partial.flat_map(each => each.advance(piece, later, wording, run.to, @lexicon))
     }
 
-    complete.append(partial.filter(each => each.at == words.size))
+    partial.retain(each => each.at == run.to and not each.takes_across_dash(rule, wording, run))
+    complete.append(partial)
   }
 
   complete
 }
 
+// Whether it would take one side of "mid-late" from the other, as the rule "{part}-{when}" could.
+fn Match.takes_across_dash(self, rule: Rule, wording: Wording, run: Run) -> Bool {
+  date = @inner else return false
+  has_dash = (run.from < date.from and wording.is_name_dash(date.from - 1))
+    or (date.to < run.to and wording.is_name_dash(date.to))
+  has_dash and Kinds(rule.operations(@filling)).has_part_or_same
+}
+
 // "twenty one to twenty five" is as long as a written number gets.
 const longest_written_number = 5
 
+// Matches one more piece, with words that come before `end`.
 fn Match.advance(
   self,
   piece: Piece,
   later: [Piece],
-  words: [Text],
+  wording: Wording,
+  end: Size,
   lexicon: Lexicon,
 ) -> List<Match> {
-  rest = words[@at..]
   match piece {
-    :words(runs) => runs
-      .filter(run => rest.first_items(run.size) == run[..])
-      .map(run => Match { ..self, at: @at + run.size })
-    :slot(:when | :date) => @date_runs(later, words)
+    :words(runs) => runs.filter_map(run => @spell(run, wording, end))
+    :slot(:when | :date) => @date_runs(later, wording, end)
       .map(run => Match { ..self, at: run.to, inner: run, needs_plain_date: piece is :slot(:date) })
-    :slot(:other) => @date_runs(later, words).map(run => Match { ..self, at: run.to, other: run })
-    :slot(:season) => @fill(rest, lexicon.seasons, season => Filling { ..@filling, season })
-    :slot(:part) => @fill(rest, lexicon.parts, part => Filling { ..@filling, part })
+    :slot(:other) =>
+      @date_runs(later, wording, end).map(run => Match { ..self, at: run.to, other: run })
+    :slot(:season) => @fill(wording, end, lexicon.seasons, season => Filling { ..@filling, season })
+    :slot(:part) => @fill(wording, end, lexicon.parts, part => Filling { ..@filling, part })
     :slot(:number) => {
-      var found = @fill(rest, lexicon.numbers, number => Filling { ..@filling, number })
-      for size in 1..=min(rest.size, longest_written_number) {
-        number = written.count(rest[..size]) else continue
-        found.push(Match { ..self, at: @at + size, filling: Filling { ..@filling, number } })
+      var found = @fill(wording, end, lexicon.numbers, number => Filling { ..@filling, number })
+      for to in @at + 1..=min(end, @at + longest_written_number) {
+        number = written.count(wording.closed_up(@at, to)) else continue
+        found.push(Match { ..self, at: to, filling: Filling { ..@filling, number } })
       }
 
       found
@@ -434,29 +446,38 @@ fn Match.advance(
   }
 }
 
-// Returns the runs that a date could have here. It has to take all that the `later` pieces can't.
-fn Match.date_runs(self, later: [Piece], words: [Text]) -> List<Run> {
-  most_left = later.sum(piece => match piece {
-    :words(runs) => runs.max_by(run => run.size)?.size else 0
-    :slot(_) => words.size
-  })
-
-  first_end = max(@at + 1, words.size - most_left)
-  List.filled_by(words.size + 1 - first_end, index => Run { from: @at, to: first_end + index })
+// A pattern that spells out the words on both sides of a hyphen needn't have the hyphen too.
+fn Match.spell(self, words: [Text], wording: Wording, end: Size) -> Match? {
+  if words.is_empty() { return self }
+  var to = wording.end_of(words, @at)
+  if @spelled_to == @at and wording.is_hyphen(@at) { to = to else wording.end_of(words, @at + 1) }
+  if to is some(at) and at <= end { Match { ..self, at, spelled_to: at } } else { none }
 }
 
-// Returns a match for each meaning of each name that `rest` begins with.
+// Returns the runs that a date could have here. It has to take all that the `later` pieces can't.
+fn Match.date_runs(self, later: [Piece], wording: Wording, end: Size) -> List<Run> {
+  most_left = later.sum(piece => match piece {
+    :words(runs) => (runs.max_by(run => run.size)?.size else 0) + wording.opened_count()
+    :slot(_) => end
+  })
+
+  first_end = max(@at + 1, end - most_left)
+  List.filled_by(end + 1 - first_end, index => Run { from: @at, to: first_end + index })
+}
+
+// Returns a match for each meaning of each name that comes next.
 fn Match.fill<T: Plain + Owned>(
   self,
-  rest: [Text],
+  wording: Wording,
+  end: Size,
   terms: Terms<T>,
   fill: fn(T) -> Filling,
 ) -> List<Match> {
   var found = List<Match>()
-  for size in 1..=min(rest.size, terms.longest) {
-    for term in terms.named(rest[..size]) {
+  for to in @at + 1..=min(end, wording.reach(@at, terms.longest)) {
+    for term in wording.named(terms, @at, to) {
       statements = @statements + [term.statement]
-      found.push(Match { ..self, at: @at + size, filling: fill(term.value), statements })
+      found.push(Match { ..self, at: to, filling: fill(term.value), statements })
     }
   }
 

@@ -19,6 +19,14 @@ fn last_word_begins_with_year(text: Str) -> Bool {
   word.size >= 4 and word.bytes[..4].all(byte => byte.is_digit())
 }
 
+// Whether four digits begin at `from`, and aren't just some of a word such as 1920s or 1920's.
+fn has_year(chars: [Char], from: Int) -> Bool {
+  0 <= from <= chars.size - 4
+    and chars[from..from + 4].all(c => c.is_digit())
+    and not is_word_char(chars.get(from - 1) else ' ')
+    and not is_word_char(chars[from + 4..].first_where(c => not is_apostrophe(c)) else ' ')
+}
+
 // Drops differences of appearance, except that a mark such as ¹ or ½ doesn't turn into digits.
 fn normalized(text: Str) -> Text {
   var done = "", run = ""
@@ -38,6 +46,26 @@ fn normalized(text: Str) -> Text {
 // slash is such a dash only after a year, since 1/2 doesn't mean 1-2. Any other mark that could
 // change a date, as in "1923?", "1923-" or ".5", is a word by itself.
 pub fn split(text: Str) -> List<Text> {
+  split_marked(text).filter(word => word != tight_dash).map(word => unmarked(word))
+}
+
+// The same, except that a dash between two four-digit years is a word, as it is with spaces.
+pub fn split_dates(text: Str) -> List<Text> {
+  split_marked(text).filter(word => word != tight_dash).flat_map(word => open_years(word))
+}
+
+// Marks a dash that has no spaces. Nothing else is spelled so, since any other dash becomes "-".
+pub const tight_dash = "–"
+
+pub fn unmarked(word: Str) -> Text { word.replace(tight_dash, "-") }
+
+pub fn open_years(word: Str) -> List<Text> {
+  word.replace(tight_dash, " - ").words().map(piece => Text(piece))
+}
+
+// Like `split`, but has a `tight_dash` inside a word between two four-digit years, and as a word by
+// itself between two words that a dash joined.
+pub fn split_marked(text: Str) -> List<Text> {
   chars = normalized(text).char_list()
   var spaced = ""
   for at, c in chars {
@@ -49,11 +77,13 @@ pub fn split(text: Str) -> List<Text> {
       spaced.push_char(c)
     } else if is_apostrophe(c) {
       if after.is_digit() { spaced.add(" '") }
+    } else if is_dash(c) and has_year(chars, at - 4) and has_year(chars, at + 1) {
+      spaced.add(tight_dash)
     } else if (is_dash(c) or is_date_slash) and before.is_digit() and after.is_digit() {
       spaced.push('-')
     } else if is_dash(c) {
       joins_words = is_word_char(before) and (is_word_char(after) or is_apostrophe(after))
-      spaced.add(if joins_words { " " } else { " - " })
+      spaced.add(if joins_words { " {tight_dash} " } else { " - " })
     } else if is_separator(c) and not is_point {
       spaced.push(' ')
     } else if not unicode.is_default_ignorable(c) {
@@ -85,3 +115,8 @@ expect split("mid-’20s, the 1920's") == ["mid", "'20s", "the", "1920s"]
 expect split("1923? 1923- <1923") == ["1923", "?", "1923", "-", "<", "1923"]
 expect split("mill\u{a0}fi\u{ad}re\r\n") == ["mill", "fire"]
 expect split("-1923") == ["-", "1923"]
+expect split("1923–1925") == ["1923-1925"]
+expect split_dates("1922/1923–1925-07-04") == ["1922-1923", "-", "1925-07-04"]
+
+expect split_dates("mid-1923-25 11923-1925 1920-1930's")
+  == split("mid 1923-25 11923-1925 1920-1930s")

@@ -61,6 +61,8 @@ fn month(word: Str) -> time.Month? {
   try time.month_names.find_where(name => name.lower_ascii().starts_with(word)) + 1
 }
 
+pub fn is_month(word: Str) -> Bool { month(word) is not none }
+
 fn day_of_month(word: Str) -> time.Day? {
   suffix = ["st", "nd", "rd", "th"].first_where(suffix => word.ends_with(suffix)) else ""
   time.Day.of(try digits(word.trim_suffix(suffix)))

@@ -75,6 +75,13 @@ spec fn sorts_by(ranges: [Range], date: time.Date) -> Bool {
   is_middle(as_spans(ranges), date.day_number())
 }
 
+// Whether `date` is no later than `last`, unless every day in the ranges is.
+spec fn keeps_to(last: Int, ranges: [Range], date: time.Date) -> Bool {
+  every day: Day {
+    if includes(ranges, day) and day <= last { date.day_number() <= last }
+  }
+}
+
 // Whether a route leads to `day` from some day that its start could be.
 spec fn Almanac.route_reaches(self, route: Route, issued: Days, day: Day) -> Bool {
   opaque

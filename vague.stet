@@ -217,6 +217,14 @@ export fn Almanac.date(self, phrase: [u8], issue: Issue) -> Answer fails Problem
     }
   }
 
+  // Nor by a day after it was printed, if its phrase could mean one by then.
+  claim if succeeds and issue.period() is some(period) {
+    keeps_to(period.span().last, result.ranges, result.sort_day)
+      and every reading in result.readings {
+        keeps_to(period.span().last, reading.ranges, reading.sort_day)
+      }
+  }
+
   issue_days = days_of(issue.period() else fail :bad_issue_date)
   proof real_days_are_reached(self, issue_days)
   @answer(@grammar.parse(phrase.utf8() else fail :not_text), issue_days)

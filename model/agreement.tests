@@ -5,7 +5,7 @@ import time { Date }
 import ../vague { Almanac, Issue, Problem, Range, Refusal }
 import ./drawn_groupings { draw_grouped, draw_rules }
 import ./drawn_pairs { Joiner, draw_joiners, draw_pair }
-import ./drawn_phrases { Meaning, Phrase, Vocabulary, draw_day }
+import ./drawn_phrases { Meaning, Phrase, Vocabulary, draw_day, pick }
 import ./drawn_ranges { draw_range, two_date_rules }
 import ./steps { Run, Stretch, date, day_count, day_index, indexed_day, marked }
 import ./timelines { Clause, Grid, has_loop, solve }
@@ -23,9 +23,22 @@ fn as_ranges(marks: [Bool]) -> List<Range> {
   ranges
 }
 
-// Walks outward from halfway until it meets a day in the ranges, trying the earlier side first.
-fn sort_day(ranges: [Range]) -> Date {
-  runs = ranges.map(range => Run { first: day_index(range.first), last: day_index(range.last) })
+// Walks back from the issue's last day, and stops after more than 20,000 days in a row that aren't
+// in the runs, once it has met one that is.
+fn counted_runs(runs: [Run], issue_end: Int) -> List<Run> {
+  var counted = List<Run>()
+  for run in runs.reversed().filter(run => run.first <= issue_end) {
+    if counted.first() is some(next) and next.first - run.last - 1 > 20_000 { break }
+    counted.insert(0, Run { first: run.first, last: min(run.last, issue_end) })
+  }
+
+  if counted.is_empty() { runs } else { counted }
+}
+
+// Walks outward from halfway until it meets a day that counts, trying the earlier side first.
+fn sort_day(ranges: [Range], issue_end: Date) -> Date {
+  all = ranges.map(range => Run { first: day_index(range.first), last: day_index(range.last) })
+  runs = counted_runs(all, day_index(issue_end))
   (first, last) = (runs[0].first, runs[runs.size - 1].last)
   for from_end in reverse 0..=(last - first) / 2 {
     for day in [first + from_end, last - from_end] {
@@ -89,13 +102,15 @@ fn check_meanings(edit rng: Rng, phrase: Phrase, almanac: Almanac, possible: [Li
   }
 
   expect answer.ranges == as_ranges(marked(reached.join([])))
-  expect answer.sort_day == sort_day(answer.ranges)
+  expect answer.sort_day == sort_day(answer.ranges, issued.last)
 
   // Two meanings may turn out to take the same steps, and so be one reading.
   expect answer.readings.size <= readings.size
   expect Set.of(answer.readings.map(reading => (reading.ranges, reading.is_after_issue)))
     == Set.of(readings.map(ranges => (ranges, ranges[0].first > issued.last)))
-  for reading in answer.readings { expect reading.sort_day == sort_day(reading.ranges) }
+  for reading in answer.readings {
+    expect reading.sort_day == sort_day(reading.ranges, issued.last)
+  }
 }
 
 test "drawn phrases have the ranges that the model gives them" (seed: u64) {
@@ -106,6 +121,33 @@ test "drawn phrases have the ranges that the model gives them" (seed: u64) {
   rng.shuffle(edit vocabulary.lines)
   almanac = Almanac.compile(vocabulary.lines.join("\n"))
   for _ in 0..100 { check_phrase(edit rng, vocabulary, almanac, possible) }
+}
+
+// The other drawn vocabularies cover too few years for a long gap.
+test "days that are drawn from several centuries sort as the model says" (seed: u64) {
+  set_time_limit(120s)
+  var rng = random.new(seed)
+  var lines: List<Text> = ["years 1700 to 2299"], edges = List<Date>()
+  var day = date(1700, 1, 1).day_number()
+  for _ in 0..rng.between(1, 5) {
+    first = Date.from_day_number(day)
+    day += pick(edit rng, [0, 1, rng.below(9000)])
+    last = Date.from_day_number(day)
+    day += 1 + pick(edit rng, [0, 1, 19_999, 20_000, 20_001, rng.below(30_000)])
+    lines.push("period then = {first} to {last}")
+    edges.extend([first, last])
+  }
+
+  almanac = Almanac.compile(lines.join("\n") + "\nlandmark it = then")
+  for edge in edges {
+    issued = Date.from_day_number(edge.day_number() + pick(edit rng, [-1, 0, 1, rng.below(40_000)]))
+    for phrase in ["then", "it"] {
+      answer =
+        almanac.date(phrase, Issue { year: issued.year, month: issued.month, day: issued.day })
+      expect answer.sort_day == sort_day(answer.ranges, issued)
+      for reading in answer.readings { expect reading.sort_day == sort_day(reading.ranges, issued) }
+    }
+  }
 }
 
 // Gives each landmark a written date, and returns its days.

@@ -1,10 +1,7 @@
 # Notes
 
 ## Open questions
-1. Where halfway falls in a gap between ranges, should the day to sort by be in that gap? None of the
-   ticket's cases has a gap. I take the nearest day that the reading or the answer has, since rule 3
-   keeps the months between two winters out of an answer. So "the winter after the mill fire" sorts by
-   1924-02-29 and not 1924-07-15, and the answer to "the nineties" by 1899-12-31 and not 1944-12-31.
+None.
 
 ## Rules that must always hold
 1. If a landmark could have happened on a day, the dates that follow from that day are in my answer,
@@ -33,16 +30,19 @@
 14. Rule 13 only takes readings away, and only from phrases that use an `or` rule. Landmarks' dates
     are read in the same way as phrases.
 15. Twenty years joined by "or" are dated within a second.
-16. Each reading has one day to sort by: of its own days, the nearest to halfway between its first and
-    its last, or the earlier of two. So has the answer, from all its readings' days together. My
-    article is never sorted by a day that its phrase can't mean.
-17. The same days always give the same day to sort by, however they were reached, and however many
-    readings have them.
+16. Each reading has one day to sort by: of its own days that count (see README.md), the nearest to
+    halfway between the first and the last, or the earlier of two. So has the answer, from all its
+    readings' days together. My article is never sorted by a day that its phrase can't mean. If my
+    phrase could mean a day up to the issue's last, it sorts by such a day.
+17. The same days and issue always give the same day to sort by, however the days were reached, and
+    however many readings have them.
 18. A dash between two parts or two seasons never takes one of the other.
 
 ## Other rules
 - The issue date rules out no reading. "The flood" in a 1930 issue still returns the flood of 1947,
   marked as being after the issue.
+- A gap's length is the number of days that are missing, so two days 20,001 apart both count toward
+  the day to sort by.
 - The season that an event falls in isn't the one after it. The winter after a fire in January is the
   one that begins the next December.
 - "Before" means on an earlier day, so two landmarks in a stated order can't share a day.

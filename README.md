@@ -76,12 +76,19 @@ aborts the process, unless the call is made inside `vague_TRY` (see `vague_rt.h`
 
 ## The day to sort by
 
-Each reading has a `sort_day`, which is a year, a month and a day. Of the reading's days, it's the one
-nearest to halfway between its first and its last, or the earlier of two that are equally near. So
-"1923" sorts by 1923-07-02, and "1924" by 1924-07-01.
+Each reading has a `sort_day`, which is a year, a month and a day. It's chosen from those of the
+reading's days that count:
 
-- The answer's `sort_day` is found in the same way, from the days of all its readings together. Those
-  after the issue count like any others, and it doesn't matter how many readings have a day.
+1. If any are on or before the issue's last day, just those count.
+2. If those have gaps of over 20,000 days (about 55 years), just the days after the last such gap count.
+3. If every day is after the issue, they all count, whatever their gaps.
+
+Of the days that count, it's the one nearest to halfway between the first and the last, or the earlier
+of two that are equally near. So in March 1964, "1923" sorts by 1923-07-02, "1964" by 1964-02-15, and
+"next summer" by 1964-07-16. The days that don't count stay in the ranges.
+
+- The answer's `sort_day` is found in the same way, from the days of all its readings together, so
+  "the summer of '45" sorts by 1945-07-16. It doesn't matter how many readings have a day.
 - Halfway is counted in calendar days, leap days included, and after any cut to the covered years.
 - It's always a day that the phrase can mean. If halfway falls in a gap between ranges, it's the
   nearer day beside the gap. So "the winter after the mill fire" sorts by the first winter's last day.
@@ -249,8 +256,9 @@ Proved of what `Almanac.date` returns:
 - A reading shows each step that was found for it, with that step's days, and the last step's ranges
   are the reading's. That there's one for its start and for each rule, with the right words, is only
   tested.
-- A reading's day to sort by, or the answer's, is one of its own days: the nearest to halfway between
-  its first and its last, or the earlier of two. The same days always give the same one.
+- A reading's day to sort by, or the answer's, is one of its own days: of those that count, the nearest
+  to halfway between the first and the last, or the earlier of two. It's no later than the issue's last
+  day, unless all of its days are. The same days and issue always give the same one.
 
 Proved of the steps, where `next`, `forward` and `after` are the steps later, and `previous`, `back`
 and `before` are the steps earlier:
@@ -304,6 +312,9 @@ takes a second or two in an optimized build.
   before the flood" doesn't mean shortly after that summer, unless "shortly after" is repeated. And
   "late in the summer of 1923 or early in the spring of 1924" also has the late part of that early
   spring, since "the summer of 1923" has the same kind of step.
+- The day to sort by goes only by days, and not by what a writer was likely to mean. In March 1964,
+  "after '45" has every day from 1846 on, with no gap, so it sorts by 1905-02-15. "'70" sorts by 1870
+  even if the article was looking ahead, and "1850 or 1906" always by 1906.
 - Each end of a written range needs a written date, so "1910 to the end of the war" takes a two-date
   rule, as the sample has. In a `period` statement, the ends can't be parts or seasons.
 - If statements form a loop, as when two landmarks are related in two ways, a landmark may keep some

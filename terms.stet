@@ -70,9 +70,19 @@ spec fn includes(ranges: [Range], day: Day) -> Bool { covers(as_spans(ranges), d
 // The ranges are in order, with a gap after each. So days that run on are always in one range.
 spec fn are_tidy(ranges: [Range]) -> Bool { is_tidy(as_spans(ranges)) }
 
-spec fn sorts_by(ranges: [Range], date: time.Date) -> Bool {
+// Whether `date` is the middle of those of the ranges' days that count.
+spec fn sorts_by(ranges: [Range], issue_end: Int, date: time.Date) -> Bool {
   opaque
-  is_middle(as_spans(ranges), date.day_number())
+
+  claim if result {
+    includes(ranges, date.day_number()) and keeps_to(issue_end, ranges, date)
+  }
+
+  any counted: Days {
+    is_middle(counted.spans, date.day_number()) and every day: Day {
+      counted.has(day) == sorting.counts(as_spans(ranges), issue_end, day)
+    }
+  }
 }
 
 // Whether `date` is no later than `last`, unless every day in the ranges is.
@@ -110,12 +120,13 @@ spec fn Almanac.has_a_day(self, parse: Parse, issued: Days) -> Bool {
   any day: Day { @could_mean(parse, issued, day) }
 }
 
-// Whether a reading has just the days of a parse, sorts by their middle, and says how they were
-// reached.
+// Whether a reading has just the days of a parse, sorts by the middle of those that count, and says
+// how they were reached.
 spec fn Almanac.is_reading_of(self, parse: Parse, issued: Days, reading: Reading) -> Bool {
   opaque
   are_tidy(reading.ranges)
-    and sorts_by(reading.ranges, reading.sort_day)
+    and issued.spans.first() is some(issue)
+    and sorts_by(reading.ranges, issue.last, reading.sort_day)
     and (every day: Day {
       includes(reading.ranges, day) == @could_mean(parse, issued, day)
     })
@@ -143,7 +154,8 @@ spec fn Almanac.is_answer_to(self, parses: [Parse], issued: Days, answer: Answer
   answer.readings.size == dated.size
     and (every at, parse in dated { @is_reading_of(parse, issued, answer.readings[at]) })
     and are_tidy(answer.ranges)
-    and sorts_by(answer.ranges, answer.sort_day)
+    and issued.spans.first() is some(issue)
+    and sorts_by(answer.ranges, issue.last, answer.sort_day)
     and every day: Day {
       includes(answer.ranges, day) == any parse in parses { @could_mean(parse, issued, day) }
     }

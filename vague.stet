@@ -7,8 +7,9 @@ part terms, proofs/vague
 
 import time
 import ./dates/calendar { Period }
-import ./dates/days { Day, Days, Span, covers, is_middle, is_tidy }
+import ./dates/days { Day, Days, Span, all_time, covers, is_middle, is_tidy }
 import ./dates/routes { Route, leads }
+import ./dates/sorting
 import ./landmarks/chronicle { Chronicle }
 import ./landmarks/facts { Fact, all_true }
 import ./landmarks/search { are_all_needed, are_in_conflict, is_impossible, is_within }
@@ -63,7 +64,9 @@ pub data Reading {
   steps: List<Step>,
   // All of its days come after the issue, so it's only right if the article was looking ahead.
   is_after_issue: Bool,
-  // Of its days, the nearest to halfway between its first and its last, or the earlier of two.
+  // Of its days that count, the nearest to halfway between the first and the last, or the earlier
+  // of two. If any are up to the issue's last day, just those count, from the last gap among them
+  // of over 20,000 days. Otherwise they all do.
   sort_day: time.Date,
 }
 
@@ -225,8 +228,10 @@ export fn Almanac.date(self, phrase: [u8], issue: Issue) -> Answer fails Problem
       }
   }
 
-  issue_days = days_of(issue.period() else fail :bad_issue_date)
+  issue_period = issue.period() else fail :bad_issue_date
+  issue_days = days_of(issue_period)
   proof real_days_are_reached(self, issue_days)
+  proof ends_with_its_period(issue_period, issue_days)
   @answer(@grammar.parse(phrase.utf8() else fail :not_text), issue_days)
 }
 
@@ -270,7 +275,11 @@ fn Almanac.answer(self, parses: [Parse], issue_days: Days) -> Answer fails Probl
   }
 
   all_days = Days.of(all_spans)
-  Answer { ranges: ranges(all_days), readings, sort_day: sort_day(all_days) }
+  Answer {
+    ranges: ranges(all_days),
+    readings,
+    sort_day: sort_day(all_days, issue_days.spans[0].last),
+  }
 }
 
 // `kept` has those of the days that were reached that are in the covered years.
@@ -281,8 +290,9 @@ fn Almanac.reading(self, parse: Parse, issue_days: Days, reached: Days, kept: Da
 
   var steps = @steps(parse, issue_days)
   if kept != reached { steps.push(@cut_step(parse, kept)) }
-  is_after_issue = kept.spans[0].first > issue_days.spans[0].last
-  Reading { ranges: ranges(kept), steps, is_after_issue, sort_day: sort_day(kept) }
+  issue_end = issue_days.spans[0].last
+  is_after_issue = kept.spans[0].first > issue_end
+  Reading { ranges: ranges(kept), steps, is_after_issue, sort_day: sort_day(kept, issue_end) }
 }
 
 fn Issue.period(self) -> Period? {
@@ -359,9 +369,9 @@ fn ranges(days: Days) -> List<Range> {
   })
 }
 
-fn sort_day(days: Days) -> time.Date {
+fn sort_day(days: Days, issue_end: Int) -> time.Date {
   proved require not days.is_empty()
-  claim sorts_by(ranges(days), result)
+  claim sorts_by(ranges(days), issue_end, result)
 
-  time.Date.from_day_number(days.middle())
+  time.Date.from_day_number(sorting.counted(days, issue_end).middle())
 }

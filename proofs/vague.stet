@@ -69,15 +69,44 @@ proof fn real_days_are_reached(almanac: Almanac, issued: Days) {
   }
 }
 
-// This goes for any two readings or answers, whatever phrases and vocabularies they came from.
-pub proof fn same_days_sort_alike(a: [Range], a_day: time.Date, b: [Range], b_day: time.Date) {
-  require are_tidy(a), sorts_by(a, a_day)
-  require are_tidy(b), sorts_by(b, b_day)
+proof fn ends_with_its_period(period: Period, issued: Days) {
+  require every day: Day { issued.has(day) == period.span().has(day) }
+
+  claim if issued.spans.first() is some(span) {
+    span.last == min(period.span().last, all_time.last)
+  }
+
+  if issued.spans.first() is some(span) {
+    prove issued.has(span.last) and not issued.has(span.last + 1)
+  }
+}
+
+// This goes for any two readings or answers in an issue, whatever phrases and vocabularies they
+// came from.
+pub proof fn same_days_sort_alike(
+  issue_end: Int,
+  a: [Range],
+  a_day: time.Date,
+  b: [Range],
+  b_day: time.Date,
+) {
+  require sorts_by(a, issue_end, a_day), sorts_by(b, issue_end, b_day)
   require every day: Day { includes(a, day) == includes(b, day) }
 
   claim a_day == b_day
 
-  same_ends(as_spans(a), as_spans(b))
+  prove every day: Day {
+    sorting.counts(as_spans(a), issue_end, day) == sorting.counts(as_spans(b), issue_end, day)
+  }
+
+  prove every one: Days, other: Days {
+    if not one.is_empty() and every day: Day { one.has(day) == other.has(day) } {
+      one.spans[0].first == other.spans[0].first
+        and one.spans[one.spans.size - 1].last == other.spans[other.spans.size - 1].last
+    }
+  } by {
+    same_ends(one.spans, other.spans)
+  }
 }
 
 proof fn same_ends(a: [Span], b: [Span]) {

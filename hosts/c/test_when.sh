@@ -17,7 +17,7 @@ check() {
 
 check 1 examples/village.txt 1964-03 "early in the nineties" "when the cows came home" <<'END'
 early in the nineties
-  sort by 1893-12-31
+  sort by 1892-01-01
   reading 1: 1890-01-01 to 1893-12-31, sort by 1892-01-01
     "nineties": 1890-01-01 to 1899-12-31
       line 41: period the nineties = 1890s

@@ -454,6 +454,23 @@ test "a decimal point or a footnote's mark doesn't make another number" {
   expect readings("4ᵗʰ July １９２３") == ["1923-07-04..1923-07-04"]
 }
 
+test "a day of the month isn't a count of years" {
+  phrase = each(
+    "the 11 November after the Great War",
+    "on the 25 December before the great flood",
+    "4 or 5 July after the mill fire",
+  )
+
+  expect ask(phrase) fails Problem.not_understood
+}
+
+test "a day of the month may be a season's name, and any other season may be counted in digits" {
+  almanac = Almanac.compile(with_village("season 11 November = November 11 to November 11"))
+  answer = almanac.date("the 11 November after the Great War", march_1964)
+  expect answer.readings.map(reading => show(reading.ranges)) == ["1919-11-11..1919-11-11"]
+  expect readings("2 summers after the mill fire") == ["1925-06-01..1925-08-31"]
+}
+
 test "a range with a short year may run past the covered years" {
   expect show(dates("period the panic = 1837 to '39", "the summer after the panic"))
     == "1840-06-01..1840-08-31"

@@ -1,3 +1,4 @@
+import time
 import ../dates/calendar { Fraction, Part, Period }
 import ../dates/days { Days }
 import ../dates/routes { Count, Operation }
@@ -144,4 +145,40 @@ test "every reading is found, once" (before: [u8; 4], size: u8, heart: u8, after
   found = parse(phrase).map(each => each.route())
   expected = Set.of(plain_routes(split(phrase)))
   expect Set.of(found) == expected and found.size == expected.size
+}
+
+test "a number before a month's name is a count just if it doesn't end in digits" {
+  set_time_limit(120s)
+  name = each(time.month_names)
+
+  // The month fills a slot, is the pattern's own word, or lies outside the rule that counts.
+  (rule, phrase) = each(
+    (`phrase {number} {season} on = issue, next {number} {season}`, "NUMBER MONTH on"),
+    (`phrase {number} MONTH on = issue, forward {number} days`, "NUMBER the MONTH on"),
+    (`phrase plus {number} {date} = {date}, forward {number} days`, "plus NUMBER-MONTH 1923"),
+    (
+      "phrase plus \{number} = issue, forward \{number} days\nphrase \{when} MONTH = \{when}",
+      "plus NUMBER, MONTH",
+    ),
+  )
+
+  for size in 3..=name.size {
+    month = name[..size]
+    more = "number nearly 12 = 11\nseason {month} = May 1\n{rule.replace("MONTH", month)}"
+    grammar = Grammar(statements.read("{vocabulary}\n{more}"))
+    words = phrase.replace("MONTH", month)
+    for number in ["1", "31", "40", "４", "4-5", "4 or 5", "four to 5", "1000-2000", "nearly 12"] {
+      expect (number, grammar.parse(words.replace("NUMBER", number)).size) == (number, 0)
+    }
+
+    for number in ["eleven", "a few", "4 or five"] {
+      expect (number, grammar.parse(words.replace("NUMBER", number)).size) == (number, 1)
+    }
+  }
+}
+
+test "digits are a count before a word that only begins like a month's name" {
+  word = each("Novembers", "ma", "market", "fair")
+  grammar = Grammar(statements.read("{vocabulary}\nseason {word} = May 1"))
+  expect grammar.parse("11 {word} before the war").size == 2
 }

@@ -37,6 +37,7 @@ None.
 17. The same days and issue always give the same day to sort by, however the days were reached, and
     however many readings have them.
 18. A dash between two parts or two seasons never takes one of the other.
+19. A day of the month is never a count.
 
 ## Other rules
 - The issue date rules out no reading. "The flood" in a 1930 issue still returns the flood of 1947,
@@ -103,4 +104,6 @@ None.
   vocabulary, "end", "start" and "beginning" can fill a `{part}`, but `part end` can't be a step.
 - A line of the vocabulary ends at LF, CR LF or a lone CR.
 - Beside a `#`, white space and digits are those of any script. A line that's a comment may be indented.
+- Digits before a month aren't a count even if no month has that day, or if only ignored words or
+  punctuation lie between. A number in words is, so "the eleven November after" counts Novembers.
 - A count runs from 1 to 4,000,000, which is more days than the calendar has.

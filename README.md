@@ -154,6 +154,10 @@ and `{part}`. It may also have a `{when}`, which takes any phrase, or a `{date}`
 written date, a period or a landmark. Each piece matches whole words. So `pre-{when}` works, but
 `{when}'s` doesn't, and `year[s]` has to be written `(year|years)`.
 
+A number that ends in digits never fills a `{number}` directly before a month's name, whole or cut
+short. So "the 11 November after the Great War" isn't understood, unless the vocabulary has another
+way to read it, such as a season named `11 November`.
+
 **A meaning** begins with `{when}`, `{date}` or `issue`, and then has steps, with commas between
 them. N is `3`, `3 to 5` or `{number}`, and SEASON is a name or `{season}`.
 

@@ -441,6 +441,8 @@ fn Match.advance(
         found.push(Match { ..self, at: to, filling: Filling { ..@filling, number } })
       }
 
+      // The month needn't be in this run, or fill a slot.
+      found.retain(each => not written.begins_with_day(wording.words[each.at - 1..]))
       found
     }
   }

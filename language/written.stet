@@ -1,6 +1,7 @@
 // Reads the numbers and dates that need no vocabulary, such as "twenty five" and "4 July 1923".
 
 import time
+import unicode
 import ../dates/calendar { MonthDay, Period, ticks_per_year }
 import ../dates/routes { Count, max_count }
 
@@ -62,6 +63,14 @@ fn month(word: Str) -> time.Month? {
 }
 
 pub fn is_month(word: Str) -> Bool { month(word) is not none }
+
+// Whether the words begin as "11 November" does, with one that ends in a digit and then a month.
+pub fn begins_with_day(words: [Text]) -> Bool {
+  words is [day, name, ..]
+    and day.char_list().last() is some(c)
+    and unicode.is_digit(c)
+    and is_month(name)
+}
 
 fn day_of_month(word: Str) -> time.Day? {
   suffix = ["st", "nd", "rd", "th"].first_where(suffix => word.ends_with(suffix)) else ""

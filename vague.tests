@@ -518,6 +518,38 @@ test "a line may have both a numbered name and a comment that begins with a digi
   expect show(dates(line, "School #2 closed")) == "1923-01-01..1923-12-31"
 }
 
+test "a landmark's line that lacks the = before its date is refused, with how to mend it" {
+  line = each(
+    "landmark the bus came: 1950",
+    "landmark the bus came: after the great flood",
+    "landmark the fair 1923",
+    "landmark the fair, 1923",
+  )
+
+  expect_mistake(line)
+  expect refusal_of(with_village(line)).message.starts_with("put = before")
+}
+
+test "a year after a comma isn't taken as a name, and the refusal says how to mend it" {
+  line = each(
+    "landmark the storm of July 4, 1923 = 4 July 1923",
+    "period the siege of May 4, 1923 = May 1923",
+  )
+
+  expect_mistake(line)
+  expect refusal_of(with_village(line)).message.contains("leave out the comma")
+}
+
+test "a name may have a number, a dated name a year, and a comment anything" {
+  line = each("landmark School #2 closed", "landmark the fair # to check: 1923?")
+  expect Almanac.compile(with_village(line)) succeeds
+
+  almanac = Almanac.compile(with_village("landmark the storm of July 4 1923 = 4 July 1923"))
+  expect show(almanac.date("the storm of July 4, 1923", march_1964).ranges)
+    == "1923-07-04..1923-07-04"
+  expect almanac.date("1923", march_1964).readings.size == 1
+}
+
 test "a scrap of a statement isn't skipped" {
   expect_mistake(each("?", "x", "=", "= 1923", "order", "landmark"))
   expect_mistake(`phrase {number} days off = issue, back {number} to 9 days`)

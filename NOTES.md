@@ -49,6 +49,9 @@ None.
 - "Before" means on an earlier day, so two landmarks in a stated order can't share a day.
 - In an `order`, a name that landmarks share is a mistake.
 - If a line begins with a name that several other landmarks share, its refusal gives the first of them.
+- On a `landmark` line with no `=`, a date is in the covered years if any of its days is, and the 1923
+  of `School #1923` is a date. A year after a comma is a mistake whether or not it's covered, but a
+  decade isn't, and a first name may be just a year.
 - A landmark is one day. Something long with known ends is a period. If its ends are uncertain,
   they're two landmarks.
 - A refusal names one mistake or one conflict. If there's another, it's named once that one is mended.

@@ -123,6 +123,17 @@ Other names may be shared, as "the flood" is by two floods, but it's a mistake f
 different landmark's first name. If the statements can't all be true, the vocabulary is refused, and
 the refusal lists the ones that conflict.
 
+So that a date doesn't become a name by a slip, these are mistakes too:
+
+- A `landmark` line with no `=` that has, outside its comment, a colon or a written date in the covered
+  years, such as `landmark the fair, 1923`. Put `=` before the date. If it's really part of the name,
+  end the line with `=` and the covered years.
+- A `landmark` or `period` line where a name after a comma is just a year, such as 1923 or '23. Write
+  `the storm of July 4 1923`, which a phrase still matches if it has the comma.
+
+Other `landmark` lines without `=` are still taken as names. So `landmark the bus came after the flood`
+makes a new, undated landmark, with no warning.
+
 **Written dates** are built in: `1923`, `October 1923`, `4 July 1923`, `July 4th, 1923`,
 `1923-07-04`, `1923-24`, `1920s`, `'23`, `'20s`, and `A to B` or `between A and B` with two of those.
 

@@ -1,5 +1,6 @@
 // The names that a vocabulary gives to seasons, numbers, parts, periods and landmarks.
 
+import unicode
 import ../dates/calendar { Fraction, FractionTerm, MonthDay, Part, Period, Season }
 import ../dates/routes { Count, Start }
 import ./statements { Entry, Statement }
@@ -83,17 +84,44 @@ fn Lexicon.define(edit self, entry: Entry) {
     :period => {
       periods = written.periods(words.split_dates(entry.required_value()), @years.value)
       if periods.is_empty() { fail entry.mistake("expected dates such as 1920 to 1929") }
+      names = @start_names(entry)
       for period in periods {
-        @starts.add(@names(entry), Term { value: :fixed(period), statement })
+        @starts.add(names, Term { value: :fixed(period), statement })
       }
     }
     :landmark => {
-      names = @names(entry)
+      if entry.value is none { check_undated(entry, @years.value) }
+      names = @start_names(entry)
       count = @landmarks.size
       landmark = @landmarks.get_or_insert(names[0], count)
       @starts.add(names, Term { value: :landmark(landmark), statement })
     }
     :years | :ignore | :phrase | :order => {}
+  }
+}
+
+// Returns a period's or a landmark's names. The comma of "July 4, 1923" would make 1923 one of
+// them.
+fn Lexicon.start_names(self, entry: Entry) -> List<List<Text>> {
+  names = @names(entry)
+  if names[1..].any(name => name is [word] and written.is_year(word)) {
+    fail entry.mistake(
+      "a name after a comma can't be just a year; leave out the comma, as in "
+        + "\"the storm of July 4 1923\", or else the year"
+    )
+  }
+
+  names
+}
+
+// A date that lacks its = would quietly become part of a name.
+fn check_undated(entry: Entry, years: Years) {
+  has_colon = unicode.nfkc(entry.subject).contains(":")
+  if has_colon or written.has_date_in(words.split_dates(entry.subject), years) {
+    fail entry.mistake(
+      "put = before a landmark's date, as in \"landmark the fair = 1923\"; if a colon or a date is "
+        + "part of its name, end the line with \"= {years.first} to {years.last}\""
+    )
   }
 }
 

@@ -18,7 +18,7 @@ const definitions = """
   season high = December 1 to February 29
   part early, high = 0/3 to 1/3
   part early in, high = 1/3 to 2/3
-  period war, 1923, high war = 1914 to 1918
+  period 1923, war, high war = 1914 to 1918
   landmark fire, war, fire or so
   """
 

@@ -51,6 +51,12 @@ pub fn year(word: Str) -> time.Year? {
   if word.size == 4 { time.Year.of(try digits(word)) } else { none }
 }
 
+// Whether it's just a year, such as 1923 or '23.
+pub fn is_year(word: Str) -> Bool {
+  short = word.strip_prefix("'") else return year(word) is not none
+  short.size == 2 and digits(short) is not none
+}
+
 // Every written date has such a word.
 pub fn begins_with_year(word: Str) -> Bool {
   word.starts_with("'") or year(word.first_bytes(4)) is not none
@@ -103,6 +109,20 @@ pub fn periods(words: [Text], years: Years) -> List<Period> {
   }
 
   dates(words, years)
+}
+
+// "between 4th of July 1921 and 4th of July 1923" is as long as a written date gets.
+const longest_date = 10
+
+// Whether any run of the words is a written date with a day in these years.
+pub fn has_date_in(words: [Text], years: Years) -> Bool {
+  for from in 0..words.size {
+    for to in from + 1..=min(from + longest_date, words.size) {
+      if periods(words[from..to], years).any(each => each.overlaps(years.period())) { return true }
+    }
+  }
+
+  false
 }
 
 const all_years = Years { first: 0, last: 9999 }

@@ -1181,6 +1181,17 @@ test "both halves of a landmark's date have to hold together" {
   expect conflict(alone) == [alone]
 }
 
+test "an order that contradicts a between is refused quickly, though its other end has a season" {
+  set_time_limit(30s)
+  (others, date, later) = each(
+    ("", "between the mill fire and the summer before the school closed", "the mill fire"),
+    ("landmark the fair\n", "between the fair and the winter after the fair", "the fair"),
+  )
+
+  slip: List<Text> = ["landmark the sale = {date}", "order the sale < {later}"]
+  expect conflict(others + slip.join("\n")) == slip
+}
+
 test "a reading with a half from the landmark itself is set aside if another has none" {
   expect show(dates("landmark the fair = 1930 but the fair or 1923", "the fair"))
     == "1923-01-01..1923-12-31"

@@ -38,6 +38,8 @@ None.
     however many readings have them.
 18. A dash between two parts or two seasons never takes one of the other.
 19. A day of the month is never a count.
+20. In the sample vocabulary, an order that contradicts a `between` is refused within five seconds,
+    whatever season is at either end.
 
 ## Other rules
 - The issue date rules out no reading. "The flood" in a 1930 issue still returns the flood of 1947,

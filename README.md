@@ -301,7 +301,8 @@ Only tested:
 
 - Reading the vocabulary and phrases, finding every reading, turning rules into steps, and reporting
   whatever isn't understood. That includes which readings `and` and `or` make of their halves, the
-  order of their steps, and which steps and leading words may apply to a whole `or`.
+  order of their steps, and which steps and leading words may apply to a whole `or`. It also includes
+  what a dash means, which numbers are counts, and which lines are mistakes.
 - Which issue dates are valid, and which days are in the covered years.
 - Which days a written date, a range, an issue, a season or a part has, and how long it is.
 - `within` from a part, and `same` from a part of a season.
@@ -312,9 +313,10 @@ Only tested:
 The tests in model/ draw vocabularies and phrases as text, and compare the ranges and the days to sort
 by, or the refusal, with a plain model that shares no code with the library. They cover three years
 and up to six landmarks, with and without two-date rules. Another test there sees that a wrong order
-among 200 landmarks is refused quickly. The parser has a plain model of its own, for drawn patterns
-with every kind of slot. Drawn ranges, and drawn phrases with rules before, between and after their
-dates, are compared with every way to group their words.
+among 200 landmarks is refused quickly, and so is one that contradicts a drawn two-date phrase. The
+parser has a plain model of its own, for drawn patterns with every kind of slot. Drawn ranges, and drawn
+phrases with rules before, between and after their dates, are compared with every way to group their
+words.
 
 `sh test/hosts.sh` runs the C tests. One compiles 1,000 landmarks and dates 30,000 phrases, which
 takes a second or two in an optimized build.
@@ -341,5 +343,6 @@ takes a second or two in an optimized build.
 - Compiling can take from seconds to over half a minute if many landmarks go back to no written date
   and are related to each other in ambiguous words, or if one conflict runs through 1,000 statements.
 - Two-date statements make that likelier. Among 200 landmarks, a conflict that runs through many
-  ambiguous ones can take minutes to name. A reading that forms a loop is ruled out a day at a time,
-  which can take a minute if its statement also has both a season and an open-ended step.
+  ambiguous ones can take minutes to name.
+- A reading that forms a loop is ruled out a day at a time, so that takes longer the more years are
+  covered. In the sample's 160, an order that contradicts a `between` is refused in about a second.

@@ -9,6 +9,7 @@ pub type Day = time.DayNumber
 pub data Span { first: Int, last: Int }
 
 pub const all_time = Span { first: -719_528, last: 2_932_896 }
+pub const no_days = Span { first: 1, last: 0 }
 
 pub fn Span.has(self, day: Int) -> Bool { @first <= day <= @last }
 
@@ -16,6 +17,13 @@ pub fn Span.is_empty(self) -> Bool { @first > @last }
 
 pub fn Span.intersection(self, other: Span) -> Span {
   Span { first: max(@first, other.first), last: min(@last, other.last) }
+}
+
+// Returns the shortest span that has the days of both.
+pub fn Span.hull(self, other: Span) -> Span {
+  if other.is_empty() { return self }
+  if @is_empty() { return other }
+  Span { first: min(@first, other.first), last: max(@last, other.last) }
 }
 
 // The spans are in order, and at least one day separates each from the next. So two sets with the
@@ -92,6 +100,15 @@ pub fn Days.earliest(self) -> Day? {
   claim if result is some(day) { @has(day) }
 
   (try @spans.first()).first
+}
+
+// Returns the shortest span that has all of these days.
+pub fn Days.hull(self) -> Span {
+  claim every day: Day {
+    if @has(day) { result.has(day) }
+  }
+
+  if @is_empty() { no_days } else { @spans[0].hull(@spans[@spans.size - 1]) }
 }
 
 // Returns the one of these days that's nearest to halfway between the first and the last, or the

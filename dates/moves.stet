@@ -7,10 +7,10 @@
 part proofs/moves
 
 import ./calendar {
-  ticks_of_day, ticks_per_year, ticks_rise, AnyYear, Season, day_at, first_tick, last_tick,
-  ticks_per_month, year_of,
+  ticks_of_day, ticks_per_year, ticks_rise, AnyYear, Season, day_at, days_rise, first_tick,
+  last_tick, ticks_per_month, year_of,
 }
-import ./days { Day, Days, Span, all_time, covers }
+import ./days { Day, Days, Span, all_time, covers, no_days }
 
 pub type Steps = Int where -100_000_000 <= it <= 100_000_000
 
@@ -92,6 +92,23 @@ pub fn Move.apply(self, days: Days) -> Days {
   }
 }
 
+// Returns a span that has every day that the move leads to from any of `span`. It may have others,
+// but takes no longer to find if there are many years.
+pub fn Move.bounds(self, span: Span) -> Span {
+  claim every from: Day, to: Day {
+    if span.has(from) and @leads(from, to) { result.has(to) }
+  }
+
+  Span { first, last } = span.intersection(all_time)
+  if first > last { return no_days }
+
+  match self {
+    :days(distance) => Span { first: first + distance.least, last: last + distance.most }
+    :months(distance) => months_from(first, last, distance)
+    :hop(hop) => hop.bounds(first, last)
+  }
+}
+
 fn add_days(days: Days, distance: Distance) -> Days {
   claim every to: Day {
     result.has(to) == any from: Day {
@@ -127,19 +144,89 @@ fn add_months(days: Days, distance: Distance) -> Days {
       }
     }
 
-    first = day_at(first_tick(span.first) + distance.least * ticks_per_month)
-    last = day_at(last_tick(span.last) + distance.most * ticks_per_month)
-    prove every to: Day {
-      (first <= to <= last)
-        == any from: Day { span.has(from) and is_months_apart(distance, from, to) }
-    } by {
-      months_from_span(span.first, span.last, distance, to)
-    }
-
-    spans.push(Span { first, last })
+    spans.push(months_from(span.first, span.last, distance))
   }
 
   Days.of(spans)
+}
+
+fn months_from(first: Day, last: Day, distance: Distance) -> Span {
+  proved require first <= last
+  claim every to: Day {
+    result.has(to) == any from: Day {
+      first <= from <= last and is_months_apart(distance, from, to)
+    }
+  } by {
+    months_from_span(first, last, distance, to)
+  }
+
+  Span {
+    first: day_at(first_tick(first) + distance.least * ticks_per_month),
+    last: day_at(last_tick(last) + distance.most * ticks_per_month),
+  }
+}
+
+fn Hop.bounds(self, first: Day, last: Day) -> Span {
+  claim every from: Day, to: Day {
+    if first <= from <= last and @leads(from, to) { result.has(to) }
+  }
+
+  starts = @from.first_and_last_year(first, last)
+  ends = Span { first: starts.first + @years.least, last: starts.last + @years.most }.intersection(
+    useful_years
+  )
+  prove every to: Day, end: AnyYear {
+    if @to.span(end).has(to) { useful_years.has(end) }
+  } by {
+    near_its_year(@to, end, to)
+  }
+
+  if starts.is_empty() or ends.is_empty() { return no_days }
+  prove every end: AnyYear {
+    if ends.has(end) {
+      @to.span(ends.first).first <= @to.span(end).first
+        and @to.span(end).last <= @to.span(ends.last).last
+    }
+  } by {
+    stretches_rise(@to, ends.first, end)
+    stretches_rise(@to, end, ends.last)
+  }
+
+  Span { first: @to.span(ends.first).first, last: @to.span(ends.last).last }
+}
+
+// Returns the first and the last year in which this stretch has a day from `first` to `last`.
+fn Yearly.first_and_last_year(self, first: Day, last: Day) -> Span {
+  claim every year: AnyYear, day: Day {
+    if first <= day <= last and @span(year).has(day) { result.has(year) }
+  }
+
+  var earliest = year_of(first) - 2, latest = year_of(last) + 1
+  prove every year: AnyYear, day: Day {
+    if first <= day <= last and @span(year).has(day) { earliest <= year <= latest }
+  } by {
+    near_its_year(self, year, day)
+    ticks_rise(first, day)
+    ticks_rise(day, last)
+  }
+
+  while @span(earliest).last < first {
+    invariant every year: AnyYear, day: Day {
+      if first <= day <= last and @span(year).has(day) { earliest <= year }
+    }
+
+    earliest += 1
+  }
+
+  while @span(latest).first > last {
+    invariant every year: AnyYear, day: Day {
+      if first <= day <= last and @span(year).has(day) { year <= latest }
+    }
+
+    latest -= 1
+  }
+
+  Span { first: earliest, last: latest }
 }
 
 fn Hop.apply(self, days: Days) -> Days {

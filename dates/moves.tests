@@ -116,6 +116,15 @@ test "a range leads just where its days do" (recipe: Recipe, offset: Offset, siz
   expect recipe.move().apply(Days.of([range])) == reached
 }
 
+test "a move's bounds are the first and last days that it leads to" (
+  recipe: Recipe,
+  offset: Offset,
+  size: Offset,
+) {
+  range = Span { first: day("1923-01-01") + offset, last: day("1923-01-01") + offset + size }
+  expect recipe.move().bounds(range) == recipe.move().apply(Days.of([range])).hull()
+}
+
 test "moves keep days in order" (recipe: Recipe, offset: Offset, gap: u8) {
   earlier = day("1923-01-01") + offset
   from_earlier = recipe.move().apply(one_day(earlier))

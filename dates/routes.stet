@@ -100,6 +100,38 @@ pub fn Route.origins(self, days: Days) -> Days {
   reached
 }
 
+// Returns a span that has all of the destinations of these days, and may have others.
+pub fn Route.destination_bounds(self, days: Span) -> Span {
+  claim every from: Day, to: Day {
+    if days.has(from) and leads(@moves, from, to) { result.has(to) }
+  }
+
+  var reached = days
+  for move in @moves { reached = move.bounds(reached) }
+
+  reached
+}
+
+// Returns a span that has all of their origins, and may have others.
+pub fn Route.origin_bounds(self, days: Span) -> Span {
+  claim every from: Day, to: Day {
+    if days.has(to) and leads(@moves, from, to) { result.has(from) }
+  }
+
+  var reached = days
+  for at, move in reverse @moves {
+    invariant every from: Day, to: Day {
+      if days.has(to) and leads(@moves, from, to) {
+        any between: Day { reached.has(between) and leads(@moves[..at], from, between) }
+      }
+    }
+
+    reached = move.reversed().bounds(reached)
+  }
+
+  reached
+}
+
 // Returns the route that follows this one and then does `operation`.
 pub fn Route.then(self, operation: Operation) -> Route {
   any_days = Count { least: 1, most: max_count }

@@ -5,6 +5,7 @@
 import ../dates/days { Day, Days, Span }
 import ../dates/routes { Route, leads }
 import ./circles
+import ./ends
 
 // One thing that's said of a landmark: it's on some days, or a route leads to it from another
 // landmark, its anchor.
@@ -192,6 +193,9 @@ pub fn Network.new(landmark_count: Size, take facts: List<Fact>) -> Network {
 // The ways may only have anchors that the fact began with.
 pub fn Network.set_ways(edit self, index: Size, take ways: List<Way>) { @facts[index].ways = ways }
 
+// A circle that's still going after this many passes has its ends narrowed by themselves.
+const slow_passes = 32
+
 // Applies the facts until none rules out any more days. Returns false if a landmark has none left.
 // `is_due` marks the facts that may have something to rule out. Each time that a fact narrows a
 // landmark, `on_narrowed` gets the two of them.
@@ -241,6 +245,15 @@ pub fn Network.narrow(
     // until they've finished. A longer circle takes more passes to show.
     if passes == next_look {
       circling = circles.among(@mentions.size, @facts, recent)
+      if passes >= slow_passes {
+        moving = recent.filter(((index, _)) => circling.has(index))
+        ends.narrow(@facts, moving.keys(), edit possible, on_narrowed)
+        for (_, landmark) in moving {
+          if possible[landmark].is_empty() { return false }
+          for other in @mentions[landmark] { is_due[other] = true }
+        }
+      }
+
       if not circling.is_empty() { turns = circling }
       recent.clear()
       next_look *= 2

@@ -1,5 +1,6 @@
+import random
 import ../dates/routes { Count, Operation }
-import ../dates/samples { between, show, summer, winter }
+import ../dates/samples { between, day, show, summer, winter }
 
 const one = Count { least: 1, most: 1 }
 
@@ -126,4 +127,65 @@ test "a circle that's a day out is refuted without dragging others along" (links
     })
 
   expect not has_days and times <= 40
+}
+
+const circling_operations: List<Operation> = [
+  :after,
+  :before,
+  :onward,
+  :until,
+  :next(one, winter),
+  :previous(one, summer),
+  :same(winter),
+  :forward(one, :month),
+  :back(Count { least: 1, most: 40 }, :day),
+]
+
+fn draw_way(edit rng: random.Rng) -> Way {
+  first = day("1900-01-01") + rng.below(1100)
+  if rng.chance(0.3) {
+    return Way { ties: [:on(Days.of([Span { first, last: first + 300 }]))] }
+  }
+
+  anchor = Size(rng.below(3))
+  var route = Route { start: :landmark(anchor) }
+  for operation in rng.sample(circling_operations, rng.between(1, 2)) {
+    route = route.then(operation)
+  }
+
+  Way { ties: [:from(anchor, route)] }
+}
+
+test "a circle that goes a day at a time ends as if each fact were just applied in turn" (
+  seed: u64,
+) {
+  set_time_limit(120s)
+  var rng = random.new(seed)
+  (inclusive, strict) = if rng.chance(0.5) {
+    (Operation.onward, Operation.after)
+  } else {
+    (:until, :before)
+  }
+
+  var facts: List<Fact> = [relative(0, [way(inclusive, 1)]), relative(1, [way(strict, 0)])]
+  for edit fact in facts {
+    if rng.chance(0.5) { fact.ways[0] = both(fact.ways[0], draw_way(edit rng)) }
+    if rng.chance(0.5) { fact.ways.push(draw_way(edit rng)) }
+  }
+
+  facts.push(relative(2, [draw_way(edit rng)]))
+  rng.shuffle(edit facts)
+
+  var expected = List.filled(3, between("1900-01-01", "1902-12-31")), possible = copy expected
+  var has_narrowed = true
+  while has_narrowed {
+    has_narrowed = false
+    for fact in facts {
+      if not fact.narrow(edit expected).is_empty() { has_narrowed = true }
+    }
+  }
+
+  has_days = Network(3, facts).narrow(edit possible, List.filled(3, true), (_, _) => {})
+  expect has_days == not expected.any(days => days.is_empty())
+  if has_days { expect possible == expected }
 }

@@ -370,8 +370,7 @@ test "the drawn vocabularies have loops, trees and conflicts of several sizes" {
 }
 
 test "landmarks with drawn two-date phrases are dated or refused as the model says" (seed: u64) {
-  // About one draw in several hundred has a reading that's ruled out a day at a time, for a minute.
-  set_time_limit(600s)
+  set_time_limit(120s)
   _ = check_vocabulary(seed, has_two_dates: true)
 }
 

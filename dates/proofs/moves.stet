@@ -49,3 +49,20 @@ proof fn near_its_year(stretch: Yearly, year: AnyYear, day: Day) {
   ticks_of_day(day, season.last + year * ticks_per_year)
   ticks_of_day(day, season.last + (year - 1) * ticks_per_year)
 }
+
+proof fn stretches_rise(stretch: Yearly, earlier: AnyYear, later: AnyYear) {
+  claim if earlier <= later {
+    stretch.span(earlier).first <= stretch.span(later).first
+      and stretch.span(earlier).last <= stretch.span(later).last
+  }
+
+  season = match stretch {
+    :during(season) | :since_start(season) | :until_end(season) => season
+  }
+
+  (from, to) = (earlier * ticks_per_year, later * ticks_per_year)
+  days_rise(season.first + from, season.first + to)
+  days_rise(season.last + from, season.last + to)
+  days_rise(season.first + from + ticks_per_year, season.first + to + ticks_per_year)
+  days_rise(season.last + from - ticks_per_year, season.last + to - ticks_per_year)
+}

@@ -6,11 +6,12 @@ scratch=$(mktemp -d)
 trap 'rm -r "$scratch"' EXIT
 
 # Runs the caller, and compares its exit code and all that it prints with what's expected.
+# It has five seconds.
 check() {
   expected=$1
   shift
   status=0
-  "$when" "$@" >"$scratch/printed" 2>&1 </dev/null || status=$?
+  timeout 5 "$when" "$@" >"$scratch/printed" 2>&1 </dev/null || status=$?
   diff -u - "$scratch/printed"
   [ "$status" = "$expected" ] || { echo "exit code $status, not $expected: $*"; exit 1; }
 }
@@ -98,3 +99,21 @@ $scratch/impossible.txt: these statements can't all be true in the years 1850 to
   line 4: landmark flood = 1912
   line 5: order fire < flood
 END
+
+# Adds a sale's date and an order to the sample, and expects just those two to be refused.
+check_slip() {
+  { cat examples/village.txt; printf 'landmark the fair\nlandmark the sale = %s\norder %s\n' "$1" "$2"; } >"$scratch/slip.txt"
+  lines=$(wc -l <"$scratch/slip.txt")
+  check 2 "$scratch/slip.txt" 1964 "the sale" <<END
+$scratch/slip.txt: these statements can't all be true in the years 1840 to 1999
+  line $((lines - 1)): landmark the sale = $1
+  line $lines: order $2
+END
+}
+
+for season in spring summer autumn winter Christmas year; do
+  check_slip "between the mill fire and the $season before the school closed" "the sale < the mill fire"
+  check_slip "between the $season after the mill fire and the school closed" "the school closed < the sale"
+  check_slip "between the fair and the $season after the fair" "the sale < the fair"
+  check_slip "between the $season before the fair and the fair" "the fair < the sale"
+done

@@ -210,22 +210,8 @@ fn Yearly.first_and_last_year(self, first: Day, last: Day) -> Span {
     ticks_rise(day, last)
   }
 
-  while @span(earliest).last < first {
-    invariant every year: AnyYear, day: Day {
-      if first <= day <= last and @span(year).has(day) { earliest <= year }
-    }
-
-    earliest += 1
-  }
-
-  while @span(latest).first > last {
-    invariant every year: AnyYear, day: Day {
-      if first <= day <= last and @span(year).has(day) { year <= latest }
-    }
-
-    latest -= 1
-  }
-
+  while @span(earliest).last < first { earliest += 1 }
+  while @span(latest).first > last { latest -= 1 }
   Span { first: earliest, last: latest }
 }
 

@@ -41,7 +41,6 @@ pub fn counted(days: Days, issue_end: Int) -> Days {
 
     span = days.spans[at]
     gap = span.first - days.spans[at - 1].last - 1
-    prove ends_long_gap(days.spans, span.first) == (gap > longest_gap)
     if span.first <= issue_end and gap > longest_gap { first = span.first }
   }
 

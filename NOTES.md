@@ -1,7 +1,9 @@
 # Notes
 
 ## Open questions
-None.
+1. Should "1914-1918" still be able to be an end of a written range? It's read as "1914 - 1918", which
+   can't be one. So `period x = 1914-1918 to 1920` is a mistake, and a phrase such as "between 1914-1918
+   and 1939-1945" is read by the two-date rules, or else isn't understood. "1914-18" can be an end.
 
 ## Rules that must always hold
 1. If a landmark could have happened on a day, the dates that follow from that day are in my answer,
@@ -93,8 +95,6 @@ None.
   It's never read as a dash with spaces, so "late 1923/1925" has just the reading of "late 1923-25".
 - Ignored words beside a dash make no difference, so "spring-the summer" has one between two seasons.
 - "1000-2000 days" is still a count. A step's words show a dash without spaces as a name would have it.
-- "1914-1918" is a range, as "1914 - 1918" is, so it can't be an end of a written range, in a phrase or
-  in a `period`. "1914-18" can.
 - '23 has a reading for each century in the covered years, and "the 1900s" is a decade or a century.
 - A range ends at the first '23 to follow its start. Its short years may lie outside the covered years
   if it's under fifty years long, so "1995 to '05" is understood and "1925 to '23" isn't.

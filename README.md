@@ -272,8 +272,8 @@ Proved of what `Almanac.date` returns:
   are the reading's. That there's one for its start and for each rule, with the right words, is only
   tested.
 - A reading's day to sort by, or the answer's, is one of its own days: of those that count, the nearest
-  to halfway between the first and the last, or the earlier of two. It's no later than the issue's last
-  day, unless all of its days are. The same days and issue always give the same one.
+  to halfway between the first and the last, or the earlier of two. If it has any day up to the issue's
+  last, it sorts by such a day. The same days and issue always give the same one.
 
 Proved of the steps, where `next`, `forward` and `after` are the steps later, and `previous`, `back`
 and `before` are the steps earlier:

@@ -39,7 +39,8 @@ These found nothing wrong:
 - 600 more with a wrong order added, none of which took over five seconds.
 - 6,000 landmarks on a 2 MB stack, and four threads that share an almanac.
 
-Bugs, worst first. None is fixed yet. Each uses the sample vocabulary and an issue of March 1964.
+Bugs, worst first. The first two are fixed, except that such a dash is reported and not read as a range.
+Each uses the sample vocabulary and an issue of March 1964.
 
 1. **A dash that means "to" between two parts or two months gives wrong dates, with no warning.** Each
    of these should be read as a range, or else reported as not understood (rule 6), as "the mid to late
@@ -102,7 +103,7 @@ phrases and vocabularies by hand through a release build, with ten issue dates. 
   the small ones had "before" and "after" swapped in one line, and no refusal took over 20 s.
 - README.md's C example, and answers, failures and refusals under valgrind.
 
-Bugs, worst first. None is fixed yet. Each uses the sample vocabulary and an issue of March 1964.
+Bugs, worst first. The first is fixed. Each uses the sample vocabulary and an issue of March 1964.
 
 1. **A day of the month is read as a count of years, with no warning.** Each phrase should give the day
    that it names, or else be reported as not understood (rule 6), as "the 11th November after the Great

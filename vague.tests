@@ -1,19 +1,10 @@
 import random
-
-const village: [u8] = embed "examples/village.txt"
-const march_1964 = Issue { year: 1964, month: 3 }
-
-fn show(ranges: [Range]) -> Text { ranges.map(range => "{range.first}..{range.last}").join(" ") }
-
-fn ask(phrase: Str, issue: Issue = march_1964) -> Answer {
-  Almanac.compile(village).date(phrase, issue)
+import time
+import ./tests/drawing { pick }
+import ./tests/village {
+  ask, conflict, dates, evidence, expect_mistake, lines, march_1964, one_date_village, readings,
+  refusal_of, show, sorted_readings, village, with_village,
 }
-
-fn readings(phrase: Str, issue: Issue = march_1964) -> List<Text> {
-  ask(phrase, issue).readings.map(reading => show(reading.ranges))
-}
-
-fn lines(statements: [Statement]) -> List<Int> { statements.map(statement => statement.line) }
 
 test "early in the twenties" {
   expect readings("early in the twenties") == ["1920-01-01..1923-12-31"]
@@ -185,11 +176,6 @@ test "an impossible issue date is refused" {
   expect ask("1923", issue) fails Problem.bad_issue_date
 }
 
-fn refusal_of(vocabulary: [u8]) -> Refusal {
-  _ = Almanac.compile(vocabulary) catch refusal { return refusal }
-  panic("the vocabulary was accepted")
-}
-
 test "a vocabulary that can't be read is refused" {
   expect refusal_of("").kind == :no_years
   expect refusal_of("years 1850 to 1999\nnumber many").message
@@ -230,12 +216,6 @@ test "a name that two landmarks share gives a reading for each" {
     == [("1912-06-01..1912-08-31", false), ("1947-06-01..1947-08-31", true)]
 }
 
-fn evidence(almanac: Almanac, landmark: Str) -> List<Text> {
-  step = almanac.date(landmark, march_1964).readings[0].steps[0]
-  expect step.kind == :landmark
-  step.statements.map(statement => statement.text)
-}
-
 test "a landmark's step cites the statements that its days rest on" {
   almanac = Almanac.compile(with_village("landmark fair = before 1900\nlandmark sale = after 1900"))
   expect evidence(almanac, "the mill reopened") == [
@@ -260,14 +240,6 @@ test "a landmark cites the covered years if they limit it, even away from their 
   )
 
   expect evidence(Almanac.compile(with_village(vocabulary)), "the fair").has("years 1840 to 1999")
-}
-
-fn with_village(extra: Str) -> List<u8> { concat([village, extra]) }
-
-fn conflict(extra: Str) -> List<Text> {
-  refusal = refusal_of(with_village(extra))
-  expect refusal.kind == :conflict
-  refusal.statements.map(statement => statement.text)
 }
 
 test "an impossible order is refused, with just the statements that conflict" {
@@ -415,11 +387,6 @@ test "no word of a phrase is passed over" {
   for spoiled in with_stray_word(phrase) {
     expect almanac.date(spoiled, march_1964) fails Problem.not_understood
   }
-}
-
-fn expect_mistake(line: Str) {
-  refusal = refusal_of(with_village(line))
-  expect refusal.kind == :mistake and refusal.statements.map(statement => statement.text) == [line]
 }
 
 test "no word of a definition is passed over" {
@@ -706,10 +673,6 @@ data Sixths { from: Sixth, to: Sixth } where from <= to
 
 type Nesting = List<Sixths> where 1 <= it.size <= 3
 
-fn dates(vocabulary: Str, phrase: Str) -> List<Range> {
-  Almanac.compile(with_village(vocabulary)).date(phrase, march_1964).ranges
-}
-
 test "a step from any part agrees with that step from a landmark" (
   whole: Whole,
   parts: Nesting,
@@ -740,14 +703,6 @@ test "a step from any part agrees with that step from a landmark" (
   if whole is not :from_issue {
     expect show(dates(vocabulary + "landmark fair = beyond {phrase}", "the fair")) == expected
   }
-}
-
-fn sorted_readings(phrase: Str) -> List<Text> { readings(phrase).sorted() }
-
-// The sample vocabulary without its two-date rules. Every other line keeps its number.
-fn one_date_village() -> Almanac {
-  kept = village.utf8_lossy().lines().map(line => if line.contains(`{other}`) { "" } else { line })
-  Almanac.compile(kept.join("\n"))
 }
 
 test "a range may begin with a part or a season, and keeps its other readings" {
@@ -1289,8 +1244,6 @@ test "the sample's two-date rules take no reading from a phrase" (seed: u64) {
     for reading in before.readings { expect after.readings.has(reading) }
   }
 }
-
-fn pick(edit rng: random.Rng, choices: [Str]) -> Text { choices[rng.below(choices.size)] }
 
 // Returns the days of each reading. It's empty if no covered day fits the phrase.
 fn days_by_reading(almanac: Almanac, phrase: Str) -> Set<Text> {

@@ -1,11 +1,11 @@
 // What a dash in a phrase means, with the sample vocabulary and some more names and rules.
 
-import random { Rng }
+import random
 import ../dates/routes { Route }
+import ../tests/drawing { pick }
+import ../tests/village { village }
 import ./phrases { Grammar }
 import ./statements
-
-const village: [u8] = embed "../examples/village.txt"
 
 const more_names = """
   part first half = 0 to 1/2
@@ -24,8 +24,6 @@ fn village_with(lines: Str) -> Grammar {
 fn meanings(grammar: Grammar, phrase: Str) -> List<List<Route>> {
   grammar.parse(phrase).map(parse => parse.last.routes)
 }
-
-fn pick(edit rng: Rng, choices: [Str]) -> Text { choices[rng.below(choices.size)] }
 
 test "spaces make no difference to a dash between two parts, seasons or years" (seed: u64) {
   set_time_limit(120s)

@@ -2,10 +2,11 @@
 
 import random { Rng }
 import time { Date }
+import ../tests/drawing { pick }
 import ../vague { Almanac, Issue, Problem, Range, Refusal }
 import ./drawn_groupings { draw_grouped, draw_rules }
 import ./drawn_pairs { Joiner, draw_joiners, draw_pair }
-import ./drawn_phrases { Meaning, Phrase, Vocabulary, draw_day, pick }
+import ./drawn_phrases { Meaning, Phrase, Vocabulary, draw_day }
 import ./drawn_ranges { draw_range, two_date_rules }
 import ./steps { Run, Stretch, date, day_count, day_index, indexed_day, marked }
 import ./timelines { Clause, Grid, has_loop, solve }

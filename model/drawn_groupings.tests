@@ -2,9 +2,8 @@
 // It lists every grouping, and judges each by itself.
 
 import random { Rng }
-import ./drawn_phrases {
-  Meaning, Phrase, Start, Vocabulary, draw_step, draw_written, pick, step_text,
-}
+import ../tests/drawing { pick }
+import ./drawn_phrases { Meaning, Phrase, Start, Vocabulary, draw_step, draw_written, step_text }
 import ./drawn_ranges { draw_range }
 import ./steps { Part, Step }
 

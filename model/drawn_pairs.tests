@@ -2,7 +2,8 @@
 // so there's just one way to group a phrase. drawn_groupings.tests tries the other ways.
 
 import random { Rng }
-import ./drawn_phrases { Meaning, Phrase, Vocabulary, draw_step, pick, step_text }
+import ../tests/drawing { pick }
+import ./drawn_phrases { Meaning, Phrase, Vocabulary, draw_step, step_text }
 import ./steps { Step }
 
 data Halves { first: List<Step>, is_and: Bool, second: List<Step> }

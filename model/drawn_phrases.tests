@@ -3,6 +3,7 @@
 
 import random { Rng }
 import time { Date }
+import ../tests/drawing { pick }
 import ./drawn_ranges
 import ./steps { Count, Part, Season, Step, Stretch, Unit, date, day_count, indexed_day, written }
 
@@ -57,8 +58,6 @@ pub fn Phrase.then(self, choices: [List<Step>]) -> Phrase {
 
 // Words that go before a phrase, and the steps that each of their meanings takes.
 pub data Prefix { text: Text, meanings: List<List<Step>> }
-
-pub fn pick<T: Copy>(edit rng: Rng, items: [T]) -> T { items[rng.below(items.size)] }
 
 // Half of these are at or beside the edge of a season, where a slip of one day shows.
 pub fn draw_day(edit rng: Rng) -> Date {

@@ -2,8 +2,9 @@
 
 import random { Rng }
 import time
+import ../tests/drawing { pick }
 import ./drawn_phrases {
-  Meaning, Phrase, Prefix, Vocabulary, draw_day, meanings_of, pick, prefix_for, text_of,
+  Meaning, Phrase, Prefix, Vocabulary, draw_day, meanings_of, prefix_for, text_of,
 }
 import ./steps { Part, Season, Step, Stretch, date, indexed_day, written }
 

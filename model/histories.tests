@@ -2,9 +2,8 @@
 
 import random { Rng }
 import time { Date }
+import ../tests/village { village }
 import ../vague { Almanac }
-
-const village: [u8] = embed "../examples/village.txt"
 
 // Landmarks share a second name in pairs.
 fn names(landmark: Int) -> Text { "e{landmark}, pair{landmark / 2}" }

@@ -1,10 +1,9 @@
 // Dates a sale from a fair, and then adds an order that puts the two the other way round.
 
 import random { Rng }
+import ../tests/drawing { pick }
+import ../tests/village { village }
 import ../vague { Almanac }
-import ./drawn_phrases { pick }
-
-const village: [u8] = embed "../examples/village.txt"
 
 const seasons = ["spring", "summer", "autumn", "winter", "harvest", "Christmas", "year", "February"]
 

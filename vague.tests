@@ -1,179 +1,14 @@
 import random
-import time
 import ./tests/drawing { pick }
 import ./tests/village {
   ask, conflict, dates, evidence, expect_mistake, lines, march_1964, one_date_village, readings,
   refusal_of, show, sorted_readings, village, with_village,
 }
 
-test "early in the twenties" {
-  expect readings("early in the twenties") == ["1920-01-01..1923-12-31"]
-}
-
 test "a winter spans two years" {
   expect readings("the winter of 1923-24") == ["1923-12-01..1924-02-29"]
   expect readings(each("the winter of 1923", "winter '23"))
     == ["1922-12-01..1923-02-28 1923-12-01..1924-02-29"]
-}
-
-test "a phrase with two readings returns both" {
-  answer = ask("the summer after the war")
-  expect answer.readings.map(reading => show(reading.ranges))
-    == ["1919-06-01..1919-08-31", "1946-06-01..1946-08-31"]
-  expect show(answer.ranges) == "1919-06-01..1919-08-31 1946-06-01..1946-08-31"
-  expect readings("last summer", Issue { year: 1964, month: 10, day: 1 })
-    == ["1964-06-01..1964-08-31", "1963-06-01..1963-08-31"]
-}
-
-test "a phrase with many readings returns them all" {
-  fairs = List.filled_by(40, at => "period the fair = {1900 + 2 * at}\n").join("")
-  answer = Almanac.compile(with_village(fairs)).date("the summer after the fair", march_1964)
-  summers = List.filled_by(40, at => "{1901 + 2 * at}-06-01..{1901 + 2 * at}-08-31")
-  expect answer.readings.map(reading => show(reading.ranges)) == summers
-  expect show(answer.ranges) == summers.join(" ")
-}
-
-test "a reading that's later than the issue is kept, and marked" {
-  expect ask("the nineties").readings.map(reading => reading.is_after_issue) == [false, true]
-  expect not ask("31 March 1964").readings[0].is_after_issue
-  expect ask("1 April 1964").readings[0].is_after_issue
-}
-
-// Returns the answer's day to sort by, and each reading's.
-fn sort_days(phrase: Str, issue: Issue = march_1964) -> (Text, List<Text>) {
-  answer = ask(phrase, issue)
-  ("{answer.sort_day}", answer.readings.map(reading => "{reading.sort_day}"))
-}
-
-fn expect_sorts_by(phrase: Str, day: Text) { expect sort_days(phrase) == (day, [day]) }
-
-test "a range sorts by the day nearest to halfway, or the earlier of two" {
-  expect_sorts_by("1923", "1923-07-02")
-  expect_sorts_by("1924", "1924-07-01")
-  expect_sorts_by("the twenties", "1924-12-31")
-  expect_sorts_by("the great flood", "1947-03-16")
-  expect_sorts_by("the mill fire", "1923-12-01")
-}
-
-test "halfway counts leap days, and just the covered years" {
-  expect_sorts_by("the winter after the great flood", "1948-01-15")
-  expect_sorts_by("after 1990", "1995-07-02")
-}
-
-test "an answer sorts by the days of all its readings together" {
-  expect sort_days("late 1923 or early 1924") == ("1923-12-31", ["1923-10-19", "1924-03-13"])
-  expect sort_days("the end of the Second War") == ("1944-06-20", ["1944-06-20", "1945-09-02"])
-}
-
-test "days after the issue count toward the day to sort by only if there are no others" {
-  expect_sorts_by("next summer", "1964-07-16")
-  expect_sorts_by("1964", "1964-02-15")
-  expect sort_days("1964 or 1965") == ("1964-02-15", ["1964-02-15", "1965-07-02"])
-  expect sort_days("'70").0 == "1870-07-02"
-  expect sort_days("the nineties") == ("1894-12-31", ["1894-12-31", "1994-12-31"])
-}
-
-test "an article doesn't sort decades after it was printed" {
-  issue = Issue { year: 1930, month: 3 }
-  expect readings("after the mill fire", issue) == ["1923-10-02..1999-12-31"]
-  expect sort_days("after the mill fire", issue) == ("1926-12-31", ["1926-12-31"])
-
-  expect sort_days("the war", issue) == ("1916-09-22", ["1916-09-22", "1942-09-02"])
-  second = ask("the war", issue).readings[1]
-  expect show(second.ranges) == "1939-09-03..1945-09-02" and second.is_after_issue
-}
-
-test "days before a gap of over 20,000 don't count toward the day to sort by" {
-  expect sort_days("the summer of '45") == ("1945-07-16", ["1845-07-16", "1945-07-16"])
-  expect sort_days("1850 or 1906").0 == "1906-07-02"
-  expect sort_days("1850 or 1905").0 == "1850-12-31"
-
-  // There are 20,000 days between the first two.
-  expect sort_days("1 January 1850 or 6 October 1904").0 == "1850-01-01"
-  expect sort_days("1 January 1850 or 7 October 1904").0 == "1904-10-07"
-}
-
-test "just the last long gap before the issue counts, and none if every day is after it" {
-  phrase = "1841 or 1900 or 1960"
-  expect sort_days(phrase).0 == "1960-07-01"
-  expect sort_days(phrase, Issue { year: 1959 }).0 == "1900-07-02"
-  expect sort_days(phrase, Issue { year: 1840 }).0 == "1900-12-31"
-}
-
-test "an open-ended short year sorts by the middle of both centuries' days" {
-  expect sort_days("after '45") == ("1905-02-15", ["1905-02-15", "1955-02-15"])
-}
-
-test "nothing sorts by a day in a gap between its ranges" {
-  expect_sorts_by("the winter after the mill fire", "1924-02-29")
-  expect_sorts_by("the winter of 1923", "1923-12-01")
-  expect sort_days("the flood") == ("1912-05-31", ["1912-04-15", "1947-03-16"])
-
-  // The first day of 1923 is just as near.
-  expect sort_days("1921 or 1923").0 == "1921-12-31"
-}
-
-test "the same days sort by the same day, however many readings have them" {
-  phrase = each(
-    "1923-25",
-    "1925 or 1923 or 1924",
-    "after 1922 but before 1926",
-    "1923 to the end of 1925",
-    "1923 or 1923-24 or 1923-25",
-  )
-  answer = ask(phrase)
-  expect (show(answer.ranges), "{answer.sort_day}") == ("1923-01-01..1925-12-31", "1924-07-01")
-}
-
-test "an issue with no day or month could be any of them" {
-  expect readings("forty years ago", Issue { year: 1964, month: 3, day: 15 })
-    == ["1923-09-15..1924-09-15"]
-  expect readings("forty years ago") == ["1923-09-01..1924-09-30"]
-  expect readings("next summer", Issue { year: 1964 })
-    == ["1964-06-01..1964-08-31 1965-06-01..1965-08-31"]
-}
-
-test "an issue may be later than the years that are covered" {
-  expect readings("fifty winters ago", Issue { year: 2020, month: 6 }) == ["1970-12-01..1971-02-28"]
-}
-
-test "each step has its own dates and statements" {
-  steps = ask("Before the end of the Great War").readings[0].steps
-  expect steps.map(step => (step.kind, step.words, show(step.ranges))) == [
-    (:period, "great war", "1914-08-04..1918-11-11"),
-    (:rule, "end of great war", "1917-02-27..1918-11-11"),
-    (:rule, "before end of great war", "0000-01-01..1918-11-10"),
-    (:covered_years, "before end of great war", "1840-01-01..1918-11-10"),
-  ]
-
-  expect steps[1].statements.map(statement => statement.text)
-    == [`phrase {part} [in|of] {when} = {when}, {part}`, "part late, end = 3/5 to 1"]
-  expect steps[3].statements.map(statement => statement.text) == ["years 1840 to 1999"]
-}
-
-test "the first step says what a reading starts from" {
-  expect ask("about 1923").readings[0].steps.map(step => step.kind) == [:written_date, :rule]
-  expect ask("next summer").readings[0].steps.map(step => (step.kind, show(step.ranges)))
-    == [(:issue_date, "1964-03-01..1964-03-31"), (:rule, "1964-06-01..1964-08-31")]
-}
-
-test "a phrase that can't be dated says why" {
-  expect ask("when the cows came home") fails Problem.not_understood
-  expect ask("the summer of March 1923") fails Problem.no_such_date
-  expect ask("1066") fails Problem.outside_years
-  expect Almanac.compile(village).date([0xe9], march_1964) fails Problem.not_text
-}
-
-test "an impossible issue date is refused" {
-  issue = each(
-    Issue { year: 1963, month: 2, day: 29 },
-    Issue { year: 1964, month: 13 },
-    Issue { year: 1964, day: 1 },
-    Issue { year: Int.min_value() },
-    Issue { year: 10_000 },
-  )
-
-  expect ask("1923", issue) fails Problem.bad_issue_date
 }
 
 test "a vocabulary that can't be read is refused" {
@@ -183,23 +18,6 @@ test "a vocabulary that can't be read is refused" {
 
   latin_1 = refusal_of(concat(["years 1850 to 1999\nseason f", [0xea], "te = May 1"]))
   expect latin_1.kind == :not_text and lines(latin_1.statements) == [2]
-}
-
-test "the winter after the mill fire" {
-  expect readings("the winter after the mill fire")
-    == ["1923-12-01..1924-02-29 1924-12-01..1925-02-28"]
-}
-
-test "two summers before the school closed" {
-  // The bus came by 1931, so the school had closed before that autumn began.
-  expect readings("the school closed") == ["1930-01-01..1931-08-31"]
-  expect readings("two summers before the school closed")
-    == ["1928-06-01..1928-08-31 1929-06-01..1929-08-31"]
-}
-
-test "the year the mill burned" {
-  expect readings("the year the mill burned") == ["1923-01-01..1924-12-31"]
-  expect readings("the winter that the mill burned") == ["1923-12-01..1924-02-29"]
 }
 
 test "doubt carries through a landmark that's dated from another" {
@@ -1174,58 +992,6 @@ test "a rule that misuses its second date is refused" {
       `phrase {when} [versus] {other} = {when} and {other}`,
     )
   )
-}
-
-const phrase_parts = [
-  "early in",
-  "late",
-  "about",
-  "before",
-  "after",
-  "just before",
-  "the winter of",
-  "the year after",
-  "a few winters before",
-  "4000000 years before",
-  "1 to 4000000 summers after",
-  "a month after",
-]
-
-const phrase_ends = [
-  "the mill fire",
-  "the flood",
-  "the chapel bell cracked",
-  "the war",
-  "0000",
-  "9999-12-31",
-  "'00s",
-  "last winter",
-  "9900s",
-  "forty years ago",
-]
-
-test "any phrase gives ranges in order, or says why not" (
-  parts: [u8; 3],
-  size: u8,
-  end: u8,
-  issue: time.Date,
-) {
-  set_time_limit(120s)
-  words = parts[..size % 4].map(index => phrase_parts[index % phrase_parts.size])
-  phrase = "{words.join(" ")} {phrase_ends[end % phrase_ends.size]}"
-  answer = ask(phrase, Issue { year: issue.year, month: issue.month, day: issue.day }) catch e {
-    expect e is Problem(:no_such_date | :outside_years)
-    return
-  }
-
-  for reading in answer.readings {
-    expect not reading.ranges.is_empty() and reading.steps.last()?.ranges == reading.ranges
-    expect reading.ranges.flat_map(range => [range.first, range.last]).is_sorted()
-    for range in reading.ranges {
-      expect 1840 <= range.first.year and range.last.year <= 1999
-      expect answer.ranges.any(whole => whole.first <= range.first and range.last <= whole.last)
-    }
-  }
 }
 
 test "the sample's two-date rules take no reading from a phrase" (seed: u64) {

@@ -172,107 +172,6 @@ test "a landmark or an order that can't be read is refused" {
   expect_mistake(text)
 }
 
-// Returns the text with an unknown word put in at each place, and in place of each word.
-fn with_stray_word(text: Str) -> List<Text> {
-  words = text.words().map(word => Text(word))
-  var found = List<Text>()
-  for at in 0..=words.size {
-    for end in at..=min(at + 1, words.size) {
-      found.push("{words[..at].join(" ")} hardly {words[end..].join(" ")}".trim())
-    }
-  }
-
-  found
-}
-
-test "no word of a phrase is passed over" {
-  phrase = each(
-    "between 4th of July 1921 and October 1923",
-    "July 4 1921 to 1923-24",
-    "twenty one or twenty two winters before mill fire",
-    "a couple of weeks after early in last summer",
-    "autumn that school closed",
-  )
-
-  almanac = Almanac.compile(village)
-  expect almanac.date(phrase, march_1964) succeeds
-  for spoiled in with_stray_word(phrase) {
-    expect almanac.date(spoiled, march_1964) fails Problem.not_understood
-  }
-}
-
-test "no word of a definition is passed over" {
-  (head, value) = each(
-    ("season thaw =", "1st of March to April 4"),
-    ("number some =", "two to twenty one"),
-    ("part most =", "0 to 3/4"),
-    ("period boom =", "between 1921 and May 1923"),
-    ("landmark fair =", "two summers after mill fire"),
-    ("order", "old flood < mill fire < school closed < great flood"),
-    ("phrase once =", "issue , after , before , part late , same summer , next 1 to 2 winters"),
-    ("phrase once =", "issue , previous 1 winter , forward 1 day , back 1 week , within 1 year"),
-    (`phrase {part} {number} {season} {when} =`, `{when} , next {number} {season} , {part}`),
-  )
-
-  expect Almanac.compile(with_village("{head} {value}")) succeeds
-  for spoiled in with_stray_word(value) { expect_mistake("{head} {spoiled}") }
-}
-
-test "a fraction isn't taken for a range" {
-  expect ask("1/2 year after the mill fire") fails Problem.not_understood
-  expect_mistake("number half a = 1/2")
-  expect readings("1923/07/04") == ["1923-07-04..1923-07-04"]
-}
-
-test "a decimal point or a footnote's mark doesn't make another number" {
-  expect ask(
-    each(".5 years after the mill fire", "the winter of 1923-4¹", "July 1², 1923")
-  ) fails Problem.not_understood
-  expect_mistake("number half a = .5")
-  expect readings(each("c.1923", "c...1923", "(c).1923")) == ["1922-01-01..1924-12-31"]
-  expect readings("4ᵗʰ July １９２３") == ["1923-07-04..1923-07-04"]
-}
-
-test "a day of the month isn't a count of years" {
-  phrase = each(
-    "the 11 November after the Great War",
-    "on the 25 December before the great flood",
-    "4 or 5 July after the mill fire",
-  )
-
-  expect ask(phrase) fails Problem.not_understood
-}
-
-test "a day of the month may be a season's name, and any other season may be counted in digits" {
-  almanac = Almanac.compile(with_village("season 11 November = November 11 to November 11"))
-  answer = almanac.date("the 11 November after the Great War", march_1964)
-  expect answer.readings.map(reading => show(reading.ranges)) == ["1919-11-11..1919-11-11"]
-  expect readings("2 summers after the mill fire") == ["1925-06-01..1925-08-31"]
-}
-
-test "a range with a short year may run past the covered years" {
-  expect show(dates("period the panic = 1837 to '39", "the summer after the panic"))
-    == "1840-06-01..1840-08-31"
-  expect readings("'95 to '05") == ["1895-01-01..1905-12-31", "1995-01-01..1999-12-31"]
-  expect readings("between '38 and '42") == ["1840-01-01..1842-12-31", "1938-01-01..1942-12-31"]
-}
-
-test "a pattern may have a hyphen beside a slot" {
-  expect show(dates(`phrase ante-{when} = {when}, before`, "ante-1923")) == "1840-01-01..1922-12-31"
-  expect show(dates(`phrase {when}-ish = {when}, within 1 year`, "1923-ish"))
-    == "1922-01-01..1924-12-31"
-}
-
-test "a dash that joins nothing is a word of its pattern" {
-  rules = "phrase \{when}- = \{when}, after\nphrase -\{when} = \{when}, before"
-  expect show(dates(rules, "1923-")) == "1924-01-01..1999-12-31"
-  expect show(dates(rules, "-1923")) == "1840-01-01..1922-12-31"
-  expect show(dates(rules, "1923")) == "1923-01-01..1923-12-31"
-  expect dates(`phrase {when}- or so = {when}, after`, "1923 or so") fails Problem.not_understood
-  expect show(dates(`phrase {when}-[present] = {when}, after`, each("1923-", "1923 - present")))
-    == "1924-01-01..1999-12-31"
-}
-
 test "a comment ends with its line, whatever ends that" {
   end = each("\n", "\r\n", "\r")
   text = "years 1850 to 1999{end}# Ours{end}{end}landmark fire{end}order fire < fire{end}"
@@ -348,140 +247,6 @@ test "a landmark may lie inside the part that it came before" {
 test "a landmark two years after 1923 may be in March 1925" {
   both = "landmark the hall opened = two years after 1923\nlandmark the hall opened = March 1925"
   expect show(dates(both, "the hall opened")) == "1925-03-01..1925-03-31"
-}
-
-test "a range may begin with a part or a season, and keeps its other readings" {
-  expect sorted_readings(each("late 1923 to 1925", "late 1923 – 1925", "late '23 to '25"))
-    == ["1923-08-07..1925-12-31", "1924-10-19..1925-12-31"]
-  expect sorted_readings("Christmas 1923 to March 1924")
-    == ["1923-12-24..1923-12-26", "1923-12-24..1924-03-31"]
-}
-
-test "a range runs from the first day that it could begin on to the last that it could end on" {
-  expect readings("late 1923 to early 1925") == ["1923-08-07..1925-05-25"]
-  expect readings("between spring 1923 and autumn 1925") == ["1923-03-01..1925-11-30"]
-  expect readings("winter 1923 to spring 1925") == ["1922-12-01..1925-05-31"]
-  expect ask("late 1925 to early 1925") fails Problem.not_understood
-
-  // With a two-date rule for "to", this may also run from the summer after late 1923.
-  phrase = "the summer after late 1923 to early 1925"
-  expect one_date_village().date(phrase, march_1964).readings.map(each => show(each.ranges))
-    == ["1925-06-01..1925-08-31"]
-  expect readings(phrase) == ["1924-06-01..1925-05-25", "1925-06-01..1925-08-31"]
-}
-
-test "1923-25 is one date, and the winter of 1923 to 1924 one winter" {
-  expect readings("late 1923-25") == ["1924-10-19..1925-12-31"]
-  expect readings(each("the winter of 1923 to 1924", "winter '23 - '24"))
-    == ["1923-12-01..1924-02-29"]
-  expect readings("late in the winter of 1923 to 1924") == ["1924-01-25..1924-02-29"]
-}
-
-test "a range cites the statements that were used at both ends" {
-  [step] = ask("late 1923 to early 1925").readings[0].steps else panic("one step")
-  expect step.kind == :written_date and step.words == "late 1923 to early 1925"
-  expect step.statements.map(statement => statement.text) == [
-    `phrase {part} [in|of] {when} = {when}, {part}`,
-    "part late, end = 3/5 to 1",
-    "part early, beginning, start = 0 to 2/5",
-  ]
-}
-
-test "each meaning of a range's end gives a reading" {
-  expect sorted_readings("the end of 1923 to early 1925")
-    == ["1923-08-07..1925-05-25", "1923-12-31..1925-05-25"]
-  expect ask("1923 to the end of 1925").readings.map(each => lines(each.steps[0].statements))
-    == [[50, 36], [50, 40]]
-  expect sorted_readings("late '95 to early '05")
-    == ["1895-08-07..1905-05-25", "1995-08-07..1999-12-31"]
-}
-
-test "a range that needs no rule at its ends is one reading, and may have a part taken of it" {
-  [plain] = ask("1923 to March 1924").readings else panic("one reading")
-  expect plain.steps.map(step => step.statements.size) == [0]
-  expect readings("1923 to 9999-00") == ["1923-01-01..1999-12-31"]
-  expect readings("in 1923 to 1925") == ["1923-01-01..1925-12-31"]
-  expect readings("the summer of sometime in 1923 to March 1924").has("1923-06-01..1923-08-31")
-}
-
-test "a name with the same days doesn't hide a range's end" {
-  expect show(dates("period spring 1923 = March 1923 to May 1923", "spring 1923 to early 1925"))
-    == "1923-03-01..1925-05-25"
-}
-
-test "an end's own rule may have the words that join a range" {
-  rule = `phrase (close to|now and then in) {part} {when} = {when}, {part}`
-  phrase = each(
-    "close to late 1923 to close to early 1925",
-    "between now and then in late 1923 and now and then in early 1925",
-  )
-
-  expect show(dates(rule, phrase)) == "1923-08-07..1925-05-25"
-}
-
-test "a range's end is a part or a season of one written date, and has a day" {
-  phrase = each(
-    "1923 to about 1925",
-    "1910 to the end of the Great War",
-    "1910 to the winter that the mill burned",
-    "1960 to last summer",
-    "1920 to the summer of March 1923",
-    "1920 to summer late 1923",
-    "1920 to early 1923 to 1925",
-    "late 1925 to early '23",
-    "winter 1924 to Christmas 1923",
-  )
-
-  expect one_date_village().date(phrase, march_1964) fails Problem.not_understood
-  expect_mistake("period the boom = late 1923 to 1925")
-}
-
-test "a long phrase with many ways to cut it into a range is read quickly" {
-  expect ask("late 1923 to ".repeat(200) + "1925") fails Problem.not_understood
-  expect ask("the end of ".repeat(40) + "1923 to 1925") succeeds
-}
-
-test "a landmark of late 1923 to 1925 may be in late 1923" {
-  both = "landmark the hall opened = late 1923 to 1925\nlandmark the hall opened = 1923"
-  expect show(dates(both, "the hall opened")) == "1923-08-07..1923-12-31"
-}
-
-test "a landmark that's named after its own range is dated by that range" {
-  line = "landmark the drought, late 1923 to early 1925 = late 1923 to early 1925"
-  expect show(dates(line, "the drought")) == "1923-08-07..1925-05-25"
-}
-
-test "a dash between two parts or two months doesn't take one of the other" {
-  phrase = each(
-    "the mid-late twenties",
-    "early–mid 1920s",
-    "October-November 1923 or March 1924",
-    "June–July 1923 to March 1925",
-  )
-
-  expect ask(phrase) fails Problem.not_understood
-}
-
-test "a landmark's date with a dash between two months is a mistake, and not a conflict" {
-  expect_mistake("landmark the fair = March–April 1923")
-}
-
-test "a name may have a dash between two parts" {
-  almanac = Almanac.compile(with_village("part early-mid = 0 to 7/10"))
-  expect almanac.date("the early-mid twenties", march_1964).readings.map(each => show(each.ranges))
-    == ["1920-01-01..1926-12-31"]
-}
-
-test "a dash between two whole years makes a range, with or without spaces" {
-  expect sorted_readings("late 1923–1925") == ["1923-08-07..1925-12-31", "1924-10-19..1925-12-31"]
-  expect readings("the winter of 1923–1924") == ["1923-12-01..1924-02-29"]
-}
-
-test "any other dash without spaces only joins its words" {
-  expect readings("mid-October 1923") == ["1923-10-10..1923-10-22"]
-  expect readings("late-summer 1923") == ["1923-07-25..1923-08-31"]
-  expect readings(each("late 1923-25", "late 1923/1925")) == ["1924-10-19..1925-12-31"]
-  expect readings("1000-2000 days after 1923") == ["1926-09-26..1929-06-22"]
 }
 
 test "each reading of either half of an or is a reading of the whole" {

@@ -1,9 +1,9 @@
-// Invents a history, states it vaguely in the sample vocabulary's words, and adds one wrong order.
+// A wrong order is refused quickly, whatever is drawn around it.
 
 import random { Rng }
 import time { Date }
-import ../tests/village { village }
-import ../vague { Almanac }
+import ./drawing { pick }
+import ./village { conflict }
 
 // Landmarks share a second name in pairs.
 fn names(landmark: Int) -> Text { "e{landmark}, pair{landmark / 2}" }
@@ -17,6 +17,7 @@ fn distance(day: Date, anchor: Date) -> Text {
   if years == 0 { side } else { "{years} year {side}" }
 }
 
+// An invented history, and lines that state it vaguely in the sample vocabulary's words.
 data History { days: List<Date> = [], lines: List<Text> = [] }
 
 fn History.add_dated(edit self, edit rng: Rng, year: Int) {
@@ -59,26 +60,62 @@ fn History.draw(edit rng: Rng, count: Size) -> History {
   history
 }
 
-fn check_wrong_order(seed: Int, count: Size) {
+fn check_history(seed: Int, count: Size) {
   var rng = random.new(u64(seed))
   var lines = History.draw(edit rng, count).lines
   lines.push("order e1 < e0")
   rng.shuffle(edit lines)
-  _ = Almanac.compile(concat([village, lines.join("\n")])) catch refusal {
-    expect refusal.kind == :conflict
-    expect refusal.statements.any(statement => statement.text == "order e1 < e0")
-    return
-  }
-
-  panic("a wrong order was accepted")
+  expect conflict(lines.join("\n")).has("order e1 < e0")
 }
 
 test "a wrong order among 200 landmarks is refused quickly" {
   set_time_limit(30s)
-  check_wrong_order(0, 200)
+  check_history(0, 200)
 }
 
 test "a wrong order is refused quickly whatever history it's in" {
   set_time_limit(30s)
-  check_wrong_order(each(1..40), 200)
+  check_history(each(1..40), 200)
+}
+
+const seasons = ["spring", "summer", "autumn", "winter", "harvest", "Christmas", "year", "February"]
+
+// Returns a date that's never earlier than the fair if `side` is "after", and else never later.
+fn draw_date(edit rng: Rng, side: Str) -> Text {
+  (season, other_season) = (pick(edit rng, seasons), pick(edit rng, seasons))
+  lead = pick(edit rng, ["shortly", "two weeks", "a month", "a year", "the {season}"])
+  near = if rng.chance(0.5) { "the fair" } else { "{lead} {side} the fair" }
+  far = pick(edit rng, ["the", "late in the"])
+    + " {other_season} "
+    + pick(edit rng, ["{side} the fair", "{side} the feast", "of the feast", "before the bus came"])
+
+  (first, last) = if side == "after" { (near, far) } else { (far, near) }
+  if rng.chance(0.7) { "between {first} and {last}" } else { "from {first} until {last}" }
+}
+
+// Dates a sale from a fair, and then adds an order that puts the two the other way round.
+fn check_sale(edit rng: Rng) {
+  (side, order) = pick(edit rng, [("after", "sale < fair"), ("before", "fair < sale")])
+  var date = draw_date(edit rng, side)
+  if rng.chance(0.3) {
+    date = "either the {pick(edit rng, seasons)} {side} the fair else {date}"
+  }
+
+  slip: List<Text> = ["landmark the sale = {date}", "order {order}"]
+  fair = pick(edit rng, ["", "", " = the {pick(edit rng, seasons)} of 1840 to 1999"])
+  text = """
+    phrase either \{when} else \{other} = \{when} or \{other}
+    landmark the feast
+    landmark the fair{fair}
+    {slip.join("\n")}
+    """
+
+  Log.line("compiling {text}")
+  expect conflict(text).has(slip[0])
+}
+
+test "a wrong order beside a two-date phrase is refused quickly, whatever is at either end" {
+  set_time_limit(30s)
+  var rng = random.new(u64(each(0..40)))
+  check_sale(edit rng)
 }

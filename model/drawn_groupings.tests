@@ -17,7 +17,7 @@ pub data Rule {
   closing: Text? = none,
 }
 
-fn draw_steps(edit rng: Rng, chance: F64) -> List<Step> {
+fn draw_rule_steps(edit rng: Rng, chance: F64) -> List<Step> {
   if not rng.chance(chance) { return [] }
   List.filled_by(if rng.chance(0.8) { 1 } else { 2 }, _ => {
     if rng.chance(0.3) { Step.part(pick(edit rng, Part.all)) } else { draw_step(edit rng) }
@@ -40,17 +40,17 @@ fn Rule.text(self) -> Text {
 pub fn draw_rules(edit rng: Rng, edit vocabulary: Vocabulary) -> List<Rule> {
   var rules: List<Rule> = [Rule { opening: "in" }]
   for opening in ["by", "near", "past", "past"] {
-    rules.push(Rule { opening, steps: draw_steps(edit rng, 1.0) })
+    rules.push(Rule { opening, steps: draw_rule_steps(edit rng, 1.0) })
   }
 
-  rules.push(Rule { steps: draw_steps(edit rng, 0.7), closing: "ish" })
-  rules.push(Rule { opening: "since", steps: draw_steps(edit rng, 0.7), closing: "on" })
+  rules.push(Rule { steps: draw_rule_steps(edit rng, 0.7), closing: "ish" })
+  rules.push(Rule { opening: "since", steps: draw_rule_steps(edit rng, 0.7), closing: "on" })
   for word in ["or", "else", "otherwise", "but"] {
     chance = if word == "or" { 0.0 } else { 0.3 }
     rules.push(Rule {
       opening: if word == "otherwise" { "either" } else { none },
-      steps: draw_steps(edit rng, chance),
-      second: Half { word, is_and: word == "but", steps: draw_steps(edit rng, chance) },
+      steps: draw_rule_steps(edit rng, chance),
+      second: Half { word, is_and: word == "but", steps: draw_rule_steps(edit rng, chance) },
     })
   }
 

@@ -11,7 +11,7 @@ data Halves { first: List<Step>, is_and: Bool, second: List<Step> }
 // The word that opens a two-date rule, and the rule's meanings.
 pub data Joiner { word: Text, meanings: List<Halves> }
 
-fn draw_steps(edit rng: Rng) -> List<Step> {
+fn draw_half_steps(edit rng: Rng) -> List<Step> {
   match rng.below(4) {
     0 | 1 => []
     2 => [pick(edit rng, [Step.after, :before, :onward, :until])]
@@ -30,9 +30,9 @@ pub fn draw_joiners(edit rng: Rng, edit vocabulary: Vocabulary) -> List<Joiner> 
   var joiners = List<Joiner>()
   for word in ["both", "betwixt", "amid", "either"] {
     meanings = List.filled_by(rng.between(1, 2), _ => Halves {
-      first: draw_steps(edit rng),
+      first: draw_half_steps(edit rng),
       is_and: rng.chance(0.7),
-      second: draw_steps(edit rng),
+      second: draw_half_steps(edit rng),
     })
 
     for halves in meanings {

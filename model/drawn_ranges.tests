@@ -8,19 +8,20 @@ import ./drawn_phrases {
 }
 import ./steps { Part, Season, Step, Stretch, date, indexed_day, written }
 
-data Written { text: Text, days: Stretch, is_year: Bool = false }
+// The written date at one end of a range.
+data End { text: Text, days: Stretch, is_year: Bool = false }
 
-fn draw_written(edit rng: Rng) -> Written {
+fn draw_end(edit rng: Rng) -> End {
   day = draw_day(edit rng)
   (year, month) = (day.year, time.month_names[day.month - 1])
   match rng.below(8) {
-    0 => Written { text: "{day.day} {month} {year}", days: written(day, day) }
-    1 => Written { text: "{month} {year}", days: written(day.with_day(1), day.with_day(31)) }
-    2 => Written {
+    0 => End { text: "{day.day} {month} {year}", days: written(day, day) }
+    1 => End { text: "{month} {year}", days: written(day.with_day(1), day.with_day(31)) }
+    2 => End {
       text: "{year}-{year % 100 + 1}",
       days: written(date(year, 1, 1), date(year + 1, 12, 31)),
     }
-    else => Written {
+    else => End {
       text: if rng.chance(0.2) { "'{year % 100}" } else { "{year}" },
       days: written(date(year, 1, 1), date(year, 12, 31)),
       is_year: true,
@@ -38,7 +39,7 @@ fn draw_prefixes(edit rng: Rng, vocabulary: Vocabulary, most: Int) -> List<Prefi
 }
 
 // Returns none unless both ends take only parts and seasons, have a day, and are in order.
-fn joined(from: Written, from_steps: [Step], to: Written, to_steps: [Step]) -> Stretch? {
+fn joined(from: End, from_steps: [Step], to: End, to_steps: [Step]) -> Stretch? {
   if not (from_steps.all(is_part_or_season) and to_steps.all(is_part_or_season)) { return none }
   first = try from.days.follow(from_steps).map(run => run.first).min()
   last = try to.days.follow(to_steps).map(run => run.last).max()
@@ -48,15 +49,15 @@ fn joined(from: Written, from_steps: [Step], to: Written, to_steps: [Step]) -> S
 fn is_part_or_season(step: Step) -> Bool { step is :part(_) | :same(_) }
 
 // One way to group the words: the rules around the range, and those at each end.
-data Grouping {
+data RangeGrouping {
   around: List<Prefix>,
   at_from: List<Prefix>,
-  from: Written,
+  from: End,
   at_to: List<Prefix>,
-  to: Written,
+  to: End,
 }
 
-fn Grouping.ranges(self) -> List<Stretch> {
+fn RangeGrouping.ranges(self) -> List<Stretch> {
   if @from.days.first > @to.days.last { return [] }
 
   is_two_years = @from.is_year
@@ -68,7 +69,7 @@ fn Grouping.ranges(self) -> List<Stretch> {
     .flat_map(taken => meanings_of(@at_to).filter_map(other => joined(@from, taken, @to, other)))
 }
 
-fn Grouping.meanings(self) -> List<Meaning> {
+fn RangeGrouping.meanings(self) -> List<Meaning> {
   is_plain = @at_from.is_empty() and @at_to.is_empty()
   onward = meanings_of(@around)
     .filter(taken => is_plain or not taken.first_items(1).any(is_part_or_season))
@@ -85,7 +86,7 @@ pub const two_date_rules = [
 ]
 
 // What those rules add. They aren't tried on words that could be the ends of a written range.
-fn Grouping.pairings(self) -> List<List<Meaning>> {
+fn RangeGrouping.pairings(self) -> List<List<Meaning>> {
   (firsts, seconds) = (meanings_of(@at_from), meanings_of(@at_to))
   is_written = firsts.any(taken => taken.all(is_part_or_season))
     and seconds.any(taken => taken.all(is_part_or_season))
@@ -104,8 +105,8 @@ fn Grouping.pairings(self) -> List<List<Meaning>> {
   found
 }
 
-fn all_groupings(leading: [Prefix], from: Written, at_to: [Prefix], to: Written) -> List<Grouping> {
-  List.filled_by(leading.size + 1, cut => Grouping {
+fn all_groupings(leading: [Prefix], from: End, at_to: [Prefix], to: End) -> List<RangeGrouping> {
+  List.filled_by(leading.size + 1, cut => RangeGrouping {
     around: leading[cut..],
     at_from: leading[..cut],
     from,
@@ -116,15 +117,15 @@ fn all_groupings(leading: [Prefix], from: Written, at_to: [Prefix], to: Written)
 
 // What some rules mean when they come before a range from one written day to another.
 pub fn meanings_before(leading: [Prefix], first: time.Date, last: time.Date) -> List<Meaning> {
-  from = Written { text: "{first}", days: written(first, first) }
-  to = Written { text: "{last}", days: written(last, last) }
+  from = End { text: "{first}", days: written(first, first) }
+  to = End { text: "{last}", days: written(last, last) }
   all_groupings(leading, from, [], to).flat_map(grouping => grouping.meanings())
 }
 
 // The phrase may have no meanings.
 pub fn draw_range(edit rng: Rng, vocabulary: Vocabulary) -> Phrase {
   has_rules = vocabulary.lines.has(two_date_rules[0])
-  (from, to) = (draw_written(edit rng), draw_written(edit rng))
+  (from, to) = (draw_end(edit rng), draw_end(edit rng))
   (leading, at_to) =
     (draw_prefixes(edit rng, vocabulary, 3), draw_prefixes(edit rng, vocabulary, 2))
   groupings = all_groupings(leading, from, at_to, to)

@@ -1,6 +1,5 @@
-import ./samples { between, show, summer, third, winter }
+import ./samples { between, one, show, summer, third, winter }
 
-const one = Count { least: 1, most: 1 }
 const two = Count { least: 2, most: 2 }
 
 fn route(start: Start, operations: [Operation]) -> Route {

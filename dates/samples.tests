@@ -3,7 +3,9 @@
 import time
 import ./calendar { Fraction, MonthDay, Part, Period }
 import ./days { Day, Days, Span }
+import ./routes { Count }
 
+pub const one = Count { least: 1, most: 1 }
 pub const winter = Period.of_season(MonthDay { month: 12, day: 1 }, MonthDay { month: 2, day: 29 })
 pub const summer = Period.of_season(MonthDay { month: 6, day: 1 }, MonthDay { month: 8, day: 31 })
 

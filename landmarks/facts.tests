@@ -1,18 +1,11 @@
 import random
 import ../dates/routes { Count, Operation }
-import ../dates/samples { between, day, show, summer, winter }
-
-const one = Count { least: 1, most: 1 }
+import ../dates/samples { between, day, one, show, summer, winter }
+import ./ways { both, on, way }
 
 fn dated(subject: Size, first: Str, last: Str) -> Fact {
-  Fact { line: 0, subject, ways: [Way { ties: [:on(between(first, last))] }] }
+  Fact { line: 0, subject, ways: [on(between(first, last))] }
 }
-
-fn way(operation: Operation, anchor: Size) -> Way {
-  Way { ties: [:from(anchor, Route { start: :landmark(anchor) }.then(operation))] }
-}
-
-fn both(first: Way, second: Way) -> Way { Way { ties: first.ties + second.ties } }
 
 fn relative(subject: Size, ways: [Way]) -> Fact { Fact { line: 0, subject, ways } }
 
@@ -27,8 +20,8 @@ fn narrowed(count: Size, facts: [Fact]) -> List<Text>? {
 
 test "doubt carries along a chain, in whatever order it's stated" {
   facts = [
-    relative(2, [way(:next(one, summer), 1)]),
-    relative(1, [way(:next(one, winter), 0)]),
+    relative(2, [way([:next(one, summer)], 1)]),
+    relative(1, [way([:next(one, winter)], 0)]),
     dated(0, "1923-10-01", "1924-01-31"),
   ]
 
@@ -42,7 +35,7 @@ test "doubt carries along a chain, in whatever order it's stated" {
 test "what's known of a later landmark narrows the one that it's dated from" {
   facts = [
     dated(0, "1923-10-01", "1924-01-31"),
-    relative(1, [way(:next(one, winter), 0)]),
+    relative(1, [way([:next(one, winter)], 0)]),
     dated(1, "1925-01-01", "1925-12-31"),
   ]
 
@@ -53,7 +46,7 @@ test "a fact with two anchors keeps both ways, and narrows neither anchor" {
   facts = [
     dated(0, "1912-01-01", "1912-12-31"),
     dated(1, "1947-01-01", "1947-12-31"),
-    relative(2, [way(:same(summer), 0), way(:same(summer), 1)]),
+    relative(2, [way([:same(summer)], 0), way([:same(summer)], 1)]),
   ]
 
   expect narrowed(3, facts) == [
@@ -71,7 +64,7 @@ test "a way with two ties narrows its subject and both anchors" {
   facts = [
     dated(0, "1920-01-01", "1929-12-31"),
     dated(1, "1915-01-01", "1924-12-31"),
-    relative(2, [both(way(:after, 0), way(:before, 1))]),
+    relative(2, [both(way([:after], 0), way([:before], 1))]),
   ]
 
   expect narrowed(3, facts)
@@ -80,7 +73,7 @@ test "a way with two ties narrows its subject and both anchors" {
 
 test "an anchor keeps only the days that go with the rest of the same way" {
   (in_1921, in_1925) = (dated(1, "1921-07-01", "1921-07-01"), dated(1, "1925-07-01", "1925-07-01"))
-  ways = [both(way(:back(one, :day), 0), in_1921.ways[0]), both(days_from(0, 1), in_1925.ways[0])]
+  ways = [both(way([:back(one, :day)], 0), in_1921.ways[0]), both(days_from(0, 1), in_1925.ways[0])]
   expect narrowed(2, [relative(1, ways)]) == [
     "1921-07-02..1921-07-02 1925-06-30..1925-06-30",
     "1921-07-01..1921-07-01 1925-07-01..1925-07-01",
@@ -88,17 +81,14 @@ test "an anchor keeps only the days that go with the rest of the same way" {
 }
 
 test "an impossible order leaves no days" {
-  expect narrowed(2, [relative(0, [way(:after, 1)]), relative(1, [way(:after, 0)])]) is none
-  expect narrowed(1, [relative(0, [way(:before, 0)])]) is none
+  expect narrowed(2, [relative(0, [way([:after], 1)]), relative(1, [way([:after], 0)])]) is none
+  expect narrowed(1, [relative(0, [way([:before], 0)])]) is none
 }
 
 fn days_from(anchor: Size, days: Int) -> Way {
   count = Count { least: max(days.abs(), 1), most: max(days.abs(), 1) }
-  if days == 0 {
-    return Way { ties: [:from(anchor, Route { start: :landmark(anchor) })] }
-  }
-
-  way(if days > 0 { :forward(count, :day) } else { :back(count, :day) }, anchor)
+  if days == 0 { return way([], anchor) }
+  way([if days > 0 { :forward(count, :day) } else { :back(count, :day) }], anchor)
 }
 
 type Gap = Int where -20 <= it <= 20
@@ -118,7 +108,7 @@ test "a circle that's a day out is refuted without dragging others along" (links
 
   facts.push(relative(0, [days_from(links.size, 1 - links.sum(link => link.gap))]))
   bystander = links.size + 1
-  facts.insert(turn % (facts.size + 1), relative(bystander, [way(:after, 0)]))
+  facts.insert(turn % (facts.size + 1), relative(bystander, [way([:after], 0)]))
 
   var possible = List.filled(bystander + 1, between("1900-01-01", "1901-12-31")), times = 0
   has_days = Network(possible.size, facts)
@@ -143,17 +133,10 @@ const circling_operations: List<Operation> = [
 
 fn draw_way(edit rng: random.Rng) -> Way {
   first = day("1900-01-01") + rng.below(1100)
-  if rng.chance(0.3) {
-    return Way { ties: [:on(Days.of([Span { first, last: first + 300 }]))] }
-  }
+  if rng.chance(0.3) { return on(Days.of([Span { first, last: first + 300 }])) }
 
   anchor = Size(rng.below(3))
-  var route = Route { start: :landmark(anchor) }
-  for operation in rng.sample(circling_operations, rng.between(1, 2)) {
-    route = route.then(operation)
-  }
-
-  Way { ties: [:from(anchor, route)] }
+  way(rng.sample(circling_operations, rng.between(1, 2)), anchor)
 }
 
 test "a circle that goes a day at a time ends as if each fact were just applied in turn" (
@@ -167,7 +150,7 @@ test "a circle that goes a day at a time ends as if each fact were just applied 
     (:until, :before)
   }
 
-  var facts: List<Fact> = [relative(0, [way(inclusive, 1)]), relative(1, [way(strict, 0)])]
+  var facts: List<Fact> = [relative(0, [way([inclusive], 1)]), relative(1, [way([strict], 0)])]
   for edit fact in facts {
     if rng.chance(0.5) { fact.ways[0] = both(fact.ways[0], draw_way(edit rng)) }
     if rng.chance(0.5) { fact.ways.push(draw_way(edit rng)) }

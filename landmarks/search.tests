@@ -1,22 +1,9 @@
 import ../dates/days { Span }
-import ../dates/routes { Count, Operation, Route }
-import ../dates/samples { between, day, summer, third, winter }
+import ../dates/routes { Count, Operation }
+import ../dates/samples { between, day, one, summer, third, winter }
 import ./chronicle { Chronicle }
 import ./facts { Way }
-
-const one = Count { least: 1, most: 1 }
-
-fn way(operations: [Operation], anchor: Size) -> Way {
-  var route = Route { start: :landmark(anchor) }
-  for operation in operations { route = route.then(operation) }
-  Way { ties: [:from(anchor, route)] }
-}
-
-fn on(days: Days) -> Way { Way { ties: [:on(days)] } }
-
-fn on_day(day: Int) -> Way { on(Days.of([Span { first: day, last: day }])) }
-
-fn both(first: Way, second: Way) -> Way { Way { ties: first.ties + second.ties } }
+import ./ways { both, on, on_day, way }
 
 fn conflict(count: Size, facts: [Fact]) -> List<Int>? {
   find_conflict(count, facts, between("1929-01-01", "1931-12-31"))?.keys().sorted()

@@ -1,8 +1,8 @@
 import time
 import ../dates/calendar { Fraction, Part, Period }
 import ../dates/days { Days }
-import ../dates/routes { Count, Operation }
-import ../dates/samples { between, show, summer }
+import ../dates/routes { Operation }
+import ../dates/samples { between, one, show, summer }
 import ./words { split }
 
 const vocabulary = `
@@ -105,7 +105,6 @@ test "a long phrase that fails at its heart is refused quickly" {
 
 // Every meaning of some words under a few of the rules above, found by plain recursion.
 fn plain_routes(words: [Text]) -> List<Route> {
-  one = Count { least: 1, most: 1 }
   early = Part {
     from: Fraction { numerator: 0, denominator: 1 },
     to: Fraction { numerator: 1, denominator: 3 },

@@ -1,4 +1,4 @@
-import ../dates/samples { summer, third, winter }
+import ../dates/samples { one, summer, third, winter }
 import ./statements { Mistake }
 
 const definitions = """
@@ -16,7 +16,6 @@ fn rule_of(text: Str) -> Rule {
 }
 
 const few = Count { least: 3, most: 5 }
-const one = Count { least: 1, most: 1 }
 
 test "a rule's slots are filled from the phrase" {
   rule =

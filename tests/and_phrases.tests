@@ -20,6 +20,13 @@ test "an and has the days that both halves have" {
   expect ask("after 1923 but before the picnic") fails Problem.not_understood
 }
 
+test "a season between two years is in neither, and between takes its earlier date first" {
+  expect readings("a summer between 1923 and 1925") == ["1924-06-01..1924-08-31"]
+  expect ask(
+    each("a summer between 1923 and 1924", "between the school closed and the mill fire")
+  ) fails Problem.no_such_date
+}
+
 test "each half of a phrase is dated by itself" {
   expect readings("after the mill fire but before the mill fire") == ["1923-10-02..1924-01-30"]
   expect readings("from '95 to '05") == ["1895-01-01..1905-12-31"]

@@ -10,6 +10,22 @@ test "a dash between two whole years makes a range, with or without spaces" {
   expect readings("the winter of 1923–1924") == ["1923-12-01..1924-02-29"]
 }
 
+test "a dash between two years may follow a month, or be counted from" {
+  expect readings("October 1923–1925") == [
+    "1923-10-01..1925-12-31",
+    "1923-10-01..1923-10-31 1924-10-01..1924-10-31 1925-10-01..1925-10-31",
+  ]
+
+  expect readings("the summer after 1914–1918") == ["1919-06-01..1919-08-31"]
+}
+
+test "1914-1918 can't be an end of a longer written range, though 1914-18 can" {
+  expect_mistake("period x = 1914-1918 to 1920")
+  expect show(dates("period x = 1914-18 to 1920", "x")) == "1914-01-01..1920-12-31"
+  expect readings("between 1914-1918 and 1939-1945")
+    == ["1919-01-01..1938-12-31", "1914-01-01..1945-12-31"]
+}
+
 test "a dash between two parts or two months doesn't take one of the other" {
   phrase = each(
     "the mid-late twenties",
@@ -52,4 +68,15 @@ test "a dash that joins nothing is a word of its pattern" {
   expect dates(`phrase {when}- or so = {when}, after`, "1923 or so") fails Problem.not_understood
   expect show(dates(`phrase {when}-[present] = {when}, after`, each("1923-", "1923 - present")))
     == "1924-01-01..1999-12-31"
+}
+
+fn step_words(phrase: Str) -> List<List<Text>> {
+  ask(phrase).readings.map(reading => reading.steps.map(step => step.words))
+}
+
+test "a step's words show a dash without spaces as a name would have it" {
+  expect step_words("Late 1923–1925") == [["1923-1925", "late 1923-1925"], ["late 1923-1925"]]
+  expect step_words("Late 1923 – 1925")
+    == [["1923 - 1925", "late 1923 - 1925"], ["late 1923 - 1925"]]
+  expect step_words("Mid-October 1923") == [["october 1923", "mid october 1923"]]
 }

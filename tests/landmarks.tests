@@ -91,3 +91,14 @@ test "a landmark cites the covered years if they limit it, even away from their 
 
   expect evidence(Almanac.compile(with_village(vocabulary)), "the fair").has("years 1840 to 1999")
 }
+
+test "a landmark in a loop is narrowed by it, and cites just its lines" {
+  stated: List<Text> = [
+    "landmark the fair",
+    "landmark the sale = between the fair and the winter after the fair",
+    "landmark the sale = 1925",
+  ]
+
+  expect show(dates(stated.join("\n"), "the fair")) == "1923-12-01..1925-12-31"
+  expect evidence(Almanac.compile(with_village(stated.join("\n"))), "the fair") == stated
+}

@@ -126,3 +126,22 @@ test "a landmark can't be dated by its second name" {
 
   expect_mistake("landmark the flood = 1927")
 }
+
+test "a landmark's line with no = and no date is a new name" {
+  almanac = Almanac.compile(with_village("landmark the bus came after the flood"))
+  expect almanac.date("the bus came after the flood", march_1964).readings
+      .map(reading => show(reading.ranges))
+    == ["1840-01-01..1999-12-31"]
+  expect show(almanac.date("the bus came", march_1964).ranges)
+    == "1930-09-01..1930-11-30 1931-09-01..1931-11-30"
+}
+
+test "of two slips, a # is named before a missing =, and that before a second name" {
+  (first, second) = each(
+    ("landmark the mill burned = 1950", "landmark the fair 1923"),
+    ("landmark the fair 1923", "landmark School # 2 closed = 1923"),
+  )
+
+  refusal = refusal_of(with_village("{first}\n{second}"))
+  expect refusal.kind == :mistake and refusal.statements.map(each => each.text) == [second]
+}

@@ -37,6 +37,19 @@ test "days after the issue count toward the day to sort by only if there are no 
   expect sort_days("the nineties") == ("1894-12-31", ["1894-12-31", "1994-12-31"])
 }
 
+test "the issue's own last day counts, and doesn't change a reading's ranges" {
+  (issue, day, is_after_issue) = each(
+    (Issue { year: 1924, month: 1, day: 15 }, "1923-12-23", false),
+    (Issue { year: 1923, month: 12, day: 1 }, "1923-12-01", false),
+    (Issue { year: 1923, month: 11, day: 30 }, "1924-02-29", true),
+  )
+
+  phrase = "the winter after the mill fire"
+  expect sort_days(phrase, issue) == (day, [day])
+  expect ask(phrase, issue).readings[0].is_after_issue == is_after_issue
+  expect readings(phrase, issue) == ["1923-12-01..1924-02-29 1924-12-01..1925-02-28"]
+}
+
 test "an article doesn't sort decades after it was printed" {
   issue = Issue { year: 1930, month: 3 }
   expect readings("after the mill fire", issue) == ["1923-10-02..1999-12-31"]

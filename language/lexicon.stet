@@ -4,6 +4,7 @@ import unicode
 import ../dates/calendar { Fraction, FractionTerm, MonthDay, Part, Period, Season }
 import ../dates/routes { Count, Start }
 import ./statements { Entry, Statement }
+import ./wording
 import ./words
 import ./written { Years }
 
@@ -82,7 +83,7 @@ fn Lexicon.define(edit self, entry: Entry) {
       @numbers.add(@names(entry), Term { value, statement })
     }
     :period => {
-      periods = written.periods(words.split_dates(entry.required_value()), @years.value)
+      periods = written.periods(wording.date_words(entry.required_value()), @years.value)
       if periods.is_empty() { fail entry.mistake("expected dates such as 1920 to 1929") }
       names = @start_names(entry)
       for period in periods {
@@ -117,7 +118,7 @@ fn Lexicon.start_names(self, entry: Entry) -> List<List<Text>> {
 // A date that lacks its = would quietly become part of a name.
 fn check_undated(entry: Entry, years: Years) {
   has_colon = unicode.nfkc(entry.subject).contains(":")
-  if has_colon or written.has_date_in(words.split_dates(entry.subject), years) {
+  if has_colon or written.has_date_in(wording.date_words(entry.subject), years) {
     fail entry.mistake(
       "put = before a landmark's date, as in \"landmark the fair = 1923\"; if a colon or a date is "
         + "part of its name, end the line with \"= {years.first} to {years.last}\""

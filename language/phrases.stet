@@ -68,8 +68,8 @@ data Run {
 data Match {
   rule: Size,
   at: Size,
-  // Where the last of the words that the pattern itself spells out ended.
-  spelled_to: Size? = none,
+  // Whether the word before that is one that the pattern spells out, and not a slot's.
+  follows_spelled: Bool = false,
   inner: Run? = none,
   other: Run? = none,
   needs_plain_date: Bool = false,
@@ -114,7 +114,7 @@ fn Chart.find_parses(edit self, outer: Run) {
   for run in shortest_first(matches) {
     if @readings.has(run) { continue }
 
-    text = @wording.closed_up(run.from, run.to).join(" ")
+    text = @wording.text(run.from, run.to)
     var found = Readings { parses: @grammar.simple_parses(@wording, run, text) }
     sides = @range_sides(run)
     for each in matches[run] {
@@ -409,8 +409,8 @@ fn Grammar.matches(self, wording: Wording, run: Run) -> List<Match> {
 // Whether it would take one side of "mid-late" from the other, as the rule "{part}-{when}" could.
 fn Match.takes_across_dash(self, rule: Rule, wording: Wording, run: Run) -> Bool {
   date = @inner else return false
-  has_dash = (run.from < date.from and wording.is_name_dash(date.from - 1))
-    or (date.to < run.to and wording.is_name_dash(date.to))
+  has_dash = (run.from < date.from and wording.divides_alike(date.from - 1))
+    or (date.to < run.to and wording.divides_alike(date.to))
   has_dash and Kinds(rule.operations(@filling)).has_part_or_same
 }
 
@@ -428,17 +428,20 @@ fn Match.advance(
 ) -> List<Match> {
   match piece {
     :words(runs) => runs.filter_map(run => @spell(run, wording, end))
-    :slot(:when | :date) => @date_runs(later, wording, end)
-      .map(run => Match { ..self, at: run.to, inner: run, needs_plain_date: piece is :slot(:date) })
+    :slot(:when | :date) => @date_runs(later, wording, end).map(run => Match {
+      ..@after_slot(run.to),
+      inner: run,
+      needs_plain_date: piece is :slot(:date),
+    })
     :slot(:other) =>
-      @date_runs(later, wording, end).map(run => Match { ..self, at: run.to, other: run })
+      @date_runs(later, wording, end).map(run => Match { ..@after_slot(run.to), other: run })
     :slot(:season) => @fill(wording, end, lexicon.seasons, season => Filling { ..@filling, season })
     :slot(:part) => @fill(wording, end, lexicon.parts, part => Filling { ..@filling, part })
     :slot(:number) => {
       var found = @fill(wording, end, lexicon.numbers, number => Filling { ..@filling, number })
       for to in @at + 1..=min(end, @at + longest_written_number) {
-        number = written.count(wording.closed_up(@at, to)) else continue
-        found.push(Match { ..self, at: to, filling: Filling { ..@filling, number } })
+        number = wording.count(@at, to) else continue
+        found.push(Match { ..@after_slot(to), filling: Filling { ..@filling, number } })
       }
 
       // The month needn't be in this run, or fill a slot.
@@ -448,18 +451,18 @@ fn Match.advance(
   }
 }
 
-// A pattern that spells out the words on both sides of a hyphen needn't have the hyphen too.
+fn Match.after_slot(self, at: Size) -> Match { Match { ..self, at, follows_spelled: false } }
+
 fn Match.spell(self, words: [Text], wording: Wording, end: Size) -> Match? {
   if words.is_empty() { return self }
-  var to = wording.end_of(words, @at)
-  if @spelled_to == @at and wording.is_hyphen(@at) { to = to else wording.end_of(words, @at + 1) }
-  if to is some(at) and at <= end { Match { ..self, at, spelled_to: at } } else { none }
+  at = try wording.spelled_end(words, @at, @follows_spelled)
+  if at <= end { Match { ..self, at, follows_spelled: true } } else { none }
 }
 
 // Returns the runs that a date could have here. It has to take all that the `later` pieces can't.
 fn Match.date_runs(self, later: [Piece], wording: Wording, end: Size) -> List<Run> {
   most_left = later.sum(piece => match piece {
-    :words(runs) => (runs.max_by(run => run.size)?.size else 0) + wording.opened_count()
+    :words(runs) => wording.most_matched_by(runs.max_by(run => run.size)?.size else 0)
     :slot(_) => end
   })
 
@@ -476,10 +479,10 @@ fn Match.fill<T: Plain + Owned>(
   fill: fn(T) -> Filling,
 ) -> List<Match> {
   var found = List<Match>()
-  for to in @at + 1..=min(end, wording.reach(@at, terms.longest)) {
+  for to in @at + 1..=min(end, wording.furthest_end(@at, terms.longest)) {
     for term in wording.named(terms, @at, to) {
       statements = @statements + [term.statement]
-      found.push(Match { ..self, at: to, filling: fill(term.value), statements })
+      found.push(Match { ..@after_slot(to), filling: fill(term.value), statements })
     }
   }
 

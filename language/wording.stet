@@ -1,66 +1,113 @@
-// A phrase's words, with each dash that means "to" as a word of its own.
+// Decides what a dash means.
 //
-// That's a dash between two parts, two seasons or months, or two four-digit years. If it has no
-// spaces, the phrase has a second spelling, with those words closed up as they are in a name.
+// It means "to" between two parts, two seasons or months, or two four-digit years. A phrase then
+// has it as a word, with or without spaces. Any other dash without spaces only joins its words.
+//
+// Names and patterns are just split, so "early-mid" is two words there, and "1914-1918" is one.
+// That's their closed-up spelling, and a phrase matches them in either.
 
+import ../dates/routes { Count }
 import ./lexicon { Lexicon, Term, Terms }
-import ./words
+import ./words { Word }
 import ./written
 
+// What one of a phrase's words is, as far as dashes go.
+type Role =
+  | plain
+  // The dash of "mid - late" or "June - July".
+  | spaced_dash
+  // The dash of "mid-late" or "June-July", which the closed-up spelling leaves out.
+  | hyphen
+  // The dash or the second year of "1914-1918", which is one word when it's closed up.
+  | tail
+
+fn Role.begins_closed_word(self) -> Bool { self is :plain | :spaced_dash }
+
+// How a word came about, and from which of the closed-up words.
+data Origin { role: Role, closed_at: Size }
+
+// A phrase's words, without those that the vocabulary ignores.
 pub type Wording {
+  // Each dash that means "to" is one of these.
   pub readonly words: List<Text> = [],
-  // Where `words` has a dash between two parts or two seasons, with or without spaces.
-  name_dashes: Set<Size> = Set(),
+  origins: List<Origin> = [],
+  // What those were made from: the phrase as a name would be split.
   closed: List<Text>,
-  // For each of `words`, the one of `closed` that begins with it, if any does.
-  begins: List<Size?> = [],
-  // For each of `closed`, where it ends in `words`.
-  ends: List<Size> = [],
 }
 
 pub fn Wording.new(phrase: Str, lexicon: Lexicon) -> Wording {
-  var marked = List<Text>(), after_dash = Set<Size>()
-  for word in words.split_marked(phrase) {
-    if word == "-" or word == words.tight_dash { _ = after_dash.add(marked.size) }
-    if word != words.tight_dash and not lexicon.ignored.has(words.unmarked(word)) {
-      marked.push(word)
-    }
-  }
-
-  closed = marked.map(word => words.unmarked(word))
-  var wording = Wording { closed }
-  for at, word in marked {
-    is_spaced = word == "-"
-    next = if is_spaced { at + 1 } else { at }
-    if after_dash.has(at) and are_alike(closed[..at], closed[next..], lexicon) {
-      _ = wording.name_dashes.add(wording.words.size)
-      if not is_spaced { wording.push("-", none) }
+  kept = without_ignored(words.scan(phrase), lexicon)
+  var wording = Wording { closed: kept.map(word => word.text) }
+  for at, word in kept {
+    if word.text == "-" {
+      is_to = are_alike(wording.closed[..at], wording.closed[at + 1..], lexicon)
+      wording.push("-", if is_to { :spaced_dash } else { :plain }, at)
+      continue
     }
 
-    for index, piece in words.open_years(word) {
-      wording.push(piece, if index == 0 { at } else { none })
+    if word.follows_hyphen and are_alike(wording.closed[..at], wording.closed[at..], lexicon) {
+      wording.push("-", :hyphen, at)
     }
 
-    wording.ends.push(wording.words.size)
+    for index, piece in with_years_apart(word) {
+      wording.push(piece, if index == 0 { :plain } else { :tail }, at)
+    }
   }
 
   wording
 }
 
-fn Wording.push(edit self, take word: Text, begins: Size?) {
+fn Wording.push(edit self, take word: Text, role: Role, closed_at: Size) {
   @words.push(word)
-  @begins.push(begins)
+  @origins.push(Origin { role, closed_at })
+}
+
+// Returns the words of a date that can't have parts or seasons, such as a period's.
+pub fn date_words(text: Str) -> List<Text> {
+  words.scan(text).flat_map(word => with_years_apart(word))
+}
+
+// Turns "1914-1918" into three words, and leaves most others as one.
+fn with_years_apart(word: Word) -> List<Text> {
+  var pieces = List<Text>(), from = 0
+  for dash in word.year_dashes {
+    pieces.push(word.text[from..dash])
+    pieces.push("-")
+    from = dash + 1
+  }
+
+  pieces.push(word.text[from..])
+  pieces
+}
+
+// A dash that's ignored, or that comes before an ignored word, joins the next word that's kept.
+fn without_ignored(take scanned: List<Word>, lexicon: Lexicon) -> List<Word> {
+  var kept = List<Word>(), follows_hyphen = false
+  for word in take scanned {
+    if word.follows_hyphen or word.text == "-" { follows_hyphen = true }
+    if lexicon.ignored.has(word.text) { continue }
+    kept.push(Word { ..word, follows_hyphen })
+    follows_hyphen = false
+  }
+
+  kept
 }
 
 // Whether a part ends `before` and another begins `after`, or the same of seasons or months.
 fn are_alike(before: [Text], after: [Text], lexicon: Lexicon) -> Bool {
-  meet(before, after, lexicon.parts.longest, name => not lexicon.parts.named(name).is_empty())
-    or meet(before, after, max(lexicon.seasons.longest, 1), name => {
-      not lexicon.seasons.named(name).is_empty() or (name is [word] and written.is_month(word))
+  (parts, seasons) = (lexicon.parts, lexicon.seasons)
+  has_name_on_both_sides(before, after, parts.longest, name => not parts.named(name).is_empty())
+    or has_name_on_both_sides(before, after, max(seasons.longest, 1), name => {
+      not seasons.named(name).is_empty() or (name is [word] and written.is_month(word))
     })
 }
 
-fn meet(before: [Text], after: [Text], longest: Size, is_name: fn([Text]) -> Bool) -> Bool {
+fn has_name_on_both_sides(
+  before: [Text],
+  after: [Text],
+  longest: Size,
+  is_name: fn([Text]) -> Bool,
+) -> Bool {
   var has_first = false, has_second = false
   for size in 1..=longest {
     has_first = has_first or is_name(before.last_items(size))
@@ -70,39 +117,27 @@ fn meet(before: [Text], after: [Text], longest: Size, is_name: fn([Text]) -> Boo
   has_first and has_second
 }
 
-pub fn Wording.is_name_dash(self, at: Size) -> Bool { @name_dashes.has(at) }
+// Whether it's a dash between two parts or two seasons. No rule may take one of the other.
+pub fn Wording.divides_alike(self, at: Size) -> Bool { @origins[at].role is :spaced_dash | :hyphen }
 
-// Whether it's such a dash, and was written without spaces.
-pub fn Wording.is_hyphen(self, at: Size) -> Bool { @is_name_dash(at) and @begins[at] is none }
-
-// Returns some of the words, without the dashes that had no spaces as words of their own.
-pub fn Wording.closed_up(self, from: Size, to: Size) -> [Text] {
-  last = @ends.partition_point(end => end < to)
-  if from < to and @begins[from] is some(first) and @ends[last] == to {
-    @closed[first..=last]
+// Returns some of the words in their closed-up spelling. If they begin or end partway through a
+// word of that, or on a hyphen, they're returned as they are.
+fn Wording.closed_up(self, from: Size, to: Size) -> [Text] {
+  if @origins[from..to] is [first, .., last]
+      and first.role.begins_closed_word()
+      and last.role is not :hyphen
+      and @origins.get(to)?.role != :tail {
+    @closed[first.closed_at..=last.closed_at]
   } else {
     @words[from..to]
   }
 }
 
-// Returns how far a name of `size` words could go, if it begins at `from`.
-pub fn Wording.reach(self, from: Size, size: Size) -> Size {
-  if size > 0 and @begins.get(from) is some(some(first)) {
-    @ends[min(first + size, @ends.size) - 1]
-  } else {
-    min(from + size, @words.size)
-  }
-}
+// Returns some of the words as a step shows them.
+pub fn Wording.text(self, from: Size, to: Size) -> Text { @closed_up(from, to).join(" ") }
 
-// How many more words the phrase has than it would if they were closed up.
-pub fn Wording.opened_count(self) -> Size { @words.size - @closed.size }
-
-// Returns where `spelled` ends, if the phrase has it at `from` in either spelling.
-pub fn Wording.end_of(self, spelled: [Text], from: Size) -> Size? {
-  if @words[from..].first_items(spelled.size) == spelled { return from + spelled.size }
-  to = @reach(from, spelled.size)
-  if to > from + spelled.size and @closed_up(from, to) == spelled { to } else { none }
-}
+// Reads some of the words as a number, which "1000-2000" is only when it's closed up.
+pub fn Wording.count(self, from: Size, to: Size) -> Count? { written.count(@closed_up(from, to)) }
 
 // Returns each meaning that some of the words have as a name, in either spelling.
 pub fn Wording.named<T: Owned + Copy>(
@@ -115,4 +150,30 @@ pub fn Wording.named<T: Owned + Copy>(
   name = @closed_up(from, to)
   if name.size < to - from { found.extend(terms.named(name)) }
   found
+}
+
+// Returns how far a name of `size` words could go, if it begins at `from`.
+pub fn Wording.furthest_end(self, from: Size, size: Size) -> Size {
+  if @origins.get(from) is some(first) and first.role.begins_closed_word() {
+    from + @origins[from..].partition_point(origin => origin.closed_at < first.closed_at + size)
+  } else {
+    min(from + size, @words.size)
+  }
+}
+
+// Returns the most words that `size` of a pattern's could match, anywhere in the phrase.
+pub fn Wording.most_matched_by(self, size: Size) -> Size { size + @words.size - @closed.size }
+
+// Returns where a pattern's own words end, if the phrase has them at `from` in either spelling. A
+// pattern that spells out the words on both sides of a hyphen needn't have the hyphen too, so
+// `follows_spelled` says whether it spelled out the word before.
+pub fn Wording.spelled_end(self, spelled: [Text], from: Size, follows_spelled: Bool) -> Size? {
+  if @words[from..].first_items(spelled.size) == spelled { return from + spelled.size }
+  if @words.size == @closed.size { return none }
+  if follows_spelled and @origins.get(from)?.role == :hyphen {
+    return @spelled_end(spelled, from + 1, false)
+  }
+
+  to = @furthest_end(from, spelled.size)
+  if to > from + spelled.size and @closed_up(from, to) == spelled { to } else { none }
 }

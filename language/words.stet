@@ -1,4 +1,6 @@
 // Splits text into words, so that capitals and most punctuation make no difference to a phrase.
+//
+// Call `split` for a name, a pattern or a definition. Where a dash may mean "to", use wording.stet.
 
 import unicode
 
@@ -14,8 +16,7 @@ fn is_separator(c: Char) -> Bool {
     or c is ',' | '.' | ';' | ':' | '!' | '(' | ')' | '"' | '“' | '”'
 }
 
-fn last_word_begins_with_year(text: Str) -> Bool {
-  word = text.cut_last(' ').1 else text
+fn begins_with_four_digits(word: Str) -> Bool {
   word.size >= 4 and word.bytes[..4].all(byte => byte.is_digit())
 }
 
@@ -46,52 +47,70 @@ fn normalized(text: Str) -> Text {
 // slash is such a dash only after a year, since 1/2 doesn't mean 1-2. Any other mark that could
 // change a date, as in "1923?", "1923-" or ".5", is a word by itself.
 pub fn split(text: Str) -> List<Text> {
-  split_marked(text).filter(word => word != tight_dash).map(word => unmarked(word))
+  var found = List<Text>()
+  for word in take scan(text) { found.push(take word.text) }
+
+  found
 }
 
-// The same, except that a dash between two four-digit years is a word, as it is with spaces.
-pub fn split_dates(text: Str) -> List<Text> {
-  split_marked(text).filter(word => word != tight_dash).flat_map(word => open_years(word))
+// A word as `split` gives it, and what that doesn't show about dashes that had no spaces.
+pub data Word {
+  text: Text = "",
+  // Whether a dash joined it to the word before, as in "mid-late".
+  follows_hyphen: Bool = false,
+  // Where `text` has a dash, and not a slash, between two four-digit years.
+  year_dashes: List<Size> = [],
 }
 
-// Marks a dash that has no spaces. Nothing else is spelled so, since any other dash becomes "-".
-pub const tight_dash = "–"
+type Scanner { done: List<Word> = [], word: Word = Word {} }
 
-pub fn unmarked(word: Str) -> Text { word.replace(tight_dash, "-") }
-
-pub fn open_years(word: Str) -> List<Text> {
-  word.replace(tight_dash, " - ").words().map(piece => Text(piece))
+fn Scanner.end_word(edit self) {
+  if not @word.text.is_empty() { @done.push(replace(edit @word, Word {})) }
 }
 
-// Like `split`, but has a `tight_dash` inside a word between two four-digit years, and as a word by
-// itself between two words that a dash joined.
-pub fn split_marked(text: Str) -> List<Text> {
+fn Scanner.add_mark(edit self, mark: Char) {
+  @end_word()
+  @word.text.push_char(mark)
+  @end_word()
+}
+
+// Finds the same words as `split`, for wording.stet to decide what their dashes mean.
+pub fn scan(text: Str) -> List<Word> {
   chars = normalized(text).char_list()
-  var spaced = ""
+  var scanner = Scanner {}
   for at, c in chars {
     before = chars.get(at - 1) else ' '
     after = chars.get(at + 1) else ' '
-    is_date_slash = c == '/' and last_word_begins_with_year(spaced)
+    is_date_slash = c == '/' and begins_with_four_digits(scanner.word.text)
     is_point = c == '.' and after.is_digit() and not (is_word_char(before) or before is '.' | ')')
     if is_word_char(c) {
-      spaced.push_char(c)
+      scanner.word.text.push_char(c)
     } else if is_apostrophe(c) {
-      if after.is_digit() { spaced.add(" '") }
-    } else if is_dash(c) and has_year(chars, at - 4) and has_year(chars, at + 1) {
-      spaced.add(tight_dash)
+      if not after.is_digit() { continue }
+      scanner.end_word()
+      scanner.word.text.push('\'')
     } else if (is_dash(c) or is_date_slash) and before.is_digit() and after.is_digit() {
-      spaced.push('-')
+      if is_dash(c) and has_year(chars, at - 4) and has_year(chars, at + 1) {
+        scanner.word.year_dashes.push(scanner.word.text.size)
+      }
+
+      scanner.word.text.push('-')
+    } else if is_dash(c)
+        and is_word_char(before)
+        and (is_word_char(after) or is_apostrophe(after)) {
+      scanner.end_word()
+      scanner.word.follows_hyphen = true
     } else if is_dash(c) {
-      joins_words = is_word_char(before) and (is_word_char(after) or is_apostrophe(after))
-      spaced.add(if joins_words { " {tight_dash} " } else { " - " })
+      scanner.add_mark('-')
     } else if is_separator(c) and not is_point {
-      spaced.push(' ')
+      scanner.end_word()
     } else if not unicode.is_default_ignorable(c) {
-      spaced.add(" {c} ")
+      scanner.add_mark(c)
     }
   }
 
-  spaced.words().map(word => Text(word))
+  scanner.end_word()
+  take scanner.done
 }
 
 // Returns a piece of a pattern without the hyphens that join it to its neighbors, as in "pre-" and
@@ -116,7 +135,3 @@ expect split("1923? 1923- <1923") == ["1923", "?", "1923", "-", "<", "1923"]
 expect split("mill\u{a0}fi\u{ad}re\r\n") == ["mill", "fire"]
 expect split("-1923") == ["-", "1923"]
 expect split("1923–1925") == ["1923-1925"]
-expect split_dates("1922/1923–1925-07-04") == ["1922-1923", "-", "1925-07-04"]
-
-expect split_dates("mid-1923-25 11923-1925 1920-1930's")
-  == split("mid 1923-25 11923-1925 1920-1930s")

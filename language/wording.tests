@@ -6,6 +6,7 @@ import ../tests/drawing { pick }
 import ../tests/village { village }
 import ./phrases { Grammar }
 import ./statements
+import ./words { split }
 
 const more_names = """
   part first half = 0 to 1/2
@@ -113,3 +114,8 @@ test "a pattern may spell out those words in separate pieces" {
   grammar = village_with("phrase {pattern} \{when} = \{when}, within 2 days")
   expect meanings(grammar, "mid-late 1923").size == 1
 }
+
+expect date_words("1922/1923–1925-07-04") == ["1922-1923", "-", "1925-07-04"]
+
+expect date_words("mid-1923-25 11923-1925 1920-1930's")
+  == split("mid 1923-25 11923-1925 1920-1930s")

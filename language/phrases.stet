@@ -262,18 +262,17 @@ fn shortest_first(matches: Map<Run, List<Match>>) -> List<Run> {
 }
 
 // Returns each way to cut the run into the two ends of a range. Each needs a year in it.
-fn Run.sides(self, words: [Text]) -> List<(Run, Run)> {
-  first = words[@from..@to].find_where(word => written.begins_with_year(word)) else return []
-  last = words[@from..@to].find_last_where(word => written.begins_with_year(word)) else return []
+fn Run.sides(self, phrase: [Text]) -> List<(Run, Run)> {
+  words = phrase[@from..@to]
+  first = words.find_where(word => written.begins_with_year(word)) else return []
+  last = words.find_last_where(word => written.begins_with_year(word)) else return []
 
   var found = List<(Run, Run)>()
-  for at in @from + first + 1..@from + last {
-    right = Run { from: at + 1, to: @to }
-    if words[at] is "to" | "-" {
-      found.push((Run { from: @from, to: at }, right))
-    } else if words[at] == "and" and words[@from] == "between" {
-      found.push((Run { from: @from + 1, to: at }, right))
-    }
+  for joint in first + 1..last {
+    start = written.range_start(words, joint) else continue
+    found.push(
+      (Run { from: @from + start, to: @from + joint }, Run { from: @from + joint + 1, to: @to })
+    )
   }
 
   found

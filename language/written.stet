@@ -100,15 +100,19 @@ pub fn month_day(words: [Text]) -> MonthDay? {
 
 // Returns each period that the words could be, such as "1923" or "October 1923 to 1924".
 pub fn periods(words: [Text], years: Years) -> List<Period> {
-  if words is ["between", ..] and words.find("and") is some(at) {
-    return ranges(words[1..at], words[at + 1..], years)
-  }
-
-  if words.find_where(word => word is "to" | "-") is some(at) {
-    return ranges(words[..at], words[at + 1..], years)
+  for at in 0..words.size {
+    if range_start(words, at) is some(start) {
+      return ranges(words[start..at], words[at + 1..], years)
+    }
   }
 
   dates(words, years)
+}
+
+// If the word at `joint` could join the two ends of a range, returns where the first end begins.
+pub fn range_start(words: [Text], joint: Size) -> Size? {
+  if words[joint] is "to" | "-" { return 0 }
+  if words[joint] == "and" and words[0] == "between" { 1 } else { none }
 }
 
 // "between 4th of July 1921 and 4th of July 1923" is as long as a written date gets.

@@ -21,7 +21,14 @@ type Role =
   // The dash or the second year of "1914-1918", which is one word when it's closed up.
   | tail
 
+fn Role.is_between_alike(self) -> Bool { self is :spaced_dash | :hyphen }
+
 fn Role.begins_closed_word(self) -> Bool { self is :plain | :spaced_dash }
+
+// Some of a phrase's words, up to but not including `to`.
+pub data Run { from: Size, to: Size }
+
+pub fn Run.size(self) -> Int { @to - @from }
 
 // How a word came about, and from which of the closed-up words.
 data Origin { role: Role, closed_at: Size }
@@ -117,38 +124,39 @@ fn has_name_on_both_sides(
   has_first and has_second
 }
 
-// Whether it's a dash between two parts or two seasons. No rule may take one of the other.
-pub fn Wording.divides_alike(self, at: Size) -> Bool { @origins[at].role is :spaced_dash | :hyphen }
+// Whether a rule that matched `whole` may take a part or a season of its `date`. It can't across a
+// dash between two of those, as the rule "{part}-{when}" would in "mid-late 1923".
+pub fn Wording.may_take_part_or_season(self, date: Run, whole: Run) -> Bool {
+  not (whole.from < date.from and @origins[date.from - 1].role.is_between_alike())
+    and not (date.to < whole.to and @origins[date.to].role.is_between_alike())
+}
+
+pub fn Wording.words_of(self, run: Run) -> [Text] { @words[run.from..run.to] }
 
 // Returns some of the words in their closed-up spelling. If they begin or end partway through a
 // word of that, or on a hyphen, they're returned as they are.
-fn Wording.closed_up(self, from: Size, to: Size) -> [Text] {
-  if @origins[from..to] is [first, .., last]
+fn Wording.closed_up(self, run: Run) -> [Text] {
+  if @origins[run.from..run.to] is [first, .., last]
       and first.role.begins_closed_word()
       and last.role is not :hyphen
-      and @origins.get(to)?.role != :tail {
+      and @origins.get(run.to)?.role != :tail {
     @closed[first.closed_at..=last.closed_at]
   } else {
-    @words[from..to]
+    @words_of(run)
   }
 }
 
 // Returns some of the words as a step shows them.
-pub fn Wording.text(self, from: Size, to: Size) -> Text { @closed_up(from, to).join(" ") }
+pub fn Wording.text(self, run: Run) -> Text { @closed_up(run).join(" ") }
 
 // Reads some of the words as a number, which "1000-2000" is only when it's closed up.
-pub fn Wording.count(self, from: Size, to: Size) -> Count? { written.count(@closed_up(from, to)) }
+pub fn Wording.count(self, run: Run) -> Count? { written.count(@closed_up(run)) }
 
 // Returns each meaning that some of the words have as a name, in either spelling.
-pub fn Wording.named<T: Owned + Copy>(
-  self,
-  terms: Terms<T>,
-  from: Size,
-  to: Size,
-) -> List<Term<T>> {
-  var found = copy terms.named(@words[from..to])
-  name = @closed_up(from, to)
-  if name.size < to - from { found.extend(terms.named(name)) }
+pub fn Wording.named<T: Owned + Copy>(self, terms: Terms<T>, run: Run) -> List<Term<T>> {
+  var found = copy terms.named(@words_of(run))
+  name = @closed_up(run)
+  if name.size < run.size() { found.extend(terms.named(name)) }
   found
 }
 
@@ -175,5 +183,5 @@ pub fn Wording.spelled_end(self, spelled: [Text], from: Size, follows_spelled: B
   }
 
   to = @furthest_end(from, spelled.size)
-  if to > from + spelled.size and @closed_up(from, to) == spelled { to } else { none }
+  if to > from + spelled.size and @closed_up(Run { from, to }) == spelled { to } else { none }
 }

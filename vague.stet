@@ -15,7 +15,8 @@ import ./landmarks/facts { Fact, all_true }
 import ./landmarks/search { are_all_needed, are_in_conflict, is_impossible, is_within }
 import ./landmarks/stated
 import ./language/lexicon { NoYears }
-import ./language/phrases { Grammar, Parse, Stage }
+import ./language/parses { Parse, Stage }
+import ./language/phrases { Grammar }
 import ./language/statements { Entry, Mistake, Statement }
 
 pub type RefusalKind =

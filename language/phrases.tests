@@ -1,7 +1,7 @@
 import time
 import ../dates/calendar { Fraction, Part, Period }
 import ../dates/days { Days }
-import ../dates/routes { Operation }
+import ../dates/routes { Operation, Route }
 import ../dates/samples { between, one, show, summer }
 import ./words { split }
 

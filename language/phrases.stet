@@ -2,14 +2,13 @@
 //
 // A reading is a name or a date with rules wrapped around it, and a rule with an {other} is wrapped
 // around two readings. Each run of words is examined once in each of its contexts, however many
-// rules lead to it. The date may be a range whose ends have rules of their own, and those are read
-// in the same way.
+// rules lead to it.
 
 import ./contexts { Context, Kinds }
 import ./lexicon { Lexicon }
 import ./matching { Focus, Match, Matcher }
 import ./parses { Pairer, Parse, Wrapper }
-import ./ranges { End, Joined }
+import ./ranges { RangeFinder }
 import ./rules { Rule }
 import ./statements { Entry }
 import ./wording { Run, Wording }
@@ -21,6 +20,19 @@ pub fn Grammar.new(entries: [Entry]) -> Grammar {
   lexicon = Lexicon(entries)
   rules = entries.filter(entry => entry.keyword is :phrase).map(entry => Rule(entry, lexicon))
   Grammar { lexicon, rules }
+}
+
+// Returns one parse for each meaning that the phrase has.
+pub fn Grammar.parse(self, phrase: Str) -> List<Parse> {
+  wording = Wording(phrase, @lexicon)
+  has_joints = @rules.any(rule => rule.joint is not none)
+  context: Context? = if has_joints { Context {} } else { none }
+  whole = Focus { run: Run { from: 0, to: wording.words.size }, context }
+
+  matcher = Matcher { rules: @rules, lexicon: @lexicon, wording }
+  var chart = Chart { matcher, ranges: RangeFinder(matcher) }
+  chart.examine(whole)
+  (chart.readings.swap_remove(whole) else panic("its parses were just found")).parses
 }
 
 // Some ways to read the same words.
@@ -47,61 +59,69 @@ fn Readings.wrapped_in(self, wrapper: Wrapper) -> Readings {
 
 // What has been found out so far about the runs of one phrase.
 type Chart {
-  grammar: read Grammar,
-  wording: read Wording,
   matcher: read Matcher,
-  readings: Map<Focus, Readings> = Map(),
-  // What a run could mean as a range's end. Its parses wouldn't do, since the '05 of "1995 to early
-  // '05" has a meaning there that it doesn't have alone.
-  ends: Map<Focus, List<End>> = Map(),
+  ranges: RangeFinder,
   pairer: Pairer = Pairer(),
+  readings: Map<Focus, Readings> = Map(),
 }
 
-// Returns one parse for each meaning that the phrase has.
-pub fn Grammar.parse(self, phrase: Str) -> List<Parse> {
-  wording = Wording(phrase, @lexicon)
-  has_joints = @rules.any(rule => rule.joint is not none)
-  context: Context? = if has_joints { Context {} } else { none }
-  whole = Focus { run: Run { from: 0, to: wording.words.size }, context }
-  matcher = Matcher { rules: @rules, lexicon: @lexicon, wording }
-  var chart = Chart { grammar: self, wording, matcher }
-  chart.find_parses(whole)
-  (chart.readings.swap_remove(whole) else panic("its parses were just found")).parses
-}
+// Makes sure that the chart has these words' readings. Those of each rule's date are found first.
+fn Chart.examine(edit self, outer: Focus) {
+  if @readings.has(outer) { return }
 
-fn Chart.find_parses(edit self, outer: Focus) {
   for (focus, matches) in @matcher.inside_out(outer, @readings) {
+    // It may have been examined since, as a half of a two-date rule.
     if @readings.has(focus) { continue }
 
-    run = focus.run
-    text = @wording.text(run)
-    var found = Readings { parses: @grammar.simple_parses(@wording, run, text) }
-    cuts = @range_sides(run)
-    for each in matches {
-      rule = @grammar.rules[each.rule]
-      wrapper = Wrapper { words: text, rule, found: each, steps: rule.operations(each.filling) }
-      if rule.joint is none {
-        found.add(@one_date_readings(focus.context, wrapper))
-      } else if cuts.is_empty() {
-        found.add(@two_date_readings(focus.context, wrapper))
-      }
-    }
-
-    for (left, right) in cuts {
-      for from in @ends[Focus { run: left }] {
-        joined = @ends[Focus { run: right }].filter_map(
-          to => ranges.join(from, to, @grammar.lexicon.years.value)
-        )
-        found.parses.append(joined.map(range => range_parse(text, range)))
-      }
-    }
-
-    // A half of an `or` is then left with no reading if the next step can't count from it.
-    if focus.context?.next_step is some(kind) { found.parses.retain(parse => parse.can_take(kind)) }
-
-    found.parses = parses.distinct(take found.parses, run.size() == @wording.words.size)
+    var found = @all_readings(focus, matches)
+    found.parses = @kept(take found.parses, focus)
     @readings[focus] = found
   }
+}
+
+// Reads the words as a date or a name, then by each rule, and then as a range with a rule at an
+// end.
+fn Chart.all_readings(edit self, focus: Focus, matches: [Match]) -> Readings {
+  text = @matcher.wording.text(focus.run)
+  as_range = @ranges.parses(focus.run, text)
+
+  var found = Readings { parses: @dates_and_names(focus.run, text) }
+  for each in matches {
+    rule = @matcher.rules[each.rule]
+
+    // No two-date rule is tried on a written range.
+    if rule.joint is not none and as_range is not none { continue }
+
+    wrapper = Wrapper { words: text, rule, found: each, steps: rule.operations(each.filling) }
+    found.add(
+      if rule.joint is none {
+        @one_date_readings(focus.context, wrapper)
+      } else {
+        @two_date_readings(focus.context, wrapper)
+      }
+    )
+  }
+
+  found.parses.append(take as_range else [])
+  found
+}
+
+// Leaves out the repeats, and any parse that the next step can't count from. A half of an `or` may
+// then have none.
+fn Chart.kept(self, take found: List<Parse>, focus: Focus) -> List<Parse> {
+  if focus.context?.next_step is some(kind) { found.retain(parse => parse.can_take(kind)) }
+  parses.distinct(found, is_finished: focus.run.size() == @matcher.wording.words.size)
+}
+
+fn Chart.dates_and_names(self, run: Run, text: Str) -> List<Parse> {
+  (wording, lexicon) = (@matcher.wording, @matcher.lexicon)
+  periods = written.periods(wording.words_of(run), lexicon.years.value)
+  var found = periods.map(period => Parse(:fixed(period), text, :written_date))
+  for term in wording.named(lexicon.starts, run) {
+    found.push(Parse(term.value, text, :name, [term.statement]))
+  }
+
+  found
 }
 
 fn Chart.one_date_readings(self, context: Context?, wrapper: Wrapper) -> Readings {
@@ -141,85 +161,15 @@ fn Chart.two_date_readings(edit self, context: Context?, wrapper: Wrapper) -> Re
   Readings { parses: @pairer.pair_all(firsts.parses, seconds.parses), kinds }
 }
 
-// Returns the kinds of step that the words have as a phrase by themselves.
-fn Chart.kinds_in(edit self, run: Run) -> Kinds {
-  focus = Focus { run, context: Context {} }
-  if not @readings.has(focus) { @find_parses(focus) }
-  @readings[focus].kinds
-}
-
 // Returns the readings of one slot of a two-date rule, with that half's steps taken.
 fn Chart.half(edit self, focus: Focus, wrapper: Wrapper) -> Readings {
-  if not @readings.has(focus) { @find_parses(focus) }
+  @examine(focus)
   @readings[focus].wrapped_in(wrapper)
 }
 
-// Returns each way to cut the run into the two ends of a range. Each needs a year in it.
-fn sides(run: Run, phrase: [Text]) -> List<(Run, Run)> {
-  words = phrase[run.from..run.to]
-  first = words.find_where(word => written.begins_with_year(word)) else return []
-  last = words.find_last_where(word => written.begins_with_year(word)) else return []
-
-  var found = List<(Run, Run)>()
-  for joint in first + 1..last {
-    start = written.range_start(words, joint) else continue
-    found.push(
-      (
-        Run { from: run.from + start, to: run.from + joint },
-        Run { from: run.from + joint + 1, to: run.to },
-      )
-    )
-  }
-
-  found
-}
-
-// Returns those of the run's sides that are both a written date, or a part or a season of one.
-fn Chart.range_sides(edit self, run: Run) -> List<(Run, Run)> {
-  var found = List<(Run, Run)>()
-  for (left, right) in sides(run, @wording.words) {
-    if @is_end(left) and @is_end(right) { found.push((left, right)) }
-  }
-
-  found
-}
-
-fn Chart.is_end(edit self, run: Run) -> Bool {
-  focus = Focus { run }
-  if not @ends.has(focus) { @find_ends(focus) }
-  not @ends[focus].is_empty()
-}
-
-fn Chart.find_ends(edit self, outer: Focus) {
-  for (focus, matches) in @matcher.inside_out(outer, @ends) {
-    var found = written.bounds(@wording.words_of(focus.run)).map(date => End(date))
-    for each in matches {
-      rule = @grammar.rules[each.rule]
-      inner = @matcher.only_date(each, none) else continue
-      (steps, statements) = (rule.operations(each.filling), rule.statements + each.definitions)
-      for end in @ends[inner] {
-        if each.needs_plain_date and not end.is_plain() { continue }
-        if end.then(steps, statements) is some(next) { found.push(next) }
-      }
-    }
-
-    @ends[focus] = ranges.distinct(found)
-  }
-}
-
-fn range_parse(words: Str, range: Joined) -> Parse {
-  Parse {
-    ..Parse(:fixed(range.period), words, :written_date, range.statements),
-    end_routes: range.ends,
-  }
-}
-
-fn Grammar.simple_parses(self, wording: Wording, run: Run, text: Str) -> List<Parse> {
-  periods = written.periods(wording.words_of(run), @lexicon.years.value)
-  var found = periods.map(period => Parse(:fixed(period), text, :written_date))
-  for term in wording.named(@lexicon.starts, run) {
-    found.push(Parse(term.value, text, :name, [term.statement]))
-  }
-
-  found
+// Returns the kinds of step that the words have as a phrase by themselves.
+fn Chart.kinds_in(edit self, run: Run) -> Kinds {
+  focus = Focus { run, context: Context {} }
+  @examine(focus)
+  @readings[focus].kinds
 }

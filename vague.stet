@@ -11,8 +11,8 @@ import ./dates/days { Day, Days, Span, all_time, covers, is_middle, is_tidy }
 import ./dates/routes { Route, leads }
 import ./dates/sorting
 import ./landmarks/chronicle { Chronicle }
-import ./landmarks/facts { Fact, all_true }
-import ./landmarks/search { are_all_needed, are_in_conflict, is_impossible, is_within }
+import ./landmarks/facts { Fact, all_true, is_within }
+import ./landmarks/search { are_all_needed, are_in_conflict, is_impossible }
 import ./landmarks/stated
 import ./language/lexicon { NoYears }
 import ./language/parses { Parse, Stage }

@@ -2,8 +2,9 @@
 
 import ../dates/days { Day, Days, Span }
 import ../dates/routes { Route, leads }
-import ./facts { Fact, Network, all_true, fits }
-import ./search { are_all_needed, are_in_conflict, is_impossible, is_within }
+import ./facts { Fact, all_true, fits, is_within }
+import ./narrowing
+import ./search { are_all_needed, are_in_conflict, is_impossible }
 
 // The lines of statements that can't all be true.
 pub data Conflict { lines: Set<Int> }
@@ -42,16 +43,14 @@ pub fn Chronicle.new(landmark_count: Size, facts: [Fact], covered: Days) -> Chro
   if search.find_conflict(landmark_count, facts, covered) is some(lines) { fail Conflict { lines } }
 
   // The search's choices aren't kept, since they're only one of the ways that things could be.
-  var possible = List.filled(landmark_count, covered)
   var narrowed_by = List.filled(landmark_count, Set<Size>())
-  is_possible = Network(landmark_count, facts)
-    .narrow(edit possible, List.filled(facts.size, true), (fact, landmark) => {
-      _ = narrowed_by[landmark].add(fact)
-    })
+  narrowed = narrowing.from_covered(landmark_count, facts, covered, (fact, landmark) => {
+    _ = narrowed_by[landmark].add(fact)
+  })
 
-  if not is_possible { panic("narrowing keeps the timeline that the search found") }
-  is_cut = cut_by_years(possible, facts, covered)
-  Chronicle { possible, narrowed_by, is_cut, facts, covered }
+  if not narrowed.has_days { panic("narrowing keeps the timeline that the search found") }
+  is_cut = cut_by_years(narrowed.possible, facts, covered)
+  Chronicle { possible: narrowed.possible, narrowed_by, is_cut, facts, covered }
 }
 
 const days_per_century = 36_525
@@ -64,11 +63,9 @@ fn cut_by_years(possible: [Days], facts: [Fact], covered: Days) -> List<Bool> {
     last: span.last + days_per_century,
   }))
 
-  var uncut = List.filled(possible.size, wider)
-  is_possible =
-    Network(possible.size, facts).narrow(edit uncut, List.filled(facts.size, true), (_, _) => {})
-  if not is_possible { panic("wider years keep every timeline") }
-  List.filled_by(possible.size, landmark => uncut[landmark] != possible[landmark])
+  uncut = narrowing.from_covered(possible.size, facts, wider, (_, _) => {})
+  if not uncut.has_days { panic("wider years keep every timeline") }
+  List.filled_by(possible.size, landmark => uncut.possible[landmark] != possible[landmark])
 }
 
 // Returns the days that a route could lead to from a landmark.

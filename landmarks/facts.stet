@@ -1,11 +1,9 @@
-// Works out the days that each landmark could be on, from what's stated about them.
+// What's stated about landmarks, and which of their days one such fact rules out.
 //
 // Landmarks are numbered from 0. A timeline is a list that gives each of them one day.
 
 import ../dates/days { Day, Days, Span }
 import ../dates/routes { Route, leads }
-import ./circles
-import ./ends
 
 // One thing that's said of a landmark: it's on some days, or a route leads to it from another
 // landmark, its anchor.
@@ -52,6 +50,10 @@ pub spec fn Fact.is_true(self, timeline: [Day]) -> Bool {
 
 pub spec fn all_true(facts: [Fact], timeline: [Day]) -> Bool {
   every fact in facts { fact.is_true(timeline) }
+}
+
+pub spec fn is_within(timeline: [Day], landmark_count: Size, covered: Days) -> Bool {
+  timeline.size == landmark_count and every day in timeline { covered.has(day) }
 }
 
 // Whether each landmark's day is one of its possible days.
@@ -136,7 +138,7 @@ fn Way.origins(self, anchor: Size, subject_days: Days, possible: [Days]) -> Days
 }
 
 // Takes away the days that this fact rules out, and returns the landmarks that lost any.
-fn Fact.narrow(self, edit possible: [Days]) -> List<Size> {
+pub fn Fact.narrow(self, edit possible: [Days]) -> List<Size> {
   claim is_narrower(possible, old possible)
   claim every timeline: List<Day> {
     if fits(timeline, old possible) and @is_true(timeline) { fits(timeline, possible) }
@@ -171,94 +173,4 @@ fn Fact.common_anchors(self, by_way: [Days]) -> List<Size> {
   }
 
   anchors
-}
-
-pub type Network {
-  pub readonly facts: List<Fact>,
-  // For each landmark, the facts that mention it.
-  mentions: List<List<Size>>,
-}
-
-pub fn Network.new(landmark_count: Size, take facts: List<Fact>) -> Network {
-  claim result.facts == old facts
-
-  var mentions = List.filled(landmark_count, List<Size>())
-  for index, fact in facts {
-    for landmark in fact.landmarks() { mentions[landmark].push(index) }
-  }
-
-  Network { facts, mentions }
-}
-
-// The ways may only have anchors that the fact began with.
-pub fn Network.set_ways(edit self, index: Size, take ways: List<Way>) { @facts[index].ways = ways }
-
-// A circle that's still going after this many passes has its ends narrowed by themselves.
-const slow_passes = 32
-
-// Applies the facts until none rules out any more days. Returns false if a landmark has none left.
-// `is_due` marks the facts that may have something to rule out. Each time that a fact narrows a
-// landmark, `on_narrowed` gets the two of them.
-pub fn Network.narrow(
-  self,
-  edit possible: [Days],
-  take is_due: List<Bool>,
-  on_narrowed: fn(Size, Size),
-) -> Bool {
-  // No day is ruled out that a landmark could really have been on.
-  claim every timeline: List<Day> {
-    if fits(timeline, old possible) and all_true(@facts, timeline) {
-      result and fits(timeline, possible)
-    }
-  }
-
-  claim is_narrower(possible, old possible)
-
-  var turns = List<Size>(), passes = 0, next_look = 0, recent = Set<(Size, Size)>()
-  while is_due.has(true) {
-    invariant every timeline: List<Day> {
-      if fits(timeline, old possible) and all_true(@facts, timeline) { fits(timeline, possible) }
-    }
-
-    if not turns.any(index => is_due[index]) {
-      turns = List.filled_by(@facts.size, index => Size(index))
-      (passes, next_look) = (0, 8)
-      recent.clear()
-    }
-
-    for index in turns {
-      if not is_due[index] { continue }
-      is_due[index] = false
-      for landmark in @facts[index].narrow(edit possible) {
-        on_narrowed(index, landmark)
-        if possible[landmark].is_empty() { return false }
-        _ = recent.add((index, landmark))
-        for other in @mentions[landmark] { is_due[other] = true }
-      }
-    }
-
-    // Passes go each way in turn, so that both ends of a long chain are heard in two of them.
-    turns.reverse()
-    passes += 1
-
-    // Facts that narrow one another may take away just a day in each pass, so all the others wait
-    // until they've finished. A longer circle takes more passes to show.
-    if passes == next_look {
-      circling = circles.among(@mentions.size, @facts, recent)
-      if passes >= slow_passes {
-        moving = recent.filter(((index, _)) => circling.has(index))
-        ends.narrow(@facts, moving.keys(), edit possible, on_narrowed)
-        for (_, landmark) in moving {
-          if possible[landmark].is_empty() { return false }
-          for other in @mentions[landmark] { is_due[other] = true }
-        }
-      }
-
-      if not circling.is_empty() { turns = circling }
-      recent.clear()
-      next_look *= 2
-    }
-  }
-
-  true
 }

@@ -2,11 +2,8 @@
 
 import ../dates/days { Day, Days }
 import ./circles
-import ./facts { Fact, Network, all_true, fits }
-
-pub spec fn is_within(timeline: [Day], landmark_count: Size, covered: Days) -> Bool {
-  timeline.size == landmark_count and every day in timeline { covered.has(day) }
-}
+import ./facts { Fact, all_true, fits, is_within }
+import ./narrowing { Network }
 
 // Whether every timeline goes against something that's stated on these lines.
 pub spec fn are_in_conflict(
@@ -176,15 +173,14 @@ fn likeliest_conflict(landmark_count: Size, facts: [Fact], covered: Days) -> Set
 // If narrowing alone leaves a landmark with no day, returns the positions of the facts that led up
 // to that, in the order that they were applied.
 fn blame(landmark_count: Size, facts: [Fact], covered: Days) -> List<Size> {
-  var possible = List.filled(landmark_count, covered), history = List<(Size, Size)>()
-  has_days = Network(landmark_count, facts)
-    .narrow(edit possible, List.filled(facts.size, true), (fact, landmark) => {
-      history.push((fact, landmark))
-    })
+  var history = List<(Size, Size)>()
+  narrowed = narrowing.from_covered(landmark_count, facts, covered, (fact, landmark) => {
+    history.push((fact, landmark))
+  })
 
-  if has_days { return [] }
+  if narrowed.has_days { return [] }
 
-  var matters = possible.map(days => days.is_empty()), blamed = List<Size>()
+  var matters = narrowed.possible.map(days => days.is_empty()), blamed = List<Size>()
   for (index, landmark) in reverse history {
     if not matters[landmark] { continue }
     blamed.push(index)

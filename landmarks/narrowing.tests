@@ -1,6 +1,8 @@
 import random
+import ../dates/days { Span }
 import ../dates/routes { Count, Operation }
 import ../dates/samples { between, day, one, show, summer, winter }
+import ./facts { Way }
 import ./ways { both, on, way }
 
 fn dated(subject: Size, first: Str, last: Str) -> Fact {
@@ -10,12 +12,8 @@ fn dated(subject: Size, first: Str, last: Str) -> Fact {
 fn relative(subject: Size, ways: [Way]) -> Fact { Fact { line: 0, subject, ways } }
 
 fn narrowed(count: Size, facts: [Fact]) -> List<Text>? {
-  var possible = List.filled(count, between("1900-01-01", "1949-12-31"))
-  if not Network(count, facts).narrow(edit possible, List.filled(facts.size, true), (_, _) => {}) {
-    return none
-  }
-
-  possible.map(show)
+  found = from_covered(count, facts, between("1900-01-01", "1949-12-31"), (_, _) => {})
+  if found.has_days { found.possible.map(show) } else { none }
 }
 
 test "doubt carries along a chain, in whatever order it's stated" {
@@ -110,13 +108,12 @@ test "a circle that's a day out is refuted without dragging others along" (links
   bystander = links.size + 1
   facts.insert(turn % (facts.size + 1), relative(bystander, [way([:after], 0)]))
 
-  var possible = List.filled(bystander + 1, between("1900-01-01", "1901-12-31")), times = 0
-  has_days = Network(possible.size, facts)
-    .narrow(edit possible, List.filled(facts.size, true), (_, landmark) => {
-      if landmark == bystander { times += 1 }
-    })
+  var times = 0
+  found = from_covered(bystander + 1, facts, between("1900-01-01", "1901-12-31"), (_, landmark) => {
+    if landmark == bystander { times += 1 }
+  })
 
-  expect not has_days and times <= 40
+  expect not found.has_days and times <= 40
 }
 
 const circling_operations: List<Operation> = [
@@ -159,7 +156,8 @@ test "a circle that goes a day at a time ends as if each fact were just applied 
   facts.push(relative(2, [draw_way(edit rng)]))
   rng.shuffle(edit facts)
 
-  var expected = List.filled(3, between("1900-01-01", "1902-12-31")), possible = copy expected
+  covered = between("1900-01-01", "1902-12-31")
+  var expected = List.filled(3, covered)
   var has_narrowed = true
   while has_narrowed {
     has_narrowed = false
@@ -168,7 +166,7 @@ test "a circle that goes a day at a time ends as if each fact were just applied 
     }
   }
 
-  has_days = Network(3, facts).narrow(edit possible, List.filled(3, true), (_, _) => {})
-  expect has_days == not expected.any(days => days.is_empty())
-  if has_days { expect possible == expected }
+  found = from_covered(3, facts, covered, (_, _) => {})
+  expect found.has_days == not expected.any(days => days.is_empty())
+  if found.has_days { expect found.possible == expected }
 }

@@ -1,8 +1,11 @@
 // What's stated about landmarks, and which of their days one such fact rules out.
 //
 // Landmarks are numbered from 0. A timeline is a list that gives each of them one day.
+//
+// A fact can narrow a landmark's set of days, or just its span, from the first of those to the
+// last. That's coarser, but costs the same however many years there are, since it lists no seasons.
 
-import ../dates/days { Day, Days, Span }
+import ../dates/days { Day, Days, Span, no_days }
 import ../dates/routes { Route, leads }
 
 // One thing that's said of a landmark: it's on some days, or a route leads to it from another
@@ -61,6 +64,10 @@ pub spec fn fits(timeline: [Day], possible: [Days]) -> Bool {
   timeline.size == possible.size and every at in 0..possible.size { possible[at].has(timeline[at]) }
 }
 
+pub spec fn fits_spans(timeline: [Day], spans: [Span]) -> Bool {
+  timeline.size == spans.size and every at in 0..spans.size { spans[at].has(timeline[at]) }
+}
+
 pub spec fn is_narrower(now: [Days], before: [Days]) -> Bool {
   now.size == before.size and every at in 0..now.size {
     every day: Day {
@@ -91,7 +98,7 @@ fn Tie.allows(self, day: Day, timeline: [Day]) -> Bool {
 }
 
 // Returns those of the subject's possible days that it could be on in this way.
-fn Way.days(self, subject: Size, possible: [Days]) -> Days {
+fn Way.subject_days(self, subject: Size, possible: [Days]) -> Days {
   claim subject < possible.size and every day: Day {
     if result.has(day) { possible[subject].has(day) }
   }
@@ -111,8 +118,25 @@ fn Way.days(self, subject: Size, possible: [Days]) -> Days {
   days
 }
 
+// The same for spans.
+fn Way.subject_span(self, subject: Size, spans: [Span]) -> Span {
+  claim every timeline: List<Day> {
+    if fits_spans(timeline, spans) and @is_true(subject, timeline) { result.has(timeline[subject]) }
+  }
+
+  var span = spans[subject]
+  for tie in @ties {
+    span = match tie {
+      :on(given) => given.intersection(Days.of([span])).hull()
+      :from(anchor, route) => span.intersection(route.destination_bounds(spans[anchor]))
+    }
+  }
+
+  span
+}
+
 // Returns those of an anchor's possible days from which this way leads to `subject_days`.
-fn Way.origins(self, anchor: Size, subject_days: Days, possible: [Days]) -> Days {
+fn Way.anchor_days(self, anchor: Size, subject_days: Days, possible: [Days]) -> Days {
   claim anchor < possible.size and every day: Day {
     if result.has(day) { possible[anchor].has(day) }
   }
@@ -137,6 +161,26 @@ fn Way.origins(self, anchor: Size, subject_days: Days, possible: [Days]) -> Days
   days
 }
 
+// The same for spans.
+fn Way.anchor_span(self, anchor: Size, subject_span: Span, spans: [Span]) -> Span {
+  claim every timeline: List<Day>, subject: Size {
+    if fits_spans(timeline, spans)
+        and @is_true(subject, timeline)
+        and subject_span.has(timeline[subject]) {
+      result.has(timeline[anchor])
+    }
+  }
+
+  var span = spans[anchor]
+  for tie in @ties {
+    if tie is :from(other, route) and other == anchor {
+      span = span.intersection(route.origin_bounds(subject_span))
+    }
+  }
+
+  span
+}
+
 // Takes away the days that this fact rules out, and returns the landmarks that lost any.
 pub fn Fact.narrow(self, edit possible: [Days]) -> List<Size> {
   claim is_narrower(possible, old possible)
@@ -144,7 +188,7 @@ pub fn Fact.narrow(self, edit possible: [Days]) -> List<Size> {
     if fits(timeline, old possible) and @is_true(timeline) { fits(timeline, possible) }
   }
 
-  by_way = @ways.map(way => way.days(@subject, possible))
+  by_way = @ways.map(way => way.subject_days(@subject, possible))
   subject_days = Days.union_of(by_way)
 
   var narrowed = List<Size>()
@@ -153,7 +197,7 @@ pub fn Fact.narrow(self, edit possible: [Days]) -> List<Size> {
 
   for anchor in @common_anchors(by_way) {
     anchor_days = Days.union_of(
-      List.filled_by(@ways.size, at => @ways[at].origins(anchor, by_way[at], possible))
+      List.filled_by(@ways.size, at => @ways[at].anchor_days(anchor, by_way[at], possible))
     )
 
     if anchor_days != possible[anchor] { narrowed.push(anchor) }
@@ -161,6 +205,27 @@ pub fn Fact.narrow(self, edit possible: [Days]) -> List<Size> {
   }
 
   narrowed
+}
+
+// Returns what `narrow` would leave of one landmark, as far as the spans show.
+pub fn Fact.narrowed_span(self, landmark: Size, spans: [Span]) -> Span {
+  claim every timeline: List<Day> {
+    if fits_spans(timeline, spans) and @is_true(timeline) and landmark < spans.size {
+      result.has(timeline[landmark])
+    }
+  }
+
+  var span = no_days
+  for way in @ways {
+    subject_span = way.subject_span(@subject, spans)
+    if landmark == @subject {
+      span = span.hull(subject_span)
+    } else if not subject_span.is_empty() {
+      span = span.hull(way.anchor_span(landmark, subject_span, spans))
+    }
+  }
+
+  span
 }
 
 // What's known of a subject only limits an anchor if there's no way left that does without it.

@@ -1,9 +1,8 @@
 // Works out the days that each landmark could be on, by applying all the facts again and again.
 
-import ../dates/days { Day, Days }
+import ../dates/days { Day, Days, Span }
 import ./circles
-import ./ends
-import ./facts { Fact, Way, all_true, fits, is_narrower, is_within }
+import ./facts { Fact, Way, all_true, fits, fits_spans, is_narrower, is_within }
 
 // `possible` has each landmark's days. If one was left with none, the others may be unfinished.
 pub data Narrowed { possible: List<Days>, has_days: Bool }
@@ -49,7 +48,7 @@ pub fn Network.new(landmark_count: Size, take facts: List<Fact>) -> Network {
 // The ways may only have anchors that the fact began with.
 pub fn Network.set_ways(edit self, index: Size, take ways: List<Way>) { @facts[index].ways = ways }
 
-// A circle that's still going after this many passes has its ends narrowed by themselves.
+// A circle that's still going after this many passes has just its spans narrowed.
 const slow_passes = 32
 
 // Applies the facts until none rules out any more days. Returns false if a landmark has none left.
@@ -103,7 +102,7 @@ pub fn Network.narrow(
       circling = circles.among(@mentions.size, @facts, recent)
       if passes >= slow_passes {
         moving = recent.filter(((index, _)) => circling.has(index))
-        ends.narrow(@facts, moving.keys(), edit possible, on_narrowed)
+        narrow_spans(@facts, moving.keys(), edit possible, on_narrowed)
         for (_, landmark) in moving {
           if possible[landmark].is_empty() { return false }
           for other in @mentions[landmark] { is_due[other] = true }
@@ -117,4 +116,57 @@ pub fn Network.narrow(
   }
 
   true
+}
+
+// Each of `moving` is the position of a fact, and a landmark for it to narrow. They're applied to
+// the spans again and again, until none changes or a landmark has no day. That only takes away days
+// that plain passes would, so the landmarks end up with the same ones.
+fn narrow_spans(
+  facts: [Fact],
+  moving: [(Size, Size)],
+  edit possible: [Days],
+  on_narrowed: fn(Size, Size),
+) {
+  claim is_narrower(possible, old possible)
+  claim every timeline: List<Day> {
+    if fits(timeline, old possible) and all_true(facts, timeline) { fits(timeline, possible) }
+  }
+
+  for landmark, span in settled_spans(
+    facts,
+    moving,
+    possible.map(days => days.hull()),
+    on_narrowed,
+  ) {
+    possible[landmark] = possible[landmark].intersection(Days.of([span]))
+  }
+}
+
+fn settled_spans(
+  facts: [Fact],
+  moving: [(Size, Size)],
+  take spans: List<Span>,
+  on_narrowed: fn(Size, Size),
+) -> List<Span> {
+  claim result.size == (old spans).size
+  claim every timeline: List<Day> {
+    if fits_spans(timeline, old spans) and all_true(facts, timeline) {
+      fits_spans(timeline, result)
+    }
+  }
+
+  var has_moved = true
+  while has_moved {
+    has_moved = false
+    for (index, landmark) in moving {
+      span = facts[index].narrowed_span(landmark, spans)
+      if span == spans[landmark] { continue }
+      spans[landmark] = span
+      on_narrowed(index, landmark)
+      if span.is_empty() { return spans }
+      has_moved = true
+    }
+  }
+
+  spans
 }

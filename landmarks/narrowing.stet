@@ -1,4 +1,7 @@
 // Works out the days that each landmark could be on, by applying all the facts again and again.
+//
+// Plain passes over the facts would be enough. But facts that go round in a circle may take away
+// just a day in each pass, so there are two shortcuts for them, in `Network.hurry_circles`.
 
 import ../dates/days { Day, Days, Span }
 import ./circles
@@ -48,8 +51,37 @@ pub fn Network.new(landmark_count: Size, take facts: List<Fact>) -> Network {
 // The ways may only have anchors that the fact began with.
 pub fn Network.set_ways(edit self, index: Size, take ways: List<Way>) { @facts[index].ways = ways }
 
-// A circle that's still going after this many passes has just its spans narrowed.
+// Most vocabularies have settled before this many passes, so circles aren't looked for until then.
+const first_look = 8
+
+// A circle that's still going after this many passes is narrowed by its spans.
 const slow_passes = 32
+
+// Which facts are applied next, and when to look for circles.
+type Schedule {
+  // For each fact, whether it may have something to rule out.
+  is_due: List<Bool>,
+  // The facts that a pass goes over, in order.
+  turns: List<Size> = [],
+  passes: Int = 0,
+  next_look: Int = first_look,
+  // Each fact that has narrowed a landmark since the last look, with that landmark.
+  recent: Set<(Size, Size)> = Set(),
+}
+
+// Gives every fact a turn again.
+fn Schedule.restart(edit self) {
+  @turns = List.filled_by(@is_due.size, index => Size(index))
+  @passes = 0
+  @next_look = first_look
+  @recent.clear()
+}
+
+fn Schedule.has_due_turn(self) -> Bool { @turns.any(index => @is_due[index]) }
+
+fn Schedule.make_due(edit self, facts: [Size]) {
+  for index in facts { @is_due[index] = true }
+}
 
 // Applies the facts until none rules out any more days. Returns false if a landmark has none left.
 // `is_due` marks the facts that may have something to rule out. Each time that a fact narrows a
@@ -69,52 +101,86 @@ pub fn Network.narrow(
 
   claim is_narrower(possible, old possible)
 
-  var turns = List<Size>(), passes = 0, next_look = 0, recent = Set<(Size, Size)>()
-  while is_due.has(true) {
+  var schedule = Schedule { is_due }
+  while schedule.is_due.has(true) {
     invariant every timeline: List<Day> {
       if fits(timeline, old possible) and all_true(@facts, timeline) { fits(timeline, possible) }
     }
 
-    if not turns.any(index => is_due[index]) {
-      turns = List.filled_by(@facts.size, index => Size(index))
-      (passes, next_look) = (0, 8)
-      recent.clear()
-    }
+    if not schedule.has_due_turn() { schedule.restart() }
+    if not @pass(edit schedule, edit possible, on_narrowed) { return false }
+    if schedule.passes != schedule.next_look { continue }
+    if not @hurry_circles(edit schedule, edit possible, on_narrowed) { return false }
+  }
 
-    for index in turns {
-      if not is_due[index] { continue }
-      is_due[index] = false
-      for landmark in @facts[index].narrow(edit possible) {
-        on_narrowed(index, landmark)
-        if possible[landmark].is_empty() { return false }
-        _ = recent.add((index, landmark))
-        for other in @mentions[landmark] { is_due[other] = true }
-      }
-    }
+  true
+}
 
-    // Passes go each way in turn, so that both ends of a long chain are heard in two of them.
-    turns.reverse()
-    passes += 1
-
-    // Facts that narrow one another may take away just a day in each pass, so all the others wait
-    // until they've finished. A longer circle takes more passes to show.
-    if passes == next_look {
-      circling = circles.among(@mentions.size, @facts, recent)
-      if passes >= slow_passes {
-        moving = recent.filter(((index, _)) => circling.has(index))
-        narrow_spans(@facts, moving.keys(), edit possible, on_narrowed)
-        for (_, landmark) in moving {
-          if possible[landmark].is_empty() { return false }
-          for other in @mentions[landmark] { is_due[other] = true }
-        }
-      }
-
-      if not circling.is_empty() { turns = circling }
-      recent.clear()
-      next_look *= 2
+// Applies each fact that has a turn and is due. Returns false if a landmark has no day left.
+fn Network.pass(
+  self,
+  edit schedule: Schedule,
+  edit possible: [Days],
+  on_narrowed: fn(Size, Size),
+) -> Bool {
+  claim is_narrower(possible, old possible)
+  claim every timeline: List<Day> {
+    if fits(timeline, old possible) and all_true(@facts, timeline) {
+      result and fits(timeline, possible)
     }
   }
 
+  for turn in 0..schedule.turns.size {
+    index = schedule.turns[turn]
+    if not schedule.is_due[index] { continue }
+    schedule.is_due[index] = false
+    for landmark in @facts[index].narrow(edit possible) {
+      on_narrowed(index, landmark)
+      if possible[landmark].is_empty() { return false }
+      _ = schedule.recent.add((index, landmark))
+      schedule.make_due(@mentions[landmark])
+    }
+  }
+
+  // Passes go each way in turn, so that both ends of a long chain are heard in two of them.
+  schedule.turns.reverse()
+  schedule.passes += 1
+  true
+}
+
+// Looks for facts that have been narrowing one another, and takes the two shortcuts. Returns false
+// if a landmark has no day left.
+fn Network.hurry_circles(
+  self,
+  edit schedule: Schedule,
+  edit possible: [Days],
+  on_narrowed: fn(Size, Size),
+) -> Bool {
+  claim is_narrower(possible, old possible)
+  claim every timeline: List<Day> {
+    if fits(timeline, old possible) and all_true(@facts, timeline) {
+      result and fits(timeline, possible)
+    }
+  }
+
+  circling = circles.among(@mentions.size, @facts, schedule.recent)
+
+  // A pass that lists a season in every year is slow, and one over the spans isn't.
+  if schedule.passes >= slow_passes {
+    moving = schedule.recent.filter(((index, _)) => circling.has(index)).keys()
+    narrow_spans(@facts, moving, edit possible, on_narrowed)
+    for (_, landmark) in moving {
+      if possible[landmark].is_empty() { return false }
+      schedule.make_due(@mentions[landmark])
+    }
+  }
+
+  // All the other facts wait until these have finished.
+  if not circling.is_empty() { schedule.turns = circling }
+
+  // A longer circle takes more passes to show.
+  schedule.next_look *= 2
+  schedule.recent.clear()
   true
 }
 

@@ -93,7 +93,7 @@ spec fn keeps_to(last: Int, ranges: [Range], date: time.Date) -> Bool {
 }
 
 // Whether a route leads to `day` from some day that its start could be.
-spec fn Almanac.route_reaches(self, route: Route, issued: Days, day: Day) -> Bool {
+spec fn Almanac.route_reaches(self, route: Route, issued: Span, day: Day) -> Bool {
   opaque
   any from: Day {
     leads(route.moves, from, day) and match route.start {
@@ -106,27 +106,26 @@ spec fn Almanac.route_reaches(self, route: Route, issued: Days, day: Day) -> Boo
 }
 
 // A stage that `and` made has several routes, and just the days that they all have.
-spec fn Almanac.reaches(self, routes: [Route], issued: Days, day: Day) -> Bool {
+spec fn Almanac.reaches(self, routes: [Route], issued: Span, day: Day) -> Bool {
   opaque
   every route in routes { @route_reaches(route, issued, day) }
 }
 
-spec fn Almanac.could_mean(self, parse: Parse, issued: Days, day: Day) -> Bool {
+spec fn Almanac.could_mean(self, parse: Parse, issued: Span, day: Day) -> Bool {
   @chronicle.covered.has(day) and @reaches(parse.last.routes, issued, day)
 }
 
-spec fn Almanac.has_a_day(self, parse: Parse, issued: Days) -> Bool {
+spec fn Almanac.has_a_day(self, parse: Parse, issued: Span) -> Bool {
   opaque
   any day: Day { @could_mean(parse, issued, day) }
 }
 
 // Whether a reading has just the days of a parse, sorts by the middle of those that count, and says
 // how they were reached.
-spec fn Almanac.is_reading_of(self, parse: Parse, issued: Days, reading: Reading) -> Bool {
+spec fn Almanac.is_reading_of(self, parse: Parse, issued: Span, reading: Reading) -> Bool {
   opaque
   are_tidy(reading.ranges)
-    and issued.spans.first() is some(issue)
-    and sorts_by(reading.ranges, issue.last, reading.sort_day)
+    and sorts_by(reading.ranges, issued.last, reading.sort_day)
     and (every day: Day {
       includes(reading.ranges, day) == @could_mean(parse, issued, day)
     })
@@ -135,13 +134,13 @@ spec fn Almanac.is_reading_of(self, parse: Parse, issued: Days, reading: Reading
 }
 
 // Each stage of the parse has a step. One more may follow, for the cut to the covered years.
-spec fn Almanac.are_steps_of(self, parse: Parse, issued: Days, steps: [Step]) -> Bool {
+spec fn Almanac.are_steps_of(self, parse: Parse, issued: Span, steps: [Step]) -> Bool {
   parse.earlier.size < steps.size <= parse.earlier.size + 2
     and @is_step_of(parse.last, issued, steps[parse.earlier.size])
     and every at, stage in parse.earlier { @is_step_of(stage, issued, steps[at]) }
 }
 
-spec fn Almanac.is_step_of(self, stage: Stage, issued: Days, step: Step) -> Bool {
+spec fn Almanac.is_step_of(self, stage: Stage, issued: Span, step: Step) -> Bool {
   opaque
   step.words == stage.words and every day: Day {
     includes(step.ranges, day) == @reaches(stage.routes, issued, day)
@@ -149,20 +148,19 @@ spec fn Almanac.is_step_of(self, stage: Stage, issued: Days, step: Step) -> Bool
 }
 
 // Whether an answer has a reading for each parse that has a day, in order, and nothing else.
-spec fn Almanac.is_answer_to(self, parses: [Parse], issued: Days, answer: Answer) -> Bool {
+spec fn Almanac.is_answer_to(self, parses: [Parse], issued: Span, answer: Answer) -> Bool {
   dated = parses.filter(parse => @has_a_day(parse, issued))
   answer.readings.size == dated.size
     and (every at, parse in dated { @is_reading_of(parse, issued, answer.readings[at]) })
     and are_tidy(answer.ranges)
-    and issued.spans.first() is some(issue)
-    and sorts_by(answer.ranges, issue.last, answer.sort_day)
+    and sorts_by(answer.ranges, issued.last, answer.sort_day)
     and every day: Day {
       includes(answer.ranges, day) == any parse in parses { @could_mean(parse, issued, day) }
     }
 }
 
 // Why a phrase with these parses has no answer, if it hasn't.
-spec fn Almanac.problem_with(self, parses: [Parse], issued: Days) -> Problem? {
+spec fn Almanac.problem_with(self, parses: [Parse], issued: Span) -> Problem? {
   if parses.is_empty() { return :not_understood }
   if any parse in parses { @has_a_day(parse, issued) } { return none }
   if any parse in parses, day: Day { @reaches(parse.last.routes, issued, day) } {

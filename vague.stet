@@ -7,7 +7,7 @@ part terms, proofs/vague
 
 import time
 import ./dates/calendar { Period }
-import ./dates/days { Day, Days, Span, all_time, covers, is_middle, is_tidy }
+import ./dates/days { Day, Days, Span, covers, is_middle, is_tidy }
 import ./dates/routes { Route, leads }
 import ./dates/sorting
 import ./landmarks/chronicle { Chronicle }
@@ -156,7 +156,7 @@ fn Almanac.of(entries: [Entry], take grammar: Grammar) -> Almanac {
   facts = stated.read(entries, grammar)
   by_line = statements_by_line(entries)
   years = grammar.lexicon.years.value
-  covered = days_of(years.period())
+  covered = years.period().days()
   proof same_timelines(vocabulary, facts, covered)
   chronicle = Chronicle(grammar.lexicon.landmarks.size, facts, covered) catch e {
     named = e.lines.keys().sorted().map(line => by_line[line])
@@ -192,8 +192,8 @@ fn not_text(vocabulary: [u8]) -> Refusal {
 // Returns each reading of the phrase that has a possible day. There's at least one.
 export fn Almanac.date(self, phrase: [u8], issue: Issue) -> Answer fails Problem {
   // Each way to read the phrase is returned, with just its days, unless it has none.
-  claim if issue.period() is some(period) and phrase.utf8() is some(text) {
-    (parses, issued) = (@grammar.parse(text), days_of(period))
+  claim if issue.span() is some(issued) and phrase.utf8() is some(text) {
+    parses = @grammar.parse(text)
     if @problem_with(parses, issued) is some(problem) {
       fails why and why == problem
     } else {
@@ -204,7 +204,7 @@ export fn Almanac.date(self, phrase: [u8], issue: Issue) -> Answer fails Problem
   }
 
   // **Uncertainty carries.** However things really happened, whatever the phrase meant is here.
-  claim if issue.period() is not none and phrase.utf8() is some(text) {
+  claim if issue.span() is not none and phrase.utf8() is some(text) {
     every parse in @grammar.parse(text), timeline: List<Day>, day: Day {
       if @vocabulary.allows(timeline)
           and @vocabulary.covers(day)
@@ -222,52 +222,49 @@ export fn Almanac.date(self, phrase: [u8], issue: Issue) -> Answer fails Problem
   }
 
   // Nor by a day after it was printed, if its phrase could mean one by then.
-  claim if succeeds and issue.period() is some(period) {
-    keeps_to(period.span().last, result.ranges, result.sort_day)
-      and every reading in result.readings {
-        keeps_to(period.span().last, reading.ranges, reading.sort_day)
-      }
+  claim if succeeds and issue.span() is some(issued) {
+    keeps_to(issued.last, result.ranges, result.sort_day) and every reading in result.readings {
+      keeps_to(issued.last, reading.ranges, reading.sort_day)
+    }
   }
 
-  issue_period = issue.period() else fail :bad_issue_date
-  issue_days = days_of(issue_period)
-  proof real_days_are_reached(self, issue_days)
-  proof ends_with_its_period(issue_period, issue_days)
-  @answer(@grammar.parse(phrase.utf8() else fail :not_text), issue_days)
+  issued = issue.span() else fail :bad_issue_date
+  proof real_days_are_reached(self, issued)
+  @answer(@grammar.parse(phrase.utf8() else fail :not_text), issued)
 }
 
-fn Almanac.answer(self, parses: [Parse], issue_days: Days) -> Answer fails Problem {
-  claim if fails problem { @problem_with(parses, issue_days) == problem }
+fn Almanac.answer(self, parses: [Parse], issued: Span) -> Answer fails Problem {
+  claim if fails problem { @problem_with(parses, issued) == problem }
   claim if succeeds {
-    @problem_with(parses, issue_days) is none and @is_answer_to(parses, issue_days, result)
+    @problem_with(parses, issued) is none and @is_answer_to(parses, issued, result)
   }
 
   if parses.is_empty() { fail :not_understood }
 
   var readings = List<Reading>(), all_spans = List<Span>(), is_any_outside = false
   for at, parse in parses {
-    spec dated = parses[..at].filter(each => @has_a_day(each, issue_days))
+    spec dated = parses[..at].filter(each => @has_a_day(each, issued))
 
     invariant readings.size == dated.size
-    invariant every index, each in dated { @is_reading_of(each, issue_days, readings[index]) }
+    invariant every index, each in dated { @is_reading_of(each, issued, readings[index]) }
     invariant every day: Day {
-      covers(all_spans, day) == any each in parses[..at] { @could_mean(each, issue_days, day) }
+      covers(all_spans, day) == any each in parses[..at] { @could_mean(each, issued, day) }
     }
 
     invariant if readings.is_empty() {
       is_any_outside
-        == any each in parses[..at], day: Day { @reaches(each.last.routes, issue_days, day) }
+        == any each in parses[..at], day: Day { @reaches(each.last.routes, issued, day) }
     }
 
-    reached = @days(parse.last.routes, issue_days)
+    reached = @days(parse.last.routes, issued)
     kept = reached.intersection(@chronicle.covered)
-    prove kept.is_empty() == not @has_a_day(parse, issue_days)
+    prove kept.is_empty() == not @has_a_day(parse, issued)
     if kept.is_empty() {
       if not reached.is_empty() { is_any_outside = true }
       continue
     }
 
-    readings.push(@reading(parse, issue_days, reached, kept))
+    readings.push(@reading(parse, issued, reached, kept))
     all_spans.extend(kept.spans)
   }
 
@@ -276,63 +273,60 @@ fn Almanac.answer(self, parses: [Parse], issue_days: Days) -> Answer fails Probl
   }
 
   all_days = Days.of(all_spans)
-  Answer {
-    ranges: ranges(all_days),
-    readings,
-    sort_day: sort_day(all_days, issue_days.spans[0].last),
-  }
+  Answer { ranges: ranges(all_days), readings, sort_day: sort_day(all_days, issued.last) }
 }
 
 // `kept` has those of the days that were reached that are in the covered years.
-fn Almanac.reading(self, parse: Parse, issue_days: Days, reached: Days, kept: Days) -> Reading {
-  proved require reached == @days(parse.last.routes, issue_days)
-  proved require every day: Day { kept.has(day) == @could_mean(parse, issue_days, day) }
-  claim @is_reading_of(parse, issue_days, result)
+fn Almanac.reading(self, parse: Parse, issued: Span, reached: Days, kept: Days) -> Reading {
+  proved require reached == @days(parse.last.routes, issued)
+  proved require every day: Day { kept.has(day) == @could_mean(parse, issued, day) }
+  claim @is_reading_of(parse, issued, result)
 
-  var steps = @steps(parse, issue_days)
+  var steps = @steps(parse, issued)
   if kept != reached { steps.push(@cut_step(parse, kept)) }
-  issue_end = issue_days.spans[0].last
-  is_after_issue = kept.spans[0].first > issue_end
-  Reading { ranges: ranges(kept), steps, is_after_issue, sort_day: sort_day(kept, issue_end) }
+  is_after_issue = kept.spans[0].first > issued.last
+  Reading { ranges: ranges(kept), steps, is_after_issue, sort_day: sort_day(kept, issued.last) }
 }
 
-fn Issue.period(self) -> Period? {
+// Returns the days that it could have come out on, or none if it isn't in the calendar.
+fn Issue.span(self) -> Span? {
   year = try time.Year.of(@year)
-  if @month == 0 and @day == 0 { return Period.of_years(year, year) }
-  if @day == 0 { return Period.of_month(year, try time.Month.of(@month)) }
-  Period.of_day((try time.Date.of(year, @month, @day)).day_number())
-}
+  if @month == 0 and @day == 0 { return Period.of_years(year, year).span() }
+  if @day == 0 {
+    return Period.of_month(year, try time.Month.of(@month)).span()
+  }
 
-fn days_of(period: Period) -> Days { Days.of([period.span()]) }
+  Period.of_day((try time.Date.of(year, @month, @day)).day_number()).span()
+}
 
 // Returns the days that all of the routes lead to. Each is followed by itself.
-fn Almanac.days(self, routes: [Route], issue_days: Days) -> Days {
-  claim every day: Day { result.has(day) == @reaches(routes, issue_days, day) }
+fn Almanac.days(self, routes: [Route], issued: Span) -> Days {
+  claim every day: Day { result.has(day) == @reaches(routes, issued, day) }
 
-  var common = @route_days(routes[0], issue_days)
-  for route in routes[1..] { common = common.intersection(@route_days(route, issue_days)) }
+  var common = @route_days(routes[0], issued)
+  for route in routes[1..] { common = common.intersection(@route_days(route, issued)) }
 
   common
 }
 
-fn Almanac.route_days(self, route: Route, issue_days: Days) -> Days {
-  claim every day: Day { result.has(day) == @route_reaches(route, issue_days, day) }
+fn Almanac.route_days(self, route: Route, issued: Span) -> Days {
+  claim every day: Day { result.has(day) == @route_reaches(route, issued, day) }
 
   match route.start {
-    :issue => route.destinations(issue_days)
-    :fixed(period) => route.destinations(days_of(period))
+    :issue => route.destinations(Days.of([issued]))
+    :fixed(period) => route.destinations(period.days())
     :landmark(landmark) => @chronicle.follow(landmark, route)
   }
 }
 
-fn Almanac.steps(self, parse: Parse, issue_days: Days) -> List<Step> {
-  claim result.size == parse.earlier.size + 1 and @are_steps_of(parse, issue_days, result)
-  claim result[parse.earlier.size].ranges == ranges(@days(parse.last.routes, issue_days))
+fn Almanac.steps(self, parse: Parse, issued: Span) -> List<Step> {
+  claim result.size == parse.earlier.size + 1 and @are_steps_of(parse, issued, result)
+  claim result[parse.earlier.size].ranges == ranges(@days(parse.last.routes, issued))
 
   (parse.earlier + [parse.last]).map(stage => Step {
     kind: step_kind(stage),
     words: stage.words,
-    ranges: ranges(@days(stage.routes, issue_days)),
+    ranges: ranges(@days(stage.routes, issued)),
     statements: @evidence(stage),
   })
 }

@@ -5,7 +5,7 @@
 // month stands for its missing days too, so February 28 of 1923 has four ticks.
 
 import time
-import ./days { Day, Span }
+import ./days { Day, Days, Span }
 
 pub const ticks_per_month = 31
 pub const ticks_per_year = 372
@@ -152,6 +152,8 @@ pub fn Period.of_season(first: MonthDay, last: MonthDay) -> Season {
 }
 
 pub fn Period.span(self) -> Span { Span { first: day_at(@first), last: day_at(@last) } }
+
+pub fn Period.days(self) -> Days { Days.of([@span()]) }
 
 pub fn Period.size(self) -> Int { @last - @first + 1 }
 

@@ -11,7 +11,7 @@ fn route(start: Start, operations: [Operation]) -> Route {
 fn from_years(first: Int, last: Int, operations: [Operation]) -> Text {
   found = route(:fixed(Period.of_years(first, last)), operations)
   :fixed(period) = found.start else panic("a route keeps its kind of start")
-  show(found.destinations(Days.of([period.span()])))
+  show(found.destinations(period.days()))
 }
 
 fn from_landmark(first: Str, last: Str, operations: [Operation]) -> Text {

@@ -197,7 +197,7 @@ fn way_of(routes: [Route]) -> Way {
     match route.start {
       :issue => panic("a date that counts from the issue was refused")
       :fixed(period) => {
-        reached = route.destinations(Days.of([period.span()]))
+        reached = route.destinations(period.days())
         days = if days is some(so_far) { so_far.intersection(reached) } else { reached }
       }
       :landmark(anchor) => ties.push(:from(anchor, route))

@@ -1,6 +1,5 @@
 import time
 import ../dates/calendar { Fraction, Part, Period }
-import ../dates/days { Days }
 import ../dates/routes { Operation, Route }
 import ../dates/samples { between, one, show, summer }
 import ./words { split }
@@ -33,7 +32,7 @@ fn Parse.route(self) -> Route {
 fn dates(phrase: Str) -> List<Text> {
   parse(phrase).map(each => {
     start = match each.route().start {
-      :fixed(period) => Days.of([period.span()])
+      :fixed(period) => period.days()
       else => between("1964-03-01", "1964-03-01")
     }
 

@@ -139,5 +139,5 @@ fn is_one_season(from: End, to: End) -> Bool {
 
 fn End.days(self) -> Days {
   :fixed(period) = @route.start else panic("a route keeps its kind of start")
-  @route.destinations(Days.of([period.span()]))
+  @route.destinations(period.days())
 }

@@ -61,23 +61,11 @@ proof fn same_conflict(
   prove every each in named { lines.has(each.line) }
 }
 
-proof fn real_days_are_reached(almanac: Almanac, issued: Days) {
+proof fn real_days_are_reached(almanac: Almanac, issued: Span) {
   claim every routes: List<Route>, timeline: List<Day>, day: Day {
     if almanac.vocabulary.allows(timeline) and stated.reaches(routes, timeline, day) {
       almanac.reaches(routes, issued, day)
     }
-  }
-}
-
-proof fn ends_with_its_period(period: Period, issued: Days) {
-  require every day: Day { issued.has(day) == period.span().has(day) }
-
-  claim if issued.spans.first() is some(span) {
-    span.last == min(period.span().last, all_time.last)
-  }
-
-  if issued.spans.first() is some(span) {
-    prove issued.has(span.last) and not issued.has(span.last + 1)
   }
 }
 

@@ -78,11 +78,7 @@ spec fn sorts_by(ranges: [Range], issue_end: Int, date: time.Date) -> Bool {
     includes(ranges, date.day_number()) and keeps_to(issue_end, ranges, date)
   }
 
-  any counted: Days {
-    is_middle(counted.spans, date.day_number()) and every day: Day {
-      counted.has(day) == sorting.counts(as_spans(ranges), issue_end, day)
-    }
-  }
+  sorting.is_sort_day(as_spans(ranges), issue_end, date.day_number())
 }
 
 // Whether `date` is no later than `last`, unless every day in the ranges is.

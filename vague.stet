@@ -7,9 +7,9 @@ part terms, proofs/vague
 
 import time
 import ./dates/calendar { Period }
-import ./dates/days { Day, Days, Span, covers, is_middle, is_tidy }
+import ./dates/days { Day, Days, Span, covers, is_tidy }
 import ./dates/routes { Route, leads }
-import ./dates/sorting
+import ./dates/sorting { sort_day }
 import ./landmarks/chronicle { Chronicle }
 import ./landmarks/facts { Fact, all_true, is_within }
 import ./landmarks/search { are_all_needed, are_in_conflict, is_impossible }
@@ -362,11 +362,4 @@ fn ranges(days: Days) -> List<Range> {
     first: time.Date.from_day_number(span.first),
     last: time.Date.from_day_number(span.last),
   })
-}
-
-fn sort_day(days: Days, issue_end: Int) -> time.Date {
-  proved require not days.is_empty()
-  claim sorts_by(ranges(days), issue_end, result)
-
-  time.Date.from_day_number(sorting.counted(days, issue_end).middle())
 }

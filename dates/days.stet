@@ -40,20 +40,6 @@ pub spec fn covers(spans: [Span], day: Int) -> Bool {
   any span in spans { span.first <= day <= span.last }
 }
 
-// Whether `day` is in these tidy spans, and each other day in them is further from halfway between
-// their ends, or else as far and later.
-pub spec fn is_middle(spans: [Span], day: Int) -> Bool {
-  covers(spans, day) and every other: Day {
-    if covers(spans, other) {
-      (first, last) = (spans[0].first, spans[spans.size - 1].last)
-      (imbalance(first, day, last), day) <= (imbalance(first, other, last), Int(other))
-    }
-  }
-}
-
-// How much nearer a day is to one end than to the other, which is twice its distance from halfway.
-spec fn imbalance(first: Int, day: Int, last: Int) -> Int { ((day - first) - (last - day)).abs() }
-
 // Returns the days that are in any of `spans`, leaving out those that the calendar doesn't have.
 pub fn Days.of(spans: [Span]) -> Days {
   claim every day: Day { result.has(day) == covers(spans, day) }
@@ -109,23 +95,6 @@ pub fn Days.hull(self) -> Span {
   }
 
   if @is_empty() { no_days } else { @spans[0].hull(@spans[@spans.size - 1]) }
-}
-
-// Returns the one of these days that's nearest to halfway between the first and the last, or the
-// earlier of two. Halfway itself may be in a gap.
-pub fn Days.middle(self) -> Day {
-  proved require not @is_empty()
-  claim is_middle(@spans, result)
-
-  // Distances are doubled, since halfway may fall between two days.
-  twice_halfway = @spans[0].first + @spans[@spans.size - 1].last
-  var nearest = @spans[0].first
-  for span in @spans {
-    day = twice_halfway.floor_div(2).clamp(span.first, span.last)
-    if (2 * day - twice_halfway).abs() < (2 * nearest - twice_halfway).abs() { nearest = day }
-  }
-
-  nearest
 }
 
 pub fn Days.union(self, other: Days) -> Days {

@@ -36,18 +36,3 @@ test "unions and intersections have the right days" (a: List<(Near, Near)>, b: L
 
   expect both.earliest() == List.filled_by(21, day => day).filter(day => both.has(day)).min()
 }
-
-test "of two days that are equally near halfway, the middle is the earlier" {
-  // Days before 1970 are negative.
-  first = each(all_time.first, -2, -1, 0, all_time.last - 1)
-  expect Days.of([Span { first, last: first + 1 }]).middle() == first
-}
-
-test "if halfway is in a gap, the middle is the nearer day beside it, or else the earlier" {
-  expect days_of([(0, 3), (8, 10)]).middle() == 3
-  expect days_of([(0, 2), (7, 10)]).middle() == 7
-  expect days_of([(0, 3), (7, 10)]).middle() == 3
-
-  // Halfway is 5.5, which would be as near to 3 if it were rounded first.
-  expect days_of([(0, 3), (7, 11)]).middle() == 7
-}

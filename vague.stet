@@ -182,10 +182,7 @@ fn refusal(kind: RefusalKind, reason: Str, statements: [Statement]) -> Refusal {
 }
 
 fn not_text(vocabulary: [u8]) -> Refusal {
-  plain = vocabulary.replace("\r\n", "\n").replace("\r", "\n")
-  lines = plain.split('\n').list()
-  index = lines.find_where(line => line.utf8() is none) else panic("some line isn't UTF-8")
-  statement = Statement { line: index + 1, text: lines[index].trim().utf8_lossy() }
+  statement = statements.first_not_text(vocabulary) else panic("some line isn't UTF-8")
   refusal(:not_text, "the vocabulary isn't UTF-8 text", [statement])
 }
 

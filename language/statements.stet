@@ -22,15 +22,27 @@ pub fn Entry.required_value(self) -> Text {
 
 pub fn read(vocabulary: Str) -> List<Entry> {
   var entries = List<Entry>()
-
-  // A lone CR ends a line too, or a comment in an old Mac file would hide all that follows it.
-  plain = vocabulary.trim_prefix("\u{feff}").replace("\r\n", "\n").replace("\r", "\n")
+  plain = with_lf_ends(vocabulary.trim_prefix("\u{feff}")).into_text()
+    else panic("only line ends were changed")
   for index, line in plain.lines() {
     text = unicode.trim(line)
     if not (text.is_empty() or text.starts_with("#")) { entries.push(read_line(index + 1, text)) }
   }
 
   entries
+}
+
+// Returns the first line that isn't UTF-8, if there's one.
+pub fn first_not_text(vocabulary: [u8]) -> Statement? {
+  plain = with_lf_ends(vocabulary)
+  lines = plain.split('\n').list()
+  index = try lines.find_where(line => line.utf8() is none)
+  Statement { line: index + 1, text: lines[index].trim().utf8_lossy() }
+}
+
+// A lone CR ends a line too, or a comment in an old Mac file would hide all that follows it.
+fn with_lf_ends(vocabulary: [u8]) -> List<u8> {
+  vocabulary.replace("\r\n", "\n").replace("\r", "\n")
 }
 
 const hash_advice = "write a comment's # with a space on each side, as in \"fire # a note\", "

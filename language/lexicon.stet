@@ -1,8 +1,8 @@
 // The names that a vocabulary gives to seasons, numbers, parts, periods and landmarks.
 
-import unicode
 import ../dates/calendar { Fraction, FractionTerm, MonthDay, Part, Period, Season }
 import ../dates/routes { Count, Start }
+import ./slips
 import ./statements { Entry, Statement }
 import ./wording
 import ./words
@@ -53,7 +53,7 @@ pub fn Lexicon.new(entries: [Entry]) -> Lexicon {
   }
 
   for entry in entries { lexicon.define(entry) }
-  lexicon.check_first_names(entries.filter(entry => entry.keyword is :landmark))
+  slips.refuse_second_name_first(entries, lexicon)
   lexicon
 }
 
@@ -85,64 +85,21 @@ fn Lexicon.define(edit self, entry: Entry) {
     :period => {
       periods = written.periods(wording.date_words(entry.required_value()), @years.value)
       if periods.is_empty() { fail entry.mistake("expected dates such as 1920 to 1929") }
-      names = @start_names(entry)
+      names = @names(entry)
+      slips.refuse_year_as_name(entry, names)
       for period in periods {
         @starts.add(names, Term { value: :fixed(period), statement })
       }
     }
     :landmark => {
-      if entry.value is none { check_undated(entry, @years.value) }
-      names = @start_names(entry)
+      slips.refuse_date_without_equals(entry, @years.value)
+      names = @names(entry)
+      slips.refuse_year_as_name(entry, names)
       count = @landmarks.size
       landmark = @landmarks.get_or_insert(names[0], count)
       @starts.add(names, Term { value: :landmark(landmark), statement })
     }
     :years | :ignore | :phrase | :order => {}
-  }
-}
-
-// Returns a period's or a landmark's names. The comma of "July 4, 1923" would make 1923 one of
-// them.
-fn Lexicon.start_names(self, entry: Entry) -> List<List<Text>> {
-  names = @names(entry)
-  if names[1..].any(name => name is [word] and written.is_year(word)) {
-    fail entry.mistake(
-      "a name after a comma can't be just a year; leave out the comma, as in "
-        + "\"the storm of July 4 1923\", or else the year"
-    )
-  }
-
-  names
-}
-
-// A date that lacks its = would quietly become part of a name.
-fn check_undated(entry: Entry, years: Years) {
-  has_colon = unicode.nfkc(entry.subject).contains(":")
-  if has_colon or written.has_date_in(wording.date_words(entry.subject), years) {
-    fail entry.mistake(
-      "put = before a landmark's date, as in \"landmark the fair = 1923\"; if a colon or a date is "
-        + "part of its name, end the line with \"= {years.first} to {years.last}\""
-    )
-  }
-}
-
-// A line that began with another landmark's second name would quietly make a second event.
-fn Lexicon.check_first_names(self, landmarks: [Entry]) {
-  // For each other name, the first name of a landmark that has it, as that was written.
-  var owners = Map<List<Text>, Text>()
-  for entry in landmarks {
-    names = @names(entry)
-    for name in names.filter(name => name != names[0]) {
-      _ = owners.get_or_insert(name, entry.subject.cut(',').0.trim())
-    }
-  }
-
-  for entry in landmarks {
-    owner = owners.get(@names(entry)[0]) else continue
-    fail entry.mistake(
-      "this begins with another name of \"{owner}\"; begin with that if it's the same event, "
-        + "or else with a name of its own"
-    )
   }
 }
 

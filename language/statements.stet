@@ -1,6 +1,7 @@
 // Splits a vocabulary into its statements, one to a line.
 
 import unicode
+import ./slips
 
 // A line of the vocabulary, without its comment unless that's the mistake.
 // Lines are numbered from 1.
@@ -45,7 +46,7 @@ fn with_lf_ends(vocabulary: [u8]) -> List<u8> {
   vocabulary.replace("\r\n", "\n").replace("\r", "\n")
 }
 
-const hash_advice = "write a comment's # with a space on each side, as in \"fire # a note\", "
+pub const hash_advice = "write a comment's # with a space on each side, as in \"fire # a note\", "
   + "and a numbered name with no space after it, as in \"School #2\""
 
 fn read_line(line: Int, whole: Str) -> Entry {
@@ -55,15 +56,8 @@ fn read_line(line: Int, whole: Str) -> Entry {
     fail Mistake { statement, reason: "a # is out of place; {hash_advice}" }
   }
 
-  // "landmark School # 2 closed = 1923" would otherwise be an undated "School".
   found = entry(statement)
-  if found.keyword is :landmark and found.value is none and begins_with_digit(comment) {
-    fail Mistake {
-      statement: Statement { line, text: whole },
-      reason: "an undated landmark's comment can't begin with a digit; {hash_advice}",
-    }
-  }
-
+  slips.refuse_date_in_comment(found, comment, whole)
   found
 }
 
@@ -83,7 +77,7 @@ fn cut_comment(line: Str) -> (Str, Str) {
 
 fn first_char(text: Str) -> Char? { (try text.decode_char(0)).0 }
 
-fn begins_with_digit(text: Str) -> Bool { first_char(text) is some(c) and unicode.is_digit(c) }
+pub fn begins_with_digit(text: Str) -> Bool { first_char(text) is some(c) and unicode.is_digit(c) }
 
 fn entry(statement: Statement) -> Entry {
   (head, value) = statement.text.cut('=')

@@ -11,7 +11,7 @@ const samples = [
   "order fire < flood",
 ]
 
-const spaces = [" ", "\t", "\u{a0}", "  "]
+pub const spaces = [" ", "\t", "\u{a0}", "  "]
 
 test "a comment changes no statement, whatever its spacing and whatever is in it" {
   line = each(samples) + each("", " #2", "#２")
@@ -37,17 +37,6 @@ test "a # that touches anything but a following digit is a mistake, wherever it 
     if at > 0 and is_stray {
       expect read("\n{spoiled}{comment}") fails Mistake { statement: Statement { line: 2, .. }, .. }
     }
-  }
-}
-
-test "a landmark with a numbered name keeps its date or is refused, however it's spaced" {
-  after = each("", each(spaces))
-  name = "School{each("", each(spaces))}#{after}{each("2", "10th", "２")}"
-  line = "{each("landmark", " LANDMARK\tfire,")} {name} closed = 1923"
-  if after.is_empty() {
-    expect read(line)[0].value == "1923"
-  } else {
-    expect read(line) fails Mistake(mistake) and mistake.statement.text == line.trim()
   }
 }
 

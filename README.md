@@ -131,8 +131,7 @@ So that a date doesn't become a name by a slip, these are mistakes too:
 - A `landmark` or `period` line where a name after a comma is just a year, such as 1923 or '23. Write
   `the storm of July 4 1923`, which a phrase still matches if it has the comma.
 
-Other `landmark` lines without `=` are still taken as names. So `landmark the bus came after the flood`
-makes a new, undated landmark, with no warning.
+Other `landmark` lines without `=` are taken as names.
 
 **Written dates** are built in: `1923`, `October 1923`, `4 July 1923`, `July 4th, 1923`,
 `1923-07-04`, `1923-24`, `1920s`, `'23`, `'20s`, and `A to B` or `between A and B` with two of those.
@@ -332,14 +331,37 @@ takes a second or two in an optimized build.
 - The day to sort by goes only by days, and not by what a writer was likely to mean. In March 1964,
   "after '45" has every day from 1846 on, with no gap, so it sorts by 1905-02-15. "'70" sorts by 1870
   even if the article was looking ahead, and "1850 or 1906" always by 1906.
+- "Or" beside a range or a pair of bounds can add days that neither half means. "1920 to 1923 or 1930 to
+  1933" has every day from 1920 to 1933, though "1920-23 or 1930-33" has just the two ranges. "After 1920
+  and before 1923 or after 1950" and "before about 1910 or after about 1930" fill their gaps too. A
+  landmark with such a date may be put in the gap.
+- Some phrases have a reading that no writer meant. One of "before the winter of 1923 to 1924" runs to
+  the end of 1924, and one of "October 1923–1925" is just three Octobers.
+- In the sample, "a summer between 1923 and 1925" is only 1924's, and no day fits "a summer between 1923
+  and 1924". Nor does any fit "between the school closed and the mill fire", since `between` takes its
+  first date to be the earlier. A landmark that's dated between two uncertain ones puts them in that
+  order, with no warning.
+- A feast that moves can only be a season, and steps count from its edge. With `season Easter = March 22
+  to April 25`, "two weeks after Easter 1923" is 6 to 12 May, though Easter fell on 1 April.
 - Each end of a written range needs a written date, so "1910 to the end of the war" takes a two-date
   rule, as the sample has. In a `period` statement, the ends can't be parts or seasons.
+- A phrase in single quotes isn't understood if it begins with a digit, as `‘20 years ago’` does. Nor is
+  one with a hyphen before a double quote, such as `pre-“Great War”`, or after a closing quote.
+- A rule's meaning can't name a season or a part whose line spells that name in two ways, as
+  `season hay time, hay-time` does. One spelling is enough, since it matches both.
+- Ignored words are dropped from patterns too. So `ignore of` turns the sample's `{season} of {when}` into
+  `{season} {when}`, and "the winter after the mill fire" then has every later winter.
+- A landmark named "the last harvest" can't date another, since its name also counts from the issue.
+- Some slips still get through with no warning. `landmark the bus came after the flood` makes a new,
+  undated landmark, and `landmark School # two closed = 1923` an undated "School". A comment that's
+  written as `#2 agree` is taken as words.
 - If statements form a loop, as when two landmarks are related in two ways, a landmark may keep some
-  days that are really impossible. It never loses a possible one. Two halves of a landmark's date
-  that name the same landmark are such a loop.
+  days that are really impossible, even decades of them, and an article may sort by one. It never
+  loses a possible day. Two halves of a landmark's date that name the same landmark are such a loop.
 - Readings multiply. A phrase that nests fourteen ambiguous rules has 16,384, and takes seconds.
   Twenty years joined by "or" take under a tenth of a second, but fifty take seconds and ninety a
-  minute. Words that lead into them make that several times as long.
+  minute. Words that lead into them make that several times as long. Ten phrases like "after 1900 but
+  before 1903", joined by "or", take about half a minute and nearly 6 GB of memory.
 - Compiling can take from seconds to over half a minute if many landmarks go back to no written date
   and are related to each other in ambiguous words, or if one conflict runs through 1,000 statements.
 - Two-date statements make that likelier. Among 200 landmarks, a conflict that runs through many

@@ -23,8 +23,8 @@
 
 ### Phrases with two dates
 9. An `and` reading has no day that either half rules out.
-10. An `or` loses neither half. If A and B are each understood, "A or B" in the sample vocabulary has
-    every reading that either has by itself, and no step counts from one half and drops the other.
+10. No step counts from one half of an `or` and drops the other. If A and B are each understood, "A or B"
+    in the sample vocabulary has every reading that either has by itself.
 11. Words that lead into an `or` don't apply to all of it if just its second half has their kind of step.
 
 ### Landmarks
@@ -68,7 +68,7 @@
 ### Punctuation
 - Capitals, apostrophes and ordinary punctuation make no difference to a phrase, with two exceptions for
   quotes. A single quote directly before a digit begins a short year, as in '23. A hyphen directly
-  before a double quote is read as a dash with spaces.
+  before a double quote is read as a dash with spaces, as is one after a closing quote.
 - Any other mark, such as the ? of "1923?", the point of ".5" or a footnote's ¹, is a word that a rule
   has to account for.
 
